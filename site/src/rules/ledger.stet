@@ -1,0 +1,69 @@
+// The record of where all the charge is. Only this file can write to it, and the only change that
+// it offers is to pass one electron from one site to another.
+import ./sites { Name, Pad, Site, patch_count, spot_count }
+
+const first_cloth = 1
+const first_patch = first_cloth + 2
+const first_spot = first_patch + patch_count
+const first_end = first_spot + Pad.all.size * spot_count
+const slot_count = first_end + Name.all.size * 2
+
+pub type Ledger { units: List<Int> }
+  claim @units.size == slot_count
+  // The total across all objects and the ground is always zero.
+  claim @units.sum() == 0
+
+pub fn Ledger.new() -> Ledger {
+  claim every site: Site { result.at(site) == 0 }
+
+  Ledger { units: List.filled(slot_count, 0) }
+}
+
+fn slot(site: Site) -> Int {
+  match site {
+    :ground => 0
+    :cloth(cloth) => first_cloth + Int(cloth)
+    :rod(patch) => first_patch + patch
+    :foil(pad, spot) => first_spot + Int(pad) * spot_count + spot
+    :frog(name, end) => first_end + Int(name) * 2 + Int(end)
+  }
+}
+
+pub fn Ledger.at(self, site: Site) -> Int { @units[slot(site)] }
+
+// One electron's move. The site that it leaves gets one unit more positive.
+pub data Hop { from: Site, to: Site }
+
+pub fn Ledger.pass(edit self, hop: Hop) {
+  claim every site: Site {
+    @at(site) == (old self).at(site) + Int(site == hop.from) - Int(site == hop.to)
+  }
+
+  @units[slot(hop.from)] += 1
+  @units[slot(hop.to)] -= 1
+}
+
+pub fn Ledger.on_rod(self) -> Int { @units[first_patch..first_spot].sum() }
+
+pub fn Ledger.on_pad(self, pad: Pad) -> Int {
+  first = slot(:foil(pad, 0))
+  @units[first..first + spot_count].sum()
+}
+
+pub fn Ledger.on_frog(self, name: Name) -> Int { @at(:frog(name, :head)) + @at(:frog(name, :tail)) }
+
+// The totals that the class is shown.
+pub data Tally { wool: Int, silk: Int, rod: Int, frogs: Int, pads: Int, ground: Int }
+
+pub fn Ledger.tally(self) -> Tally {
+  claim result.wool + result.silk + result.rod + result.frogs + result.pads + result.ground == 0
+
+  Tally {
+    wool: @at(:cloth(:wool)),
+    silk: @at(:cloth(:silk)),
+    rod: @on_rod(),
+    frogs: @units[first_end..].sum(),
+    pads: @units[first_spot..first_end].sum(),
+    ground: @at(:ground),
+  }
+}
