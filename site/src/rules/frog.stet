@@ -1,0 +1,87 @@
+// A frog's shape, and where its parts are. Its motion is in motion.stet.
+import vectors { vec2 }
+import ./rod { Rod }
+import ./sites { End, Name }
+import ./stage { Perch, Vector }
+
+// Points on the body are measured from between the feet, on a frog that sits facing right.
+pub table end_on_body(end: End) -> Vector {
+  :head => vec2(27.0, -38.0)
+  :tail => vec2(-25.0, -16.0)
+}
+
+pub const half_stance = 30.0
+
+const outline = [
+  vec2(-half_stance, 0.0),
+  vec2(half_stance, 0.0),
+  vec2(48.0, -38.0),
+  vec2(26.0, -62.0),
+  vec2(-42.0, -20.0),
+]
+
+// How far the paper reaches round the middle of each end.
+pub const end_radius = 20.0
+
+// The end that's stuck to the rod, where it is from the rod's center, and for how long.
+pub data Grip { end: End, offset: Vector, seconds: F64 = 0.0 }
+
+pub type Stance = sitting(Perch) | flying | clinging(Grip) | held
+
+pub table Facing | sign: F64 {
+  left           | -1.0
+  right          | 1.0
+}
+
+// `feet` is level with the frog's lowest point. `tilt` is in radians, and positive is nose up.
+pub data Frog {
+  name: Name,
+  facing: Facing,
+  stance: Stance,
+  feet: Vector,
+  velocity: Vector = vec2(0.0, 0.0),
+  tilt: F64 = 0.0,
+  spin: F64 = 0.0,
+}
+
+// A frog that sits on the highest thing at `x`.
+pub fn Frog.new(name: Name, x: F64, facing: Facing) -> Frog {
+  perch = stage.perch_under(vec2(x, 0.0))
+  Frog { name, facing, stance: :sitting(perch), feet: vec2(x, perch.top()) }
+}
+
+pub fn Frog.weight(self) -> F64 { F64(@name.weight) }
+
+// Turns a direction on the body into one on the stage.
+pub fn Frog.turned(self, on_body: Vector) -> Vector {
+  tilted = on_body.rotate(vec2(@tilt.cos(), -@tilt.sin()))
+  vec2(tilted.x * @facing.sign, tilted.y)
+}
+
+// Where on the stage the body's points are measured from.
+pub fn Frog.origin(self) -> Vector {
+  down = vec2(-@tilt.sin(), @tilt.cos())
+  var depth = 0.0
+  for point in outline { depth = max(depth, point.dot(down)) }
+  @feet - vec2(0.0, depth)
+}
+
+pub fn Frog.position(self, end: End) -> Vector { @origin() + @turned(end_on_body(end)) }
+pub fn Frog.center(self) -> Vector { @position(:head).mix(@position(:tail), 0.5) }
+
+pub fn Frog.end_touching(self, rod: Rod) -> End? {
+  end = try End.all.min_by(each_end => rod.gap_to(@position(each_end)))
+  if rod.gap_to(@position(end)) <= end_radius { end } else { none }
+}
+
+// The electric force on each end of a frog, in the same units as its weight.
+pub data Pull { head: Vector = vec2(0.0, 0.0), tail: Vector = vec2(0.0, 0.0) }
+
+pub fn Pull.on(self, end: End) -> Vector {
+  if end == :head { @head } else { @tail }
+}
+
+pub fn Pull.total(self) -> Vector { @head + @tail }
+
+// The upward pull on the whole frog.
+pub fn Pull.lift(self) -> F64 { -(@head.y + @tail.y) }

@@ -1,0 +1,172 @@
+// How a frog moves under the electric pull and its own weight.
+import math { pi, tau }
+import vectors { vec2 }
+import ./frog { Frog, Grip, Pull, end_on_body, half_stance }
+import ./rod { Rod }
+import ./sites { End }
+import ./stage { Perch }
+
+// Time passes in ticks of this many seconds, so that the show is the same on every screen.
+pub const tick = 1.0 / 240.0
+
+// Tissue falls slowly, and the air soon stops it. These shares are of one tick's speed.
+const gravity = 520.0
+const speed_kept = 0.989
+const spin_kept = 0.97
+const top_speed = 1100.0
+const top_spin = 14.0
+const nimbleness = 70.0
+const levelling = 14.0
+const glide = 7.0
+
+const friction = 0.45
+const steepest_rearing = 0.95
+const margin = 50.0
+const ceiling = 80.0
+
+pub fn advance(edit frog: Frog, pull: Pull, rod: Rod) {
+  spec was_sitting = (old frog).stance is :sitting(_)
+  spec is_lifted = pull.lift() > (old frog).weight()
+
+  // A sitting frog takes off when the pull exceeds its weight, and otherwise it doesn't rise.
+  claim if was_sitting and is_lifted { frog.stance is :flying }
+  claim if was_sitting and not is_lifted {
+    identical(frog.feet.y, (old frog).feet.y) and frog.velocity.y == 0.0
+  }
+
+  // Nothing but the pull holds a frog to the rod.
+  claim if frog.stance is :clinging(_) { is_lifted }
+  claim frog.name == (old frog).name
+
+  match frog.stance {
+    :sitting(_) if pull.lift() > frog.weight() => frog.stance = :flying
+    :sitting(perch) => sit(edit frog, pull, perch)
+    :flying => fly(edit frog, pull, rod)
+    :clinging(grip) => cling(edit frog, pull, rod, grip)
+    :held => {}
+  }
+}
+
+fn sit(edit frog: Frog, pull: Pull, perch: Perch) {
+  rear(edit frog, pull)
+  slide(edit frog, pull)
+  below = stage.perch_under(frog.feet)
+  frog.stance = if below.top() > perch.top() { :flying } else { :sitting(below) }
+}
+
+// The frog pivots on one end, so the other has only its own half of the weight to lift.
+fn rear(edit frog: Frog, pull: Pull) {
+  spec half = (old frog).weight() / 2.0
+  claim if (old frog).tilt == 0.0 and frog.tilt != 0.0 {
+    -pull.head.y > half or -pull.tail.y > half
+  }
+
+  end = rising_end(frog, pull) else return
+  side = if end == :head { 1.0 } else { -1.0 }
+  lever = frog.turned(end_on_body(end) + vec2(side * half_stance, 0.0))
+  speed_up_spin(edit frog, lever, pull.on(end) + vec2(0.0, frog.weight() / 2.0))
+
+  // A frog that has landed steeply topples back, and doesn't snap to the limit.
+  steepest = max(steepest_rearing, frog.tilt.abs() - top_spin * tick)
+  wanted = (frog.tilt + frog.spin * tick) * side
+  if not (0.0 < wanted < steepest) { frog.spin = 0.0 }
+  frog.tilt = min(max(wanted, 0.0), steepest) * side
+}
+
+fn rising_end(frog: Frog, pull: Pull) -> End? {
+  if frog.tilt != 0.0 {
+    return if frog.tilt > 0.0 { :head } else { :tail }
+  }
+
+  end: End = if pull.head.y <= pull.tail.y { :head } else { :tail }
+  if -pull.on(end).y > frog.weight() / 2.0 { end } else { none }
+}
+
+fn slide(edit frog: Frog, pull: Pull) {
+  speed = (frog.velocity.x + pull.total().x / frog.weight() * gravity * tick) * speed_kept
+  slowed = (speed.abs() - friction * gravity * tick).clamp(0.0, top_speed)
+  frog.velocity = vec2(slowed.copysign(speed), 0.0)
+  move_sideways(edit frog)
+}
+
+fn fly(edit frog: Frog, pull: Pull, rod: Rod) {
+  frog.spin -= frog.tilt * levelling * tick
+  swing(edit frog, body_toward(frog, :head), (pull.head - pull.tail) / 2.0)
+  drift(edit frog, pull)
+  rise_or_fall(edit frog, pull.lift())
+
+  if pull.lift() > frog.weight() and frog.end_touching(rod) is some(end) {
+    // The end presses in a little, so that rounding can't part it from the rod.
+    position = frog.position(end).mix(rod.nearest_to(frog.position(end)), 0.03)
+    frog.stance = :clinging(Grip { end, offset: position - rod.center })
+    frog.velocity = vec2(0.0, 0.0)
+  }
+}
+
+// Like any tilted sheet of paper, a falling frog skates toward its lower end.
+fn drift(edit frog: Frog, pull: Pull) {
+  skating = -frog.tilt.sin() * frog.facing.sign * max(frog.velocity.y, 0.0) * glide
+  push = pull.total().x / frog.weight() * gravity + skating
+  frog.velocity.x = (frog.velocity.x * speed_kept + push * tick).clamp(-top_speed, top_speed)
+  move_sideways(edit frog)
+}
+
+fn rise_or_fall(edit frog: Frog, lift: F64) {
+  // Nor does a frog in the air start upward, unless the pull exceeds its weight.
+  claim if (old frog).velocity.y >= 0.0 and lift <= (old frog).weight() { frog.velocity.y >= 0.0 }
+
+  below = stage.perch_under(frog.feet)
+  fall = frog.velocity.y * speed_kept + (frog.weight() - lift) / frog.weight() * gravity * tick
+  frog.velocity.y = fall.clamp(if frog.feet.y <= ceiling { 0.0 } else { -top_speed }, top_speed)
+  frog.feet.y += frog.velocity.y * tick
+  if frog.feet.y > below.top() {
+    frog.feet.y = below.top()
+    frog.velocity.y = 0.0
+    frog.stance = :sitting(below)
+  }
+}
+
+fn cling(edit frog: Frog, pull: Pull, rod: Rod, grip: Grip) {
+  free: End = if grip.end == :head { :tail } else { :head }
+  swing(edit frog, body_toward(frog, free), pull.on(free) + vec2(0.0, frog.weight() / 2.0))
+
+  // The floor, a pad or the edge of the stage can scrape the frog off.
+  wanted = frog.feet + (rod.center + grip.offset - frog.position(grip.end))
+  lowest = stage.perch_under(frog.feet).top()
+  frog.feet = vec2(wanted.x.clamp(margin, stage.width - margin), min(wanted.y, lowest))
+
+  holds = pull.lift() > frog.weight() and frog.end_touching(rod) is not none
+  frog.stance = if holds {
+    :clinging(Grip { ..grip, seconds: grip.seconds + tick })
+  } else {
+    :flying
+  }
+}
+
+// Puts the frog in a hand at `point`, where it stays until it's let go.
+pub fn hold(edit frog: Frog, point: stage.Vector) {
+  feet = vec2(
+    point.x.clamp(margin, stage.width - margin),
+    (point.y + half_stance).clamp(ceiling, stage.floor),
+  )
+  frog = Frog { name: frog.name, facing: frog.facing, stance: :held, feet }
+}
+
+fn move_sideways(edit frog: Frog) {
+  wanted = frog.feet.x + frog.velocity.x * tick
+  frog.feet.x = wanted.clamp(margin, stage.width - margin)
+  if frog.feet.x != wanted { frog.velocity.x *= -0.4 }
+}
+
+fn body_toward(frog: Frog, end: End) -> stage.Vector { frog.position(end) - frog.center() }
+
+fn speed_up_spin(edit frog: Frog, lever: stage.Vector, force: stage.Vector) {
+  torque = -lever.normalize_or_zero().cross(force) * frog.facing.sign
+  spin = frog.spin * spin_kept + torque / frog.weight() * nimbleness * tick
+  frog.spin = spin.clamp(-top_spin, top_spin)
+}
+
+fn swing(edit frog: Frog, lever: stage.Vector, force: stage.Vector) {
+  speed_up_spin(edit frog, lever, force)
+  frog.tilt = (frog.tilt + frog.spin * tick + pi).floor_mod(tau) - pi
+}

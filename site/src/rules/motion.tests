@@ -1,0 +1,48 @@
+fn upward(head: F64, tail: F64) -> Pull { Pull { head: vec2(0.0, -head), tail: vec2(0.0, -tail) } }
+
+fn after(take frog: Frog, pull: Pull, seconds: Int = 1, rod: Rod = Rod {}) -> Frog {
+  for _ in 0..seconds * 240 { advance(edit frog, pull, rod) }
+  frog
+}
+
+const pip = Frog(:pip, 300.0, :right)
+
+test "a pull that only equals the weight doesn't lift a frog, and a little more does" {
+  expect after(pip, upward(10.0, 10.0)) == pip
+  expect after(pip, upward(10.5, 10.0)).feet.y < stage.floor
+}
+
+test "a pull that lifts the lightest frog leaves the heaviest on the bank" {
+  expect after(pip, upward(15.0, 15.0)).stance == :flying
+  expect after(Frog(:bruno, 300.0, :right), upward(15.0, 15.0)).stance == :sitting(:bank)
+}
+
+test "the end that's pulled rears up, whichever way the frog faces, and sinks back after" {
+  sitting = Frog(:pip, 300.0, each(:left, :right))
+  (end, pull) = each((End.head, upward(14.0, -5.0)), (End.tail, upward(-5.0, 14.0)))
+  reared = after(sitting, pull)
+  expect reared.stance == :sitting(:bank) and reared.feet == sitting.feet
+  expect reared.position(end).y < sitting.position(end).y - 25.0
+  expect after(reared, Pull {}, seconds: 2).tilt == 0.0
+}
+
+test "a frog that's pushed off a pad falls in the pond" {
+  pushed = after(Frog(:lily, 820.0, :left), Pull { head: vec2(-24.0, 0.0) })
+  expect after(pushed, Pull {}, seconds: 2).stance == :sitting(:pond)
+}
+
+test "a frog clings to the rod and goes where it goes, until the pull fades" {
+  pull = upward(90.0, -20.0)
+  clinging = after(pip, pull, rod: Rod { center: vec2(300.0, 400.0) })
+  expect clinging.stance is :clinging(Grip { end: :head, .. })
+
+  moved = Rod { center: vec2(350.0, 300.0) }
+  carried = after(clinging, pull, rod: moved)
+  expect (carried.position(:head) - clinging.position(:head) - vec2(50.0, -100.0)).length() < 2.0
+  expect after(carried, upward(5.0, 5.0), seconds: 5, rod: moved).stance is :sitting(_)
+}
+
+test "no push takes a frog off the stage" (x: i16, y: i16) {
+  pushed = after(pip, Pull { head: vec2(F64(x), F64(y)) }, seconds: 2)
+  expect 50.0 <= pushed.feet.x <= 1150.0 and 0.0 < pushed.feet.y <= stage.floor
+}
