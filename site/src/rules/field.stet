@@ -1,0 +1,112 @@
+// Coulomb's law, between the charges on the rod, the pads and the frogs.
+import vectors { vec2 }
+import ./frog { Frog, Pull }
+import ./ledger { Ledger }
+import ./rod { Rod }
+import ./sites { End, Pad, Patch, Site, Spot, patch_count, spot_count }
+import ./stage { Vector }
+
+// This turns charge squared over distance squared into the units of a frog's weight.
+const coulomb = 5200.0
+
+// A site's charge is smeared over about this distance, so no force is ever infinite.
+const smear = 24.0
+
+// The potential that a unit gives its own site. The higher it is, the more charge hates a crowd.
+const crowding = 1.0 / 20.0
+
+// A site, and where it is just now.
+pub data Place { site: Site, position: Vector }
+
+pub fn on_rod(rod: Rod, patch: Patch) -> Place {
+  Place { site: :rod(patch), position: rod.patch_position(patch) }
+}
+
+pub fn on_foil(pad: Pad, spot: Spot) -> Place {
+  Place { site: :foil(pad, spot), position: stage.spot_position(pad, spot) }
+}
+
+pub fn on_frog(frog: Frog, end: End) -> Place {
+  Place { site: :frog(frog.name, end), position: frog.position(end) }
+}
+
+// Every place whose charge pulls on the others. The cloths hang too far back to count.
+pub fn all_places(rod: Rod, frogs: [Frog]) -> List<Place> {
+  var places = List<Place>()
+  for patch in 0..patch_count { places.push(on_rod(rod, patch)) }
+  for pad in Pad.all {
+    for spot in 0..spot_count { places.push(on_foil(pad, spot)) }
+  }
+
+  for frog in frogs {
+    for end in End.all { places.push(on_frog(frog, end)) }
+  }
+
+  places
+}
+
+fn closeness(a: Vector, b: Vector) -> F64 {
+  1.0 / ((a - b).length_squared() + smear * smear).sqrt()
+}
+
+fn is_same_frog(a: Site, b: Site) -> Bool {
+  a is :frog(one, _) and b is :frog(other, _) and one == other
+}
+
+// The force on one positive unit at a place. A frog can't pull on itself.
+pub fn strength_at(target: Place, places: [Place], ledger: Ledger) -> Vector {
+  var sum = vec2(0.0, 0.0)
+  for place in places {
+    units = ledger.at(place.site)
+    if units == 0 or is_same_frog(place.site, target.site) { continue }
+    near = closeness(target.position, place.position)
+    sum += (target.position - place.position) * (F64(units) * near * near * near)
+  }
+
+  sum * coulomb
+}
+
+pub fn pull_on(frog: Frog, places: [Place], ledger: Ledger) -> Pull {
+  (head, tail) = (on_frog(frog, :head), on_frog(frog, :tail))
+  Pull {
+    head: strength_at(head, places, ledger) * F64(ledger.at(head.site)),
+    tail: strength_at(tail, places, ledger) * F64(ledger.at(tail.site)),
+  }
+}
+
+// The potential at `target`, as an electron feels it that's about to cross to or from `partner`.
+// The pond is so large that a frog's own charge makes no difference to it.
+fn potential(target: Place, partner: Site, places: [Place], ledger: Ledger) -> F64 {
+  var sum = 0.0
+  for place in places {
+    units = ledger.at(place.site)
+    if units == 0 or (target.site is :ground and is_same_frog(place.site, partner)) { continue }
+    share = if place.site == target.site {
+      crowding
+    } else {
+      closeness(target.position, place.position)
+    }
+
+    sum += F64(units) * share
+  }
+
+  sum
+}
+
+pub type Flow = forward | backward | still
+
+// Which way an electron would cross from `a` to `b`. It goes only if that lowers the energy of the
+// whole stage, and a whole unit can overshoot, so a small voltage moves nothing.
+pub fn flow_between(a: Place, b: Place, places: [Place], ledger: Ledger) -> Flow {
+  voltage = potential(b, a.site, places, ledger) - potential(a, b.site, places, ledger)
+  is_grounded = a.site is :ground or b.site is :ground
+  overshoot = if is_grounded {
+    crowding / 2.0
+  } else {
+    crowding - closeness(a.position, b.position)
+  }
+
+  // The margin keeps rounding from passing an electron to and fro in a tie.
+  if voltage.abs() <= overshoot + 1e-9 { return :still }
+  if voltage > 0.0 { :forward } else { :backward }
+}

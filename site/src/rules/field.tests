@@ -1,0 +1,32 @@
+import ./ledger { Hop }
+
+// The pull on a frog whose head has `on_head` units, straight below a patch that has `on_patch`.
+fn pull_from(on_patch: Int, on_head: Int, distance: F64) -> Pull {
+  frog = Frog(:pip, 300.0, :right)
+  rod = Rod { center: frog.position(:head) + vec2(126.0, -distance) }
+  var ledger = Ledger()
+  for (site, units) in [(Site.rod(0), on_patch), (Site.frog(:pip, :head), on_head)] {
+    for _ in 0..units { ledger.pass(Hop { from: site, to: :ground }) }
+    for _ in units..0 { ledger.pass(Hop { from: :ground, to: site }) }
+  }
+
+  pull_on(frog, all_places(rod, [frog]), ledger)
+}
+
+test "opposite charges attract, and like charges repel just as hard" {
+  // By hand, that's 5200 × 6 × 2 × 70 / 74³.
+  expect pull_from(-6, 2, 70.0).lift().is_near(10.78, 0.01)
+  expect pull_from(-6, -2, 70.0).lift().is_near(-10.78, 0.01)
+  expect pull_from(-6, 0, 70.0).lift() == 0.0
+}
+
+test "twice as far away, the pull is a quarter" {
+  expect (pull_from(-6, 2, 250.0).lift() / pull_from(-6, 2, 500.0).lift()).is_near(4.0, 0.05)
+}
+
+test "a frog's ends don't pull on each other" {
+  frog = Frog(:pip, 300.0, :right)
+  var ledger = Ledger()
+  ledger.pass(Hop { from: :frog(:pip, :head), to: :frog(:pip, :tail) })
+  expect pull_on(frog, all_places(Rod {}, [frog]), ledger) == Pull {}
+}
