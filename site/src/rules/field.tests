@@ -1,3 +1,4 @@
+import ./helpers { give }
 import ./ledger { Hop }
 
 // The pull on a frog whose head has `on_head` units, straight below a patch that has `on_patch`.
@@ -5,11 +6,8 @@ fn pull_from(on_patch: Int, on_head: Int, distance: F64) -> Pull {
   frog = Frog(:pip, 300.0, :right)
   rod = Rod { center: frog.position(:head) + vec2(126.0, -distance) }
   var ledger = Ledger()
-  for (site, units) in [(Site.rod(0), on_patch), (Site.frog(:pip, :head), on_head)] {
-    for _ in 0..units { ledger.pass(Hop { from: site, to: :ground }) }
-    for _ in units..0 { ledger.pass(Hop { from: :ground, to: site }) }
-  }
-
+  give(edit ledger, :rod(0), on_patch)
+  give(edit ledger, :frog(:pip, :head), on_head)
   pull_on(frog, all_places(rod, [frog]), ledger)
 }
 

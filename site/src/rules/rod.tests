@@ -1,6 +1,4 @@
-fn patches(ledger: Ledger) -> List<Int> {
-  List.filled_by(patch_count, patch => ledger.at(:rod(patch)))
-}
+import ./helpers { patches }
 
 // Returns how many strokes the move took.
 fn Rod.go_to(edit self, x: F64, y: F64) -> Int {

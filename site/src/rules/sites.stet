@@ -20,3 +20,5 @@ pub table Name | label: Str | weight: Int {
 }
 
 pub type Site = ground | cloth(Cloth) | rod(Patch) | foil(Pad, Spot) | frog(Name, End)
+
+pub fn Site.conducts(self) -> Bool { self is :ground | :foil(_, _) | :frog(_, _) }

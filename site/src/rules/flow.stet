@@ -1,0 +1,162 @@
+// How charge flows: freely through foil, paper and water, and off the rod only where it's touched.
+import vectors { vec2 }
+import ./field { Place }
+import ./frog { Frog, end_radius }
+import ./ledger { Hop, Ledger }
+import ./rod { Rod, patch_width }
+import ./sites { End, Pad, Patch, Site, patch_count, spot_count }
+import ./stage { Perch }
+
+// The rod is slow to give up charge, so a frog hangs from it this long before any crosses.
+const cling_seconds = 0.7
+
+// Charge nearly always settles in far fewer rounds. If it hasn't, it goes on in the next tick.
+const most_rounds = 40
+
+// Two places that conduct, and are joined.
+data Link { a: Place, b: Place }
+
+// The part of a perch that takes charge from whatever is on it at `x`. The dry bank takes none.
+fn conductor_under(perch: Perch, x: F64) -> Place? {
+  match perch {
+    :bank => none
+    :pond => Place { site: :ground, position: vec2(x, stage.floor + end_radius) }
+    :pad(pad) => field.on_foil(pad, stage.nearest_spot(pad, x))
+  }
+}
+
+fn foil_links() -> List<Link> {
+  var links = List<Link>()
+  for pad in Pad.all {
+    for right in 0..spot_count {
+      for left in 0..right {
+        links.push(Link { a: field.on_foil(pad, left), b: field.on_foil(pad, right) })
+      }
+    }
+  }
+
+  links
+}
+
+const across_foil = foil_links()
+
+fn links_through(frog: Frog) -> List<Link> {
+  (head, tail) = (field.on_frog(frog, :head), field.on_frog(frog, :tail))
+  var links: List<Link> = [Link { a: head, b: tail }]
+  if frog.stance is :sitting(perch) and conductor_under(perch, frog.feet.x) is some(under) {
+    links.extend([Link { a: head, b: under }, Link { a: tail, b: under }])
+  }
+
+  links
+}
+
+fn link_between(one: Frog, other: Frog) -> Link? {
+  // The water joins two frogs in the pond already.
+  if one.stance is :sitting(:pond) and other.stance is :sitting(:pond) { return none }
+  for end in End.all {
+    for other_end in End.all {
+      link = Link { a: field.on_frog(one, end), b: field.on_frog(other, other_end) }
+      if (link.a.position - link.b.position).length() <= 2.0 * end_radius { return link }
+    }
+  }
+
+  none
+}
+
+fn all_links(frogs: [Frog]) -> List<Link> {
+  var links = across_foil + frogs.flat_map(links_through)
+  for index, frog in frogs {
+    links.append(frogs[..index].filter_map(other => link_between(frog, other)))
+  }
+
+  links
+}
+
+// The conductor that a patch is touching, if there is one.
+pub fn touching(rod: Rod, patch: Patch, frogs: [Frog]) -> Place? {
+  x = rod.patch_position(patch).x
+  if rod.rests_on(patch) is some(perch) and perch != :bank { return conductor_under(perch, x) }
+  for frog in frogs {
+    if frog.stance is :clinging(grip) and grip.seconds < cling_seconds { continue }
+    end = frog.end_touching(rod) else continue
+    place = field.on_frog(frog, end)
+    if (place.position.x - x).abs() <= patch_width / 2.0 + end_radius { return place }
+  }
+
+  none
+}
+
+fn downhill(link: Link, places: [Place], ledger: Ledger) -> Hop? {
+  match field.flow_between(link.a, link.b, places, ledger) {
+    :forward => Hop { from: link.a.site, to: link.b.site }
+    :backward => Hop { from: link.b.site, to: link.a.site }
+    :still => none
+  }
+}
+
+// Lets one electron cross each link that it would run down.
+fn conduct(edit ledger: Ledger, links: [Link], places: [Place]) -> List<Hop> {
+  claim every patch: Patch { ledger.at(:rod(patch)) == (old ledger).at(:rod(patch)) }
+
+  var hops = List<Hop>()
+  for link in links {
+    if not (link.a.site.conducts() and link.b.site.conducts()) { continue }
+    hop = downhill(link, places, ledger) else continue
+    ledger.pass(hop)
+    hops.push(hop)
+  }
+
+  hops
+}
+
+// Lets each patch that's touched give up one unit. A patch never picks charge up this way.
+fn discharge(edit ledger: Ledger, rod: Rod, frogs: [Frog], places: [Place]) -> List<Hop> {
+  claim every patch: Patch {
+    stays_put(old ledger, ledger, patch, touching(rod, patch, frogs) is not none)
+  }
+
+  var hops = List<Hop>()
+  for patch in 0..patch_count {
+    charge = ledger.at(:rod(patch))
+    if charge == 0 { continue }
+    other = touching(rod, patch, frogs) else continue
+    hop = if charge < 0 {
+      Hop { from: :rod(patch), to: other.site }
+    } else {
+      Hop { from: other.site, to: :rod(patch) }
+    }
+
+    link = Link { a: field.on_rod(rod, patch), b: other }
+    if other.site is :ground or downhill(link, places, ledger) == hop {
+      ledger.pass(hop)
+      hops.push(hop)
+    }
+  }
+
+  hops
+}
+
+// A patch that isn't touched keeps its charge, and one that is can only lose some.
+pub spec fn stays_put(before: Ledger, after: Ledger, patch: Patch, is_touched: Bool) -> Bool {
+  (was, now) = (before.at(:rod(patch)), after.at(:rod(patch)))
+  now == was or (is_touched and (0 <= now < was or was < now <= 0))
+}
+
+// Moves electrons until none would move, and returns their hops.
+pub fn settle(edit ledger: Ledger, rod: Rod, frogs: [Frog]) -> List<Hop> {
+  claim every patch: Patch {
+    stays_put(old ledger, ledger, patch, touching(rod, patch, frogs) is not none)
+  }
+
+  places = field.all_places(rod, frogs)
+  links = all_links(frogs)
+  var hops = List<Hop>()
+  for _ in 0..most_rounds {
+    from_rod = discharge(edit ledger, rod, frogs, places)
+    round = from_rod + conduct(edit ledger, links, places)
+    if round.is_empty() { break }
+    hops.append(round)
+  }
+
+  hops
+}
