@@ -7,13 +7,13 @@ import ./sites { End, Pad, Patch, Site, Spot, patch_count, spot_count }
 import ./stage { Vector }
 
 // This turns charge squared over distance squared into the units of a frog's weight.
-const coulomb = 5200.0
+const coulomb = 20000.0
 
 // A site's charge is smeared over about this distance, so no force is ever infinite.
-const smear = 24.0
+const smear = 36.0
 
 // The potential that a unit gives its own site. The higher it is, the more charge hates a crowd.
-const crowding = 1.0 / 20.0
+const crowding = 1.0 / 32.0
 
 // A site, and where it is just now.
 pub data Place { site: Site, position: Vector }

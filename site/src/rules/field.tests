@@ -12,14 +12,14 @@ fn pull_from(on_patch: Int, on_head: Int, distance: F64) -> Pull {
 }
 
 test "opposite charges attract, and like charges repel just as hard" {
-  // By hand, that's 5200 × 6 × 2 × 70 / 74³.
-  expect pull_from(-6, 2, 70.0).lift().is_near(10.78, 0.01)
-  expect pull_from(-6, -2, 70.0).lift().is_near(-10.78, 0.01)
-  expect pull_from(-6, 0, 70.0).lift() == 0.0
+  // By hand, that's 20,000 × 6 × 2 × 48 / 60³.
+  expect pull_from(-6, 2, 48.0).lift().is_near(53.33, 0.01)
+  expect pull_from(-6, -2, 48.0).lift().is_near(-53.33, 0.01)
+  expect pull_from(-6, 0, 48.0).lift() == 0.0
 }
 
-test "twice as far away, the pull is a quarter" {
-  expect (pull_from(-6, 2, 250.0).lift() / pull_from(-6, 2, 500.0).lift()).is_near(4.0, 0.05)
+test "well beyond the smear, twice the distance gives a quarter of the pull" {
+  expect (pull_from(-6, 2, 400.0).lift() / pull_from(-6, 2, 800.0).lift()).is_near(4.0, 0.05)
 }
 
 test "a frog's ends don't pull on each other" {

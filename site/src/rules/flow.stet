@@ -10,6 +10,9 @@ import ./stage { Perch }
 // The rod is slow to give up charge, so a frog hangs from it this long before any crosses.
 const cling_seconds = 0.7
 
+// A patch holds its last few units too tightly for paper or foil to take. Only water gets them off.
+const tightly_held = 2
+
 // Charge nearly always settles in far fewer rounds. If it hasn't, it goes on in the next tick.
 const most_rounds = 40
 
@@ -127,7 +130,8 @@ fn discharge(edit ledger: Ledger, rod: Rod, frogs: [Frog], places: [Place]) -> L
     }
 
     link = Link { a: field.on_rod(rod, patch), b: other }
-    if other.site is :ground or downhill(link, places, ledger) == hop {
+    is_loose = charge.abs() > tightly_held
+    if other.site is :ground or (is_loose and downhill(link, places, ledger) == hop) {
       ledger.pass(hop)
       hops.push(hop)
     }

@@ -14,10 +14,11 @@ const gravity = 520.0
 const speed_kept = 0.989
 const spin_kept = 0.97
 const top_speed = 1100.0
+const top_falling_speed = 420.0
 const top_spin = 14.0
 const nimbleness = 70.0
 const levelling = 14.0
-const glide = 7.0
+const glide = 5.0
 
 const friction = 0.45
 const steepest_rearing = 0.95
@@ -34,15 +35,20 @@ pub fn advance(edit frog: Frog, pull: Pull, rod: Rod) {
     identical(frog.feet.y, (old frog).feet.y) and frog.velocity.y == 0.0
   }
 
-  // Nothing but the pull holds a frog to the rod.
+  // Nothing but the pull holds a frog to the rod, so without it the rod can't carry one anywhere.
   claim if frog.stance is :clinging(_) { is_lifted }
+  claim if (old frog).stance is :clinging(_) and not is_lifted {
+    identical(frog.feet, (old frog).feet)
+  }
+
   claim frog.name == (old frog).name
 
   match frog.stance {
     :sitting(_) if pull.lift() > frog.weight() => frog.stance = :flying
     :sitting(perch) => sit(edit frog, pull, perch)
     :flying => fly(edit frog, pull, rod)
-    :clinging(grip) => cling(edit frog, pull, rod, grip)
+    :clinging(grip) if pull.lift() > frog.weight() => cling(edit frog, pull, rod, grip)
+    :clinging(_) => frog.stance = :flying
     :held => {}
   }
 }
@@ -117,7 +123,8 @@ fn rise_or_fall(edit frog: Frog, lift: F64) {
 
   below = stage.perch_under(frog.feet)
   fall = frog.velocity.y * speed_kept + (frog.weight() - lift) / frog.weight() * gravity * tick
-  frog.velocity.y = fall.clamp(if frog.feet.y <= ceiling { 0.0 } else { -top_speed }, top_speed)
+  frog.velocity.y =
+    fall.clamp(if frog.feet.y <= ceiling { 0.0 } else { -top_speed }, top_falling_speed)
   frog.feet.y += frog.velocity.y * tick
   if frog.feet.y > below.top() {
     frog.feet.y = below.top()
@@ -133,10 +140,9 @@ fn cling(edit frog: Frog, pull: Pull, rod: Rod, grip: Grip) {
   // The floor, a pad or the edge of the stage can scrape the frog off.
   wanted = frog.feet + (rod.center + grip.offset - frog.position(grip.end))
   lowest = stage.perch_under(frog.feet).top()
-  frog.feet = vec2(wanted.x.clamp(margin, stage.width - margin), min(wanted.y, lowest))
+  frog.feet = vec2(on_stage(wanted.x), min(wanted.y, lowest))
 
-  holds = pull.lift() > frog.weight() and frog.end_touching(rod) is not none
-  frog.stance = if holds {
+  frog.stance = if frog.end_touching(rod) is not none {
     :clinging(Grip { ..grip, seconds: grip.seconds + tick })
   } else {
     :flying
@@ -145,16 +151,17 @@ fn cling(edit frog: Frog, pull: Pull, rod: Rod, grip: Grip) {
 
 // Puts the frog in a hand at `point`, where it stays until it's let go.
 pub fn hold(edit frog: Frog, point: stage.Vector) {
-  feet = vec2(
-    point.x.clamp(margin, stage.width - margin),
-    (point.y + half_stance).clamp(ceiling, stage.floor),
-  )
+  feet = vec2(on_stage(point.x), (point.y + half_stance).clamp(ceiling, stage.floor))
   frog = Frog { name: frog.name, facing: frog.facing, stance: :held, feet }
 }
 
+pub fn nudge(edit frog: Frog, distance: F64) { frog.feet.x = on_stage(frog.feet.x + distance) }
+
+fn on_stage(x: F64) -> F64 { x.clamp(margin, stage.width - margin) }
+
 fn move_sideways(edit frog: Frog) {
   wanted = frog.feet.x + frog.velocity.x * tick
-  frog.feet.x = wanted.clamp(margin, stage.width - margin)
+  frog.feet.x = on_stage(wanted)
   if frog.feet.x != wanted { frog.velocity.x *= -0.4 }
 }
 

@@ -42,6 +42,13 @@ test "a frog clings to the rod and goes where it goes, until the pull fades" {
   expect after(carried, upward(5.0, 5.0), seconds: 5, rod: moved).stance is :sitting(_)
 }
 
+test "a frog that has lost its pull isn't carried up with the rod" {
+  var frog = after(pip, upward(90.0, -20.0), rod: Rod { center: vec2(300.0, 400.0) })
+  feet = frog.feet
+  advance(edit frog, Pull {}, Rod { center: vec2(300.0, 390.0) })
+  expect frog.stance == :flying and frog.feet == feet
+}
+
 test "no push takes a frog off the stage" (x: i16, y: i16) {
   pushed = after(pip, Pull { head: vec2(F64(x), F64(y)) }, seconds: 2)
   expect 50.0 <= pushed.feet.x <= 1150.0 and 0.0 < pushed.feet.y <= stage.floor

@@ -9,7 +9,7 @@ pub const radius = 15.0
 pub const half_length = patch_width * F64(patch_count) / 2.0
 
 // The most units that rubbing can leave on one patch.
-pub const patch_capacity = 6
+pub const patch_capacity = 9
 
 // How far the rod has to slide over a cloth for each electron that a patch trades with it.
 const stroke_length = 60.0

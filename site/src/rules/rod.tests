@@ -9,9 +9,9 @@ fn Rod.go_to(edit self, x: F64, y: F64) -> Int {
 
 test "wool makes only the patches that it covers negative, and no more than full" {
   var ledger = Ledger()
-  for _ in 0..9 { _ = Rod { center: vec2(400.0, 130.0) }.rub(edit ledger) }
-  expect patches(ledger) == [-6, -6, -6, 0, 0, 0, 0, 0]
-  expect ledger.tally().wool == 18
+  for _ in 0..12 { _ = Rod { center: vec2(400.0, 130.0) }.rub(edit ledger) }
+  expect patches(ledger) == [-9, -9, -9, 0, 0, 0, 0, 0]
+  expect ledger.tally().wool == 27
 }
 
 test "silk makes the other end positive, beside what the wool left" {

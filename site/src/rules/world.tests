@@ -1,0 +1,84 @@
+import vectors { vec2 }
+import ./helpers { patches, with_each_patch_at }
+
+fn World.run(edit self, seconds: Int) {
+  for _ in 0..seconds * 240 { _ = @step() }
+}
+
+fn with_rod_at(x: F64, y: F64, units: Int) -> World {
+  World { ledger: with_each_patch_at(units), rod: Rod { center: vec2(x, y) }, hand: vec2(x, y) }
+}
+
+test "an uncharged rod moves nobody" {
+  var world = with_rod_at(300.0, 530.0, 0)
+  world.run(2)
+  expect world.frogs == World {}.frogs
+}
+
+test "a full rod of either sign lifts a frog, shares its charge and throws it off" {
+  sign = each(-1, 1)
+  var world = with_rod_at(300.0, 340.0, 9 * sign)
+  var has_clung = false
+  for _ in 0..240 * 6 {
+    _ = world.step()
+    if world.frogs[1].stance is :clinging(_) { has_clung = true } else if has_clung { break }
+  }
+
+  expect has_clung and world.frogs[1].stance == :flying
+  expect world.ledger.on_frog(:pip) * sign > 5 and world.pulls()[1].lift() < -100.0
+  expect patches(world.ledger).count(units => units == 9 * sign) >= 5
+}
+
+test "a weak rod has no charge to spare, so a frog goes on clinging" {
+  var world = with_rod_at(300.0, 482.0, -2)
+  world.run(5)
+  expect world.frogs[1].stance is :clinging(_) and world.ledger.on_frog(:pip) == 0
+}
+
+test "a full rod that's still up among the cloths lifts nobody" {
+  var world = with_rod_at(each(300.0, 800.0, 900.0), 170.0, 9)
+  world.run(2)
+  expect world.frogs.all(frog => frog.stance is :sitting(_))
+}
+
+test "a frog that's dropped on another ends up beside it" {
+  var world = World {}
+  world.carry(:lily, vec2(290.0, 500.0))
+  world.let_go()
+  world.run(3)
+  expect (world.frogs[3].feet.x - world.frogs[1].feet.x).abs() >= elbow_room
+}
+
+type Move = wave(x: u8, y: u8) | drop(name: Name, x: u8, y: u8)
+type Moves = List<Move> where it.size <= 6
+
+// The products wrap, so that the small numbers that are drawn most often reach the whole stage.
+fn point_for(x: u8, y: u8) -> Vector {
+  vec2(F64(x *% 53) * 5.0 - 40.0, stage.height - F64(y *% 29) * 2.8)
+}
+
+test "in any show, frogs stay on the stage and rise only when pulled harder than their weight" (
+  moves: Moves,
+) {
+  set_time_limit(120s)
+  var world = World { ledger: with_each_patch_at(-9) }
+  for move in moves {
+    match move {
+      :wave(x, y) => world.hand = point_for(x, y)
+      :drop(name, x, y) => world.carry(name, point_for(x, y))
+    }
+
+    world.let_go()
+    for _ in 0..200 {
+      before = copy world.frogs
+      pulls = world.step().pulls
+      for index, frog in world.frogs {
+        expect 0.0 < frog.feet.x < stage.width and 0.0 < frog.feet.y <= stage.floor
+        was_coasting = before[index].velocity.y < 0.0
+        if frog.feet.y < before[index].feet.y and not was_coasting {
+          expect pulls[index].lift() > frog.weight()
+        }
+      }
+    }
+  }
+}
