@@ -1,0 +1,15 @@
+.theater {
+  position: relative;
+  aspect-ratio: 1200 / 680;
+  border-radius: 14px;
+  background: #1d2b55;
+  box-shadow: 0 0 0 1px rgb(255 255 255 / 0.1), 0 16px 40px rgb(0 0 0 / 0.4);
+}
+
+canvas {
+  position: absolute;
+  inset: 0;
+  width: 100%;
+  height: 100%;
+  border-radius: inherit;
+}
