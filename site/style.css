@@ -4,6 +4,12 @@
 
 :root {
   --font-heading: ui-rounded, Georgia, serif;
+  --night: #0c1226;
+  --panel: #172040;
+  --raised: #25315c;
+  --quiet: #aeb9dc;
+  --plus: #ff9185;
+  --minus: #78c4ff;
 }
 
 body { background: #0c1226 }

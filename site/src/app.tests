@@ -1,5 +1,7 @@
-import test_tabs
-import ./helpers { color, is_covered, open_show }
+import test_tabs { wait }
+import ./helpers {
+  canvas, color, drag_through, is_covered, open_show, point, rub_fully, stage_scale, totals,
+}
 
 with test_tabs
 
@@ -11,4 +13,62 @@ test "the show opens with the rod between the cloths, three frogs on the bank an
 
   (pip, lily) = (color(tab, 290.0, 565.0), color(tab, 900.0, 485.0))
   expect pip.g > pip.r and lily.r > lily.g
+}
+
+test "wool makes the rod negative, by nine units for each of its eight patches" {
+  tab = open_show()
+  expect totals(tab) == "0 0 0 0 0 0 0"
+  rub_fully(tab, 300.0)
+  expect totals(tab) == "+72 0 −72 0 0 0 0"
+}
+
+test "silk makes just the two patches that are rubbed positive" {
+  tab = open_show()
+  strokes = List.filled_by(8, stroke => (760.0, if stroke % 2 == 0 { 60.0 } else { 190.0 }))
+  drag_through(tab, [(600.0, 130.0)] + strokes)
+  expect totals(tab) == "0 −18 +18 0 0 0 0"
+}
+
+test "the rod is held where it's grabbed, and stays where it's left" {
+  tab = open_show()
+  drag_through(tab, [(480.0, 130.0), (480.0, 300.0)])
+  point(tab, 200.0, 400.0)
+  wait(500ms)
+  expect is_covered(tab, 730.0, 300.0) and not is_covered(tab, 760.0, 300.0)
+}
+
+test "a frog can be carried to a pad" {
+  tab = open_show()
+  drag_through(tab, [(290.0, 565.0), (1090.0, 400.0)])
+  wait(2s)
+  expect is_covered(tab, 1090.0, 455.0) and not is_covered(tab, 290.0, 565.0)
+}
+
+test "a second finger is ignored, and a touch that's interrupted drops the frog" {
+  tab = open_show()
+  scale = stage_scale(tab)
+  tab.finger_down(canvas, 290.0 * scale, 565.0 * scale)
+  tab.finger_move(canvas, 680.0 * scale, 400.0 * scale)
+  tab.finger_down(canvas, 200.0 * scale, 300.0 * scale, finger: 2)
+  tab.finger_up(finger: 2)
+  wait(1s)
+  expect is_covered(tab, 680.0, 400.0) and not is_covered(tab, 200.0, 300.0)
+  tab.cancel_touch()
+  wait(2s)
+  expect is_covered(tab, 680.0, 565.0) and not is_covered(tab, 680.0, 400.0)
+}
+
+test "an arrow key moves the rod until it's let go, or the stage loses the focus" {
+  tab = open_show()
+  tab.focus(canvas)
+  tab.key_down("down")
+  wait(1s)
+  tab.key_up("down")
+  wait(1s)
+  expect is_covered(tab, 600.0, 320.0)
+
+  tab.key_down("down")
+  tab.fire_event(canvas, "blur")
+  wait(1s)
+  expect is_covered(tab, 600.0, 320.0)
 }

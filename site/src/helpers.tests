@@ -20,3 +20,29 @@ pub fn color(tab: BrowserTab, x: F64, y: F64) -> TestColor {
 
 // Whether something solid that moves, such as a frog or the rod, is drawn at a point.
 pub fn is_covered(tab: BrowserTab, x: F64, y: F64) -> Bool { color(tab, x, y).a == 255 }
+
+pub fn point(tab: BrowserTab, x: F64, y: F64) {
+  scale = stage_scale(tab)
+  tab.point_at(canvas, x * scale, y * scale)
+}
+
+// Presses at the first point, rests at each of the others, and lets go.
+pub fn drag_through(tab: BrowserTab, points: [(F64, F64)]) {
+  for index, (x, y) in points {
+    point(tab, x, y)
+    if index == 0 { tab.pointer_down() } else { wait(500ms) }
+  }
+
+  tab.pointer_up()
+}
+
+// Fills every patch of a rod that's still where it started, on the cloth at `x`.
+pub fn rub_fully(tab: BrowserTab, x: F64) {
+  strokes =
+    List.filled_by(10, stroke => (x + (if stroke % 2 == 0 { -156.0 } else { 156.0 }), 130.0))
+  drag_through(tab, [(600.0, 130.0)] + strokes)
+}
+
+// The charge on the wool, the silk, the rod, the frogs, the pads and the ground, and then its
+// total.
+pub fn totals(tab: BrowserTab) -> Text { tab.texts(css(".totals dd")).join(" ") }

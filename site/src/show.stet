@@ -1,16 +1,78 @@
 // The state of the show, and everything that a person can do to it.
+import vectors { vec2 }
 import ./rules/motion { tick }
+import ./rules/sites { Name }
+import ./rules/stage { Vector }
 import ./rules/world { World }
+
+const key_speed = 380.0
+
+// A press this near the rod takes hold of it there. One further off calls the rod over.
+const rod_reach = 70.0
 
 pub var world = World {}
 
 // Time that has passed, but is too short for a tick.
 var spare_seconds = 0.0
 
+// What one pointer is holding. Any other is ignored until that one lets go.
+type Held = rod(offset: Vector) | frog(Name)
+data Grasp { pointer: Int, held: Held }
+var grasp: Grasp? = none
+
+pub table Arrow | key_name: Str | across: F64 | down: F64 {
+  left          | "ArrowLeft"   | -1.0        | 0.0
+  right         | "ArrowRight"  | 1.0         | 0.0
+  upward        | "ArrowUp"     | 0.0         | -0.5
+  downward      | "ArrowDown"   | 0.0         | 0.5
+}
+
+var arrows = Set<Arrow>()
+
 pub fn advance(seconds: F64) {
   @spare_seconds += seconds
   while @spare_seconds >= tick {
     @spare_seconds -= tick
+    steer()
     _ = @world.step()
   }
+}
+
+fn steer() {
+  if @arrows.is_empty() { return }
+  var heading = vec2(0.0, 0.0)
+  for arrow in @arrows { heading += vec2(arrow.across, arrow.down) }
+  @world.hand = @world.rod.hand_for(heading * key_speed)
+}
+
+pub fn press_arrow(arrow: Arrow) { @arrows.add(arrow) }
+pub fn release_arrow(arrow: Arrow) { @arrows.swap_remove(arrow) }
+pub fn release_arrows() { @arrows = Set<Arrow>() }
+
+pub fn grab(pointer: Int, point: Vector) {
+  if @grasp is some(other) and other.pointer != pointer { return }
+  @world.let_go()
+  @grasp = Grasp { pointer, held: within_reach(point) }
+  drag(pointer, point)
+}
+
+fn within_reach(point: Vector) -> Held {
+  gap = @world.rod.gap_to(point)
+  if gap > 0.0 and @world.frog_at(point) is some(name) { return :frog(name) }
+  :rod(if gap <= rod_reach { @world.rod.center - point } else { vec2(0.0, 0.0) })
+}
+
+pub fn drag(pointer: Int, point: Vector) {
+  current = @grasp else return
+  if current.pointer != pointer { return }
+  match current.held {
+    :rod(offset) => @world.hand = point + offset
+    :frog(name) => @world.carry(name, point)
+  }
+}
+
+pub fn let_go(pointer: Int) {
+  if @grasp?.pointer != pointer { return }
+  @grasp = none
+  @world.let_go()
 }

@@ -13,3 +13,6 @@ canvas {
   height: 100%;
   border-radius: inherit;
 }
+
+#stage { cursor: grab; touch-action: none }
+#stage:active { cursor: grabbing }

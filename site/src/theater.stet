@@ -1,10 +1,11 @@
 // The stage's two canvases: the scenery, which is painted once, and the picture in front of it.
 import browser
+import vectors { vec2 }
 import ./paint/pen
 import ./paint/picture
 import ./paint/scenery
 import ./rules/stage
-import ./show
+import ./show { Arrow }
 
 // A hidden tab gets no frames, so a longer gap than this counts as this.
 const longest_frame_ms = 100.0
@@ -37,9 +38,37 @@ fn animate(canvas: HTMLCanvasElement) {
   }
 }
 
+fn point_of(event: PointerEvent) -> stage.Vector {
+  vec2(event.x, event.y) * (stage.width / event.width)
+}
+
+fn arrow_of(event: KeyEvent) -> Arrow? {
+  Arrow.all.first_where(arrow => arrow.key_name == event.key)
+}
+
+fn press_key(event: KeyEvent) {
+  if event.alt or event.ctrl or event.meta { return }
+  arrow = arrow_of(event) else return
+  event.prevent_default()
+  show.press_arrow(arrow)
+}
+
 pub view Theater() {
   <div class="theater">
     <canvas aria-hidden="true" on.mount={await keep_scenery_sharp(element)}></canvas>
-    <canvas id="stage" role="img" aria-label="The stage" on.mount={await animate(element)}></canvas>
+    <canvas
+      id="stage"
+      role="application"
+      tabindex="0"
+      aria-label="The stage. Drag the rod, or move it with the arrow keys."
+      on.mount={await animate(element)}
+      on.pointerdown={if event.button == 0 { show.grab(event.id, point_of(event)) }}
+      on.pointermove={show.drag(event.id, point_of(event))}
+      on.pointerup={show.let_go(event.id)}
+      on.pointercancel={show.let_go(event.id)}
+      on.keydown={press_key(event)}
+      on.keyup={if arrow_of(event) is some(arrow) { show.release_arrow(arrow) }}
+      on.blur={show.release_arrows()}
+    ></canvas>
   </div>
 }

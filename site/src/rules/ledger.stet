@@ -55,8 +55,11 @@ pub fn Ledger.on_frog(self, name: Name) -> Int { @at(:frog(name, :head)) + @at(:
 // The totals that the class is shown.
 pub data Tally { wool: Int, silk: Int, rod: Int, frogs: Int, pads: Int, ground: Int }
 
+pub fn Tally.total(self) -> Int { @wool + @silk + @rod + @frogs + @pads + @ground }
+
 pub fn Ledger.tally(self) -> Tally {
   claim result.wool + result.silk + result.rod + result.frogs + result.pads + result.ground == 0
+  claim result.total() == 0
 
   Tally {
     wool: @at(:cloth(:wool)),

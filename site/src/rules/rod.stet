@@ -39,12 +39,15 @@ pub fn Rod.rests_on(self, patch: Patch) -> Perch? {
 }
 
 // The nearest place to `point` where the rod's center leaves all of its patches on the stage.
-pub fn within_stage(point: Vector) -> Vector {
+fn within_stage(point: Vector) -> Vector {
   vec2(
     point.x.clamp(half_length, stage.width - half_length),
     point.y.clamp(radius, stage.floor - radius),
   )
 }
+
+// Where a hand has to be to draw the rod along at `velocity`.
+pub fn Rod.hand_for(self, velocity: Vector) -> Vector { @center + velocity / eagerness }
 
 // Moves toward the hand, and returns whether that finished a stroke.
 pub fn Rod.follow(edit self, hand: Vector, seconds: F64) -> Bool {
