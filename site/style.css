@@ -4,6 +4,7 @@
 
 :root {
   --font-heading: ui-rounded, Georgia, serif;
+  --paper: #fff3d6;
   --night: #0c1226;
   --panel: #172040;
   --raised: #25315c;
@@ -12,6 +13,8 @@
   --minus: #78c4ff;
 }
 
-body { background: #0c1226 }
+body, main { background: var(--night) }
 
 main { padding: 12px 20px 20px }
+
+main > header { display: flex; flex-wrap: wrap; align-items: center; justify-content: space-between; gap: 8px }

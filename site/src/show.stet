@@ -1,5 +1,6 @@
 // The state of the show, and everything that a person can do to it.
 import vectors { vec2 }
+import ./paint/picture { Aids }
 import ./rules/motion { tick }
 import ./rules/sites { Name }
 import ./rules/stage { Vector }
@@ -11,6 +12,9 @@ const key_speed = 380.0
 const rod_reach = 70.0
 
 pub var world = World {}
+pub var aids = Aids {}
+pub var is_slow = false
+pub var is_paused = false
 
 // Time that has passed, but is too short for a tick.
 var spare_seconds = 0.0
@@ -30,12 +34,25 @@ pub table Arrow | key_name: Str | across: F64 | down: F64 {
 var arrows = Set<Arrow>()
 
 pub fn advance(seconds: F64) {
-  @spare_seconds += seconds
+  if @is_paused { return }
+  @spare_seconds += if @is_slow { seconds / 4.0 } else { seconds }
   while @spare_seconds >= tick {
     @spare_seconds -= tick
     steer()
     _ = @world.step()
   }
+}
+
+pub fn toggle_marks() { @aids.marks = not @aids.marks }
+pub fn toggle_forces() { @aids.forces = not @aids.forces }
+pub fn toggle_field() { @aids.field = not @aids.field }
+pub fn toggle_slow() { @is_slow = not @is_slow }
+pub fn toggle_pause() { @is_paused = not @is_paused }
+
+pub fn reset() {
+  @world = World {}
+  @grasp = none
+  @is_paused = false
 }
 
 fn steer() {

@@ -16,3 +16,17 @@ canvas {
 
 #stage { cursor: grab; touch-action: none }
 #stage:active { cursor: grabbing }
+
+.notice {
+  position: absolute;
+  top: 1.5%;
+  left: 50%;
+  translate: -50%;
+  margin: 0;
+  padding: 0.15em 0.9em;
+  border-radius: 999px;
+  background: var(--paper);
+  color: var(--night);
+  font-weight: 600;
+  pointer-events: none;
+}

@@ -31,7 +31,7 @@ fn animate(canvas: HTMLCanvasElement) {
   var last_frame = await Window.next_frame()
   loop {
     _ = fit(canvas)
-    if pen.start(canvas) is some(fresh) { picture.draw(fresh, show.world) }
+    if pen.start(canvas) is some(fresh) { picture.draw(fresh, show.world, show.aids) }
     now = await Window.next_frame()
     show.advance(min(now - last_frame, longest_frame_ms) / 1000.0)
     last_frame = now
@@ -70,5 +70,6 @@ pub view Theater() {
       on.keyup={if arrow_of(event) is some(arrow) { show.release_arrow(arrow) }}
       on.blur={show.release_arrows()}
     ></canvas>
+    if show.is_paused { <p class="notice">"Paused"</p> }
   </div>
 }

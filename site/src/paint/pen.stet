@@ -1,6 +1,7 @@
 // Small shapes that the rest of the painting is made of. All sizes are in the stage's units.
 import browser
 import math { tau }
+import vectors { vec2 }
 import ../rules/stage { Vector }
 
 pub type Pen = CanvasRenderingContext2D
@@ -52,6 +53,20 @@ pub fn write(pen: Pen, color: Str, size: Int, center: Vector, text: Str) {
   pen.font = "600 {size}px ui-rounded, system-ui, sans-serif"
   pen.fill_style = color
   pen.fill_text(text, center.x, center.y)
+}
+
+// A few words on a dark label, which can be read over anything.
+pub fn tag(pen: Pen, color: Str, center: Vector, text: Str) {
+  half = vec2(F64(text.char_count()) * 5.4, 0.0)
+  line(pen, "rgb(12 18 38 / 0.72)", 24.0, [center - half, center + half])
+  write(pen, color, 17, center + vec2(0.0, 1.0), text)
+}
+
+pub fn arrow(pen: Pen, color: Str, width: F64, from: Vector, along: Vector) {
+  tip = from + along
+  back = along.normalize_or_zero() * -min(along.length() * 0.3, 11.0)
+  aside = back.perpendicular() * 0.7
+  line(pen, color, width, [from, tip, tip + back + aside, tip, tip + back - aside])
 }
 
 // A number from 0 to 1 that looks random, but is the same for an index in every frame.

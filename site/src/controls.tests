@@ -1,0 +1,61 @@
+import test_tabs { BrowserTab, wait }
+import ./helpers { color, drag_through, is_covered, open_show, rub_fully, totals }
+
+with test_tabs
+
+// The sign of the mark that's drawn at a point, by its color.
+fn mark_at(tab: BrowserTab, x: F64, y: F64) -> Str {
+  seen = color(tab, x, y)
+  if seen.r - seen.b > 120 and seen.g < 120 {
+    "+"
+  } else if seen.b - seen.r > 120 {
+    "−"
+  } else {
+    "none"
+  }
+}
+
+test "the marks show the rod and its cloth with opposite signs, until they're switched off" {
+  set_time_limit(120s)
+  (x, on_rod, on_cloth) = each((300.0, "−", "+"), (900.0, "+", "−"))
+  tab = open_show()
+  rub_fully(tab, x)
+  drag_through(tab, [(x + 156.0, 130.0), (x + 156.0, 20.0)])
+  expect (mark_at(tab, x + 177.0, 23.0), mark_at(tab, x + 8.0, 127.0)) == (on_rod, on_cloth)
+  tab.click("Marks")
+  wait(200ms)
+  expect (mark_at(tab, x + 177.0, 23.0), mark_at(tab, x + 8.0, 127.0)) == ("none", "none")
+}
+
+test "a frog's weight arrow is as long as it is heavy" {
+  tab = open_show()
+  expect not is_covered(tab, 101.0, 652.0)
+  tab.press("f")
+  wait(200ms)
+  expect tab.attribute("Forces", "aria-pressed") == "true"
+  expect is_covered(tab, 101.0, 652.0) and not is_covered(tab, 291.0, 652.0)
+  expect is_covered(tab, 291.0, 608.0)
+}
+
+test "Pause holds a frog in the air, and Slow lets it down at a quarter of the speed" {
+  tab = open_show()
+  tab.click("Pause")
+  drag_through(tab, [(290.0, 565.0), (680.0, 400.0)])
+  wait(1s)
+  expect is_covered(tab, 680.0, 400.0) and tab.is_visible("Paused")
+  tab.press("s")
+  tab.press("p")
+  wait(2s)
+  expect is_covered(tab, 680.0, 444.0) and not tab.is_visible("Paused")
+}
+
+test "Reset clears the charge, and lets go of what was being dragged" {
+  tab = open_show()
+  drag_through(tab, [(600.0, 130.0), (300.0, 130.0)])
+  expect totals(tab) != "0 0 0 0 0 0 0"
+  tab.pointer_down()
+  tab.press("r")
+  helpers.point(tab, 200.0, 130.0)
+  wait(500ms)
+  expect totals(tab) == "0 0 0 0 0 0 0" and is_covered(tab, 700.0, 130.0)
+}
