@@ -5,8 +5,17 @@ import ./theater { Theater }
 
 view Page() {
   <main class="dark" on.keydown={controls.press_key(event)}>
-    <header><h1>"Static Frogs"</h1><Controls/></header>
-    <Theater/>
-    <readings.Totals/>
+    <header>
+      <hgroup><h1>"Static Frogs"</h1><p>"A show that works on damp days"</p></hgroup>
+      <Controls/>
+    </header>
+    <div class="show">
+      <Theater/>
+      <readings.Frogs/>
+      <readings.Totals/>
+    </div>
+    <aside>
+      <readings.Commentary/>
+    </aside>
   </main>
 }

@@ -4,6 +4,7 @@ import ./paint/picture { Aids }
 import ./rules/motion { tick }
 import ./rules/sites { Name }
 import ./rules/stage { Vector }
+import ./rules/story { Story }
 import ./rules/world { World }
 
 const key_speed = 380.0
@@ -12,6 +13,7 @@ const key_speed = 380.0
 const rod_reach = 70.0
 
 pub var world = World {}
+pub var story = Story {}
 pub var aids = Aids {}
 pub var is_slow = false
 pub var is_paused = false
@@ -38,9 +40,15 @@ pub fn advance(seconds: F64) {
   @spare_seconds += if @is_slow { seconds / 4.0 } else { seconds }
   while @spare_seconds >= tick {
     @spare_seconds -= tick
-    steer()
-    _ = @world.step()
+    step()
   }
+}
+
+fn step() {
+  steer()
+  before = copy @world.frogs
+  happened = @world.step()
+  @story.observe(before, @world.frogs, happened)
 }
 
 pub fn toggle_marks() { @aids.marks = not @aids.marks }
@@ -51,6 +59,7 @@ pub fn toggle_pause() { @is_paused = not @is_paused }
 
 pub fn reset() {
   @world = World {}
+  @story = Story {}
   @grasp = none
   @is_paused = false
 }

@@ -31,9 +31,7 @@ const front_leg = Leg {
 }
 
 // How far off its perch the frog is, from 0 when it's down to 1 when it's well clear.
-fn airiness(frog: Frog) -> F64 {
-  min((stage.perch_under(frog.feet).top() - frog.feet.y) / 64.0, 1.0)
-}
+fn airiness(frog: Frog) -> F64 { min(frog.altitude() / 64.0, 1.0) }
 
 pub fn draw_shadow(pen: Pen, frog: Frog) {
   under = vec2(frog.feet.x, stage.perch_under(frog.feet).top() + 3.0)

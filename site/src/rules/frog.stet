@@ -52,6 +52,8 @@ pub fn Frog.new(name: Name, x: F64, facing: Facing) -> Frog {
 
 pub fn Frog.weight(self) -> F64 { F64(@name.weight) }
 
+pub fn Frog.altitude(self) -> F64 { stage.perch_under(@feet).top() - @feet.y }
+
 // Turns a direction on the body into one on the stage.
 pub fn Frog.turned(self, on_body: Vector) -> Vector {
   tilted = on_body.rotate(vec2(@tilt.cos(), -@tilt.sin()))

@@ -1,0 +1,126 @@
+// The running commentary, which notices what a class should be told about each tick.
+import ./frog { Frog, Pull }
+import ./ledger { Hop }
+import ./sites { Cloth, End, Name, Site }
+import ./world { Tick }
+
+const most_lines = 6
+
+// An event that's among this many of the latest isn't news.
+const recent_lines = 3
+
+// Anything less is a twitch, which nobody would notice.
+const noticed_tilt = 0.3
+const noticed_height = 8.0
+
+pub type Event =
+  | rubbed(Cloth)
+  | rod_on_foil
+  | rod_in_pond
+  | reared(Name, End)
+  | leapt(Name)
+  | clung(Name)
+  | shared(name: Name, electrons_gained: Int)
+  | thrown(Name)
+  | dropped(Name)
+  | bumped(Name, Name)
+  | gave_to_ground(Name)
+  | took_from_ground(Name)
+
+pub fn Event.text(self) -> Text {
+  match self {
+    :rubbed(:wool) => "The wool gives electrons to the patches that it rubs, so they turn negative."
+    :rubbed(:silk) =>
+      "The silk takes electrons from the patches that it rubs, so they turn positive."
+    :rod_on_foil => "The rod touches a pad, and charge spreads across the foil."
+    :rod_in_pond => "The pond drains the patches that touch it."
+    :reared(name, end) => "{name.label} rears up, pulled by the charge in its {end.name}."
+    :leapt(name) => "{name.label} leaps! The pull is more than its weight of {name.weight}."
+    :clung(name) => "{name.label} clings to the rod."
+    :shared(name, gained) if gained > 0 =>
+      "{name.label} takes {gained.with_noun("electron", "electrons")} from the rod."
+    :shared(name, gained) =>
+      "{name.label} gives {gained.abs().with_noun("electron", "electrons")} to the rod."
+    :thrown(name) => "{name.label} shoots away! Like charges repel."
+    :dropped(name) => "{name.label} slips off the rod."
+    :bumped(one, other) => "{one.label} and {other.label} touch, and share charge."
+    :gave_to_ground(name) => "Electrons run from {name.label} into the ground."
+    :took_from_ground(name) => "Electrons run from the ground into {name.label}."
+  }
+}
+
+pub data Line { key number: Int, event: Event }
+
+// The newest line is first.
+pub data Story { lines: List<Line> = [] }
+
+pub fn Story.observe(edit self, before: [Frog], after: [Frog], tick: Tick) {
+  for event in events_in(before, after, tick) { @tell(event) }
+}
+
+fn Story.tell(edit self, event: Event) {
+  if @lines[..min(@lines.size, recent_lines)].any(line => line.event == event) { return }
+  @lines.insert(0, Line { number: (@lines.first()?.number else 0) + 1, event })
+  @lines.truncate(most_lines)
+}
+
+pub fn events_in(before: [Frog], after: [Frog], tick: Tick) -> List<Event> {
+  var events = List<Event>()
+  for index, frog in after {
+    if movement(before[index], frog, tick.pulls[index]) is some(event) { events.push(event) }
+    gained = tick.hops.sum(
+      hop => crosses(hop.from, hop.to, frog.name) - crosses(hop.to, hop.from, frog.name)
+    )
+    if gained != 0 { events.push(:shared(frog.name, gained)) }
+  }
+
+  events + tick.hops.filter_map(crossing)
+}
+
+// Counts a hop from the rod to one frog.
+fn crosses(from: Site, to: Site, name: Name) -> Int {
+  Int(from is :rod(_) and to is :frog(taker, _) and taker == name)
+}
+
+fn movement(before: Frog, after: Frog, pull: Pull) -> Event? {
+  name = after.name
+  end: End = if after.tilt > 0.0 { :head } else { :tail }
+  match (before.stance, after.stance) {
+    (:flying, :clinging(_)) => :clung(name)
+    (:clinging(_), :flying) => if pull.lift() < 0.0 { :thrown(name) } else { :dropped(name) }
+    (:flying, :flying)
+      if pull.lift() > after.weight() and before.altitude() < noticed_height <= after.altitude() =>
+        :leapt(name)
+    (:sitting(_), :sitting(_))
+      if pull.on(end).y < 0.0 and is_rearing(after) and not is_rearing(before) => :reared(name, end)
+    else => none
+  }
+}
+
+fn crossing(hop: Hop) -> Event? {
+  match (hop.from, hop.to) {
+    (:cloth(cloth), _) | (_, :cloth(cloth)) => :rubbed(cloth)
+    (:rod(_), :foil(_, _)) | (:foil(_, _), :rod(_)) => :rod_on_foil
+    (:rod(_), :ground) | (:ground, :rod(_)) => :rod_in_pond
+    (:frog(name, _), :ground) => :gave_to_ground(name)
+    (:ground, :frog(name, _)) => :took_from_ground(name)
+    (:frog(one, _), :frog(other, _)) if Int(one) < Int(other) => :bumped(one, other)
+    (:frog(one, _), :frog(other, _)) if Int(one) > Int(other) => :bumped(other, one)
+    else => none
+  }
+}
+
+fn is_rearing(frog: Frog) -> Bool { frog.tilt.abs() > noticed_tilt }
+
+// What a frog is doing, in a word or three.
+pub fn doing(frog: Frog) -> Str {
+  match frog.stance {
+    :sitting(_) if is_rearing(frog) => "rearing"
+    :sitting(:bank) => "on the bank"
+    :sitting(:pond) => "in the pond"
+    :sitting(:pad(_)) => "on foil"
+    :flying => "in the air"
+    :clinging(_) => "clinging"
+    :held => "carried"
+  }
+}

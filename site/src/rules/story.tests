@@ -1,0 +1,32 @@
+import vectors { vec2 }
+import ./helpers { with_each_patch_at }
+import ./rod { Rod }
+import ./world { World }
+
+test "a leap is told in order, with the electrons going the right way for the rod's sign" {
+  (units, verb, way) = each((-9, "takes", "from"), (9, "gives", "to"))
+  hand = vec2(300.0, 340.0)
+  var world = World { ledger: with_each_patch_at(units), rod: Rod { center: hand }, hand }
+  var story = Story {}
+  while story.lines.size < 5 {
+    before = copy world.frogs
+    tick = world.step()
+    story.observe(before, world.frogs, tick)
+  }
+
+  expect story.lines.reversed().map(line => line.event.text()) == [
+    "Pip rears up, pulled by the charge in its head.",
+    "Pip leaps! The pull is more than its weight of 20.",
+    "Pip clings to the rod.",
+    "Pip {verb} {72 - world.ledger.on_rod().abs()} electrons {way} the rod.",
+    "Pip shoots away! Like charges repel.",
+  ]
+}
+
+test "rubbing on and on is told once, and only the latest lines are kept" {
+  var story = Story {}
+  for _ in 0..20 { story.tell(:rubbed(:wool)) }
+  expect story.lines.size == 1
+  for gained in 1..=20 { story.tell(:shared(:pip, gained)) }
+  expect story.lines.map(line => line.number) == [21, 20, 19, 18, 17, 16]
+}
