@@ -74,13 +74,13 @@ pub fn pull_on(frog: Frog, places: [Place], ledger: Ledger) -> Pull {
   }
 }
 
-// The potential at `target`, as an electron feels it that's about to cross to or from `partner`.
-// The pond is so large that a frog's own charge makes no difference to it.
-fn potential(target: Place, partner: Site, places: [Place], ledger: Ledger) -> F64 {
+// The pond is too large for a frog or a pad to change its potential. It does share the rod's, which
+// stands in for the way that water shields whatever is close above it.
+fn potential(target: Place, places: [Place], ledger: Ledger) -> F64 {
   var sum = 0.0
   for place in places {
     units = ledger.at(place.site)
-    if units == 0 or (target.site is :ground and is_same_frog(place.site, partner)) { continue }
+    if units == 0 or (target.site is :ground and place.site.conducts()) { continue }
     share = if place.site == target.site {
       crowding
     } else {
@@ -98,7 +98,7 @@ pub type Flow = forward | backward | still
 // Which way an electron would cross from `a` to `b`. It goes only if that lowers the energy of the
 // whole stage, and a whole unit can overshoot, so a small voltage moves nothing.
 pub fn flow_between(a: Place, b: Place, places: [Place], ledger: Ledger) -> Flow {
-  voltage = potential(b, a.site, places, ledger) - potential(a, b.site, places, ledger)
+  voltage = potential(b, places, ledger) - potential(a, places, ledger)
   is_grounded = a.site is :ground or b.site is :ground
   overshoot = if is_grounded {
     crowding / 2.0

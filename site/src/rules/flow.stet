@@ -11,7 +11,7 @@ import ./stage { Perch }
 const cling_seconds = 0.7
 
 // A patch holds its last few units too tightly for paper or foil to take. Only water gets them off.
-const tightly_held = 2
+const tightly_held = 3
 
 // Charge nearly always settles in far fewer rounds. If it hasn't, it goes on in the next tick.
 const most_rounds = 40
@@ -54,8 +54,6 @@ fn links_through(frog: Frog) -> List<Link> {
 }
 
 fn link_between(one: Frog, other: Frog) -> Link? {
-  // The water joins two frogs in the pond already.
-  if one.stance is :sitting(:pond) and other.stance is :sitting(:pond) { return none }
   for end in End.all {
     for other_end in End.all {
       link = Link { a: field.on_frog(one, end), b: field.on_frog(other, other_end) }
@@ -68,8 +66,16 @@ fn link_between(one: Frog, other: Frog) -> Link? {
 
 fn all_links(frogs: [Frog]) -> List<Link> {
   var links = across_foil + frogs.flat_map(links_through)
+  var wet_ends = 0
   for index, frog in frogs {
-    links.append(frogs[..index].filter_map(other => link_between(frog, other)))
+    for other in frogs[..index] {
+      // Electrons could circle for ever through a chain of frogs with both its ends in the pond.
+      wet = Int(frog.stance is :sitting(:pond)) + Int(other.stance is :sitting(:pond))
+      if wet_ends + wet > 1 { continue }
+      link = link_between(frog, other) else continue
+      links.push(link)
+      wet_ends += wet
+    }
   }
 
   links

@@ -1,5 +1,5 @@
 import ./helpers { give, patches, spots, with_each_patch_at }
-import ./sites { Spot }
+import ./sites { Name, Spot }
 
 type Units = Int where -48 <= it <= 48
 
@@ -60,4 +60,37 @@ test "two frogs share charge only if they touch" {
   give(edit ledger, :frog(:pip, :head), 8)
   _ = settle(edit ledger, Rod {}, [Frog(:pip, 300.0, :right), Frog(:moss, x, :left)])
   expect ledger.on_frog(:moss) == shared
+}
+
+test "charge comes to rest, however the frogs are crowded round the pond" (
+  spread: [u8; 5],
+  units: Units,
+) {
+  xs = spread.map(number => 400.0 + F64(number *% 53) * 2.9)
+  var frogs = Name.all.map(name => Frog(name, xs[Int(name)], :right))
+  frogs[0].feet.y = stage.floor
+  frogs[0].stance = :sitting(stage.perch_under(frogs[0].feet))
+  rod = Rod { center: vec2(xs[4], 420.0) }
+  var ledger = with_each_patch_at(-9)
+  give(edit ledger, :foil(:low, 0), units)
+
+  for _ in 0..2 { _ = settle(edit ledger, rod, frogs) }
+  expect settle(edit ledger, rod, frogs).is_empty()
+}
+
+test "no current circles through frogs that are heaped in the pond, or that bridge two in it" {
+  apart = each(0.0, 100.0)
+  wet = Frog(:bruno, 690.0, :right)
+  frogs = [
+    wet,
+    Frog(:pip, 690.0 + apart, :right),
+    Frog(:moss, 690.0, :right),
+    Frog { ..wet, name: :lily, stance: :held, feet: vec2(740.0, 590.0) },
+  ]
+  rod = Rod { center: vec2(560.0, 480.0) }
+  var ledger = with_each_patch_at(-9)
+  give(edit ledger, :foil(:low, 0), 28)
+
+  for _ in 0..2 { _ = settle(edit ledger, rod, frogs) }
+  expect settle(edit ledger, rod, frogs).is_empty()
 }

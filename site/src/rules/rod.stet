@@ -12,7 +12,7 @@ pub const half_length = patch_width * F64(patch_count) / 2.0
 pub const patch_capacity = 9
 
 // How far the rod has to slide over a cloth for each electron that a patch trades with it.
-const stroke_length = 60.0
+const stroke_length = 46.0
 
 const top_speed = 2400.0
 const eagerness = 24.0

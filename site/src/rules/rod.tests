@@ -30,7 +30,7 @@ test "a rod that's waved below a cloth isn't rubbed" {
 test "strokes go by distance, so a rod that's held still makes none" {
   var rod = Rod {}
   expect rod.go_to(600.0, 130.0) == 0
-  expect rod.go_to(400.0, 130.0) == 3
+  expect rod.go_to(400.0, 130.0) == 4
 }
 
 test "the rod stops on a pad, which only the patches above it touch" {

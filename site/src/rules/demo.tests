@@ -1,0 +1,57 @@
+// Each demonstration has to show what its lesson says that it does.
+import ./helpers { patches, spots }
+import ./story { Event }
+
+fn played(experiment: Experiment) -> (World, List<Event>) {
+  var world = set_for(experiment), demo = Demo(experiment), events = List<Event>()
+  while demo.next_hand() is some(hand) {
+    world.hand = hand
+    before = copy world.frogs
+    happened = world.step()
+    for event in story.events_in(before, world.frogs, happened) {
+      if events.last() != event { events.push(event) }
+    }
+  }
+
+  (world, events)
+}
+
+test "leap: Pip rears, leaps, clings, takes charge and shoots away" {
+  (_, events) = played(:leap)
+  expect events[..4] == [:rubbed(:wool), :reared(:pip, :head), :leapt(:pip), :clung(:pip)]
+  expect events[4] is :shared(:pip, gained) and gained > 0
+  expect events[5] == :thrown(:pip)
+}
+
+test "rub: the rod's two ends keep opposite charges, with none between them" {
+  (world, _) = played(:rub)
+  expect patches(world.ledger) == [-9, -9, -9, 0, 0, 9, 9, 9]
+}
+
+test "rear: Pip's head turns positive and lifts, though Pip has no charge overall" {
+  (world, events) = played(:rear)
+  expect events == [:rubbed(:wool), :reared(:pip, :head)]
+  expect story.doing(world.frogs[1]) == "rearing"
+  expect world.ledger.at(:frog(:pip, :head)) > 0 and world.ledger.on_frog(:pip) == 0
+}
+
+test "cling: Pip takes no charge, and is carried across the stage" {
+  (world, _) = played(:cling)
+  expect world.frogs[1].stance is :clinging(_) and world.frogs[1].feet.x > 480.0
+  expect world.ledger.on_frog(:pip) == 0
+}
+
+test "foil: charge from one corner covers the pad, most thickly at its edges" {
+  (world, _) = played(:foil)
+  foil = spots(world.ledger, :high)
+  expect foil.all(units => units > 0) and foil[0] > foil[2] and foil[4] > foil[2]
+  expect patches(world.ledger)[..6] == [9; 6] and world.ledger.on_rod() + foil.sum() == 72
+}
+
+test "pond: Lily leaps with charge from the ground, and ends with none" {
+  (world, events) = played(:pond)
+  leap = events.find(:leapt(:lily)) else panic("Lily never leapt")
+  expect events[leap - 1] == :gave_to_ground(:lily) and events[leap..].has(:thrown(:lily))
+  expect world.frogs[3].stance == :sitting(:pond) and world.ledger.on_frog(:lily) == 0
+  expect world.ledger.at(:ground) < 0
+}
