@@ -1,5 +1,6 @@
 // A static electricity show for a classroom.
 import ./controls { Controls }
+import ./lessons { Lessons }
 import ./readings
 import ./theater { Theater }
 
@@ -15,6 +16,7 @@ view Page() {
       <readings.Totals/>
     </div>
     <aside>
+      <Lessons/>
       <readings.Commentary/>
     </aside>
   </main>

@@ -1,6 +1,7 @@
 // The state of the show, and everything that a person can do to it.
 import vectors { vec2 }
 import ./paint/picture { Aids }
+import ./rules/demo { Demo, Experiment, set_for }
 import ./rules/motion { tick }
 import ./rules/sites { Name }
 import ./rules/stage { Vector }
@@ -8,6 +9,7 @@ import ./rules/story { Story }
 import ./rules/world { World }
 
 const key_speed = 380.0
+const enough_for_a_leap = 45
 
 // A press this near the rod takes hold of it there. One further off calls the rod over.
 const rod_reach = 70.0
@@ -17,6 +19,20 @@ pub var story = Story {}
 pub var aids = Aids {}
 pub var is_slow = false
 pub var is_paused = false
+
+var playing: Demo? = none
+pub live is_demonstrating = @playing is not none
+
+// What a newcomer should do next, until the first frog has leapt.
+pub live hint: Text? = if @is_demonstrating or @story.has_leap { none } else { next_step() }
+
+fn next_step() -> Text {
+  if @world.ledger.on_rod().abs() < enough_for_a_leap {
+    "Drag the rod to and fro across a cloth"
+  } else {
+    "Now lower it slowly over a frog"
+  }
+}
 
 // Time that has passed, but is too short for a tick.
 var spare_seconds = 0.0
@@ -45,6 +61,7 @@ pub fn advance(seconds: F64) {
 }
 
 fn step() {
+  follow_demo()
   steer()
   before = copy @world.frogs
   happened = @world.step()
@@ -60,8 +77,23 @@ pub fn toggle_pause() { @is_paused = not @is_paused }
 pub fn reset() {
   @world = World {}
   @story = Story {}
+  @playing = none
   @grasp = none
   @is_paused = false
+}
+
+pub fn start_demo(experiment: Experiment) {
+  reset()
+  @world = set_for(experiment)
+  @playing = Demo(experiment)
+}
+
+pub fn stop_demo() { @playing = none }
+
+fn follow_demo() {
+  var hand: Vector? = none
+  if edit @playing is some(current) { hand = current.next_hand() }
+  if hand is some(point) { @world.hand = point } else { stop_demo() }
 }
 
 fn steer() {
@@ -71,12 +103,17 @@ fn steer() {
   @world.hand = @world.rod.hand_for(heading * key_speed)
 }
 
-pub fn press_arrow(arrow: Arrow) { @arrows.add(arrow) }
+pub fn press_arrow(arrow: Arrow) {
+  stop_demo()
+  @arrows.add(arrow)
+}
+
 pub fn release_arrow(arrow: Arrow) { @arrows.swap_remove(arrow) }
 pub fn release_arrows() { @arrows = Set<Arrow>() }
 
 pub fn grab(pointer: Int, point: Vector) {
   if @grasp is some(other) and other.pointer != pointer { return }
+  stop_demo()
   @world.let_go()
   @grasp = Grasp { pointer, held: within_reach(point) }
   drag(pointer, point)

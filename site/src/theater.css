@@ -30,3 +30,14 @@ canvas {
   font-weight: 600;
   pointer-events: none;
 }
+
+.hint {
+  position: absolute;
+  inset: 46% 0 auto;
+  margin: 0;
+  color: var(--paper);
+  font: italic clamp(0.95rem, 2vw, 1.7rem) var(--font-heading);
+  text-align: center;
+  text-shadow: 0 1px 8px var(--night);
+  pointer-events: none;
+}

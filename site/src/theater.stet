@@ -70,6 +70,7 @@ pub view Theater() {
       on.keyup={if arrow_of(event) is some(arrow) { show.release_arrow(arrow) }}
       on.blur={show.release_arrows()}
     ></canvas>
+    if show.hint is some(hint) { <p class="hint">{hint}</p> }
     if show.is_paused { <p class="notice">"Paused"</p> }
   </div>
 }

@@ -52,7 +52,7 @@ pub fn Event.text(self) -> Text {
 pub data Line { key number: Int, event: Event }
 
 // The newest line is first.
-pub data Story { lines: List<Line> = [] }
+pub data Story { lines: List<Line> = [], has_leap: Bool = false }
 
 pub fn Story.observe(edit self, before: [Frog], after: [Frog], tick: Tick) {
   for event in events_in(before, after, tick) { @tell(event) }
@@ -62,6 +62,7 @@ fn Story.tell(edit self, event: Event) {
   if @lines[..min(@lines.size, recent_lines)].any(line => line.event == event) { return }
   @lines.insert(0, Line { number: (@lines.first()?.number else 0) + 1, event })
   @lines.truncate(most_lines)
+  if event is :leapt(_) | :clung(_) { @has_leap = true }
 }
 
 pub fn events_in(before: [Frog], after: [Frog], tick: Tick) -> List<Event> {
