@@ -1,6 +1,7 @@
 // The state of the show, and everything that a person can do to it.
 import vectors { vec2 }
 import ./paint/picture { Aids }
+import ./paint/traces { Traces }
 import ./rules/demo { Demo, Experiment, set_for }
 import ./rules/motion { tick }
 import ./rules/sites { Name }
@@ -16,6 +17,7 @@ const rod_reach = 70.0
 
 pub var world = World {}
 pub var story = Story {}
+pub var traces = Traces {}
 pub var aids = Aids {}
 pub var is_slow = false
 pub var is_paused = false
@@ -66,6 +68,7 @@ fn step() {
   before = copy @world.frogs
   happened = @world.step()
   @story.observe(before, @world.frogs, happened)
+  @traces.observe(before, @world, happened.hops)
 }
 
 pub fn toggle_marks() { @aids.marks = not @aids.marks }
@@ -77,6 +80,7 @@ pub fn toggle_pause() { @is_paused = not @is_paused }
 pub fn reset() {
   @world = World {}
   @story = Story {}
+  @traces = Traces {}
   @playing = none
   @grasp = none
   @is_paused = false

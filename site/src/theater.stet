@@ -31,7 +31,7 @@ fn animate(canvas: HTMLCanvasElement) {
   var last_frame = await Window.next_frame()
   loop {
     _ = fit(canvas)
-    if pen.start(canvas) is some(fresh) { picture.draw(fresh, show.world, show.aids) }
+    if pen.start(canvas) is some(fresh) { picture.draw(fresh, show.world, show.traces, show.aids) }
     now = await Window.next_frame()
     show.advance(min(now - last_frame, longest_frame_ms) / 1000.0)
     last_frame = now

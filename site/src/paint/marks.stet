@@ -10,7 +10,7 @@ import ../rules/world { World }
 import ./pen { Pen, chalk, disc, line, tag }
 
 const plus_color = "#e8382c"
-const minus_color = "#1274e0"
+pub const minus_color = "#0c62cf"
 
 // The cloths and the ground can gather any amount, so past this only their tags go on counting.
 const most_marks = 72
@@ -65,7 +65,7 @@ fn draw_cluster(pen: Pen, center: Vector, units: Int, size: F64) {
 fn draw_patch(pen: Pen, center: Vector, units: Int) {
   count = units.abs()
   if count == 0 { return }
-  pen.global_alpha = 0.12 + F64(count) * 0.05
+  pen.global_alpha = 0.08 + F64(count) * 0.015
   pen.fill_style = color_of(units)
   pen.fill_rect(
     center.x - patch_width / 2.0 + 1.0,
@@ -88,7 +88,7 @@ fn color_of(units: Int) -> Str {
 }
 
 // One mark, with the sign that `units` has.
-pub fn draw_mark(pen: Pen, center: Vector, units: Int, size: F64) {
+fn draw_mark(pen: Pen, center: Vector, units: Int, size: F64) {
   disc(pen, color_of(units), center, size)
   bar = vec2(size * 0.52, 0.0)
   line(pen, "#fff", size * 0.3, [center - bar, center + bar])
