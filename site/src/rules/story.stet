@@ -6,7 +6,7 @@ import ./world { Tick }
 
 const most_lines = 6
 
-// An event that's among this many of the latest isn't news.
+// An event takes the place of a line on the same matter, if that's among this many of the latest.
 const recent_lines = 3
 
 // Anything less is a twitch, which nobody would notice.
@@ -35,7 +35,7 @@ pub fn Event.text(self) -> Text {
     :rod_on_foil => "The rod touches a pad, and charge spreads across the foil."
     :rod_in_pond => "The pond drains the patches that touch it."
     :reared(name, end) => "{name.label} rears up, pulled by the charge in its {end.name}."
-    :leapt(name) => "{name.label} leaps! The pull is more than its weight of {name.weight}."
+    :leapt(name) => "{name.label} leaps! The pull beats its weight of {name.weight}."
     :clung(name) => "{name.label} clings to the rod."
     :shared(name, gained) if gained > 0 =>
       "{name.label} takes {gained.with_noun("electron", "electrons")} from the rod."
@@ -59,10 +59,21 @@ pub fn Story.observe(edit self, before: [Frog], after: [Frog], tick: Tick) {
 }
 
 fn Story.tell(edit self, event: Event) {
-  if @lines[..min(@lines.size, recent_lines)].any(line => line.event == event) { return }
-  @lines.insert(0, Line { number: (@lines.first()?.number else 0) + 1, event })
+  if @lines.first()?.event == event { return }
+  number = (@lines.first()?.number else 0) + 1
+  if @lines.find_where(line => matter(line.event) == matter(event)) is some(index)
+      and index < recent_lines {
+    _ = @lines.remove(index)
+  }
+
+  @lines.insert(0, Line { number, event })
   @lines.truncate(most_lines)
   if event is :leapt(_) | :clung(_) { @has_leap = true }
+}
+
+// Electrons slosh in and out of a grounded frog as the rod moves, and only the latest way is news.
+fn matter(event: Event) -> Event {
+  if event is :took_from_ground(name) { :gave_to_ground(name) } else { event }
 }
 
 pub fn events_in(before: [Frog], after: [Frog], tick: Tick) -> List<Event> {

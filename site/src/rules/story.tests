@@ -16,7 +16,7 @@ test "a leap is told in order, with the electrons going the right way for the ro
 
   expect story.lines.reversed().map(line => line.event.text()) == [
     "Pip rears up, pulled by the charge in its head.",
-    "Pip leaps! The pull is more than its weight of 20.",
+    "Pip leaps! The pull beats its weight of 20.",
     "Pip clings to the rod.",
     "Pip {verb} {72 - world.ledger.on_rod().abs()} electrons {way} the rod.",
     "Pip shoots away! Like charges repel.",
@@ -29,4 +29,15 @@ test "rubbing on and on is told once, and only the latest lines are kept" {
   expect story.lines.size == 1
   for gained in 1..=20 { story.tell(:shared(:pip, gained)) }
   expect story.lines.map(line => line.number) == [21, 20, 19, 18, 17, 16]
+}
+
+test "when the flow to the ground turns round, the commentary gives the way that it went last" {
+  var story = Story {}
+  for event in [
+    Event.gave_to_ground(:lily), :rubbed(:wool), :took_from_ground(:lily), :gave_to_ground(:lily),
+  ] {
+    story.tell(event)
+  }
+
+  expect story.lines.map(line => line.event) == [:gave_to_ground(:lily), :rubbed(:wool)]
 }
