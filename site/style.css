@@ -42,3 +42,14 @@ aside { gap: 14px }
   /* The side column takes the stage's height, and never stretches it. */
   aside { contain: size; overflow-y: auto }
 }
+
+@media (641px <= width <= 1140px) {
+  hgroup p { display: none }
+}
+
+main.big {
+  grid-template-columns: minmax(0, max(54rem, (100dvh - 8.5rem) * 1200 / 680));
+  justify-content: center;
+}
+
+.big aside, .big hgroup p { display: none }

@@ -2,18 +2,23 @@
 import ./controls { Controls }
 import ./lessons { Lessons }
 import ./readings
+import ./show
 import ./theater { Theater }
 
 view Page() {
-  <main class="dark" on.keydown={controls.press_key(event)}>
+  <main class="dark" class.big={show.is_big} on.keydown={controls.press_key(event)}>
     <header>
       <hgroup><h1>"Static Frogs"</h1><p>"A show that works on damp days"</p></hgroup>
       <Controls/>
     </header>
     <div class="show">
       <Theater/>
-      <readings.Frogs/>
-      <readings.Totals/>
+      if show.is_big {
+        <readings.Caption/>
+      } else {
+        <readings.Frogs/>
+        <readings.Totals/>
+      }
     </div>
     <aside>
       <Lessons/>

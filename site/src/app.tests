@@ -1,4 +1,4 @@
-import test_tabs { wait }
+import test_tabs { css, wait }
 import ./helpers {
   canvas, color, drag_through, is_covered, open_show, point, rub_fully, stage_scale, totals,
 }
@@ -71,4 +71,31 @@ test "an arrow key moves the rod until it's let go, or the stage loses the focus
   tab.fire_event(canvas, "blur")
   wait(1s)
   expect is_covered(tab, 600.0, 320.0)
+}
+
+test "a pad takes all but three units from the patches on it, and the pond takes the rest" {
+  set_time_limit(120s)
+  tab = open_show()
+  drag_through(tab, [(900.0, 485.0), (195.0, 560.0)])
+  drag_through(tab, [(480.0, 565.0), (60.0, 560.0)])
+  strokes = List.filled_by(5, stroke => (760.0, if stroke % 2 == 0 { 60.0 } else { 190.0 }))
+  drag_through(tab, [(600.0, 130.0)] + strokes + [(760.0, 510.0)])
+  expect totals(tab) == "0 −18 +6 0 +12 0 0"
+  drag_through(tab, [(760.0, 501.0), (600.0, 501.0), (600.0, 620.0)])
+  expect totals(tab) == "0 −18 0 0 +12 +6 0"
+}
+
+test "the page fits a phone, a tablet and a small laptop" {
+  tab = open_show()
+  for (across, down) in [(360, 740), (820, 1100), (1024, 640)] {
+    tab.resize(across, down)
+    wait(200ms)
+    expect not tab.overflows_horizontally(css("html")) and is_covered(tab, 600.0, 130.0)
+  }
+}
+
+test "clicking about at random breaks nothing" {
+  set_time_limit(120s)
+  tab = open_show()
+  tab.run_random_steps(30)
 }

@@ -5,5 +5,7 @@ button:hover { background: var(--raised) }
 button[aria-pressed="true"] { background: var(--paper); color: var(--night) }
 
 @media (max-width: 640px) {
-  .controls { display: grid; grid-template-columns: repeat(3, 1fr); width: 100% }
+  .controls { display: grid; grid-template-columns: repeat(4, 1fr); width: 100% }
+  button { gap: 4px; padding-inline: 4px }
+  button:last-of-type { grid-column: span 2 }
 }

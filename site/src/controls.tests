@@ -1,4 +1,4 @@
-import test_tabs { BrowserTab, wait }
+import test_tabs { BrowserTab, css, wait }
 import ./helpers { color, drag_through, is_covered, open_show, rub_fully, totals }
 
 with test_tabs
@@ -58,4 +58,28 @@ test "Reset clears the charge, and lets go of what was being dragged" {
   helpers.point(tab, 200.0, 130.0)
   wait(500ms)
   expect totals(tab) == "0 0 0 0 0 0 0" and is_covered(tab, 700.0, 130.0)
+}
+
+test "a frog that rears under a negative rod has a plus on its head, and a minus on its tail" {
+  set_time_limit(120s)
+  tab = open_show()
+  rub_fully(tab, 300.0)
+  drag_through(tab, [(456.0, 130.0), (300.0, 290.0)])
+  wait(2s)
+
+  // Reared as far as it goes, Pip has its head at (274.8, 527.5) and its tail at (262.4, 582.6).
+  expect (mark_at(tab, 283.0, 531.0), mark_at(tab, 270.5, 586.0)) == ("+", "−")
+}
+
+test "Big gives the stage more room, and keeps the commentary under it" {
+  tab = open_show()
+  drag_through(tab, [(600.0, 130.0), (900.0, 130.0)])
+  tab.click("Big")
+  stage_box = tab.bounding_box(helpers.canvas)
+  expect stage_box.width > 1100.0 and stage_box.y + stage_box.height < 800.0
+  expect tab.texts(css(".caption"))
+    == ["The silk takes electrons from the patches that it rubs, so they turn positive."]
+  expect not tab.is_visible("Show me")
+  tab.press("b")
+  expect tab.is_visible("Show me")
 }

@@ -47,6 +47,12 @@ fn lesson_for(experiment: Experiment) -> Lesson {
   }
 }
 
+// On a phone, the stage may have been scrolled away to reach the button.
+fn play(experiment: Experiment) {
+  show.start_demo(experiment)
+  Window.scroll_into_view("stage")
+}
+
 pub view Lessons() {
   var chosen = Experiment.leap
   live lesson = lesson_for(@chosen)
@@ -69,7 +75,7 @@ pub view Lessons() {
       <p>{@lesson.steps}</p>
       <button
         class="primary"
-        on.click={if show.is_demonstrating { show.stop_demo() } else { show.start_demo(@chosen) }}
+        on.click={if show.is_demonstrating { show.stop_demo() } else { play(@chosen) }}
       >
         if show.is_demonstrating {
           <Icon name={icons.hand}/>

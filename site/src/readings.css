@@ -34,9 +34,12 @@
 .lifting .pull { background: #ffe14d; box-shadow: 0 0 8px #ffe14d }
 .weight { position: absolute; inset-block: -3px; width: 2px; background: white }
 
+.caption { min-height: 2.5em; margin: 0; color: var(--paper); font-size: 1.25rem; line-height: 1.25; text-align: center }
+
 .commentary { flex: 1; min-height: 9rem; overflow-y: auto; padding: 0 4px }
 .commentary h2 { margin: 0 0 8px; font-size: 1.1rem }
 .commentary p, .commentary li { color: var(--quiet); font-size: 0.875rem; line-height: 1.35 }
+.commentary p { margin: 0 0 7px }
 .commentary ol { margin: 0; padding: 0; list-style: none }
 .commentary li { margin: 0 0 7px; padding-left: 10px; border-left: 3px solid var(--raised) }
 .commentary li:first-child { border-color: #ffe14d; color: var(--paper) }

@@ -62,10 +62,22 @@ view FrogCard(name: Name, doing: Str, units: Int, lift: F64) {
 
 fn along_gauge(force: F64) -> F64 { (force / full_gauge * 100.0).clamp(0.0, 100.0).round_to(1) }
 
+// The latest few lines of the commentary, in the order that they happened.
+pub view Caption() {
+  live latest = show.story.lines[..min(show.story.lines.size, 2)].reversed()
+
+  <p class="caption" role="status">{@latest.map(line => line.event.text()).join(" ")}</p>
+}
+
 pub view Commentary() {
   <section class="commentary">
     <h2>"What just happened"</h2>
-    if show.story.lines.is_empty() { <p>"Nothing yet. Everything starts with no charge."</p> }
+    if show.story.lines.is_empty() {
+      <p>"Nothing yet. Everything starts with no charge."</p>
+      <p>
+        "You can drag the frogs about too. The arrow keys move the rod, once you've clicked the stage."
+      </p>
+    }
     <ol role="log">
       for line in show.story.lines { <li>{line.event.text()}</li> }
     </ol>

@@ -21,6 +21,7 @@ pub var traces = Traces {}
 pub var aids = Aids {}
 pub var is_slow = false
 pub var is_paused = false
+pub var is_big = false
 
 var playing: Demo? = none
 pub live is_demonstrating = @playing is not none
@@ -74,6 +75,7 @@ fn step() {
 pub fn toggle_marks() { @aids.marks = not @aids.marks }
 pub fn toggle_forces() { @aids.forces = not @aids.forces }
 pub fn toggle_field() { @aids.field = not @aids.field }
+pub fn toggle_big() { @is_big = not @is_big }
 pub fn toggle_slow() { @is_slow = not @is_slow }
 pub fn toggle_pause() { @is_paused = not @is_paused }
 

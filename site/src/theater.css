@@ -1,5 +1,8 @@
 .theater {
   position: relative;
+  /* A finger can't scroll by the stage, so it must never fill the window. */
+  width: min(100%, 88dvh * 1200 / 680);
+  margin-inline: auto;
   aspect-ratio: 1200 / 680;
   border-radius: 14px;
   background: #1d2b55;
