@@ -22,7 +22,7 @@ const glide = 5.0
 
 const friction = 0.45
 const steepest_rearing = 0.95
-const margin = 50.0
+const margin = 60.0
 const ceiling = 80.0
 
 pub fn advance(edit frog: Frog, pull: Pull, rod: Rod) {

@@ -51,5 +51,5 @@ test "a frog that has lost its pull isn't carried up with the rod" {
 
 test "no push takes a frog off the stage" (x: i16, y: i16) {
   pushed = after(pip, Pull { head: vec2(F64(x), F64(y)) }, seconds: 2)
-  expect 50.0 <= pushed.feet.x <= 1150.0 and 0.0 < pushed.feet.y <= stage.floor
+  expect 60.0 <= pushed.feet.x <= 1140.0 and 0.0 < pushed.feet.y <= stage.floor
 }

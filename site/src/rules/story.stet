@@ -24,6 +24,7 @@ pub type Event =
   | thrown(Name)
   | dropped(Name)
   | bumped(Name, Name)
+  | traded_with_foil(Name)
   | gave_to_ground(Name)
   | took_from_ground(Name)
 
@@ -44,6 +45,7 @@ pub fn Event.text(self) -> Text {
     :thrown(name) => "{name.label} shoots away! Like charges repel."
     :dropped(name) => "{name.label} slips off the rod."
     :bumped(one, other) => "{one.label} and {other.label} touch, and share charge."
+    :traded_with_foil(name) => "Electrons cross between {name.label} and the foil."
     :gave_to_ground(name) => "Electrons run from {name.label} into the ground."
     :took_from_ground(name) => "Electrons run from the ground into {name.label}."
   }
@@ -114,6 +116,7 @@ fn crossing(hop: Hop) -> Event? {
     (:cloth(cloth), _) | (_, :cloth(cloth)) => :rubbed(cloth)
     (:rod(_), :foil(_, _)) | (:foil(_, _), :rod(_)) => :rod_on_foil
     (:rod(_), :ground) | (:ground, :rod(_)) => :rod_in_pond
+    (:frog(name, _), :foil(_, _)) | (:foil(_, _), :frog(name, _)) => :traded_with_foil(name)
     (:frog(name, _), :ground) => :gave_to_ground(name)
     (:ground, :frog(name, _)) => :took_from_ground(name)
     (:frog(one, _), :frog(other, _)) if Int(one) < Int(other) => :bumped(one, other)

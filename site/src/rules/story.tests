@@ -41,3 +41,11 @@ test "when the flow to the ground turns round, the commentary gives the way that
 
   expect story.lines.map(line => line.event) == [:gave_to_ground(:lily), :rubbed(:wool)]
 }
+
+test "a frog that picks up charge from its pad is told of" {
+  hand = vec2(900.0, 260.0)
+  var world = World { ledger: with_each_patch_at(-9), rod: Rod { center: hand }, hand }
+  tick = world.step()
+  expect events_in(World {}.frogs, world.frogs, tick).has(:traded_with_foil(:lily))
+  expect world.ledger.on_frog(:lily) > 0
+}
