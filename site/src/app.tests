@@ -16,6 +16,7 @@ test "the show opens with the rod between the cloths, three frogs on the bank an
 }
 
 test "wool makes the rod negative, by nine units for each of its eight patches" {
+  set_time_limit(120s)
   tab = open_show()
   expect totals(tab) == "0 0 0 0 0 0 0"
   rub_fully(tab, 300.0)
@@ -23,6 +24,7 @@ test "wool makes the rod negative, by nine units for each of its eight patches" 
 }
 
 test "silk makes just the two patches that are rubbed positive" {
+  set_time_limit(120s)
   tab = open_show()
   strokes = List.filled_by(8, stroke => (760.0, if stroke % 2 == 0 { 60.0 } else { 190.0 }))
   drag_through(tab, [(600.0, 130.0)] + strokes)

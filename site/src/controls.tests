@@ -37,6 +37,17 @@ test "a frog's weight arrow is as long as it is heavy" {
   expect is_covered(tab, 291.0, 608.0)
 }
 
+test "the field's arrows point toward a negative rod" {
+  set_time_limit(120s)
+  tab = open_show()
+  rub_fully(tab, 300.0)
+  tab.click("Field")
+  wait(200ms)
+
+  // The arrow at (460, 220) is under the middle of the rod, so its barbs are at its upper end.
+  expect color(tab, 464.0, 214.0).a > 0 and color(tab, 464.0, 226.0).a == 0
+}
+
 test "Pause holds a frog in the air, and Slow lets it down at a quarter of the speed" {
   tab = open_show()
   tab.click("Pause")

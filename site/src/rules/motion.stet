@@ -118,7 +118,7 @@ fn drift(edit frog: Frog, pull: Pull) {
 }
 
 fn rise_or_fall(edit frog: Frog, lift: F64) {
-  // Nor does a frog in the air start upward, unless the pull exceeds its weight.
+  // A frog in the air never starts upward unless the pull exceeds its weight.
   claim if (old frog).velocity.y >= 0.0 and lift <= (old frog).weight() { frog.velocity.y >= 0.0 }
 
   below = stage.perch_under(frog.feet)

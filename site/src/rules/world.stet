@@ -38,6 +38,14 @@ pub fn World.step(edit self) -> Tick {
       or flow.stays_put(old @ledger, @ledger, patch, flow.touching(@rod, patch, @frogs) is not none)
   }
 
+  // Nothing else in a tick, such as the rod or a neighbor, can lift a sitting frog.
+  claim @frogs.size == old @frogs.size and result.pulls.size == @frogs.size
+  claim every index, frog in old @frogs {
+    frog.stance is not :sitting(_)
+      or result.pulls[index].lift() > frog.weight()
+      or identical(@frogs[index].feet.y, frog.feet.y)
+  }
+
   var hops = List<Hop>()
   if @rod.follow(@hand, tick) { hops = @rod.rub(edit @ledger) }
   pulls = @pulls()
