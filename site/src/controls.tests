@@ -71,7 +71,7 @@ test "Reset clears the charge, and lets go of what was being dragged" {
   expect totals(tab) == "0 0 0 0 0 0 0" and is_covered(tab, 700.0, 130.0)
 }
 
-test "a frog that rears under a negative rod has a plus on its head, and a minus on its tail" {
+test "under a negative rod, a frog has a plus head, a minus tail and an upward pull" {
   set_time_limit(120s)
   tab = open_show()
   rub_fully(tab, 300.0)
@@ -80,6 +80,12 @@ test "a frog that rears under a negative rod has a plus on its head, and a minus
 
   // Reared as far as it goes, Pip has its head at (274.8, 527.5) and its tail at (262.4, 582.6).
   expect (mark_at(tab, 283.0, 531.0), mark_at(tab, 270.5, 586.0)) == ("+", "−")
+
+  // The yellow arrow for the pull goes up from between the two.
+  tab.click("Forces")
+  wait(200ms)
+  above_center = color(tab, 269.0, 548.0)
+  expect (above_center.r, above_center.g, above_center.b) == (255, 225, 77)
 }
 
 test "Big gives the stage more room, and keeps the commentary under it" {

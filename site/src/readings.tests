@@ -1,5 +1,5 @@
 import test_tabs { css, wait }
-import ./helpers { drag_through, open_show, rub_fully }
+import ./helpers { drag_through, open_show, point, rub_fully, totals }
 
 with test_tabs
 
@@ -29,4 +29,18 @@ test "a rod that's lowered by hand makes Pip rear, with a pull that's short of i
     "Pip rears up, pulled by the charge in its head.",
     "The wool gives electrons to the patches that it rubs, so they turn negative.",
   ]
+}
+
+test "what the rod loses to a frog shows on that frog's card, and in the frogs' total" {
+  set_time_limit(120s)
+  tab = open_show()
+  rub_fully(tab, 300.0)
+  point(tab, 290.0, 565.0)
+  tab.pointer_down()
+  point(tab, 430.0, 170.0)
+  wait(500ms)
+
+  // Pip's head touches two patches, each of which has six units to spare.
+  expect tab.texts(css(".frogs .charge")) == ["0", "−12", "0", "0"]
+  expect totals(tab) == "+72 0 −60 −12 0 0 0"
 }
