@@ -44,7 +44,7 @@ test "the rod stops on a pad, which only the patches above it touch" {
 test "the rod can lie across the shore, and climbs a pad that's in its way" {
   var rod = Rod {}
   _ = rod.go_to(560.0, 900.0)
-  expect rod.rests_on(3) == some(:bank) and rod.rests_on(4) == some(:pond)
+  expect rod.rests_on(3) is some(:bank) and rod.rests_on(4) is some(:pond)
   _ = rod.go_to(5000.0, 900.0)
   expect rod.center.x.is_near(1056.0, 0.1) and rod.center.y == 471.0
 }
