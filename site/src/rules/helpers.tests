@@ -1,5 +1,11 @@
+import vectors { vec2 }
+import ./field
+import ./frog { Frog }
 import ./ledger { Hop, Ledger }
+import ./rod { Rod }
 import ./sites { Pad, Site, patch_count, spot_count }
+import ./story { Event }
+import ./world { World }
 
 // Adds charge to a site, at the ground's expense.
 pub fn give(edit ledger: Ledger, site: Site, units: Int) {
@@ -19,4 +25,56 @@ pub fn patches(ledger: Ledger) -> List<Int> {
 
 pub fn spots(ledger: Ledger, pad: Pad) -> List<Int> {
   List.filled_by(spot_count, spot => ledger.at(:foil(pad, spot)))
+}
+
+pub fn with_rod_at(x: F64, y: F64, units: Int) -> World {
+  World { ledger: with_each_patch_at(units), rod: Rod { center: vec2(x, y) }, hand: vec2(x, y) }
+}
+
+// The stage as the class sees it after a tick, and what the commentary said of that tick.
+pub data Frame { world: World, said: List<Event> = [] }
+
+// Whether the whole force on a frog, and the rod's own part of it, both point toward the rod.
+pub fn Frame.draws_in(self, frog: Frog) -> Bool {
+  toward = @world.rod.nearest_to(frog.center()) - frog.center()
+  places = field.all_places(@world.rod, @world.frogs)
+  [places, places.filter(place => place.site is :rod(_))].all(
+    sources => field.pull_on(frog, sources, @world.ledger).total().dot(toward) > 0.0
+  )
+}
+
+// A show, with a frame for each tick.
+pub data Film { frames: List<Frame> }
+
+pub fn Film.new(take world: World) -> Film { Film { frames: [Frame { world }] } }
+pub fn Film.now(self) -> World { @frames[@frames.size - 1].world }
+pub fn Film.said(self) -> List<Event> { @frames.flat_map(frame => frame.said) }
+
+fn Film.shoot(edit self, take world: World) {
+  before = copy world.frogs
+  happened = world.step()
+  said = story.events_in(before, world.frogs, happened)
+  @frames.push(Frame { world, said })
+}
+
+// Takes the hand steadily to a point.
+pub fn Film.drag_to(edit self, x: F64, y: F64, ticks: Int = 1) {
+  from = @now().hand
+  for done in 1..=ticks {
+    @shoot(World { ..@now(), hand: from.mix(vec2(x, y), F64(done) / F64(ticks)) })
+  }
+}
+
+pub fn Film.wait(edit self, ticks: Int) {
+  for _ in 0..ticks { @shoot(@now()) }
+}
+
+// A full rod rests above Pip, and is pushed down onto him: at once, or in a second with either sign.
+pub fn each_push_onto_pip() -> Film {
+  (units, y, ticks) = each((-9, 575.0, 1), (-9, 581.0, 240), (9, 581.0, 240))
+  var film = Film(with_rod_at(290.0, 220.0, units))
+  film.wait(240)
+  film.drag_to(290.0, y, ticks)
+  film.wait(6 * 240)
+  film
 }

@@ -1,5 +1,5 @@
 import vectors { vec2 }
-import ./helpers { with_each_patch_at }
+import ./helpers { each_push_onto_pip, with_each_patch_at }
 import ./rod { Rod }
 import ./world { World }
 
@@ -48,4 +48,14 @@ test "a frog that picks up charge from its pad is told of" {
   tick = world.step()
   expect events_in(World {}.frogs, world.frogs, tick).has(:traded_with_foil(:lily))
   expect world.ledger.on_frog(:lily) > 0
+}
+
+test "a rod that's pushed down onto the frogs isn't said to repel one before they've shared charge" {
+  said = each_push_onto_pip().said()
+  expect said.any(event => event is :shared(:pip, _))
+  for index, event in said {
+    if event is :thrown(name) {
+      expect said[..index].any(earlier => earlier is :shared(taker, _) and taker == name)
+    }
+  }
 }

@@ -1,12 +1,8 @@
 import vectors { vec2 }
-import ./helpers { patches, with_each_patch_at }
+import ./helpers { each_push_onto_pip, patches, with_each_patch_at, with_rod_at }
 
 fn World.run(edit self, seconds: Int) {
   for _ in 0..seconds * 240 { _ = @step() }
-}
-
-fn with_rod_at(x: F64, y: F64, units: Int) -> World {
-  World { ledger: with_each_patch_at(units), rod: Rod { center: vec2(x, y) }, hand: vec2(x, y) }
 }
 
 test "an uncharged rod moves nobody" {
@@ -47,6 +43,14 @@ test "a frog that's dropped on another ends up beside it" {
   world.let_go()
   world.run(3)
   expect (world.frogs[3].feet.x - world.frogs[1].feet.x).abs() >= elbow_room
+}
+
+test "a rod that's pushed down onto the frogs holds none that it repels" {
+  for frame in each_push_onto_pip().frames {
+    for frog in frame.world.frogs {
+      if frog.stance is :clinging(_) { expect frame.draws_in(frog) }
+    }
+  }
 }
 
 type Move = wave(x: u8, y: u8) | drop(name: Name, x: u8, y: u8)
