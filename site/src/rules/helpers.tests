@@ -1,9 +1,10 @@
+import random
 import vectors { vec2 }
 import ./field
 import ./frog { Frog }
 import ./ledger { Hop, Ledger }
 import ./rod { Rod }
-import ./sites { Pad, Site, patch_count, spot_count }
+import ./sites { Name, Pad, Site, patch_count, spot_count }
 import ./story { Event }
 import ./world { World }
 
@@ -75,6 +76,38 @@ pub fn each_push_onto_pip() -> Film {
   var film = Film(with_rod_at(290.0, 220.0, units))
   film.wait(240)
   film.drag_to(290.0, y, ticks)
+  film.wait(6 * 240)
+  film
+}
+
+// A show that's drawn from a seed. Each end of the rod has its own charge, and a pad or a frog may
+// have some. The rod is waved low over the frogs, some are dropped beside it, and then it's left.
+pub fn any_show(seed: u64) -> Film {
+  var dice = random.new(seed)
+  var world = with_rod_at(500.0, 220.0, 0)
+  (left, right, split) = (dice.below(19) - 9, dice.below(19) - 9, dice.below(2 * patch_count))
+  for patch in 0..patch_count {
+    give(edit world.ledger, :rod(patch), if patch < split { left } else { right })
+  }
+
+  for site in [Site.foil(:low, 0), :frog(:bruno, :head), :frog(:pip, :head)] {
+    if dice.below(4) == 0 { give(edit world.ledger, site, dice.below(49) - 24) }
+  }
+
+  var film = Film(world)
+  for _ in 0..=dice.below(3) {
+    (x, y) = (100.0 + dice.float() * 1000.0, 600.0 - dice.float() * dice.float() * 500.0)
+    film.drag_to(x, y, 1 + dice.below(480))
+    if dice.below(4) == 0 {
+      var next = film.now()
+      next.carry(Name.all[dice.below(4)], vec2(x + dice.float() * 360.0 - 180.0, y + 30.0))
+      next.let_go()
+      film.shoot(next)
+    }
+
+    film.wait(dice.below(200))
+  }
+
   film.wait(6 * 240)
   film
 }

@@ -1,5 +1,5 @@
 import vectors { vec2 }
-import ./helpers { each_push_onto_pip, with_each_patch_at }
+import ./helpers { any_show, each_push_onto_pip, patches, with_each_patch_at }
 import ./rod { Rod }
 import ./world { World }
 
@@ -58,4 +58,42 @@ test "a rod that's pushed down onto the frogs isn't said to repel one before the
       expect said[..index].any(earlier => earlier is :shared(taker, _) and taker == name)
     }
   }
+}
+
+fn tells_of_charge(event: Event, name: Name) -> Bool {
+  match event {
+    :shared(one, _) | :traded_with_foil(one) | :gave_to_ground(one) | :took_from_ground(one) =>
+      one == name
+    :bumped(one, other) => one == name or other == name
+    else => false
+  }
+}
+
+test "in any show, like charges are said to repel only once the marks show them" (seed: u64) {
+  set_time_limit(300s)
+  for frame in any_show(seed).frames {
+    for index, event in frame.said {
+      :thrown(name) = event else continue
+      (world, frog) = (frame.world, frame.world.frogs[Int(name)])
+      var nearest = 0, least = 9999.0
+      for patch, units in patches(world.ledger) {
+        apart = (world.rod.patch_position(patch) - frog.center()).length()
+        if units != 0 and apart < least { (nearest, least) = (units, apart) }
+      }
+
+      expect world.ledger.on_frog(name) * nearest > 0 and not frame.draws_in(frog)
+      expect not frame.said[index..].any(later => tells_of_charge(later, name))
+    }
+  }
+}
+
+test "no later line takes away the one that tells how a thrown frog got its charge" {
+  (cause, later) = each(
+    (Event.shared(:pip, 6), Event.shared(:pip, 6)),
+    (Event.bumped(:bruno, :pip), Event.bumped(:bruno, :pip)),
+    (Event.took_from_ground(:pip), Event.gave_to_ground(:pip)),
+  )
+  var story = Story {}
+  for event in [cause, :thrown(:pip), later] { story.tell(event) }
+  expect story.lines.map(line => line.event) == [later, :thrown(:pip), cause]
 }

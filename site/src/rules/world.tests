@@ -1,5 +1,5 @@
 import vectors { vec2 }
-import ./helpers { each_push_onto_pip, patches, with_each_patch_at, with_rod_at }
+import ./helpers { any_show, each_push_onto_pip, patches, with_each_patch_at, with_rod_at }
 
 fn World.run(edit self, seconds: Int) {
   for _ in 0..seconds * 240 { _ = @step() }
@@ -49,6 +49,16 @@ test "a rod that's pushed down onto the frogs holds none that it repels" {
   for frame in each_push_onto_pip().frames {
     for frog in frame.world.frogs {
       if frog.stance is :clinging(_) { expect frame.draws_in(frog) }
+    }
+  }
+}
+
+test "in any show, a frog clings only while it's drawn toward the rod and held up" (seed: u64) {
+  set_time_limit(300s)
+  for frame in any_show(seed).frames {
+    for index, frog in frame.world.frogs {
+      if frog.stance is not :clinging(_) { continue }
+      expect frame.draws_in(frog) and frame.world.pulls()[index].lift() > frog.weight()
     }
   }
 }
