@@ -48,6 +48,18 @@ The rules are in site/src/rules, which has no vars or views. The drawing is in s
 **Charge spreads across foil** (flow.stet). This is only tested, with generated amounts on any spot,
 as is the charge's coming to rest.
 
+**A frog that the rod repels never clings to it** (frog.stet, world.stet).
+- Proved: when a tick is over, a frog is clinging only if the whole electric force, and the rod's own
+  part of it, both draw its middle toward the rod, and the pull exceeds its weight.
+- Only tested: that those forces and the rod's nearest point are worked out rightly, and that a frog
+  which is drawn to the rod does cling.
+
+**The commentary gives no reason that the marks and the cards contradict** (story.stet). This is only
+tested, on every tick of generated shows. A line is judged when it's said, and then stays in the list.
+- "Like charges repel" is said of a frog that comes off while the rod drives it away, if its overall
+  charge has the sign of the charged patch that's nearest its middle. That line follows any that tells
+  how it got the charge. Any other frog slips off.
+
 The demonstrations, the commentary, the controls and the drawing are only tested.
 
 ## Where the brief was silent

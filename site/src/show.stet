@@ -68,7 +68,7 @@ fn step() {
   steer()
   before = copy @world.frogs
   happened = @world.step()
-  @story.observe(before, @world.frogs, happened)
+  @story.observe(before, @world, happened)
   @traces.observe(before, @world, happened.hops)
 }
 

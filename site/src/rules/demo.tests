@@ -8,7 +8,7 @@ fn played(experiment: Experiment) -> (World, List<Event>) {
     world.hand = hand
     before = copy world.frogs
     happened = world.step()
-    for event in story.events_in(before, world.frogs, happened) {
+    for event in story.events_in(before, world, happened) {
       if events.last() != event { events.push(event) }
     }
   }

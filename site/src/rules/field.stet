@@ -32,18 +32,20 @@ pub fn on_frog(frog: Frog, end: End) -> Place {
 
 // Every place whose charge pulls on the others. The cloths hang too far back to count.
 pub fn all_places(rod: Rod, frogs: [Frog]) -> List<Place> {
+  on_rod_and_pads(rod) + frogs.flat_map(ends_of)
+}
+
+fn on_rod_and_pads(rod: Rod) -> List<Place> {
   var places = List<Place>()
   for patch in 0..patch_count { places.push(on_rod(rod, patch)) }
   for pad in Pad.all {
     for spot in 0..spot_count { places.push(on_foil(pad, spot)) }
   }
 
-  for frog in frogs {
-    for end in End.all { places.push(on_frog(frog, end)) }
-  }
-
   places
 }
+
+pub fn ends_of(frog: Frog) -> List<Place> { [on_frog(frog, :head), on_frog(frog, :tail)] }
 
 fn closeness(a: Vector, b: Vector) -> F64 {
   1.0 / ((a - b).length_squared() + smear * smear).sqrt()
@@ -66,11 +68,17 @@ pub fn strength_at(target: Place, places: [Place], ledger: Ledger) -> Vector {
   sum * coulomb
 }
 
+fn force_on(target: Place, places: [Place], ledger: Ledger) -> Vector {
+  strength_at(target, places, ledger) * F64(ledger.at(target.site))
+}
+
 pub fn pull_on(frog: Frog, places: [Place], ledger: Ledger) -> Pull {
   (head, tail) = (on_frog(frog, :head), on_frog(frog, :tail))
+  patches = places.filter(place => place.site is :rod(_))
   Pull {
-    head: strength_at(head, places, ledger) * F64(ledger.at(head.site)),
-    tail: strength_at(tail, places, ledger) * F64(ledger.at(tail.site)),
+    head: force_on(head, places, ledger),
+    tail: force_on(tail, places, ledger),
+    from_rod: force_on(head, patches, ledger) + force_on(tail, patches, ledger),
   }
 }
 

@@ -28,3 +28,15 @@ test "a frog's ends don't pull on each other" {
   ledger.pass(Hop { from: :frog(:pip, :head), to: :frog(:pip, :tail) })
   expect pull_on(frog, all_places(Rod {}, [frog]), ledger) == Pull {}
 }
+
+test "the rod's part of the pull is on both ends, and leaves out the pads" {
+  frog = Frog(:pip, 700.0, :right)
+  places = all_places(Rod { center: vec2(640.0, 450.0) }, [frog])
+  var ledger = Ledger()
+  give(edit ledger, :rod(7), -6)
+  for end in End.all { give(edit ledger, :frog(:pip, end), 2) }
+  alone = pull_on(frog, places, ledger).total()
+  give(edit ledger, :foil(:low, 0), 9)
+  pull = pull_on(frog, places, ledger)
+  expect pull.from_rod == alone and pull.total().x < alone.x
+}

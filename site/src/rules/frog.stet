@@ -76,8 +76,21 @@ pub fn Frog.end_touching(self, rod: Rod) -> End? {
   if rod.gap_to(@position(end)) <= end_radius { end } else { none }
 }
 
-// The electric force on each end of a frog, in the same units as its weight.
-pub data Pull { head: Vector = vec2(0.0, 0.0), tail: Vector = vec2(0.0, 0.0) }
+// The rod holds a frog by one end only while the pull bears its weight, and draws both that end and
+// its middle toward the rod. It isn't enough that a pad or a neighbor presses it there.
+pub fn Frog.can_cling(self, end: End, pull: Pull, rod: Rod) -> Bool {
+  pull.lift() > @weight()
+    and pull.is_along(rod.way_from(@position(end)))
+    and pull.is_along(rod.way_from(@center()))
+}
+
+// The electric force on each end of a frog, in the same units as its weight. `from_rod` is the
+// rod's part of their total.
+pub data Pull {
+  head: Vector = vec2(0.0, 0.0),
+  tail: Vector = vec2(0.0, 0.0),
+  from_rod: Vector = vec2(0.0, 0.0),
+}
 
 pub fn Pull.on(self, end: End) -> Vector {
   if end == :head { @head } else { @tail }
@@ -87,3 +100,8 @@ pub fn Pull.total(self) -> Vector { @head + @tail }
 
 // The upward pull on the whole frog.
 pub fn Pull.lift(self) -> F64 { -(@head.y + @tail.y) }
+
+// Whether the whole force and the rod's part of it both have some strength in a direction.
+pub fn Pull.is_along(self, way: Vector) -> Bool {
+  @total().dot(way) > 0.0 and @from_rod.dot(way) > 0.0
+}

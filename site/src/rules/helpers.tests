@@ -54,7 +54,7 @@ pub fn Film.said(self) -> List<Event> { @frames.flat_map(frame => frame.said) }
 fn Film.shoot(edit self, take world: World) {
   before = copy world.frogs
   happened = world.step()
-  said = story.events_in(before, world.frogs, happened)
+  said = story.events_in(before, world, happened)
   @frames.push(Frame { world, said })
 }
 
@@ -70,7 +70,8 @@ pub fn Film.wait(edit self, ticks: Int) {
   for _ in 0..ticks { @shoot(@now()) }
 }
 
-// A full rod rests above Pip, and is pushed down onto him: at once, or in a second with either sign.
+// A full rod rests above Pip, and is pushed down onto him: at once, or in a second with either
+// sign.
 pub fn each_push_onto_pip() -> Film {
   (units, y, ticks) = each((-9, 575.0, 1), (-9, 581.0, 240), (9, 581.0, 240))
   var film = Film(with_rod_at(290.0, 220.0, units))

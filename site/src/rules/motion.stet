@@ -47,7 +47,7 @@ pub fn advance(edit frog: Frog, pull: Pull, rod: Rod) {
     :sitting(_) if pull.lift() > frog.weight() => frog.stance = :flying
     :sitting(perch) => sit(edit frog, pull, perch)
     :flying => fly(edit frog, pull, rod)
-    :clinging(grip) if pull.lift() > frog.weight() => cling(edit frog, pull, rod, grip)
+    :clinging(grip) if frog.can_cling(grip.end, pull, rod) => cling(edit frog, pull, rod, grip)
     :clinging(_) => frog.stance = :flying
     :held => {}
   }
@@ -101,7 +101,7 @@ fn fly(edit frog: Frog, pull: Pull, rod: Rod) {
   drift(edit frog, pull)
   rise_or_fall(edit frog, pull.lift())
 
-  if pull.lift() > frog.weight() and frog.end_touching(rod) is some(end) {
+  if frog.end_touching(rod) is some(end) and frog.can_cling(end, pull, rod) {
     // The end presses in a little, so that rounding can't part it from the rod.
     position = frog.position(end).mix(rod.nearest_to(frog.position(end)), 0.03)
     frog.stance = :clinging(Grip { end, offset: position - rod.center })

@@ -1,4 +1,6 @@
-fn upward(head: F64, tail: F64) -> Pull { Pull { head: vec2(0.0, -head), tail: vec2(0.0, -tail) } }
+fn upward(head: F64, tail: F64) -> Pull {
+  Pull { head: vec2(0.0, -head), tail: vec2(0.0, -tail), from_rod: vec2(0.0, -head - tail) }
+}
 
 fn after(take frog: Frog, pull: Pull, seconds: Int = 1, rod: Rod = Rod {}) -> Frog {
   for _ in 0..seconds * 240 { advance(edit frog, pull, rod) }
@@ -47,6 +49,14 @@ test "a frog that has lost its pull isn't carried up with the rod" {
   feet = frog.feet
   advance(edit frog, Pull {}, Rod { center: vec2(300.0, 390.0) })
   expect frog.stance == :flying and frog.feet == feet
+}
+
+test "a frog doesn't cling to a rod that pushes it up, or that something else presses it against" {
+  (above, from_rod, clings) = each((30.0, -90.0, true), (-30.0, -90.0, false), (30.0, 5.0, false))
+  var frog = Frog { ..pip, stance: :flying, feet: vec2(300.0, 400.0) }
+  rod = Rod { center: frog.center() - vec2(0.0, above) }
+  advance(edit frog, Pull { ..upward(45.0, 45.0), from_rod: vec2(0.0, from_rod) }, rod)
+  expect frog.end_touching(rod) is not none and (frog.stance is :clinging(_)) == clings
 }
 
 test "no push takes a frog off the stage" (x: i16, y: i16) {

@@ -29,6 +29,7 @@ pub fn Rod.nearest_to(self, point: Vector) -> Vector {
   @center + vec2((point.x - @center.x).clamp(-reach, reach), 0.0)
 }
 
+pub fn Rod.way_from(self, point: Vector) -> Vector { @nearest_to(point) - point }
 pub fn Rod.gap_to(self, point: Vector) -> F64 { (point - @nearest_to(point)).length() - radius }
 
 // What a patch is lying on, if anything.

@@ -2,11 +2,12 @@
 import ./frog { Frog, Pull }
 import ./ledger { Hop }
 import ./sites { Cloth, End, Name, Site }
-import ./world { Tick }
+import ./world { Tick, World }
 
 const most_lines = 6
 
 // An event takes the place of a line on the same matter, if that's among this many of the latest.
+// A line from before a throw stays, since it may tell how the frog got its charge.
 const recent_lines = 3
 
 // Anything less is a twitch, which nobody would notice.
@@ -56,15 +57,16 @@ pub data Line { key number: Int, event: Event }
 // The newest line is first.
 pub data Story { lines: List<Line> = [], has_leap: Bool = false }
 
-pub fn Story.observe(edit self, before: [Frog], after: [Frog], tick: Tick) {
-  for event in events_in(before, after, tick) { @tell(event) }
+pub fn Story.observe(edit self, before: [Frog], world: World, tick: Tick) {
+  for event in events_in(before, world, tick) { @tell(event) }
 }
 
 fn Story.tell(edit self, event: Event) {
   if @lines.first()?.event == event { return }
   number = (@lines.first()?.number else 0) + 1
   if @lines.find_where(line => matter(line.event) == matter(event)) is some(index)
-      and index < recent_lines {
+      and index < recent_lines
+      and not @lines[..index].any(line => line.event is :thrown(_)) {
     _ = @lines.remove(index)
   }
 
@@ -78,17 +80,23 @@ fn matter(event: Event) -> Event {
   if event is :took_from_ground(name) { :gave_to_ground(name) } else { event }
 }
 
-pub fn events_in(before: [Frog], after: [Frog], tick: Tick) -> List<Event> {
-  var events = List<Event>()
-  for index, frog in after {
+// Reasons come from `world`, the stage after the tick, since that's what the marks and cards show.
+// A frog's coming off the rod is told last, after any charge that has just reached it.
+pub fn events_in(before: [Frog], world: World, tick: Tick) -> List<Event> {
+  var events = List<Event>(), partings = List<Event>()
+  for index, frog in world.frogs {
     if movement(before[index], frog, tick.pulls[index]) is some(event) { events.push(event) }
+    if before[index].stance is :clinging(_) and frog.stance is :flying {
+      partings.push(parting(frog, world))
+    }
+
     gained = tick.hops.sum(
       hop => crosses(hop.from, hop.to, frog.name) - crosses(hop.to, hop.from, frog.name)
     )
     if gained != 0 { events.push(:shared(frog.name, gained)) }
   }
 
-  events + tick.hops.filter_map(crossing)
+  events + tick.hops.filter_map(crossing) + partings
 }
 
 // Counts a hop from the rod to one frog.
@@ -101,7 +109,6 @@ fn movement(before: Frog, after: Frog, pull: Pull) -> Event? {
   end: End = if after.tilt > 0.0 { :head } else { :tail }
   match (before.stance, after.stance) {
     (:flying, :clinging(_)) => :clung(name)
-    (:clinging(_), :flying) => if pull.lift() < 0.0 { :thrown(name) } else { :dropped(name) }
     (:flying, :flying)
       if pull.lift() > after.weight() and before.altitude() < noticed_height <= after.altitude() =>
         :leapt(name)
@@ -109,6 +116,11 @@ fn movement(before: Frog, after: Frog, pull: Pull) -> Event? {
       if pull.on(end).y < 0.0 and is_rearing(after) and not is_rearing(before) => :reared(name, end)
     else => none
   }
+}
+
+fn parting(frog: Frog, world: World) -> Event {
+  is_thrown = world.has_like_charge(frog) and world.repels(frog)
+  if is_thrown { :thrown(frog.name) } else { :dropped(frog.name) }
 }
 
 fn crossing(hop: Hop) -> Event? {

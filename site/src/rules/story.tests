@@ -11,7 +11,7 @@ test "a leap is told in order, with the electrons going the right way for the ro
   while story.lines.size < 5 {
     before = copy world.frogs
     tick = world.step()
-    story.observe(before, world.frogs, tick)
+    story.observe(before, world, tick)
   }
 
   expect story.lines.reversed().map(line => line.event.text()) == [
@@ -46,7 +46,7 @@ test "a frog that picks up charge from its pad is told of" {
   hand = vec2(900.0, 260.0)
   var world = World { ledger: with_each_patch_at(-9), rod: Rod { center: hand }, hand }
   tick = world.step()
-  expect events_in(World {}.frogs, world.frogs, tick).has(:traded_with_foil(:lily))
+  expect events_in(World {}.frogs, world, tick).has(:traded_with_foil(:lily))
   expect world.ledger.on_frog(:lily) > 0
 }
 

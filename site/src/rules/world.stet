@@ -5,7 +5,7 @@ import ./frog { Frog, Pull }
 import ./ledger { Hop, Ledger }
 import ./motion { tick }
 import ./rod { Rod }
-import ./sites { Name, Patch }
+import ./sites { Name, Patch, patch_count }
 import ./stage { Vector }
 
 const elbow_room = 84.0
@@ -31,6 +31,24 @@ pub fn World.pulls(self) -> List<Pull> {
   @frogs.map(frog => field.pull_on(frog, places, @ledger))
 }
 
+pub fn World.pull_on(self, frog: Frog) -> Pull {
+  field.pull_on(frog, field.all_places(@rod, @frogs), @ledger)
+}
+
+// Whether the rod is driving a frog away.
+pub fn World.repels(self, frog: Frog) -> Bool {
+  @pull_on(frog).is_along(-@rod.way_from(frog.center()))
+}
+
+// Whether a frog's overall charge has the sign of the nearest patch that has any.
+pub fn World.has_like_charge(self, frog: Frog) -> Bool {
+  charged = List
+    .filled_by(patch_count, patch => field.on_rod(@rod, patch))
+    .filter(place => @ledger.at(place.site) != 0)
+  nearest = charged.min_by(place => (place.position - frog.center()).length()) else return false
+  @ledger.on_frog(frog.name).sign() == @ledger.at(nearest.site).sign()
+}
+
 pub fn World.step(edit self) -> Tick {
   // Away from the cloths, charge stays where it was rubbed until something touches that patch.
   claim every patch: Patch {
@@ -46,13 +64,60 @@ pub fn World.step(edit self) -> Tick {
       or identical(@frogs[index].feet.y, frog.feet.y)
   }
 
+  // When the tick is over, no frog clings unless the rod attracts it, and the whole force draws it
+  // toward the rod and bears its weight.
+  claim if @pulls() returns shown { cling_only_if_drawn(@frogs, shown, @rod) }
+
   var hops = List<Hop>()
   if @rod.follow(@hand, tick) { hops = @rod.rub(edit @ledger) }
   pulls = @pulls()
   for index, pull in pulls { motion.advance(edit @frogs[index], pull, @rod) }
   make_room(edit @frogs)
   hops.append(flow.settle(edit @ledger, @rod, @frogs))
+  if @frogs.any(frog => frog.stance is :clinging(_)) {
+    spec before = self
+    release(edit @frogs, @pulls(), @rod)
+    proof pulls_ignore_stance(before, self)
+  }
+
   Tick { hops, pulls }
+}
+
+// Charge that has just moved can turn a pull into a push, so the rod lets go before that's shown.
+fn release(edit frogs: List<Frog>, pulls: [Pull], rod: Rod) {
+  require pulls.size == frogs.size
+  claim stand_alike(old frogs, frogs)
+  claim cling_only_if_drawn(frogs, pulls, rod)
+
+  for index, edit frog in frogs {
+    if frog.stance is :clinging(grip) and not frog.can_cling(grip.end, pulls[index], rod) {
+      frog.stance = :flying
+    }
+  }
+}
+
+spec fn cling_only_if_drawn(frogs: [Frog], pulls: [Pull], rod: Rod) -> Bool {
+  every index, frog in frogs {
+    if frog.stance is :clinging(_) {
+      (pull, way) = (pulls[index], rod.nearest_to(frog.center()) - frog.center())
+      pull.from_rod.dot(way) > 0.0 and pull.total().dot(way) > 0.0 and pull.lift() > frog.weight()
+    }
+  }
+}
+
+spec fn stand_alike(one: [Frog], other: [Frog]) -> Bool {
+  one.size == other.size
+    and every index, frog in other { identical(frog, Frog { ..one[index], stance: frog.stance }) }
+}
+
+// Letting a frog go changes no force, so the pulls that decided it are the ones that are shown.
+proof fn pulls_ignore_stance(one: World, other: World) {
+  require identical(one.rod, other.rod) and identical(one.ledger, other.ledger)
+  require stand_alike(one.frogs, other.frogs)
+  claim if one.pulls() returns these and other.pulls() returns those { identical(these, those) }
+
+  flat_map_same(one.frogs, field.ends_of, other.frogs, field.ends_of)
+  prove identical(field.all_places(one.rod, one.frogs), field.all_places(other.rod, other.frogs))
 }
 
 // A frog that has landed on another slips off it, so that neither stays hidden.
