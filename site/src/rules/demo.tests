@@ -1,19 +1,22 @@
 // Each demonstration has to show what its lesson says that it does.
-import ./helpers { patches, spots }
+import ./helpers { Film, patches, spots }
+import ./sites { Name }
 import ./story { Event }
 
 fn played(experiment: Experiment) -> (World, List<Event>) {
-  var world = set_for(experiment), demo = Demo(experiment), events = List<Event>()
-  while demo.next_hand() is some(hand) {
-    world.hand = hand
-    before = copy world.frogs
-    happened = world.step()
-    for event in story.events_in(before, world, happened) {
-      if events.last() != event { events.push(event) }
-    }
+  film = Film.of_lesson(experiment)
+  var events = List<Event>()
+  for event in film.said() {
+    if events.last() != event { events.push(event) }
   }
 
-  (world, events)
+  (film.now(), events)
+}
+
+fn half_a_minute_of(experiment: Experiment) -> Film {
+  var film = Film.of_lesson(experiment)
+  film.wait(30 * 240 - film.frames.size)
+  film
 }
 
 test "leap: Pip rears, leaps, clings, takes charge and shoots away" {
@@ -21,6 +24,20 @@ test "leap: Pip rears, leaps, clings, takes charge and shoots away" {
   expect events[..4] == [:rubbed(:wool), :reared(:pip, :head), :leapt(:pip), :clung(:pip)]
   expect events[4] is :shared(:pip, gained) and gained > 0
   expect events[5] == :thrown(:pip)
+}
+
+test "leap: no frog is left standing on its tail" {
+  film = half_a_minute_of(:leap)
+  for name in Name.all { expect film.longest_idle_tilt(name) <= 2 * 240 }
+  expect film.now().frogs[0].tilt == 0.0
+}
+
+test "leap: no frog is said to rear up while its card shows a push" {
+  for frame in half_a_minute_of(:leap).frames {
+    for event in frame.said {
+      if event is :reared(name, _) { expect frame.card(name).starts_with("pull") }
+    }
+  }
 }
 
 test "rub: the rod's two ends keep opposite charges, with none between them" {
@@ -33,6 +50,11 @@ test "rear: Pip's head turns positive and lifts, though Pip has no charge overal
   expect events == [:rubbed(:wool), :reared(:pip, :head)]
   expect story.doing(world.frogs[1]) == "rearing"
   expect world.ledger.at(:frog(:pip, :head)) > 0 and world.ledger.on_frog(:pip) == 0
+}
+
+test "rear: Pip is still up after half a minute, with no charge overall" {
+  world = half_a_minute_of(:rear).now()
+  expect story.doing(world.frogs[1]) == "rearing" and world.ledger.on_frog(:pip) == 0
 }
 
 test "cling: Pip takes no charge, and is carried across the stage" {

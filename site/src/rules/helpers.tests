@@ -1,11 +1,13 @@
 import random
 import vectors { vec2 }
+import ./demo { Demo, Experiment }
 import ./field
 import ./frog { Frog }
 import ./ledger { Hop, Ledger }
 import ./rod { Rod }
 import ./sites { Name, Pad, Site, patch_count, spot_count }
 import ./story { Event }
+import ./wording
 import ./world { World }
 
 // Adds charge to a site, at the ground's expense.
@@ -44,6 +46,11 @@ pub fn Frame.draws_in(self, frog: Frog) -> Bool {
   )
 }
 
+// The forces on a frog's card.
+pub fn Frame.card(self, name: Name) -> Text {
+  wording.contest(@world.pulls()[Int(name)].lift(), name.weight)
+}
+
 // A show, with a frame for each tick.
 pub data Film { frames: List<Frame> }
 
@@ -68,6 +75,27 @@ pub fn Film.drag_to(edit self, x: F64, y: F64, ticks: Int = 1) {
 
 pub fn Film.wait(edit self, ticks: Int) {
   for _ in 0..ticks { @shoot(@now()) }
+}
+
+pub fn Film.of_lesson(experiment: Experiment) -> Film {
+  var film = Film(demo.set_for(experiment)), playing = Demo(experiment)
+  while playing.next_hand() is some(hand) { film.shoot(World { ..film.now(), hand }) }
+  film
+}
+
+// The most ticks on end that a frog sits tilted with nothing pulling its raised end upward.
+pub fn Film.longest_idle_tilt(self, name: Name) -> Int {
+  var ticks = 0, longest = 0
+  for frame in @frames {
+    frog = frame.world.frogs[Int(name)]
+    is_idle = frog.stance is :sitting(_)
+      and frog.tilt != 0.0
+      and frame.world.pull_on(frog).on(if frog.tilt > 0.0 { :head } else { :tail }).y >= 0.0
+    ticks = if is_idle { ticks + 1 } else { 0 }
+    longest = max(longest, ticks)
+  }
+
+  longest
 }
 
 // A full rod rests above Pip, and is pushed down onto him: at once, or in a second with either
