@@ -1,3 +1,5 @@
+import ./frog { Facing }
+
 fn upward(head: F64, tail: F64) -> Pull {
   Pull { head: vec2(0.0, -head), tail: vec2(0.0, -tail), from_rod: vec2(0.0, -head - tail) }
 }
@@ -26,6 +28,19 @@ test "the end that's pulled rears up, whichever way the frog faces, and sinks ba
   expect reared.stance == :sitting(:bank) and reared.feet == sitting.feet
   expect reared.position(end).y < sitting.position(end).y - 25.0
   expect after(reared, Pull {}, seconds: 2).tilt == 0.0
+}
+
+test "whatever pushes it sideways, a frog is flat in two seconds unless its raised end is held up" (
+  lean: i8,
+  whirl: i8,
+  sideways: i16,
+) {
+  (x, facing, share) = (each(60.0, 300.0, 1140.0), each(Facing.left, :right), each(-2.0, 0.0, 0.1))
+  var frog = Frog { ..Frog(:bruno, x, facing), tilt: F64(lean) / 41.0, spin: F64(whirl) / 9.2 }
+  force = vec2(F64(sideways), -share * frog.weight())
+  frog.feet.y = stage.floor
+  frog.stance = :sitting(stage.perch_under(frog.feet))
+  expect after(frog, Pull { head: force, tail: force }, seconds: 2).tilt == 0.0
 }
 
 test "a frog that's pushed off a pad falls in the pond" {

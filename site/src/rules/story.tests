@@ -87,6 +87,24 @@ test "in any show, like charges are said to repel only once the marks show them"
   }
 }
 
+test "in any show, a rearing or a leap is put down only to a pull that's shown" (seed: u64) {
+  set_time_limit(300s)
+  for frame in any_show(seed).frames {
+    for event in frame.said {
+      if event is :leapt(name) { expect frame.card(name).has('>') }
+      if event is :reared(name, end) {
+        expect frame.card(name).starts_with("pull")
+        expect frame.world.pulls()[Int(name)].on(end).y < 0.0
+        expect frame.world.ledger.at(:frog(name, end)) != 0
+      }
+
+      if event is :leapt(name) | :reared(name, _) {
+        expect not frame.world.repels(frame.world.frogs[Int(name)])
+      }
+    }
+  }
+}
+
 test "no later line takes away the one that tells how a thrown frog got its charge" {
   (cause, later) = each(
     (Event.shared(:pip, 6), Event.shared(:pip, 6)),

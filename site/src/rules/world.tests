@@ -63,6 +63,12 @@ test "in any show, a frog clings only while it's drawn toward the rod and held u
   }
 }
 
+test "in any show, a frog whose raised end isn't pulled upward is flat in two seconds" (seed: u64) {
+  set_time_limit(300s)
+  film = any_show(seed)
+  for name in Name.all { expect film.longest_idle_tilt(name) <= 2 * 240 }
+}
+
 type Move = wave(x: u8, y: u8) | drop(name: Name, x: u8, y: u8)
 type Moves = List<Move> where it.size <= 6
 
