@@ -59,13 +59,17 @@ tested, on every tick of generated shows. A line is judged when it's said, and t
 - "Like charges repel" is said of a frog that comes off while the rod drives it away, if its overall
   charge has the sign of the charged patch that's nearest its middle. That line follows any that tells
   how it got the charge. Any other frog slips off.
+- "Rears up, pulled by…" needs an upward pull on that end, and no push on the card. "The pull beats
+  its weight" needs the card to agree. Neither is said of a frog that the rod is driving away.
 
 The demonstrations, the commentary, the controls and the drawing are only tested.
 
 ## Where the brief was silent
 
 - A frog rears by pivoting on one end, so the other end has only its half of the weight to lift.
-  Leaving the ground takes a pull above the whole weight. Your own hand can always pick a frog up.
+  A sideways force can't prop up an end that's pulled by less than that half, and an end that isn't
+  pulled upward at all is down within two seconds, at the stage's edges too. That's only tested.
+- Leaving the ground takes a pull above the whole weight. Your own hand can always pick a frog up.
 - The rod is an imaginary material that lies between wool and silk, so one rod can take either sign.
   A real class would use plastic with wool, and glass with silk. The units are made up too.
 - A frog hangs from the rod for 0.7 seconds before charge crosses. A patch keeps its last three units

@@ -70,7 +70,11 @@ fn rear(edit frog: Frog, pull: Pull) {
   end = rising_end(frog, pull) else return
   side = if end == :head { 1.0 } else { -1.0 }
   lever = frog.turned(end_on_body(end) + vec2(side * half_stance, 0.0))
-  speed_up_spin(edit frog, lever, pull.on(end) + vec2(0.0, frog.weight() / 2.0))
+  var force = pull.on(end) + vec2(0.0, frog.weight() / 2.0)
+
+  // A shove toward the pivot can't prop up an end that the pull is too weak to hold.
+  if force.y >= 0.0 and force.x * side * frog.facing.sign < 0.0 { force.x = 0.0 }
+  speed_up_spin(edit frog, lever, force)
 
   // A frog that has landed steeply topples back, and doesn't snap to the limit.
   steepest = max(steepest_rearing, frog.tilt.abs() - top_spin * tick)

@@ -1,5 +1,5 @@
 // The running commentary, which notices what a class should be told about each tick.
-import ./frog { Frog, Pull }
+import ./frog { Frog }
 import ./ledger { Hop }
 import ./sites { Cloth, End, Name, Site }
 import ./world { Tick, World }
@@ -85,7 +85,7 @@ fn matter(event: Event) -> Event {
 pub fn events_in(before: [Frog], world: World, tick: Tick) -> List<Event> {
   var events = List<Event>(), partings = List<Event>()
   for index, frog in world.frogs {
-    if movement(before[index], frog, tick.pulls[index]) is some(event) { events.push(event) }
+    if movement(before[index], frog, world) is some(event) { events.push(event) }
     if before[index].stance is :clinging(_) and frog.stance is :flying {
       partings.push(parting(frog, world))
     }
@@ -104,18 +104,28 @@ fn crosses(from: Site, to: Site, name: Name) -> Int {
   Int(from is :rod(_) and to is :frog(taker, _) and taker == name)
 }
 
-fn movement(before: Frog, after: Frog, pull: Pull) -> Event? {
-  name = after.name
-  end: End = if after.tilt > 0.0 { :head } else { :tail }
+fn movement(before: Frog, after: Frog, world: World) -> Event? {
   match (before.stance, after.stance) {
-    (:flying, :clinging(_)) => :clung(name)
-    (:flying, :flying)
-      if pull.lift() > after.weight() and before.altitude() < noticed_height <= after.altitude() =>
-        :leapt(name)
-    (:sitting(_), :sitting(_))
-      if pull.on(end).y < 0.0 and is_rearing(after) and not is_rearing(before) => :reared(name, end)
+    (:flying, :clinging(_)) => :clung(after.name)
+    (:flying, :flying) if before.altitude() < noticed_height <= after.altitude() =>
+      leaping(after, world)
+    (:sitting(_), :sitting(_)) if is_rearing(after) and not is_rearing(before) =>
+      rearing(after, world)
     else => none
   }
+}
+
+// A frog that's only coasting, or that the rod drives upward, isn't said to be pulled.
+fn leaping(frog: Frog, world: World) -> Event? {
+  is_pulled = world.pull_on(frog).lift() > frog.weight() and not world.repels(frog)
+  if is_pulled { :leapt(frog.name) } else { none }
+}
+
+fn rearing(frog: Frog, world: World) -> Event? {
+  end: End = if frog.tilt > 0.0 { :head } else { :tail }
+  pull = world.pull_on(frog)
+  is_pulled = pull.on(end).y < 0.0 and pull.lift() >= 0.0 and not world.repels(frog)
+  if is_pulled { :reared(frog.name, end) } else { none }
 }
 
 fn parting(frog: Frog, world: World) -> Event {
