@@ -63,6 +63,13 @@ test "cling: Pip takes no charge, and is carried across the stage" {
   expect world.ledger.on_frog(:pip) == 0
 }
 
+test "cling: nobody keeps catching hold of a rod that's lowered and left on or near the ground" {
+  var film = Film.of_lesson(:cling)
+  film.drag_to(520.0, each(stage.floor, 581.0, 551.0, 515.0), 3 * 240)
+  film.wait(60 * 240)
+  for name in Name.all { expect film.most_clings(name, within: 60 * 240) <= 2 }
+}
+
 test "foil: charge from one corner covers the pad, most thickly at its edges" {
   (world, _) = played(:foil)
   foil = spots(world.ledger, :high)

@@ -98,6 +98,23 @@ pub fn Film.longest_idle_tilt(self, name: Name) -> Int {
   longest
 }
 
+// The most times that a frog starts to cling within so many ticks, on its card or in the commentary,
+// while its charge is unchanged and the rod moves too slowly to see.
+pub fn Film.most_clings(self, name: Name, within: Int) -> Int {
+  var starts = List<Int>(), most = 0
+  for now in 1..@frames.size {
+    (before, after) = (@frames[now - 1].world, @frames[now].world)
+    has_moved = (after.rod.center - before.rod.center).length() > 0.002
+    if has_moved or after.ledger.on_frog(name) != before.ledger.on_frog(name) { starts.clear() }
+    is_on_card = story.doing(after.frogs[Int(name)]) == "clinging"
+      and story.doing(before.frogs[Int(name)]) != "clinging"
+    if is_on_card or @frames[now].said.has(:clung(name)) { starts.push(now) }
+    most = max(most, starts.count(start => now - start <= within))
+  }
+
+  most
+}
+
 // A full rod rests above Pip, and is pushed down onto him: at once, or in a second with either
 // sign.
 pub fn each_push_onto_pip() -> Film {
