@@ -69,6 +69,14 @@ test "in any show, a frog whose raised end isn't pulled upward is flat in two se
   for name in Name.all { expect film.longest_idle_tilt(name) <= 2 * 240 }
 }
 
+test "in any show, a frog starts to cling to a still rod twice at most in five seconds" (
+  seed: u64,
+) {
+  set_time_limit(300s)
+  film = any_show(seed)
+  for name in Name.all { expect film.most_clings(name, within: 5 * 240) <= 2 }
+}
+
 type Move = wave(x: u8, y: u8) | drop(name: Name, x: u8, y: u8)
 type Moves = List<Move> where it.size <= 6
 
