@@ -54,6 +54,10 @@ as is the charge's coming to rest.
 - Only tested: that those forces and the rod's nearest point are worked out rightly, and that a frog
   which is drawn to the rod does cling.
 
+**A frog that's set down stops catching at the rod** (tries.stet). This is only tested. A frog may
+start to cling twice. It then can't until the rod has moved by more than 4 of the stage's 1200 units,
+its own overall charge has changed, or it has gone five seconds without fluttering against the rod.
+
 **The commentary gives no reason that the marks and the cards contradict** (story.stet). This is only
 tested, on every tick of generated shows. A line is judged when it's said, and then stays in the list.
 - "Like charges repel" is said of a frog that comes off while the rod drives it away, if its overall

@@ -73,6 +73,13 @@ pub fn Film.drag_to(edit self, x: F64, y: F64, ticks: Int = 1) {
   }
 }
 
+pub fn Film.drop(edit self, name: Name, x: F64, y: F64) {
+  var world = @now()
+  world.carry(name, vec2(x, y))
+  world.let_go()
+  @shoot(world)
+}
+
 pub fn Film.wait(edit self, ticks: Int) {
   for _ in 0..ticks { @shoot(@now()) }
 }
@@ -98,8 +105,8 @@ pub fn Film.longest_idle_tilt(self, name: Name) -> Int {
   longest
 }
 
-// The most times that a frog starts to cling within so many ticks, on its card or in the commentary,
-// while its charge is unchanged and the rod moves too slowly to see.
+// The most times that a frog starts to cling within so many ticks, on its card or in the
+// commentary, while its charge is unchanged and the rod moves too slowly to see.
 pub fn Film.most_clings(self, name: Name, within: Int) -> Int {
   var starts = List<Int>(), most = 0
   for now in 1..@frames.size {
@@ -145,10 +152,7 @@ pub fn any_show(seed: u64) -> Film {
     (x, y) = (100.0 + dice.float() * 1000.0, 600.0 - dice.float() * dice.float() * 500.0)
     film.drag_to(x, y, 1 + dice.below(480))
     if dice.below(4) == 0 {
-      var next = film.now()
-      next.carry(Name.all[dice.below(4)], vec2(x + dice.float() * 360.0 - 180.0, y + 30.0))
-      next.let_go()
-      film.shoot(next)
+      film.drop(Name.all[dice.below(4)], x + dice.float() * 360.0 - 180.0, y + 30.0)
     }
 
     film.wait(dice.below(200))

@@ -25,7 +25,7 @@ const steepest_rearing = 0.95
 const margin = 60.0
 const ceiling = 80.0
 
-pub fn advance(edit frog: Frog, pull: Pull, rod: Rod) {
+pub fn advance(edit frog: Frog, pull: Pull, rod: Rod, may_grip: Bool = true) {
   spec was_sitting = (old frog).stance is :sitting(_)
   spec is_lifted = pull.lift() > (old frog).weight()
 
@@ -46,7 +46,7 @@ pub fn advance(edit frog: Frog, pull: Pull, rod: Rod) {
   match frog.stance {
     :sitting(_) if pull.lift() > frog.weight() => frog.stance = :flying
     :sitting(perch) => sit(edit frog, pull, perch)
-    :flying => fly(edit frog, pull, rod)
+    :flying => fly(edit frog, pull, rod, may_grip)
     :clinging(grip) if frog.can_cling(grip.end, pull, rod) => cling(edit frog, pull, rod, grip)
     :clinging(_) => frog.stance = :flying
     :held => {}
@@ -99,13 +99,13 @@ fn slide(edit frog: Frog, pull: Pull) {
   move_sideways(edit frog)
 }
 
-fn fly(edit frog: Frog, pull: Pull, rod: Rod) {
+fn fly(edit frog: Frog, pull: Pull, rod: Rod, may_grip: Bool) {
   frog.spin -= frog.tilt * levelling * tick
   swing(edit frog, body_toward(frog, :head), (pull.head - pull.tail) / 2.0)
   drift(edit frog, pull)
   rise_or_fall(edit frog, pull.lift())
 
-  if frog.end_touching(rod) is some(end) and frog.can_cling(end, pull, rod) {
+  if may_grip and frog.end_touching(rod) is some(end) and frog.can_cling(end, pull, rod) {
     // The end presses in a little, so that rounding can't part it from the rod.
     position = frog.position(end).mix(rod.nearest_to(frog.position(end)), 0.03)
     frog.stance = :clinging(Grip { end, offset: position - rod.center })

@@ -7,12 +7,13 @@ import ./motion { tick }
 import ./rod { Rod }
 import ./sites { Name, Patch, patch_count }
 import ./stage { Vector }
+import ./tries { Tries }
 
 const elbow_room = 84.0
 const shuffle_speed = 70.0
 const grab_radius = 46.0
 
-// `hand` is where the rod's center is being taken.
+// `hand` is where the rod's center is being taken. `tries` has an entry for each Name.
 pub data World {
   ledger: Ledger = Ledger(),
   rod: Rod = Rod {},
@@ -21,6 +22,7 @@ pub data World {
     Frog(:bruno, 100.0, :right), Frog(:pip, 290.0, :right), Frog(:moss, 480.0, :left),
     Frog(:lily, 900.0, :left),
   ],
+  tries: List<Tries> = Name.all.map(_ => Tries()),
 }
 
 // What happened in a tick: the electrons that moved, and the pull that each frog felt.
@@ -71,13 +73,21 @@ pub fn World.step(edit self) -> Tick {
   var hops = List<Hop>()
   if @rod.follow(@hand, tick) { hops = @rod.rub(edit @ledger) }
   pulls = @pulls()
-  for index, pull in pulls { motion.advance(edit @frogs[index], pull, @rod) }
+  for index, pull in pulls {
+    may_grip = @tries[Int(@frogs[index].name)].has_another()
+    motion.advance(edit @frogs[index], pull, @rod, may_grip: may_grip)
+  }
+
   make_room(edit @frogs)
   hops.append(flow.settle(edit @ledger, @rod, @frogs))
   if @frogs.any(frog => frog.stance is :clinging(_)) {
     spec before = self
     release(edit @frogs, @pulls(), @rod)
     proof pulls_ignore_stance(before, self)
+  }
+
+  for frog in @frogs {
+    @tries[Int(frog.name)].observe(frog, @ledger.on_frog(frog.name), @rod)
   }
 
   Tick { hops, pulls }
