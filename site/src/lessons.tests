@@ -53,3 +53,16 @@ test "the hint leads a newcomer from the cloth to the first leap" {
   wait(1s)
   expect tab.count(css(".hint")) == 0
 }
+
+test "in Leap, Bruno ends up pushed and flat on the bank, and is never said to rear" {
+  set_time_limit(120s)
+  tab = open_show()
+  tab.click("Show me")
+  for _ in 0..30 {
+    wait(1s)
+    expect not tab.texts(css(".commentary li")).any(line => line.starts_with("Bruno rears"))
+  }
+
+  expect tab.texts(css(".doing"))[0] == "on the bank"
+  expect tab.texts(css(".contest"))[0].starts_with("push")
+}

@@ -44,3 +44,26 @@ test "what the rod loses to a frog shows on that frog's card, and in the frogs' 
   expect tab.texts(css(".frogs .charge")) == ["0", "−12", "0", "0"]
   expect totals(tab) == "+72 0 −60 −12 0 0 0"
 }
+
+test "a rod that's pushed through Pip charges it first, and then drives it up without a grip" {
+  set_time_limit(120s)
+  tab = open_show()
+  rub_fully(tab, 300.0)
+  drag_through(tab, [(456.0, 130.0), (290.0, 220.0)])
+  tab.click("Slow")
+  point(tab, 290.0, 220.0)
+  tab.pointer_down()
+  point(tab, 290.0, 575.0)
+  var has_taken = false
+  for _ in 0..20 {
+    wait(100ms)
+    for line in tab.texts(css(".commentary li")).reversed() {
+      if line.starts_with("Pip takes") { has_taken = true }
+      expect has_taken or line != "Pip shoots away! Like charges repel."
+    }
+
+    if has_taken { expect tab.texts(css(".doing"))[1] != "clinging" }
+  }
+
+  expect has_taken and tab.texts(css(".doing"))[1] == "in the air"
+}
