@@ -40,6 +40,14 @@ test "leap: no frog is said to rear up while its card shows a push" {
   }
 }
 
+test "leap: Pip isn't said to rear up when it only rocks as it lands in the pond" {
+  for frame in half_a_minute_of(:leap).frames {
+    if frame.world.frogs[1].stance is :sitting(:pond) {
+      expect not frame.said.has(:reared(:pip, :head))
+    }
+  }
+}
+
 test "rub: the rod's two ends keep opposite charges, with none between them" {
   (world, _) = played(:rub)
   expect patches(world.ledger) == [-9, -9, -9, 0, 0, 9, 9, 9]

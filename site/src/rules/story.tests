@@ -94,7 +94,7 @@ test "in any show, a rearing or a leap is put down only to a pull that's shown" 
       if event is :leapt(name) { expect frame.card(name).has('>') }
       if event is :reared(name, end) {
         expect frame.card(name).starts_with("pull")
-        expect frame.world.pulls()[Int(name)].on(end).y < 0.0
+        expect -frame.world.pulls()[Int(name)].on(end).y > F64(name.weight) / 2.0
         expect frame.world.ledger.at(:frog(name, end)) != 0
       }
 
