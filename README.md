@@ -63,8 +63,9 @@ tested, on every tick of generated shows. A line is judged when it's said, and t
 - "Like charges repel" is said of a frog that comes off while the rod drives it away, if its overall
   charge has the sign of the charged patch that's nearest its middle. That line follows any that tells
   how it got the charge. Any other frog slips off.
-- "Rears up, pulled by…" needs an upward pull on that end, and no push on the card. "The pull beats
-  its weight" needs the card to agree. Neither is said of a frog that the rod is driving away.
+- "Rears up, pulled by…" needs that end to be pulled up by over half the weight, and no push on the
+  card. "The pull beats its weight" needs the card to agree. Neither is said of a frog that the rod is
+  driving away.
 
 The demonstrations, the commentary, the controls and the drawing are only tested.
 

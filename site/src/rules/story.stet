@@ -124,7 +124,8 @@ fn leaping(frog: Frog, world: World) -> Event? {
 fn rearing(frog: Frog, world: World) -> Event? {
   end: End = if frog.tilt > 0.0 { :head } else { :tail }
   pull = world.pull_on(frog)
-  is_pulled = pull.on(end).y < 0.0 and pull.lift() >= 0.0 and not world.repels(frog)
+  is_pulled =
+    -pull.on(end).y > frog.weight() / 2.0 and pull.lift() >= 0.0 and not world.repels(frog)
   if is_pulled { :reared(frog.name, end) } else { none }
 }
 
