@@ -98,6 +98,9 @@ fn release(edit frogs: List<Frog>, pulls: [Pull], rod: Rod) {
   require pulls.size == frogs.size
   claim stand_alike(old frogs, frogs)
   claim cling_only_if_drawn(frogs, pulls, rod)
+  claim every patch: Patch {
+    flow.touching(rod, patch, old frogs) is none or flow.touching(rod, patch, frogs) is not none
+  }
 
   for index, edit frog in frogs {
     if frog.stance is :clinging(grip) and not frog.can_cling(grip.end, pulls[index], rod) {
@@ -127,7 +130,6 @@ proof fn pulls_ignore_stance(one: World, other: World) {
   claim if one.pulls() returns these and other.pulls() returns those { identical(these, those) }
 
   flat_map_same(one.frogs, field.ends_of, other.frogs, field.ends_of)
-  prove identical(field.all_places(one.rod, one.frogs), field.all_places(other.rod, other.frogs))
 }
 
 // A frog that has landed on another slips off it, so that neither stays hidden.
