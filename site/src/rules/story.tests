@@ -1,6 +1,7 @@
 import vectors { vec2 }
-import ./helpers { any_show, each_push_onto_pip, patches, with_each_patch_at }
+import ./helpers { Film, any_show, each_push_onto_pip, patches, with_each_patch_at, with_rod_at }
 import ./rod { Rod }
+import ./stage
 import ./world { World }
 
 test "a leap is told in order, with the electrons going the right way for the rod's sign" {
@@ -114,4 +115,19 @@ test "no later line takes away the one that tells how a thrown frog got its char
   var story = Story {}
   for event in [cause, :thrown(:pip), later] { story.tell(event) }
   expect story.lines.map(line => line.event) == [later, :thrown(:pip), cause]
+}
+
+test "whatever the rod starts with, a cloth is said to turn patches only to a sign that they show" {
+  (cloth, sign) = each((Cloth.wool, -1), (Cloth.silk, 1))
+  var film = Film(with_rod_at(stage.cloth_x(cloth), 60.0, each(-8..=9) * -sign))
+  for stroke in 0..6 {
+    film.drag_to(stage.cloth_x(cloth), [190.0, 60.0][stroke % 2], 40)
+  }
+
+  expect film.said().has(:rubbed(cloth))
+  for frame in film.frames {
+    if frame.said.has(:rubbed(cloth)) {
+      expect patches(frame.world.ledger).any(units => units * sign > 0)
+    }
+  }
 }
