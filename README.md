@@ -66,6 +66,7 @@ tested, on every tick of generated shows. A line is judged when it's said, and t
 - "Rears up, pulled by…" needs that end to be pulled up by over half the weight, and no push on the
   card. "The pull beats its weight" needs the card to agree. Neither is said of a frog that the rod is
   driving away.
+- A cloth is said to turn patches negative or positive only once a patch that it rubs has that sign.
 
 The demonstrations, the commentary, the controls and the drawing are only tested.
 

@@ -1,6 +1,6 @@
 // The running commentary, which notices what a class should be told about each tick.
 import ./frog { Frog }
-import ./ledger { Hop }
+import ./ledger { Hop, Ledger }
 import ./sites { Cloth, End, Name, Site }
 import ./world { Tick, World }
 
@@ -96,7 +96,7 @@ pub fn events_in(before: [Frog], world: World, tick: Tick) -> List<Event> {
     if gained != 0 { events.push(:shared(frog.name, gained)) }
   }
 
-  events + tick.hops.filter_map(crossing) + partings
+  events + tick.hops.filter_map(hop => crossing(hop, world.ledger)) + partings
 }
 
 // Counts a hop from the rod to one frog.
@@ -134,9 +134,10 @@ fn parting(frog: Frog, world: World) -> Event {
   if is_thrown { :thrown(frog.name) } else { :dropped(frog.name) }
 }
 
-fn crossing(hop: Hop) -> Event? {
+fn crossing(hop: Hop, ledger: Ledger) -> Event? {
   match (hop.from, hop.to) {
-    (:cloth(cloth), _) | (_, :cloth(cloth)) => :rubbed(cloth)
+    (:cloth(cloth), patch) if ledger.at(patch) < 0 => :rubbed(cloth)
+    (patch, :cloth(cloth)) if ledger.at(patch) > 0 => :rubbed(cloth)
     (:rod(_), :foil(_, _)) | (:foil(_, _), :rod(_)) => :rod_on_foil
     (:rod(_), :ground) | (:ground, :rod(_)) => :rod_in_pond
     (:frog(name, _), :foil(_, _)) | (:foil(_, _), :frog(name, _)) => :traded_with_foil(name)
