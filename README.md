@@ -83,6 +83,9 @@ The demonstrations, the commentary, the controls and the drawing are only tested
 - The cloths' charge is counted, but pulls on nothing. The pond doesn't pull on anything either. The
   cloths and the pond show at most 72 marks each, and their tags give the full count.
 - Pads are solid only from above, and the rod doesn't block a frog that isn't pulled up to it.
+- On a card, any upward force is a "pull" and any downward one a "push". So a frog that's repelled by
+  a rod below it shows a pull, and may hover where that equals its weight. One that has the rod lying
+  through it can also jiggle on the ground, while its card switches to "in the air" and back.
 - Nothing leaks into the air, and nothing is saved.
 
 ## Stet's parts

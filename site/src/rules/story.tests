@@ -1,5 +1,7 @@
 import vectors { vec2 }
-import ./helpers { Film, any_show, each_push_onto_pip, patches, with_each_patch_at, with_rod_at }
+import ./helpers {
+  Film, any_show, each_push_onto_pip, give, patches, with_each_patch_at, with_rod_at,
+}
 import ./rod { Rod }
 import ./stage
 import ./world { World }
@@ -104,6 +106,26 @@ test "in any show, a rearing or a leap is put down only to a pull that's shown" 
       }
     }
   }
+}
+
+// How a Pip with this charge is said to come off, just under or over the fourth patch.
+fn parting_from(charges: [Int], on_pip: Int, rod_above: F64 = 40.0) -> Event {
+  pip = Frog { ..Frog(:pip, 300.0, :right), stance: :flying, feet: vec2(300.0, 400.0) }
+  var world = World { frogs: [pip], rod: Rod { center: pip.center() + vec2(18.0, -rod_above) } }
+  for patch, units in charges { give(edit world.ledger, :rod(patch), units) }
+  give(edit world.ledger, :frog(:pip, :head), on_pip)
+  parting(pip, world)
+}
+
+test "a frog shoots away if it's repelled and is like the nearest charged patch, or else slips off" {
+  expect parting_from([-9; 8], -5) == :thrown(:pip)
+  expect parting_from([9; 8], 5, rod_above: -40.0) == :thrown(:pip)
+  expect parting_from([1, 0, 0, 0, -9], -5) == :thrown(:pip)
+
+  expect parting_from([-9; 8], each(0, 5)) == :dropped(:pip)
+  expect parting_from([0; 8], -5) == :dropped(:pip)
+  expect parting_from([0, 0, 0, 1, -9], -5) == :dropped(:pip)
+  expect parting_from([0, 0, 0, -1, 9], -5) == :dropped(:pip)
 }
 
 test "no later line takes away the one that tells how a thrown frog got its charge" {
