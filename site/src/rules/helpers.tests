@@ -5,10 +5,11 @@ import ./field
 import ./frog { Frog }
 import ./ledger { Hop, Ledger }
 import ./rod { Rod }
-import ./sites { Name, Pad, Site, patch_count, spot_count }
+import ./sites { End, Name, Pad, Site, patch_count, spot_count }
+import ./stage { Vector }
 import ./story { Event }
 import ./wording
-import ./world { World }
+import ./world { Tick, World }
 
 // Adds charge to a site, at the ground's expense.
 pub fn give(edit ledger: Ledger, site: Site, units: Int) {
@@ -160,4 +161,55 @@ pub fn any_show(seed: u64) -> Film {
 
   film.wait(6 * 240)
   film
+}
+
+// Any lesson's stage. The rod is empty, full of either sign or charged patch by patch, and each pad
+// and each frog may have a charge too.
+fn any_stage(edit dice: random.Rng) -> World {
+  var world = demo.set_for(Experiment.all[dice.below(Experiment.all.size)])
+  style = dice.below(4)
+  for patch in 0..patch_count {
+    give(edit world.ledger, :rod(patch), [0, -9, 9, dice.below(19) - 9][style])
+  }
+
+  for site in Pad.all.map(pad => Site.foil(pad, 0)) + Name.all.map(name => Site.frog(name, :tail)) {
+    if dice.below(3) == 0 { give(edit world.ledger, site, dice.below(97) - 48) }
+  }
+
+  world
+}
+
+// A point by a frog, by the rod, on a cloth, on a pad, or anywhere on the stage or beyond it.
+fn any_point(edit dice: random.Rng, world: World) -> Vector {
+  (middle, spread) = match dice.below(6) {
+    0 => (world.frogs[dice.below(4)].feet - vec2(0.0, 120.0), 150.0)
+    1 => (world.rod.center, 120.0)
+    2 => (vec2([300.0, 900.0][dice.below(2)], 124.0), 100.0)
+    3 => (stage.pad_center(Pad.all[dice.below(2)]), 120.0)
+    else => (vec2(600.0, 400.0), 700.0)
+  }
+
+  middle + vec2(dice.float() * 2.0 - 1.0, dice.float() * 2.0 - 1.0) * spread
+}
+
+// A pupil plays with any stage: dragging the rod about, and picking up, holding and dropping frogs.
+// `check` is given the stage before and after each tick.
+pub fn play_freely(seed: u64, check: fn(World, World, Tick)) {
+  var dice = random.new(seed)
+  var world = any_stage(edit dice)
+  for _ in 0..8 {
+    (from, to, drag_ticks) = (world.hand, any_point(edit dice, world), 1 + dice.below(2) * 120)
+    is_rod = dice.below(3) > 0
+    world.let_go()
+    if not is_rod { world.carry(Name.all[dice.below(4)], to) }
+    for done in 1..=drag_ticks + dice.below(200) {
+      if is_rod {
+        world.hand = from.mix(to, min(F64(done) / F64(drag_ticks), 1.0))
+      }
+
+      before = copy world
+      happened = world.step()
+      check(before, world, happened)
+    }
+  }
 }

@@ -141,10 +141,10 @@ fn cling(edit frog: Frog, pull: Pull, rod: Rod, grip: Grip) {
   free: End = if grip.end == :head { :tail } else { :head }
   swing(edit frog, body_toward(frog, free), pull.on(free) + vec2(0.0, frog.weight() / 2.0))
 
-  // The floor, a pad or the edge of the stage can scrape the frog off.
+  // The floor, a pad or any edge of the stage can scrape the frog off.
   wanted = frog.feet + (rod.center + grip.offset - frog.position(grip.end))
   lowest = stage.perch_under(frog.feet).top()
-  frog.feet = vec2(on_stage(wanted.x), min(wanted.y, lowest))
+  frog.feet = vec2(on_stage(wanted.x), wanted.y.clamp(ceiling, lowest))
 
   frog.stance = if frog.end_touching(rod) is not none {
     :clinging(Grip { ..grip, seconds: grip.seconds + tick })

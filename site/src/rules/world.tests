@@ -1,5 +1,10 @@
 import vectors { vec2 }
-import ./helpers { any_show, each_push_onto_pip, patches, with_each_patch_at, with_rod_at }
+import ./helpers {
+  Film, any_show, each_push_onto_pip, give, patches, play_freely, with_each_patch_at, with_rod_at,
+}
+
+// The ceiling is at 80, and a frog can pass it by one tick's flight.
+const highest_feet = 75.0
 
 fn World.run(edit self, seconds: Int) {
   for _ in 0..seconds * 240 { _ = @step() }
@@ -43,6 +48,18 @@ test "a frog that's dropped on another ends up beside it" {
   world.let_go()
   world.run(3)
   expect (world.frogs[3].feet.x - world.frogs[1].feet.x).abs() >= elbow_room
+}
+
+test "a rod that's lifted to the top of the stage doesn't carry a frog out of sight" {
+  var world = with_rod_at(600.0, 300.0, -3)
+  give(edit world.ledger, :frog(:pip, :head), 12)
+  var film = Film(world)
+  film.drop(:pip, each(430.0, 600.0, 750.0), 360.0)
+  film.wait(120)
+  expect film.said().has(:clung(:pip))
+  film.drag_to(600.0, 0.0, 240)
+  film.wait(120)
+  for frame in film.frames { expect frame.world.frogs[1].feet.y >= highest_feet }
 }
 
 test "a rod that's pushed down onto the frogs holds none that it repels" {
@@ -109,4 +126,29 @@ test "in any show, frogs stay on the stage and rise only when pulled harder than
       }
     }
   }
+}
+
+test "in free play, the rod and the frogs stay on the stage" (seed: u64) {
+  set_time_limit(300s)
+  play_freely(seed, (_, world, _) => {
+    expect 144.0 <= world.rod.center.x <= 1056.0 and 15.0 <= world.rod.center.y <= 581.0
+    for frog in world.frogs {
+      expect 60.0 <= frog.feet.x <= 1140.0 and highest_feet <= frog.feet.y <= stage.floor
+      expect frog.center().y > 0.0
+    }
+  })
+}
+
+test "in free play, a frog gains upward speed only when it's pulled harder than its weight" (
+  seed: u64,
+) {
+  set_time_limit(300s)
+  play_freely(seed, (before, after, happened) => {
+    for index, frog in after.frogs {
+      if happened.pulls[index].lift() > frog.weight() { continue }
+      earlier = before.frogs[index]
+      coasting = min(earlier.velocity.y, 0.0)
+      expect frog.velocity.y >= coasting and frog.feet.y >= earlier.feet.y + coasting * tick
+    }
+  })
 }
