@@ -1,5 +1,6 @@
 // How charge flows: freely through foil, paper and water, and off the rod only where it's touched.
 import vectors { vec2 }
+import ./contact
 import ./field { Place }
 import ./frog { Frog, end_radius }
 import ./ledger { Hop, Ledger }
@@ -83,16 +84,35 @@ fn all_links(frogs: [Frog]) -> List<Link> {
 
 // The conductor that a patch is touching, if there is one.
 pub fn touching(rod: Rod, patch: Patch, frogs: [Frog]) -> Place? {
+  claim if result is some(other) {
+    other.site.conducts() and contact.is_touched(rod, patch, frogs)
+  }
+
+  claim (result is not none)
+    == (contact.is_in_pond(rod, patch)
+      or (any pad: Pad { contact.lies_on(rod, patch, pad) })
+      or (any frog in frogs { draws_from(frog, rod, patch) }))
+  claim if result?.site == :ground { contact.is_in_pond(rod, patch) }
+
   x = rod.patch_position(patch).x
   if rod.rests_on(patch) is some(perch) and perch != :bank { return conductor_under(perch, x) }
   for frog in frogs {
     if frog.stance is :clinging(grip) and grip.seconds < cling_seconds { continue }
     end = frog.end_touching(rod) else continue
     place = field.on_frog(frog, end)
-    if (place.position.x - x).abs() <= patch_width / 2.0 + end_radius { return place }
+    if (place.position.x - x).abs() <= patch_width / 2.0 + end_radius {
+      prove contact.meets_paper(rod, patch, frog.position(end))
+      return place
+    }
   }
 
   none
+}
+
+// A frog takes charge by its nearer end, and not in its first 0.7 seconds of clinging.
+pub spec fn draws_from(frog: Frog, rod: Rod, patch: Patch) -> Bool {
+  if frog.stance is :clinging(grip) and grip.seconds < 0.7 { return false }
+  frog.end_touching(rod) is some(end) and contact.meets_paper(rod, patch, frog.position(end))
 }
 
 fn downhill(link: Link, places: [Place], ledger: Ledger) -> Hop? {
@@ -124,8 +144,20 @@ fn discharge(edit ledger: Ledger, rod: Rod, frogs: [Frog], places: [Place]) -> L
     stays_put(old ledger, ledger, patch, touching(rod, patch, frogs) is not none)
   }
 
+  claim every patch: Patch {
+    only_drains((old ledger).at(:rod(patch)), ledger.at(:rod(patch)), rod, patch, frogs)
+  }
+
   var hops = List<Hop>()
   for patch in 0..patch_count {
+    invariant every each: Patch {
+      stays_put(old ledger, ledger, each, touching(rod, each, frogs) is not none)
+    }
+
+    invariant every each: Patch {
+      only_drains((old ledger).at(:rod(each)), ledger.at(:rod(each)), rod, each, frogs)
+    }
+
     charge = ledger.at(:rod(patch))
     if charge == 0 { continue }
     other = touching(rod, patch, frogs) else continue
@@ -152,10 +184,22 @@ pub spec fn stays_put(before: Ledger, after: Ledger, patch: Patch, is_touched: B
   now == was or (is_touched and (0 <= now < was or was < now <= 0))
 }
 
+// A patch's charge changes only at a touch, and only toward zero. It keeps its last three units
+// unless it's in the pond.
+pub spec fn only_drains(was: Int, now: Int, rod: Rod, patch: Patch, frogs: [Frog]) -> Bool {
+  kept = if contact.is_in_pond(rod, patch) { 0 } else { 3 }
+  now == was
+    or (contact.is_touched(rod, patch, frogs) and (kept <= now < was or was < now <= -kept))
+}
+
 // Moves electrons until none would move, and returns their hops.
 pub fn settle(edit ledger: Ledger, rod: Rod, frogs: [Frog]) -> List<Hop> {
   claim every patch: Patch {
     stays_put(old ledger, ledger, patch, touching(rod, patch, frogs) is not none)
+  }
+
+  claim every patch: Patch {
+    only_drains((old ledger).at(:rod(patch)), ledger.at(:rod(patch)), rod, patch, frogs)
   }
 
   places = field.all_places(rod, frogs)

@@ -72,6 +72,8 @@ pub fn Frog.position(self, end: End) -> Vector { @origin() + @turned(end_on_body
 pub fn Frog.center(self) -> Vector { @position(:head).mix(@position(:tail), 0.5) }
 
 pub fn Frog.end_touching(self, rod: Rod) -> End? {
+  claim if result is some(nearest) { rod.gap_to(@position(nearest)) <= 20.0 }
+
   end = try End.all.min_by(each_end => rod.gap_to(@position(each_end)))
   if rod.gap_to(@position(end)) <= end_radius { end } else { none }
 }

@@ -1,5 +1,6 @@
 // The rod, which is always held level, and what rubbing it does.
 import vectors { vec2 }
+import ./contact
 import ./ledger { Hop, Ledger }
 import ./sites { Cloth, Patch, Site, patch_count }
 import ./stage { Perch, Vector }
@@ -52,6 +53,8 @@ pub fn Rod.hand_for(self, velocity: Vector) -> Vector { @center + velocity / eag
 
 // Moves toward the hand, and returns whether that finished a stroke.
 pub fn Rod.follow(edit self, hand: Vector, seconds: F64) -> Bool {
+  claim result == ends_stroke(old self, self)
+
   toward = within_stage(hand) - @center
   distance = min(toward.length() * eagerness, top_speed) * seconds
   var next = @center + toward.normalize_or_zero() * distance
@@ -69,6 +72,19 @@ pub fn Rod.follow(edit self, hand: Vector, seconds: F64) -> Bool {
   if @stroke < stroke_length { return false }
   @stroke -= stroke_length
   true
+}
+
+// Whether the rod's move from one place to the next completes 46 units of sliding.
+pub spec fn ends_stroke(before: Rod, after: Rod) -> Bool {
+  not before.stroke + (after.center - before.center).length() < 46.0
+}
+
+// A patch's charge after a stroke: one lower on wool and one higher on silk, as far as nine.
+pub spec fn stroked(ledger: Ledger, rod: Rod, patch: Patch) -> Int {
+  charge = ledger.at(:rod(patch))
+  if contact.is_against(rod, patch, :wool) { return charge - Int(charge > -9) }
+  if contact.is_against(rod, patch, :silk) { return charge + Int(charge < 9) }
+  charge
 }
 
 // Wool gives a patch an electron, and silk takes one, until the patch is full.
@@ -99,6 +115,7 @@ fn rub_patch(edit ledger: Ledger, patch: Patch, cloth: Cloth) -> Hop? {
 
 // Gives one stroke to each patch that's against a cloth.
 pub fn Rod.rub(self, edit ledger: Ledger) -> List<Hop> {
+  claim every patch: Patch { ledger.at(:rod(patch)) == stroked(old ledger, self, patch) }
   claim every patch: Patch {
     stage.cloth_at(@patch_position(patch)) is not none
       or ledger.at(:rod(patch)) == (old ledger).at(:rod(patch))
@@ -106,6 +123,11 @@ pub fn Rod.rub(self, edit ledger: Ledger) -> List<Hop> {
 
   var hops = List<Hop>()
   for patch in 0..patch_count {
+    invariant every done in 0..patch { ledger.at(:rod(done)) == stroked(old ledger, self, done) }
+    invariant every left in patch..patch_count {
+      ledger.at(:rod(left)) == (old ledger).at(:rod(left))
+    }
+
     cloth = stage.cloth_at(@patch_position(patch)) else continue
     if rub_patch(edit ledger, patch, cloth) is some(hop) { hops.push(hop) }
   }

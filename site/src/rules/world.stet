@@ -4,8 +4,8 @@ import ./flow
 import ./frog { Frog, Pull }
 import ./ledger { Hop, Ledger }
 import ./motion { tick }
-import ./rod { Rod }
-import ./sites { Name, Patch, patch_count }
+import ./rod { Rod, ends_stroke, stroked }
+import ./sites { End, Name, Patch, patch_count }
 import ./stage { Vector }
 import ./tries { Tries }
 
@@ -58,6 +58,17 @@ pub fn World.step(edit self) -> Tick {
       or flow.stays_put(old @ledger, @ledger, patch, flow.touching(@rod, patch, @frogs) is not none)
   }
 
+  // A cloth changes a patch by just one stroke's unit, and any other change takes a real touch.
+  claim every patch: Patch {
+    rubbed = if ends_stroke(old @rod, @rod) {
+      stroked(old @ledger, @rod, patch)
+    } else {
+      (old @ledger).at(:rod(patch))
+    }
+
+    flow.only_drains(rubbed, @ledger.at(:rod(patch)), @rod, patch, @frogs)
+  }
+
   // Nothing else in a tick, such as the rod or a neighbor, can lift a sitting frog.
   claim @frogs.size == old @frogs.size and result.pulls.size == @frogs.size
   claim every index, frog in old @frogs {
@@ -105,6 +116,16 @@ fn release(edit frogs: List<Frog>, pulls: [Pull], rod: Rod) {
   for index, edit frog in frogs {
     if frog.stance is :clinging(grip) and not frog.can_cling(grip.end, pulls[index], rod) {
       frog.stance = :flying
+    }
+  }
+
+  prove every index, frog in frogs {
+    frog.end_touching(rod) == (old frogs)[index].end_touching(rod)
+  }
+
+  prove every index, frog in frogs {
+    every end: End {
+      identical(frog.position(end), (old frogs)[index].position(end))
     }
   }
 }

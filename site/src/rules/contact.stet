@@ -1,0 +1,38 @@
+// What the claims mean by touching. This takes from the code only where things are, which is also
+// where they're drawn. The sizes are written out, so that a slip in the code can't change them too.
+import vectors { vec2 }
+import ./frog { Frog }
+import ./rod { Rod }
+import ./sites { Cloth, End, Pad, Patch }
+import ./stage { Vector }
+
+// A cloth is 136 wide, and rubs a patch whose middle is over it.
+pub spec fn is_against(rod: Rod, patch: Patch, cloth: Cloth) -> Bool {
+  middle = rod.patch_position(patch)
+  (middle.x - stage.cloth_x(cloth)).abs() <= 68.0 and 44.0 <= middle.y <= 204.0
+}
+
+// A patch is 36 wide and 30 thick, and lies on whatever is within one unit of its underside.
+pub spec fn is_in_pond(rod: Rod, patch: Patch) -> Bool {
+  middle = rod.patch_position(patch)
+  not middle.x < 560.0 and 596.0 - middle.y <= 16.0
+}
+
+// A pad is 160 wide, and any of the patch may be over it.
+pub spec fn lies_on(rod: Rod, patch: Patch, pad: Pad) -> Bool {
+  (middle, top) = (rod.patch_position(patch), stage.pad_center(pad))
+  (middle.x - top.x).abs() <= 98.0 and middle.y <= top.y and top.y - middle.y <= 16.0
+}
+
+// A frog's paper reaches 20 round each end. It has to overlap both the patch and the rod's outline.
+pub spec fn meets_paper(rod: Rod, patch: Patch, end: Vector) -> Bool {
+  on_axis = rod.center + vec2((end.x - rod.center.x).clamp(-129.0, 129.0), 0.0)
+  (end.x - rod.patch_position(patch).x).abs() <= 38.0 and (end - on_axis).length() - 15.0 <= 20.0
+}
+
+// Whether the pond, a pad or a frog touches a patch.
+pub spec fn is_touched(rod: Rod, patch: Patch, frogs: [Frog]) -> Bool {
+  is_in_pond(rod, patch) or any pad: Pad { lies_on(rod, patch, pad) } or any frog in frogs {
+    any end: End { meets_paper(rod, patch, frog.position(end)) }
+  }
+}
