@@ -2,9 +2,10 @@
 // where they're drawn. The sizes are written out, so that a slip in the code can't change them too.
 import vectors { vec2 }
 import ./frog { Frog }
+import ./ledger { Hop }
 import ./rod { Rod }
-import ./sites { Cloth, End, Pad, Patch }
-import ./stage { Vector }
+import ./sites { Cloth, End, Name, Pad, Patch, Site }
+import ./stage { Perch, Vector }
 
 // A cloth is 136 wide, and rubs a patch whose middle is over it.
 pub spec fn is_against(rod: Rod, patch: Patch, cloth: Cloth) -> Bool {
@@ -35,4 +36,54 @@ pub spec fn is_touched(rod: Rod, patch: Patch, frogs: [Frog]) -> Bool {
   is_in_pond(rod, patch) or any pad: Pad { lies_on(rod, patch, pad) } or any frog in frogs {
     any end: End { meets_paper(rod, patch, frog.position(end)) }
   }
+}
+
+pub spec fn patch_meets(rod: Rod, patch: Patch, other: Site, frogs: [Frog]) -> Bool {
+  match other {
+    :rod(_) => false
+    :cloth(cloth) => is_against(rod, patch, cloth)
+    :ground => is_in_pond(rod, patch)
+    :foil(pad, _) => lies_on(rod, patch, pad)
+    :frog(name, end) => any frog in frogs {
+      frog.name == name and meets_paper(rod, patch, frog.position(end))
+    }
+  }
+}
+
+pub spec fn conductor_meets(one: Site, other: Site, frogs: [Frog]) -> Bool {
+  match (one, other) {
+    (:foil(pad, _), :foil(other_pad, _)) => pad == other_pad
+    (:frog(name, _), :ground) => sits_on(name, :pond, frogs)
+    (:frog(name, _), :foil(pad, _)) => sits_on(name, :pad(pad), frogs)
+    (:frog(name, end), :frog(other_name, other_end)) =>
+      name == other_name or ends_meet(name, end, other_name, other_end, frogs)
+    else => false
+  }
+}
+
+spec fn sits_on(name: Name, perch: Perch, frogs: [Frog]) -> Bool {
+  any frog in frogs {
+    frog.name == name and frog.stance is :sitting(under) and under == perch
+  }
+}
+
+spec fn ends_meet(name: Name, end: End, other_name: Name, other_end: End, frogs: [Frog]) -> Bool {
+  any frog in frogs {
+    any other in frogs {
+      frog.name == name
+        and other.name == other_name
+        and (frog.position(end) - other.position(other_end)).length() <= 40.0
+    }
+  }
+}
+
+// Whether two sites touch, or are parts of one pad or one frog. No patch is joined to another.
+pub spec fn are_joined(one: Site, other: Site, rod: Rod, frogs: [Frog]) -> Bool {
+  if one is :rod(patch) { return patch_meets(rod, patch, other, frogs) }
+  if other is :rod(patch) { return patch_meets(rod, patch, one, frogs) }
+  conductor_meets(one, other, frogs) or conductor_meets(other, one, frogs)
+}
+
+pub spec fn jump_no_gap(hops: [Hop], rod: Rod, frogs: [Frog]) -> Bool {
+  every hop in hops { are_joined(hop.from, hop.to, rod, frogs) }
 }

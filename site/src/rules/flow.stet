@@ -3,7 +3,7 @@ import vectors { vec2 }
 import ./contact
 import ./field { Place }
 import ./frog { Frog, end_radius }
-import ./ledger { Hop, Ledger }
+import ./ledger { Hop, Ledger, accounts_for }
 import ./rod { Rod, patch_width }
 import ./sites { End, Pad, Patch, Site, patch_count, spot_count }
 import ./stage { Perch }
@@ -30,6 +30,10 @@ fn conductor_under(perch: Perch, x: F64) -> Place? {
 }
 
 fn foil_links() -> List<Link> {
+  claim every link in result {
+    link.a.site is :foil(pad, _) and link.b.site is :foil(other, _) and pad == other
+  }
+
   var links = List<Link>()
   for pad in Pad.all {
     for right in 0..spot_count {
@@ -45,6 +49,8 @@ fn foil_links() -> List<Link> {
 const across_foil = foil_links()
 
 fn links_through(frog: Frog) -> List<Link> {
+  claim every link in result { runs_through(link, frog) }
+
   (head, tail) = (field.on_frog(frog, :head), field.on_frog(frog, :tail))
   var links: List<Link> = [Link { a: head, b: tail }]
   if frog.stance is :sitting(perch) and conductor_under(perch, frog.feet.x) is some(under) {
@@ -54,7 +60,23 @@ fn links_through(frog: Frog) -> List<Link> {
   links
 }
 
+spec fn runs_through(link: Link, frog: Frog) -> Bool {
+  link.a.site is :frog(name, _) and name == frog.name and match link.b.site {
+    :frog(other, _) => other == name
+    :ground => frog.stance is :sitting(:pond)
+    :foil(pad, _) => frog.stance is :sitting(:pad(under)) and under == pad
+    else => false
+  }
+}
+
 fn link_between(one: Frog, other: Frog) -> Link? {
+  claim if result is some(link) {
+    link.a.site is :frog(name, end)
+      and link.b.site is :frog(other_name, other_end)
+      and (name, other_name) == (one.name, other.name)
+      and (one.position(end) - other.position(other_end)).length() <= 40.0
+  }
+
   for end in End.all {
     for other_end in End.all {
       link = Link { a: field.on_frog(one, end), b: field.on_frog(other, other_end) }
@@ -65,11 +87,32 @@ fn link_between(one: Frog, other: Frog) -> Link? {
   none
 }
 
+spec fn are_real(links: [Link], frogs: [Frog]) -> Bool {
+  every link in links { contact.conductor_meets(link.a.site, link.b.site, frogs) }
+}
+
 fn all_links(frogs: [Frog]) -> List<Link> {
+  claim are_real(result, frogs)
+
   var links = across_foil + frogs.flat_map(links_through)
   var wet_ends = 0
+  prove are_real(across_foil, frogs)
+  prove every frog in frogs {
+    every link: Link {
+      if runs_through(link, frog) { contact.conductor_meets(link.a.site, link.b.site, frogs) }
+    }
+  }
+
+  prove every link in links[across_foil.size..] {
+    any frog in frogs { runs_through(link, frog) }
+  }
+
   for index, frog in frogs {
+    invariant are_real(links, frogs)
+
     for other in frogs[..index] {
+      invariant are_real(links, frogs)
+
       // Electrons could circle for ever through a chain of frogs with both its ends in the pond.
       wet = Int(frog.stance is :sitting(:pond)) + Int(other.stance is :sitting(:pond))
       if wet_ends + wet > 1 { continue }
@@ -92,7 +135,7 @@ pub fn touching(rod: Rod, patch: Patch, frogs: [Frog]) -> Place? {
     == (contact.is_in_pond(rod, patch)
       or (any pad: Pad { contact.lies_on(rod, patch, pad) })
       or (any frog in frogs { draws_from(frog, rod, patch) }))
-  claim if result?.site == :ground { contact.is_in_pond(rod, patch) }
+  claim if result is some(other) { contact.patch_meets(rod, patch, other.site, frogs) }
 
   x = rod.patch_position(patch).x
   if rod.rests_on(patch) is some(perch) and perch != :bank { return conductor_under(perch, x) }
@@ -125,10 +168,20 @@ fn downhill(link: Link, places: [Place], ledger: Ledger) -> Hop? {
 
 // Lets one electron cross each link that it would run down.
 fn conduct(edit ledger: Ledger, links: [Link], places: [Place]) -> List<Hop> {
+  claim accounts_for(result, old ledger, ledger)
+  claim every hop in result {
+    any link in links {
+      hop == Hop { from: link.a.site, to: link.b.site }
+        or hop == Hop { from: link.b.site, to: link.a.site }
+    }
+  }
+
   claim every patch: Patch { ledger.at(:rod(patch)) == (old ledger).at(:rod(patch)) }
 
   var hops = List<Hop>()
   for link in links {
+    invariant accounts_for(hops, old ledger, ledger)
+
     if not (link.a.site.conducts() and link.b.site.conducts()) { continue }
     hop = downhill(link, places, ledger) else continue
     ledger.pass(hop)
@@ -140,6 +193,8 @@ fn conduct(edit ledger: Ledger, links: [Link], places: [Place]) -> List<Hop> {
 
 // Lets each patch that's touched give up one unit. A patch never picks charge up this way.
 fn discharge(edit ledger: Ledger, rod: Rod, frogs: [Frog], places: [Place]) -> List<Hop> {
+  claim accounts_for(result, old ledger, ledger)
+  claim contact.jump_no_gap(result, rod, frogs)
   claim every patch: Patch {
     stays_put(old ledger, ledger, patch, touching(rod, patch, frogs) is not none)
   }
@@ -150,6 +205,8 @@ fn discharge(edit ledger: Ledger, rod: Rod, frogs: [Frog], places: [Place]) -> L
 
   var hops = List<Hop>()
   for patch in 0..patch_count {
+    invariant accounts_for(hops, old ledger, ledger)
+    invariant contact.jump_no_gap(hops, rod, frogs)
     invariant every each: Patch {
       stays_put(old ledger, ledger, each, touching(rod, each, frogs) is not none)
     }
@@ -194,6 +251,8 @@ pub spec fn only_drains(was: Int, now: Int, rod: Rod, patch: Patch, frogs: [Frog
 
 // Moves electrons until none would move, and returns their hops.
 pub fn settle(edit ledger: Ledger, rod: Rod, frogs: [Frog]) -> List<Hop> {
+  claim accounts_for(result, old ledger, ledger)
+  claim contact.jump_no_gap(result, rod, frogs)
   claim every patch: Patch {
     stays_put(old ledger, ledger, patch, touching(rod, patch, frogs) is not none)
   }
@@ -206,6 +265,9 @@ pub fn settle(edit ledger: Ledger, rod: Rod, frogs: [Frog]) -> List<Hop> {
   links = all_links(frogs)
   var hops = List<Hop>()
   for _ in 0..most_rounds {
+    invariant accounts_for(hops, old ledger, ledger)
+    invariant contact.jump_no_gap(hops, rod, frogs)
+
     from_rod = discharge(edit ledger, rod, frogs, places)
     round = from_rod + conduct(edit ledger, links, places)
     if round.is_empty() { break }

@@ -43,6 +43,15 @@ pub fn Ledger.pass(edit self, hop: Hop) {
   @units[slot(hop.to)] -= 1
 }
 
+// Whether these hops are all that has happened between two ledgers.
+pub spec fn accounts_for(hops: [Hop], before: Ledger, after: Ledger) -> Bool {
+  every site: Site { after.at(site) == before.at(site) + gain(hops, site) }
+}
+
+pub spec fn gain(hops: [Hop], site: Site) -> Int {
+  hops.sum(hop => Int(site == hop.from) - Int(site == hop.to))
+}
+
 pub fn Ledger.on_rod(self) -> Int { @units[first_patch..first_spot].sum() }
 
 pub fn Ledger.on_pad(self, pad: Pad) -> Int {

@@ -1,7 +1,7 @@
 // The rod, which is always held level, and what rubbing it does.
 import vectors { vec2 }
 import ./contact
-import ./ledger { Hop, Ledger }
+import ./ledger { Hop, Ledger, accounts_for }
 import ./sites { Cloth, Patch, Site, patch_count }
 import ./stage { Perch, Vector }
 
@@ -87,6 +87,14 @@ pub spec fn stroked(ledger: Ledger, rod: Rod, patch: Patch) -> Int {
   charge
 }
 
+pub spec fn is_rubbing(hop: Hop, rod: Rod) -> Bool {
+  match (hop.from, hop.to) {
+    (:cloth(:wool), :rod(patch)) => contact.is_against(rod, patch, :wool)
+    (:rod(patch), :cloth(:silk)) => contact.is_against(rod, patch, :silk)
+    else => false
+  }
+}
+
 // Wool gives a patch an electron, and silk takes one, until the patch is full.
 fn rub_patch(edit ledger: Ledger, patch: Patch, cloth: Cloth) -> Hop? {
   spec before = (old ledger).at(:rod(patch))
@@ -115,6 +123,8 @@ fn rub_patch(edit ledger: Ledger, patch: Patch, cloth: Cloth) -> Hop? {
 
 // Gives one stroke to each patch that's against a cloth.
 pub fn Rod.rub(self, edit ledger: Ledger) -> List<Hop> {
+  claim accounts_for(result, old ledger, ledger)
+  claim every hop in result { is_rubbing(hop, self) }
   claim every patch: Patch { ledger.at(:rod(patch)) == stroked(old ledger, self, patch) }
   claim every patch: Patch {
     stage.cloth_at(@patch_position(patch)) is not none
@@ -123,6 +133,8 @@ pub fn Rod.rub(self, edit ledger: Ledger) -> List<Hop> {
 
   var hops = List<Hop>()
   for patch in 0..patch_count {
+    invariant accounts_for(hops, old ledger, ledger)
+    invariant every hop in hops { is_rubbing(hop, self) }
     invariant every done in 0..patch { ledger.at(:rod(done)) == stroked(old ledger, self, done) }
     invariant every left in patch..patch_count {
       ledger.at(:rod(left)) == (old ledger).at(:rod(left))

@@ -1,11 +1,12 @@
 // Everything on the stage, and one tick of its time.
+import ./contact
 import ./field
 import ./flow
 import ./frog { Frog, Pull }
-import ./ledger { Hop, Ledger }
+import ./ledger { Hop, Ledger, accounts_for }
 import ./motion { tick }
 import ./rod { Rod, ends_stroke, stroked }
-import ./sites { End, Name, Patch, patch_count }
+import ./sites { End, Name, Patch, Site, patch_count }
 import ./stage { Vector }
 import ./tries { Tries }
 
@@ -52,6 +53,10 @@ pub fn World.has_like_charge(self, frog: Frog) -> Bool {
 }
 
 pub fn World.step(edit self) -> Tick {
+  // Charge moves only by the hops that the class is shown, and each is between things that touch.
+  claim accounts_for(result.hops, old @ledger, @ledger)
+  claim contact.jump_no_gap(result.hops, @rod, @frogs)
+
   // Away from the cloths, charge stays where it was rubbed until something touches that patch.
   claim every patch: Patch {
     stage.cloth_at(@rod.patch_position(patch)) is not none
@@ -90,13 +95,17 @@ pub fn World.step(edit self) -> Tick {
   }
 
   make_room(edit @frogs)
+  prove contact.jump_no_gap(hops, @rod, @frogs)
   hops.append(flow.settle(edit @ledger, @rod, @frogs))
+  prove contact.jump_no_gap(hops, @rod, @frogs)
   if @frogs.any(frog => frog.stance is :clinging(_)) {
     spec before = self
     release(edit @frogs, @pulls(), @rod)
     proof pulls_ignore_stance(before, self)
+    proof contacts_outlast_release(before.frogs, @frogs, @rod)
   }
 
+  prove contact.jump_no_gap(hops, @rod, @frogs)
   for frog in @frogs {
     @tries[Int(frog.name)].observe(frog, @ledger.on_frog(frog.name), @rod)
   }
@@ -107,7 +116,7 @@ pub fn World.step(edit self) -> Tick {
 // Charge that has just moved can turn a pull into a push, so the rod lets go before that's shown.
 fn release(edit frogs: List<Frog>, pulls: [Pull], rod: Rod) {
   require pulls.size == frogs.size
-  claim stand_alike(old frogs, frogs)
+  claim stand_alike(old frogs, frogs) and keep_their_seats(old frogs, frogs)
   claim cling_only_if_drawn(frogs, pulls, rod)
   claim every patch: Patch {
     flow.touching(rod, patch, old frogs) is none or flow.touching(rod, patch, frogs) is not none
@@ -142,6 +151,30 @@ spec fn cling_only_if_drawn(frogs: [Frog], pulls: [Pull], rod: Rod) -> Bool {
 spec fn stand_alike(one: [Frog], other: [Frog]) -> Bool {
   one.size == other.size
     and every index, frog in other { identical(frog, Frog { ..one[index], stance: frog.stance }) }
+}
+
+spec fn keep_their_seats(before: [Frog], after: [Frog]) -> Bool {
+  before.size == after.size and every index, frog in before {
+    if frog.stance is :clinging(_) {
+      after[index].stance is :clinging(_) | :flying
+    } else {
+      identical(after[index].stance, frog.stance)
+    }
+  }
+}
+
+proof fn contacts_outlast_release(before: [Frog], after: [Frog], rod: Rod) {
+  require stand_alike(before, after) and keep_their_seats(before, after)
+  claim every one: Site {
+    every other: Site {
+      if contact.are_joined(one, other, rod, before) { contact.are_joined(one, other, rod, after) }
+    }
+  }
+
+  prove every index, frog in before {
+    after[index].name == frog.name
+      and every end: End { identical(after[index].position(end), frog.position(end)) }
+  }
 }
 
 // Letting a frog go changes no force, so the pulls that decided it are the ones that are shown.
