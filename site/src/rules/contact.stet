@@ -87,3 +87,23 @@ pub spec fn are_joined(one: Site, other: Site, rod: Rod, frogs: [Frog]) -> Bool 
 pub spec fn jump_no_gap(hops: [Hop], rod: Rod, frogs: [Frog]) -> Bool {
   every hop in hops { are_joined(hop.from, hop.to, rod, frogs) }
 }
+
+pub spec fn is_frog_alone(name: Name, rod: Rod, frogs: [Frog]) -> Bool {
+  every end: End {
+    every other: Site {
+      if are_joined(:frog(name, end), other, rod, frogs) {
+        other is :frog(same, _) and same == name
+      }
+    }
+  }
+}
+
+pub spec fn is_pad_alone(pad: Pad, rod: Rod, frogs: [Frog]) -> Bool {
+  (every name: Name { not sits_on(name, :pad(pad), frogs) })
+    and (every patch: Patch { not lies_on(rod, patch, pad) })
+}
+
+pub spec fn is_pond_empty(rod: Rod, frogs: [Frog]) -> Bool {
+  (every name: Name { not sits_on(name, :pond, frogs) })
+    and (every patch: Patch { not is_in_pond(rod, patch) })
+}

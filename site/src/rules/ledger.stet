@@ -55,6 +55,13 @@ pub spec fn gain(hops: [Hop], site: Site) -> Int {
 pub fn Ledger.on_rod(self) -> Int { @units[first_patch..first_spot].sum() }
 
 pub fn Ledger.on_pad(self, pad: Pad) -> Int {
+  claim result
+    == @at(:foil(pad, 0))
+      + @at(:foil(pad, 1))
+      + @at(:foil(pad, 2))
+      + @at(:foil(pad, 3))
+      + @at(:foil(pad, 4))
+
   first = slot(:foil(pad, 0))
   @units[first..first + spot_count].sum()
 }

@@ -3,10 +3,11 @@ import ./contact
 import ./field
 import ./flow
 import ./frog { Frog, Pull }
+import ./leaks
 import ./ledger { Hop, Ledger, accounts_for }
 import ./motion { tick }
 import ./rod { Rod, ends_stroke, stroked }
-import ./sites { End, Name, Patch, Site, patch_count }
+import ./sites { End, Name, Pad, Patch, Site, patch_count }
 import ./stage { Vector }
 import ./tries { Tries }
 
@@ -56,6 +57,28 @@ pub fn World.step(edit self) -> Tick {
   // Charge moves only by the hops that the class is shown, and each is between things that touch.
   claim accounts_for(result.hops, old @ledger, @ledger)
   claim contact.jump_no_gap(result.hops, @rod, @frogs)
+
+  // So nothing leaks: a frog, a pad or the ground keeps its overall charge while nothing touches
+  // it.
+  claim every name: Name {
+    if contact.is_frog_alone(name, @rod, @frogs) {
+      @ledger.on_frog(name) == (old @ledger).on_frog(name)
+    }
+  } by {
+    leaks.frog_gains_nothing(name, result.hops, @rod, @frogs)
+  }
+
+  claim every pad: Pad {
+    if contact.is_pad_alone(pad, @rod, @frogs) { @ledger.on_pad(pad) == (old @ledger).on_pad(pad) }
+  } by {
+    leaks.pad_gains_nothing(pad, result.hops, @rod, @frogs)
+  }
+
+  claim if contact.is_pond_empty(@rod, @frogs) {
+    @ledger.at(:ground) == (old @ledger).at(:ground)
+  } by {
+    leaks.ground_gains_nothing(result.hops, @rod, @frogs)
+  }
 
   // Away from the cloths, charge stays where it was rubbed until something touches that patch.
   claim every patch: Patch {
@@ -206,12 +229,16 @@ pub fn World.frog_at(self, point: Vector) -> Name? {
 }
 
 pub fn World.carry(edit self, name: Name, point: Vector) {
+  claim identical(self, World { ..old self, frogs: @frogs })
+
   for edit frog in @frogs {
     if frog.name == name { motion.hold(edit frog, point) }
   }
 }
 
 pub fn World.let_go(edit self) {
+  claim identical(self, World { ..old self, frogs: @frogs }) and stand_alike(old @frogs, @frogs)
+
   for edit frog in @frogs {
     if frog.stance is :held { frog.stance = :flying }
   }
