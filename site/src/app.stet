@@ -2,8 +2,13 @@
 import ./controls { Controls }
 import ./lessons { Lessons }
 import ./readings
+import ./rules/ledger { Ledger }
+import ./rules/world { World }
 import ./show
 import ./theater { Theater }
+
+// No handler moves an electron, except by running a tick, so the tick's claims cover them all.
+claim never uses Ledger.pass except [World.step]
 
 view Page() {
   <main class="dark" class.big={show.is_big} on.keydown={controls.press_key(event)}>

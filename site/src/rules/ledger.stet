@@ -52,7 +52,19 @@ pub spec fn gain(hops: [Hop], site: Site) -> Int {
   hops.sum(hop => Int(site == hop.from) - Int(site == hop.to))
 }
 
-pub fn Ledger.on_rod(self) -> Int { @units[first_patch..first_spot].sum() }
+pub fn Ledger.on_rod(self) -> Int {
+  claim result
+    == @at(:rod(0))
+      + @at(:rod(1))
+      + @at(:rod(2))
+      + @at(:rod(3))
+      + @at(:rod(4))
+      + @at(:rod(5))
+      + @at(:rod(6))
+      + @at(:rod(7))
+
+  @units[first_patch..first_spot].sum()
+}
 
 pub fn Ledger.on_pad(self, pad: Pad) -> Int {
   claim result
@@ -66,7 +78,15 @@ pub fn Ledger.on_pad(self, pad: Pad) -> Int {
   @units[first..first + spot_count].sum()
 }
 
-pub fn Ledger.on_frog(self, name: Name) -> Int { @at(:frog(name, :head)) + @at(:frog(name, :tail)) }
+spec fn Ledger.on_ends(self, name: Name) -> Int {
+  @at(:frog(name, :head)) + @at(:frog(name, :tail))
+}
+
+pub fn Ledger.on_frog(self, name: Name) -> Int {
+  claim result == @on_ends(name)
+
+  @at(:frog(name, :head)) + @at(:frog(name, :tail))
+}
 
 // The totals that the class is shown.
 pub data Tally { wool: Int, silk: Int, rod: Int, frogs: Int, pads: Int, ground: Int }
@@ -76,6 +96,12 @@ pub fn Tally.total(self) -> Int { @wool + @silk + @rod + @frogs + @pads + @groun
 pub fn Ledger.tally(self) -> Tally {
   claim result.wool + result.silk + result.rod + result.frogs + result.pads + result.ground == 0
   claim result.total() == 0
+
+  // Each total counts its own sites.
+  claim result.wool == @at(:cloth(:wool)) and result.silk == @at(:cloth(:silk))
+  claim result.rod == @on_rod() and result.ground == @at(:ground)
+  claim result.pads == @on_pad(:low) + @on_pad(:high)
+  claim result.frogs == @on_ends(:bruno) + @on_ends(:pip) + @on_ends(:moss) + @on_ends(:lily)
 
   Tally {
     wool: @at(:cloth(:wool)),
