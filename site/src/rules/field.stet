@@ -1,5 +1,6 @@
 // Coulomb's law, between the charges on the rod, the pads and the frogs.
 import vectors { vec2 }
+import ./coulomb
 import ./frog { Frog, Pull }
 import ./ledger { Ledger }
 import ./rod { Rod }
@@ -7,7 +8,7 @@ import ./sites { End, Pad, Patch, Site, Spot, patch_count, spot_count }
 import ./stage { Vector }
 
 // This turns charge squared over distance squared into the units of a frog's weight.
-const coulomb = 20000.0
+const force_scale = 20000.0
 
 // A site's charge is smeared over about this distance, so no force is ever infinite.
 const smear = 36.0
@@ -32,10 +33,15 @@ pub fn on_frog(frog: Frog, end: End) -> Place {
 
 // Every place whose charge pulls on the others. The cloths hang too far back to count.
 pub fn all_places(rod: Rod, frogs: [Frog]) -> List<Place> {
+  claim identical(result, coulomb.sources(rod, frogs))
+
+  proof flat_map_same(frogs, ends_of, frogs, coulomb.ends_of)
   on_rod_and_pads(rod) + frogs.flat_map(ends_of)
 }
 
 fn on_rod_and_pads(rod: Rod) -> List<Place> {
+  claim identical(result, coulomb.rod_and_pads(rod))
+
   var places = List<Place>()
   for patch in 0..patch_count { places.push(on_rod(rod, patch)) }
   for pad in Pad.all {
@@ -57,15 +63,23 @@ fn is_same_frog(a: Site, b: Site) -> Bool {
 
 // The force on one positive unit at a place. A frog can't pull on itself.
 pub fn strength_at(target: Place, places: [Place], ledger: Ledger) -> Vector {
+  claim if target.site is :frog(name, _) {
+    identical(result, coulomb.field_at(target.position, name, places, ledger) * 20000.0)
+  }
+
   var sum = vec2(0.0, 0.0)
-  for place in places {
+  for at, place in places {
+    invariant if target.site is :frog(name, _) {
+      identical(sum, coulomb.field_at(target.position, name, places[..at], ledger))
+    }
+
     units = ledger.at(place.site)
     if units == 0 or is_same_frog(place.site, target.site) { continue }
     near = closeness(target.position, place.position)
     sum += (target.position - place.position) * (F64(units) * near * near * near)
   }
 
-  sum * coulomb
+  sum * force_scale
 }
 
 fn force_on(target: Place, places: [Place], ledger: Ledger) -> Vector {
@@ -73,6 +87,8 @@ fn force_on(target: Place, places: [Place], ledger: Ledger) -> Vector {
 }
 
 pub fn pull_on(frog: Frog, places: [Place], ledger: Ledger) -> Pull {
+  claim identical(result, coulomb.pull_on(frog, places, ledger))
+
   (head, tail) = (on_frog(frog, :head), on_frog(frog, :tail))
   patches = places.filter(place => place.site is :rod(_))
   Pull {

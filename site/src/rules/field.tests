@@ -1,5 +1,6 @@
-import ./helpers { give }
+import ./helpers { give, play_freely }
 import ./ledger { Hop }
+import ./model
 
 // The pull on a frog whose head has `on_head` units, straight below a patch that has `on_patch`.
 fn pull_from(on_patch: Int, on_head: Int, distance: F64) -> Pull {
@@ -39,4 +40,36 @@ test "the rod's part of the pull is on both ends, and leaves out the pads" {
   give(edit ledger, :foil(:low, 0), 9)
   pull = pull_on(frog, places, ledger)
   expect pull.from_rod == alone and pull.total().x < alone.x
+}
+
+fn energy_if_moved(take charges: List<model.Charge>, frog: Frog, shift: Vector) -> F64 {
+  for edit charge in charges {
+    if charge.site is :frog(name, _) and name == frog.name {
+      charge.x += shift.x
+      charge.y += shift.y
+    }
+  }
+
+  model.energy(charges)
+}
+
+// How much the energy falls for each unit that a frog is moved in a direction.
+fn energy_slope(charges: List<model.Charge>, frog: Frog, way: Vector) -> F64 {
+  (energy_if_moved(charges, frog, way * -0.005) - energy_if_moved(charges, frog, way * 0.005))
+    / 0.01
+}
+
+test "in free play, the pull on each frog's card is the slope of the stage's energy" (seed: u64) {
+  set_time_limit(300s)
+  var ticks = 0
+  play_freely(seed, (_, world, _) => {
+    ticks += 1
+    if ticks % 100 != 1 { return }
+    charges = model.charges(world)
+    for index, pull in world.pulls() {
+      for way in [vec2(1.0, 0.0), vec2(0.0, 1.0)] {
+        expect pull.total().dot(way).is_near(energy_slope(charges, world.frogs[index], way), 0.001)
+      }
+    }
+  })
 }

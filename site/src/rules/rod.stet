@@ -87,6 +87,17 @@ pub spec fn stroked(ledger: Ledger, rod: Rod, patch: Patch) -> Int {
   charge
 }
 
+// Whether the rod's move, and nothing else, turns one ledger into the other.
+pub spec fn only_rubs(from: Rod, to: Rod, before: Ledger, after: Ledger) -> Bool {
+  every site: Site {
+    match site {
+      :cloth(_) => true
+      :rod(patch) if ends_stroke(from, to) => after.at(site) == stroked(before, to, patch)
+      else => after.at(site) == before.at(site)
+    }
+  }
+}
+
 pub spec fn is_rubbing(hop: Hop, rod: Rod) -> Bool {
   match (hop.from, hop.to) {
     (:cloth(:wool), :rod(patch)) => contact.is_against(rod, patch, :wool)
@@ -124,6 +135,10 @@ fn rub_patch(edit ledger: Ledger, patch: Patch, cloth: Cloth) -> Hop? {
 // Gives one stroke to each patch that's against a cloth.
 pub fn Rod.rub(self, edit ledger: Ledger) -> List<Hop> {
   claim accounts_for(result, old ledger, ledger)
+  claim every site: Site {
+    if site.conducts() { ledger.at(site) == (old ledger).at(site) }
+  }
+
   claim every hop in result { is_rubbing(hop, self) }
   claim every patch: Patch { ledger.at(:rod(patch)) == stroked(old ledger, self, patch) }
   claim every patch: Patch {
@@ -135,14 +150,25 @@ pub fn Rod.rub(self, edit ledger: Ledger) -> List<Hop> {
   for patch in 0..patch_count {
     invariant accounts_for(hops, old ledger, ledger)
     invariant every hop in hops { is_rubbing(hop, self) }
+    invariant every site: Site {
+      if site.conducts() { ledger.at(site) == (old ledger).at(site) }
+    }
+
     invariant every done in 0..patch { ledger.at(:rod(done)) == stroked(old ledger, self, done) }
     invariant every left in patch..patch_count {
       ledger.at(:rod(left)) == (old ledger).at(:rod(left))
     }
 
+    proof cloth_at_finds_it(self, patch)
     cloth = stage.cloth_at(@patch_position(patch)) else continue
     if rub_patch(edit ledger, patch, cloth) is some(hop) { hops.push(hop) }
   }
 
   hops
+}
+
+proof fn cloth_at_finds_it(rod: Rod, patch: Patch) {
+  spec found = stage.cloth_at(rod.patch_position(patch))
+  claim (found == :wool) == contact.is_against(rod, patch, :wool)
+  claim (found == :silk) == contact.is_against(rod, patch, :silk)
 }

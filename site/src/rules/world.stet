@@ -1,12 +1,13 @@
 // Everything on the stage, and one tick of its time.
 import ./contact
+import ./coulomb
 import ./field
 import ./flow
 import ./frog { Frog, Pull }
 import ./leaks
 import ./ledger { Hop, Ledger, accounts_for }
 import ./motion { tick }
-import ./rod { Rod, ends_stroke, stroked }
+import ./rod { Rod, ends_stroke, only_rubs, stroked }
 import ./sites { End, Name, Pad, Patch, Site, patch_count }
 import ./stage { Vector }
 import ./tries { Tries }
@@ -31,11 +32,15 @@ pub data World {
 pub data Tick { hops: List<Hop>, pulls: List<Pull> }
 
 pub fn World.pulls(self) -> List<Pull> {
+  claim coulomb.gives(result, @rod, @frogs, @ledger)
+
   places = field.all_places(@rod, @frogs)
   @frogs.map(frog => field.pull_on(frog, places, @ledger))
 }
 
 pub fn World.pull_on(self, frog: Frog) -> Pull {
+  claim identical(result, coulomb.pull_on(frog, coulomb.sources(@rod, @frogs), @ledger))
+
   field.pull_on(frog, field.all_places(@rod, @frogs), @ledger)
 }
 
@@ -97,6 +102,12 @@ pub fn World.step(edit self) -> Tick {
     flow.only_drains(rubbed, @ledger.at(:rod(patch)), @rod, patch, @frogs)
   }
 
+  // The pulls come from the charges by Coulomb's law, once the rod has moved and been rubbed.
+  claim any rubbed: Ledger {
+    only_rubs(old @rod, @rod, old @ledger, rubbed)
+      and coulomb.gives(result.pulls, @rod, old @frogs, rubbed)
+  }
+
   // Nothing else in a tick, such as the rod or a neighbor, can lift a sitting frog.
   claim @frogs.size == old @frogs.size and result.pulls.size == @frogs.size
   claim every index, frog in old @frogs {
@@ -112,6 +123,8 @@ pub fn World.step(edit self) -> Tick {
   var hops = List<Hop>()
   if @rod.follow(@hand, tick) { hops = @rod.rub(edit @ledger) }
   pulls = @pulls()
+  prove only_rubs(old @rod, @rod, old @ledger, @ledger)
+    and coulomb.gives(pulls, @rod, old @frogs, @ledger)
   for index, pull in pulls {
     may_grip = @tries[Int(@frogs[index].name)].has_another()
     motion.advance(edit @frogs[index], pull, @rod, may_grip: may_grip)

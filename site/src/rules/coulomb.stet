@@ -1,0 +1,73 @@
+// What the claims mean by the electric pull. It's written apart from field.stet, with its own
+// numbers, so that a slip there can't change it too.
+import vectors { vec2 }
+import ./field { Place }
+import ./frog { Frog, Pull }
+import ./ledger { Ledger }
+import ./rod { Rod }
+import ./sites { End, Name, Pad, Patch, Spot }
+import ./stage { Vector }
+
+spec fn patch_of(rod: Rod, patch: Patch) -> Place {
+  Place { site: :rod(patch), position: rod.patch_position(patch) }
+}
+
+spec fn spot_of(pad: Pad, spot: Spot) -> Place {
+  Place { site: :foil(pad, spot), position: stage.spot_position(pad, spot) }
+}
+
+spec fn spots_of(pad: Pad) -> [Place] {
+  [spot_of(pad, 0), spot_of(pad, 1), spot_of(pad, 2), spot_of(pad, 3), spot_of(pad, 4)]
+}
+
+pub spec fn rod_and_pads(rod: Rod) -> [Place] {
+  [patch_of(rod, 0), patch_of(rod, 1), patch_of(rod, 2), patch_of(rod, 3)]
+    + [patch_of(rod, 4), patch_of(rod, 5), patch_of(rod, 6), patch_of(rod, 7)]
+    + spots_of(:low)
+    + spots_of(:high)
+}
+
+pub spec fn ends_of(frog: Frog) -> [Place] {
+  [
+    Place { site: :frog(frog.name, :head), position: frog.position(:head) },
+    Place { site: :frog(frog.name, :tail), position: frog.position(:tail) },
+  ]
+}
+
+// Everything that pulls: each patch, each spot of both pads, and both ends of each frog.
+pub spec fn sources(rod: Rod, frogs: [Frog]) -> [Place] {
+  rod_and_pads(rod) + frogs.flat_map(ends_of)
+}
+
+// Each charge that isn't on the frog itself adds its units over the square of its distance, which
+// is softened by 36.
+pub spec fn field_at(point: Vector, name: Name, places: [Place], ledger: Ledger) -> Vector {
+  last = places.last() else return vec2(0.0, 0.0)
+  others = field_at(point, name, places[..places.size - 1], ledger)
+  units = ledger.at(last.site)
+  if units == 0 or (last.site is :frog(owner, _) and owner == name) { return others }
+  away = point - last.position
+  inverse = 1.0 / (away.length_squared() + 36.0 * 36.0).sqrt()
+  others + away * (F64(units) * inverse * inverse * inverse)
+}
+
+spec fn force_on(frog: Frog, end: End, places: [Place], ledger: Ledger) -> Vector {
+  field_at(frog.position(end), frog.name, places, ledger) * 20000.0
+    * F64(ledger.at(:frog(frog.name, end)))
+}
+
+pub spec fn pull_on(frog: Frog, places: [Place], ledger: Ledger) -> Pull {
+  patches = places.filter(place => place.site is :rod(_))
+  Pull {
+    head: force_on(frog, :head, places, ledger),
+    tail: force_on(frog, :tail, places, ledger),
+    from_rod: force_on(frog, :head, patches, ledger) + force_on(frog, :tail, patches, ledger),
+  }
+}
+
+// Whether these are the pulls that the charges give these frogs.
+pub spec fn gives(pulls: [Pull], rod: Rod, frogs: [Frog], ledger: Ledger) -> Bool {
+  pulls.size == frogs.size and every index, frog in frogs {
+    identical(pulls[index], pull_on(frog, sources(rod, frogs), ledger))
+  }
+}

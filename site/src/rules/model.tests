@@ -1,0 +1,56 @@
+// A slow, plain account of the stage's energy. It works out for itself where each charge is, and
+// knows nothing of forces or voltages, so it checks the code and its claims from another side.
+import ./frog { Frog }
+import ./sites { End, Pad, Site }
+import ./world { World }
+
+pub data Charge { site: Site, x: F64, y: F64, units: Int }
+
+// Each end is turned about the feet, and the frog is then raised to stand on its lowest corner.
+fn place_of(frog: Frog, end: End) -> (F64, F64) {
+  (sin, cos) = (frog.tilt.sin(), frog.tilt.cos())
+  (ahead, up) = if end == :head { (27.0, 38.0) } else { (-25.0, 16.0) }
+  var lowest = 0.0
+  for (x, y) in [(-30.0, 0.0), (30.0, 0.0), (48.0, 38.0), (26.0, 62.0), (-42.0, 20.0)] {
+    lowest = min(lowest, x * sin + y * cos)
+  }
+
+  across = (ahead * cos - up * sin) * (if frog.facing == :right { 1.0 } else { -1.0 })
+  (frog.feet.x + across, frog.feet.y - (ahead * sin + up * cos - lowest))
+}
+
+// The spots of the low pad come first, and then those of the high one.
+pub fn charges(world: World) -> List<Charge> {
+  var places = List<(Site, (F64, F64))>()
+  for (pad, left, top) in [(Pad.low, 816.0, 516.0), (Pad.high, 1026.0, 486.0)] {
+    for spot in 0..5 {
+      places.push((:foil(pad, spot), (left + 32.0 * F64(spot), top)))
+    }
+  }
+
+  center = world.rod.center
+  for patch in 0..8 {
+    places.push((:rod(patch), (center.x - 126.0 + 36.0 * F64(patch), center.y)))
+  }
+
+  for frog in world.frogs {
+    for end in End.all { places.push((:frog(frog.name, end), place_of(frog, end))) }
+  }
+
+  places.map(((site, (x, y))) => Charge { site, x, y, units: world.ledger.at(site) })
+}
+
+// The energy of every pair of charges, and of each one's own crowding.
+pub fn energy(all: [Charge]) -> F64 {
+  var sum = 0.0
+  for index, one in all {
+    if one.units == 0 { continue }
+    sum += F64(one.units * one.units) / 64.0
+    for other in all[..index] {
+      (across, down) = (one.x - other.x, one.y - other.y)
+      sum += F64(one.units * other.units) / (across * across + down * down + 1296.0).sqrt()
+    }
+  }
+
+  sum * 20000.0
+}
