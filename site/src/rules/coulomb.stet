@@ -57,6 +57,10 @@ spec fn force_on(frog: Frog, end: End, places: [Place], ledger: Ledger) -> Vecto
 }
 
 pub spec fn pull_on(frog: Frog, places: [Place], ledger: Ledger) -> Pull {
+  claim if ledger.at(:frog(frog.name, :head)) == 0 and ledger.at(:frog(frog.name, :tail)) == 0 {
+    not result.lift() > 0.0
+  }
+
   patches = places.filter(place => place.site is :rod(_))
   Pull {
     head: force_on(frog, :head, places, ledger),

@@ -1,7 +1,7 @@
 // The demonstrations. Each only moves the hand, so whatever follows comes from the ordinary rules.
 import vectors { vec2 }
 import ./frog { Frog }
-import ./motion { tick }
+import ./motion { is_in_place, tick }
 import ./rod { Rod }
 import ./sites { Cloth }
 import ./stage { Vector }
@@ -51,6 +51,8 @@ fn cues_for(experiment: Experiment) -> List<Cue> {
 
 // The stage as a demonstration wants it, with no charge anywhere.
 pub fn set_for(experiment: Experiment) -> World {
+  claim every frog in result.frogs { is_in_place(frog) }
+
   out_of_the_way: List<Frog> = [
     Frog(:bruno, 60.0, :right), Frog(:pip, 165.0, :right), Frog(:moss, 270.0, :right),
   ]

@@ -41,6 +41,11 @@ pub fn advance(edit frog: Frog, pull: Pull, rod: Rod, may_grip: Bool = true) {
     identical(frog.feet, (old frog).feet)
   }
 
+  // Wherever a frog is, only such a pull raises it, and nothing takes it off the stage.
+  claim if is_in_place(old frog) and was_raised(old frog, frog) { is_lifted }
+  claim if is_in_place(old frog) { is_in_place(frog) }
+  claim if frog.stance is :sitting(perch) { is_over(frog.feet.x, perch) }
+
   claim frog.name == (old frog).name
 
   match frog.stance {
@@ -53,7 +58,33 @@ pub fn advance(edit frog: Frog, pull: Pull, rod: Rod, may_grip: Bool = true) {
   }
 }
 
+// A frog is on the stage, and one that sits is level with its perch. The limits are worded so that
+// they don't rule out a NaN, which is left to tests.
+pub spec fn is_in_place(frog: Frog) -> Bool {
+  not (frog.feet.x < 60.0 or frog.feet.x > 1140.0 or frog.feet.y < 75.0 or frog.feet.y > 596.0)
+    and if frog.stance is :sitting(perch) { frog.feet.y == perch.top() }
+}
+
+spec fn is_over(x: F64, perch: Perch) -> Bool {
+  match perch {
+    :bank => x < 560.0
+    :pond => not x < 560.0
+    :pad(pad) => (x - stage.pad_center(pad).x).abs() <= 80.0
+  }
+}
+
+// Whether a tick has given a frog upward speed, or taken it higher than it would have coasted.
+pub spec fn was_raised(before: Frog, after: Frog) -> Bool {
+  if before.velocity.y < 0.0 {
+    after.velocity.y < before.velocity.y or after.feet.y < before.feet.y + before.velocity.y * tick
+  } else {
+    after.velocity.y < 0.0 or after.feet.y < before.feet.y
+  }
+}
+
 fn sit(edit frog: Frog, pull: Pull, perch: Perch) {
+  claim if frog.stance is :sitting(under) { is_over(frog.feet.x, under) }
+
   rear(edit frog, pull)
   slide(edit frog, pull)
   below = stage.perch_under(frog.feet)
@@ -100,6 +131,10 @@ fn slide(edit frog: Frog, pull: Pull) {
 }
 
 fn fly(edit frog: Frog, pull: Pull, rod: Rod, may_grip: Bool) {
+  claim if (old frog).stance is :flying and frog.stance is :sitting(under) {
+    is_over(frog.feet.x, under)
+  }
+
   frog.spin -= frog.tilt * levelling * tick
   swing(edit frog, body_toward(frog, :head), (pull.head - pull.tail) / 2.0)
   drift(edit frog, pull)
@@ -124,12 +159,31 @@ fn drift(edit frog: Frog, pull: Pull) {
 fn rise_or_fall(edit frog: Frog, lift: F64) {
   // A frog in the air never starts upward unless the pull exceeds its weight.
   claim if (old frog).velocity.y >= 0.0 and lift <= (old frog).weight() { frog.velocity.y >= 0.0 }
+  claim if is_in_place(old frog) and was_raised(old frog, frog) { lift > (old frog).weight() }
+  claim if is_in_place(old frog) and (old frog).stance is :flying { is_in_place(frog) }
+  claim if (old frog).stance is :flying and frog.stance is :sitting(under) {
+    is_over(frog.feet.x, under)
+  }
 
   below = stage.perch_under(frog.feet)
   fall = frog.velocity.y * speed_kept + (frog.weight() - lift) / frog.weight() * gravity * tick
+  spec speed = frog.velocity.y
+  spec is_lifted = lift > frog.weight()
+  prove if not is_lifted {
+    not (frog.weight() - lift) / frog.weight() * gravity * tick < 0.0
+  }
+
+  prove if speed < 0.0 { speed * speed_kept >= speed }
+  prove if not is_lifted and speed < 0.0 { not fall < speed }
+  prove if not is_lifted and not speed < 0.0 { not fall < 0.0 }
+  prove if is_in_place(frog) { not below.top() < frog.feet.y }
   frog.velocity.y =
     fall.clamp(if frog.feet.y <= ceiling { 0.0 } else { -top_speed }, top_falling_speed)
+  prove if not is_lifted and speed < 0.0 { not frog.velocity.y < speed }
+  prove if not is_lifted and speed < 0.0 { not frog.velocity.y * tick < speed * tick }
+  prove if speed < 0.0 { not frog.feet.y < frog.feet.y + speed * tick }
   frog.feet.y += frog.velocity.y * tick
+  prove if not is_lifted { not was_raised(old frog, frog) }
   if frog.feet.y > below.top() {
     frog.feet.y = below.top()
     frog.velocity.y = 0.0
@@ -155,6 +209,8 @@ fn cling(edit frog: Frog, pull: Pull, rod: Rod, grip: Grip) {
 
 // Puts the frog in a hand at `point`, where it stays until it's let go.
 pub fn hold(edit frog: Frog, point: stage.Vector) {
+  claim is_in_place(frog)
+
   feet = vec2(on_stage(point.x), (point.y + half_stance).clamp(ceiling, stage.floor))
   frog = Frog { name: frog.name, facing: frog.facing, stance: :held, feet }
 }

@@ -6,7 +6,7 @@ import ./flow
 import ./frog { Frog, Pull }
 import ./leaks
 import ./ledger { Hop, Ledger, accounts_for }
-import ./motion { tick }
+import ./motion { is_in_place, tick, was_raised }
 import ./rod { Rod, ends_stroke, only_rubs, stroked }
 import ./sites { End, Name, Pad, Patch, Site, patch_count }
 import ./stage { Vector }
@@ -116,6 +116,22 @@ pub fn World.step(edit self) -> Tick {
       or identical(@frogs[index].feet.y, frog.feet.y)
   }
 
+  // Nor can it raise a frog that's in the air, on the rod or in a hand, or take one off the stage.
+  claim every index, frog in old @frogs {
+    if is_in_place(frog) and was_raised(frog, @frogs[index]) {
+      result.pulls[index].lift() > frog.weight()
+    }
+  }
+
+  claim stay_in_place(old @frogs, @frogs)
+
+  // A frog with no charge at either end is never pulled hard enough.
+  claim every index, frog in old @frogs {
+    if result.pulls[index].lift() > frog.weight() {
+      any end: End { (old @ledger).at(:frog(frog.name, end)) != 0 }
+    }
+  }
+
   // When the tick is over, no frog clings unless the rod attracts it, and the whole force draws it
   // toward the rod and bears its weight.
   claim if @pulls() returns shown { cling_only_if_drawn(@frogs, shown, @rod) }
@@ -184,6 +200,12 @@ spec fn cling_only_if_drawn(frogs: [Frog], pulls: [Pull], rod: Rod) -> Bool {
   }
 }
 
+spec fn stay_in_place(before: [Frog], after: [Frog]) -> Bool {
+  before.size == after.size and every index, frog in before {
+    after[index].name == frog.name and if is_in_place(frog) { is_in_place(after[index]) }
+  }
+}
+
 spec fn stand_alike(one: [Frog], other: [Frog]) -> Bool {
   one.size == other.size
     and every index, frog in other { identical(frog, Frog { ..one[index], stance: frog.stance }) }
@@ -224,6 +246,12 @@ proof fn pulls_ignore_stance(one: World, other: World) {
 
 // A frog that has landed on another slips off it, so that neither stays hidden.
 fn make_room(edit frogs: List<Frog>) {
+  claim stay_in_place(old frogs, frogs)
+  claim every index, frog in old frogs {
+    identical(frogs[index], Frog { ..frog, feet: frogs[index].feet })
+      and identical(frogs[index].feet.y, frog.feet.y)
+  }
+
   for later in 0..frogs.size {
     for earlier in 0..later {
       apart = frogs[later].feet - frogs[earlier].feet
@@ -243,6 +271,7 @@ pub fn World.frog_at(self, point: Vector) -> Name? {
 
 pub fn World.carry(edit self, name: Name, point: Vector) {
   claim identical(self, World { ..old self, frogs: @frogs })
+  claim stay_in_place(old @frogs, @frogs)
 
   for edit frog in @frogs {
     if frog.name == name { motion.hold(edit frog, point) }
@@ -251,6 +280,7 @@ pub fn World.carry(edit self, name: Name, point: Vector) {
 
 pub fn World.let_go(edit self) {
   claim identical(self, World { ..old self, frogs: @frogs }) and stand_alike(old @frogs, @frogs)
+  claim stay_in_place(old @frogs, @frogs)
 
   for edit frog in @frogs {
     if frog.stance is :held { frog.stance = :flying }

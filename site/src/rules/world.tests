@@ -152,3 +152,21 @@ test "in free play, a frog gains upward speed only when it's pulled harder than 
     }
   })
 }
+
+// Neighbors can nudge a frog just past an edge, by less than one unit, until the next tick.
+test "in free play, a frog that sits on a pad, the pond or the bank is really there" (seed: u64) {
+  set_time_limit(300s)
+  play_freely(seed, (_, world, _) => {
+    for frog in world.frogs {
+      :sitting(perch) = frog.stance else continue
+      (left, right, top) = match perch {
+        :bank => (0.0, 560.0, 596.0)
+        :pond => (560.0, 1200.0, 596.0)
+        :pad(:low) => (800.0, 960.0, 516.0)
+        :pad(:high) => (1010.0, 1170.0, 486.0)
+      }
+
+      expect left - 1.0 < frog.feet.x < right + 1.0 and frog.feet.y == top
+    }
+  })
+}
