@@ -1,4 +1,4 @@
-// What the claims mean by the electric pull. It's written apart from field.stet, with its own
+// What the claims mean by a pull and a voltage. It's written apart from field.stet, with its own
 // numbers, so that a slip there can't change it too.
 import vectors { vec2 }
 import ./field { Place }
@@ -12,7 +12,7 @@ spec fn patch_of(rod: Rod, patch: Patch) -> Place {
   Place { site: :rod(patch), position: rod.patch_position(patch) }
 }
 
-spec fn spot_of(pad: Pad, spot: Spot) -> Place {
+pub spec fn spot_of(pad: Pad, spot: Spot) -> Place {
   Place { site: :foil(pad, spot), position: stage.spot_position(pad, spot) }
 }
 
@@ -73,5 +73,35 @@ pub spec fn pull_on(frog: Frog, places: [Place], ledger: Ledger) -> Pull {
 pub spec fn gives(pulls: [Pull], rod: Rod, frogs: [Frog], ledger: Ledger) -> Bool {
   pulls.size == frogs.size and every index, frog in frogs {
     identical(pulls[index], pull_on(frog, sources(rod, frogs), ledger))
+  }
+}
+
+// Each charge adds its units over its softened distance, which is 32 for a site's own charge.
+pub spec fn potential_at(target: Place, places: [Place], ledger: Ledger) -> F64 {
+  last = places.last() else return 0.0
+  others = potential_at(target, places[..places.size - 1], ledger)
+  units = ledger.at(last.site)
+  if units == 0 { return others }
+  others + F64(units) * if last.site == target.site { 1.0 / 32.0 } else { nearness(target, last) }
+}
+
+spec fn nearness(one: Place, other: Place) -> F64 {
+  1.0 / ((one.position - other.position).length_squared() + 36.0 * 36.0).sqrt()
+}
+
+// Whether the voltage between two places is too small for one whole electron to lessen it.
+pub spec fn are_level(one: Place, other: Place, places: [Place], ledger: Ledger) -> Bool {
+  voltage = potential_at(other, places, ledger) - potential_at(one, places, ledger)
+  voltage.abs() <= 1.0 / 32.0 - nearness(one, other) + 1e-9
+}
+
+// Charge has spread across the foil once every two spots of each pad are level.
+pub spec fn foil_is_level(places: [Place], ledger: Ledger) -> Bool {
+  every pad: Pad {
+    every right: Spot {
+      every left in 0..right {
+        are_level(spot_of(pad, left), spot_of(pad, right), places, ledger)
+      }
+    }
   }
 }

@@ -101,8 +101,16 @@ pub fn pull_on(frog: Frog, places: [Place], ledger: Ledger) -> Pull {
 // The pond is too large for a frog or a pad to change its potential. It does share the rod's, which
 // stands in for the way that water shields whatever is close above it.
 fn potential(target: Place, places: [Place], ledger: Ledger) -> F64 {
+  claim if target.site is not :ground {
+    identical(result, coulomb.potential_at(target, places, ledger))
+  }
+
   var sum = 0.0
-  for place in places {
+  for at, place in places {
+    invariant if target.site is not :ground {
+      identical(sum, coulomb.potential_at(target, places[..at], ledger))
+    }
+
     units = ledger.at(place.site)
     if units == 0 or (target.site is :ground and place.site.conducts()) { continue }
     share = if place.site == target.site {
@@ -122,6 +130,10 @@ pub type Flow = forward | backward | still
 // Which way an electron would cross from `a` to `b`. It goes only if that lowers the energy of the
 // whole stage, and a whole unit can overshoot, so a small voltage moves nothing.
 pub fn flow_between(a: Place, b: Place, places: [Place], ledger: Ledger) -> Flow {
+  claim if a.site is not :ground and b.site is not :ground {
+    (result == :still) == coulomb.are_level(a, b, places, ledger)
+  }
+
   voltage = potential(b, places, ledger) - potential(a, places, ledger)
   is_grounded = a.site is :ground or b.site is :ground
   overshoot = if is_grounded {

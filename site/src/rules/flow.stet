@@ -1,11 +1,12 @@
 // How charge flows: freely through foil, paper and water, and off the rod only where it's touched.
 import vectors { vec2 }
 import ./contact
+import ./coulomb
 import ./field { Place }
 import ./frog { Frog, end_radius }
 import ./ledger { Hop, Ledger, accounts_for }
 import ./rod { Rod, patch_width }
-import ./sites { End, Pad, Patch, Site, patch_count, spot_count }
+import ./sites { End, Pad, Patch, Site, Spot, patch_count, spot_count }
 import ./stage { Perch }
 
 // The rod is slow to give up charge, so a frog hangs from it this long before any crosses.
@@ -29,7 +30,20 @@ fn conductor_under(perch: Perch, x: F64) -> Place? {
   }
 }
 
+spec fn join_all_spots(links: [Link]) -> Bool {
+  every pad: Pad {
+    every right: Spot {
+      every left in 0..right {
+        any link in links {
+          identical(link, Link { a: coulomb.spot_of(pad, left), b: coulomb.spot_of(pad, right) })
+        }
+      }
+    }
+  }
+}
+
 fn foil_links() -> List<Link> {
+  claim join_all_spots(result)
   claim every link in result {
     link.a.site is :foil(pad, _) and link.b.site is :foil(other, _) and pad == other
   }
@@ -93,6 +107,7 @@ spec fn are_real(links: [Link], frogs: [Frog]) -> Bool {
 
 fn all_links(frogs: [Frog]) -> List<Link> {
   claim are_real(result, frogs)
+  claim join_all_spots(result)
 
   var links = across_foil + frogs.flat_map(links_through)
   var wet_ends = 0
@@ -109,9 +124,13 @@ fn all_links(frogs: [Frog]) -> List<Link> {
 
   for index, frog in frogs {
     invariant are_real(links, frogs)
+    invariant links.size >= across_foil.size
+      and identical(links[..across_foil.size], across_foil[..])
 
     for other in frogs[..index] {
       invariant are_real(links, frogs)
+      invariant links.size >= across_foil.size
+        and identical(links[..across_foil.size], across_foil[..])
 
       // Electrons could circle for ever through a chain of frogs with both its ends in the pond.
       wet = Int(frog.stance is :sitting(:pond)) + Int(other.stance is :sitting(:pond))
@@ -168,6 +187,7 @@ fn downhill(link: Link, places: [Place], ledger: Ledger) -> Hop? {
 
 // Lets one electron cross each link that it would run down.
 fn conduct(edit ledger: Ledger, links: [Link], places: [Place]) -> List<Hop> {
+  claim if result.is_empty() and join_all_spots(links) { coulomb.foil_is_level(places, ledger) }
   claim accounts_for(result, old ledger, ledger)
   claim every hop in result {
     any link in links {
@@ -179,7 +199,15 @@ fn conduct(edit ledger: Ledger, links: [Link], places: [Place]) -> List<Hop> {
   claim every patch: Patch { ledger.at(:rod(patch)) == (old ledger).at(:rod(patch)) }
 
   var hops = List<Hop>()
-  for link in links {
+  for at, link in links {
+    invariant if hops.is_empty() {
+      every done in links[..at] {
+        if done.a.site is :foil(_, _) and done.b.site is :foil(_, _) {
+          coulomb.are_level(done.a, done.b, places, ledger)
+        }
+      }
+    }
+
     invariant accounts_for(hops, old ledger, ledger)
 
     if not (link.a.site.conducts() and link.b.site.conducts()) { continue }
@@ -251,6 +279,7 @@ pub spec fn only_drains(was: Int, now: Int, rod: Rod, patch: Patch, frogs: [Frog
 
 // Moves electrons until none would move, and returns their hops.
 pub fn settle(edit ledger: Ledger, rod: Rod, frogs: [Frog]) -> List<Hop> {
+  claim result.size >= 40 or coulomb.foil_is_level(coulomb.sources(rod, frogs), ledger)
   claim accounts_for(result, old ledger, ledger)
   claim contact.jump_no_gap(result, rod, frogs)
   claim every patch: Patch {
@@ -264,7 +293,8 @@ pub fn settle(edit ledger: Ledger, rod: Rod, frogs: [Frog]) -> List<Hop> {
   places = field.all_places(rod, frogs)
   links = all_links(frogs)
   var hops = List<Hop>()
-  for _ in 0..most_rounds {
+  for rounds_done in 0..most_rounds {
+    invariant hops.size >= rounds_done
     invariant accounts_for(hops, old ledger, ledger)
     invariant contact.jump_no_gap(hops, rod, frogs)
 

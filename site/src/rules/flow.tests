@@ -1,19 +1,66 @@
-import ./helpers { give, patches, spots, with_each_patch_at }
+import ./helpers { give, patches, play_freely, spots, with_each_patch_at }
+import ./model
 import ./sites { Name, Spot }
+import ./world { World }
 
 type Units = Int where -48 <= it <= 48
 
 test "charge that's put on one spot of a pad spreads across it" (spot: Spot, units: Units) {
+  (pad, other_pad) = each((Pad.low, Pad.high), (Pad.high, Pad.low))
   var ledger = Ledger()
-  give(edit ledger, :foil(:low, spot), units)
+  give(edit ledger, :foil(pad, spot), units)
   _ = settle(edit ledger, Rod {}, [])
 
-  sizes = spots(ledger, :low).map(charge => charge.abs())
-  expect ledger.on_pad(:low) == units and sizes.sum() == units.abs()
+  sizes = spots(ledger, pad).map(charge => charge.abs())
+  expect ledger.on_pad(pad) == units and sizes.sum() == units.abs()
   expect sizes.all(size => units.abs() / 12 <= size <= units.abs() / 3 + 1)
   expect (sizes[0] - sizes[4]).abs() <= 1
-  expect ledger.on_pad(:high) == 0
+  expect ledger.on_pad(other_pad) == 0
   expect settle(edit ledger, Rod {}, []).is_empty()
+}
+
+test "charge spreads across both pads, beside a charged rod and each other" (
+  spot: Spot,
+  on_low: Units,
+  on_high: Units,
+) {
+  rod = Rod { center: vec2(each(700.0, 985.0, 1056.0), 440.0) }
+  var ledger = with_each_patch_at(each(-9, 9))
+  give(edit ledger, :foil(:low, spot), on_low)
+  give(edit ledger, :foil(:high, spot), on_high)
+  _ = settle(edit ledger, rod, [])
+
+  expect Pad.all.map(pad => ledger.on_pad(pad)) == [on_low, on_high]
+  for pad in Pad.all {
+    expect model.is_spread(World { ledger, rod, frogs: [] }, pad)
+  }
+}
+
+test "the rod draws opposite charge to a pad's nearest edge, until it's taken away" {
+  (pad, sign) = (each(Pad.low, Pad.high), each(-1, 1))
+  var ledger = with_each_patch_at(9 * sign)
+  _ = settle(edit ledger, Rod { center: stage.pad_center(pad) - vec2(220.0, 40.0) }, [])
+  expect spots(ledger, pad)[0] * sign < 0 and spots(ledger, pad)[4] * sign > 0
+  expect ledger.on_pad(pad) == 0
+
+  _ = settle(edit ledger, Rod { center: vec2(144.0, 15.0) }, [])
+  expect spots(ledger, pad) == [0; 5]
+}
+
+// A tick in which 40 electrons move can run out of rounds, and leave the rest to the next one.
+test "in free play, charge that's still spreading after a busy tick has spread after the next" (
+  seed: u64,
+) {
+  set_time_limit(300s)
+  var was_spread = true, ticks = 0
+  play_freely(seed, (_, world, happened) => {
+    // The model is slow, so it's asked of only some of the ticks in which nothing moves.
+    ticks += 1
+    if was_spread and happened.hops.is_empty() and ticks % 50 != 0 { return }
+    is_spread = Pad.all.all(pad => model.is_spread(world, pad))
+    expect is_spread or (was_spread and happened.hops.size >= 40)
+    was_spread = is_spread
+  })
 }
 
 test "the rod draws opposite charge to a frog's nearest end" {

@@ -54,3 +54,20 @@ pub fn energy(all: [Charge]) -> F64 {
 
   sum * 20000.0
 }
+
+// Whether no one electron could lower the energy by moving to another spot of its pad.
+pub fn is_spread(world: World, pad: Pad) -> Bool {
+  var all = charges(world)
+  (now, first) = (energy(all), Int(pad) * 5)
+  for from in first..first + 5 {
+    for to in first..first + 5 {
+      all[from].units += 1
+      all[to].units -= 1
+      if from != to and energy(all) < now - 0.001 { return false }
+      all[from].units -= 1
+      all[to].units += 1
+    }
+  }
+
+  true
+}

@@ -85,6 +85,10 @@ pub fn World.step(edit self) -> Tick {
     leaks.ground_gains_nothing(result.hops, @rod, @frogs)
   }
 
+  // Charge has spread across both pads, whatever is near them. Only a tick in which 40 electrons
+  // have already moved may leave some of that to the next.
+  claim result.hops.size >= 40 or coulomb.foil_is_level(coulomb.sources(@rod, @frogs), @ledger)
+
   // Away from the cloths, charge stays where it was rubbed until something touches that patch.
   claim every patch: Patch {
     stage.cloth_at(@rod.patch_position(patch)) is not none
@@ -240,7 +244,9 @@ proof fn pulls_ignore_stance(one: World, other: World) {
   require identical(one.rod, other.rod) and identical(one.ledger, other.ledger)
   require stand_alike(one.frogs, other.frogs)
   claim if one.pulls() returns these and other.pulls() returns those { identical(these, those) }
+  claim identical(coulomb.sources(one.rod, one.frogs), coulomb.sources(other.rod, other.frogs))
 
+  flat_map_same(one.frogs, coulomb.ends_of, other.frogs, coulomb.ends_of)
   flat_map_same(one.frogs, field.ends_of, other.frogs, field.ends_of)
 }
 
