@@ -1,4 +1,5 @@
 // The running commentary, which notices what a class should be told about each tick.
+import ./coulomb
 import ./frog { Frog }
 import ./ledger { Hop, Ledger }
 import ./sites { Cloth, End, Name, Site }
@@ -83,8 +84,13 @@ fn matter(event: Event) -> Event {
 // Reasons come from `world`, the stage after the tick, since that's what the marks and cards show.
 // A frog's coming off the rod is told last, after any charge that has just reached it.
 pub fn events_in(before: [Frog], world: World, tick: Tick) -> List<Event> {
+  claim every event in result { is_borne_out(event, world) }
+
   var events = List<Event>(), partings = List<Event>()
   for index, frog in world.frogs {
+    invariant every event in events { is_borne_out(event, world) }
+    invariant every event in partings { is_borne_out(event, world) }
+
     if movement(before[index], frog, world) is some(event) { events.push(event) }
     if before[index].stance is :clinging(_) and frog.stance is :flying {
       partings.push(parting(frog, world))
@@ -99,12 +105,36 @@ pub fn events_in(before: [Frog], world: World, tick: Tick) -> List<Event> {
   events + tick.hops.filter_map(hop => crossing(hop, world.ledger)) + partings
 }
 
+// Whether the charges on the stage bear out the reason that an event gives for a frog's movement.
+spec fn is_borne_out(event: Event, world: World) -> Bool {
+  if event is :leapt(_) | :reared(_, _) | :thrown(_) {
+    any frog in world.frogs { is_true_of(event, frog, world) }
+  }
+}
+
+spec fn is_true_of(event: Event, frog: Frog, world: World) -> Bool {
+  pull = coulomb.pull_on(frog, coulomb.sources(world.rod, world.frogs), world.ledger)
+  away = -(world.rod.nearest_to(frog.center()) - frog.center())
+  is_repelled = pull.total().dot(away) > 0.0 and pull.from_rod.dot(away) > 0.0
+  match event {
+    :leapt(name) => name == frog.name and pull.lift() > frog.weight() and not is_repelled
+    :reared(name, end) => name == frog.name
+      and -pull.on(end).y > frog.weight() / 2.0
+      and pull.lift() >= 0.0
+      and not is_repelled
+    :thrown(name) => name == frog.name and is_repelled and world.shares_a_sign(name)
+    else => true
+  }
+}
+
 // Counts a hop from the rod to one frog.
 fn crosses(from: Site, to: Site, name: Name) -> Int {
   Int(from is :rod(_) and to is :frog(taker, _) and taker == name)
 }
 
 fn movement(before: Frog, after: Frog, world: World) -> Event? {
+  claim if result is some(event) { is_true_of(event, after, world) }
+
   match (before.stance, after.stance) {
     (:flying, :clinging(_)) => :clung(after.name)
     (:flying, :flying) if before.altitude() < noticed_height <= after.altitude() =>
@@ -130,11 +160,15 @@ fn rearing(frog: Frog, world: World) -> Event? {
 }
 
 fn parting(frog: Frog, world: World) -> Event {
+  claim is_true_of(result, frog, world)
+
   is_thrown = world.has_like_charge(frog) and world.repels(frog)
   if is_thrown { :thrown(frog.name) } else { :dropped(frog.name) }
 }
 
 fn crossing(hop: Hop, ledger: Ledger) -> Event? {
+  claim result is not some(:leapt(_) | :reared(_, _) | :thrown(_))
+
   match (hop.from, hop.to) {
     (:cloth(cloth), patch) if ledger.at(patch) < 0 => :rubbed(cloth)
     (patch, :cloth(cloth)) if ledger.at(patch) > 0 => :rubbed(cloth)

@@ -51,11 +51,20 @@ pub fn World.repels(self, frog: Frog) -> Bool {
 
 // Whether a frog's overall charge has the sign of the nearest patch that has any.
 pub fn World.has_like_charge(self, frog: Frog) -> Bool {
+  claim if result { @shares_a_sign(frog.name) }
+
   charged = List
     .filled_by(patch_count, patch => field.on_rod(@rod, patch))
     .filter(place => @ledger.at(place.site) != 0)
   nearest = charged.min_by(place => (place.position - frog.center()).length()) else return false
   @ledger.on_frog(frog.name).sign() == @ledger.at(nearest.site).sign()
+}
+
+pub spec fn World.shares_a_sign(self, name: Name) -> Bool {
+  charge = @ledger.at(:frog(name, :head)) + @ledger.at(:frog(name, :tail))
+  any patch: Patch {
+    (charge > 0 and @ledger.at(:rod(patch)) > 0) or (charge < 0 and @ledger.at(:rod(patch)) < 0)
+  }
 }
 
 pub fn World.step(edit self) -> Tick {
