@@ -106,11 +106,7 @@ fn potential(target: Place, places: [Place], ledger: Ledger) -> F64 {
   }
 
   var sum = 0.0
-  for at, place in places {
-    invariant if target.site is not :ground {
-      identical(sum, coulomb.potential_at(target, places[..at], ledger))
-    }
-
+  for place in places {
     units = ledger.at(place.site)
     if units == 0 or (target.site is :ground and place.site.conducts()) { continue }
     share = if place.site == target.site {

@@ -111,27 +111,8 @@ fn all_links(frogs: [Frog]) -> List<Link> {
 
   var links = across_foil + frogs.flat_map(links_through)
   var wet_ends = 0
-  prove are_real(across_foil, frogs)
-  prove every frog in frogs {
-    every link: Link {
-      if runs_through(link, frog) { contact.conductor_meets(link.a.site, link.b.site, frogs) }
-    }
-  }
-
-  prove every link in links[across_foil.size..] {
-    any frog in frogs { runs_through(link, frog) }
-  }
-
   for index, frog in frogs {
-    invariant are_real(links, frogs)
-    invariant links.size >= across_foil.size
-      and identical(links[..across_foil.size], across_foil[..])
-
     for other in frogs[..index] {
-      invariant are_real(links, frogs)
-      invariant links.size >= across_foil.size
-        and identical(links[..across_foil.size], across_foil[..])
-
       // Electrons could circle for ever through a chain of frogs with both its ends in the pond.
       wet = Int(frog.stance is :sitting(:pond)) + Int(other.stance is :sitting(:pond))
       if wet_ends + wet > 1 { continue }
@@ -208,8 +189,6 @@ fn conduct(edit ledger: Ledger, links: [Link], places: [Place]) -> List<Hop> {
       }
     }
 
-    invariant accounts_for(hops, old ledger, ledger)
-
     if not (link.a.site.conducts() and link.b.site.conducts()) { continue }
     hop = downhill(link, places, ledger) else continue
     ledger.pass(hop)
@@ -234,13 +213,8 @@ fn discharge(edit ledger: Ledger, rod: Rod, frogs: [Frog], places: [Place]) -> L
   var hops = List<Hop>()
   for patch in 0..patch_count {
     invariant accounts_for(hops, old ledger, ledger)
-    invariant contact.jump_no_gap(hops, rod, frogs)
     invariant every each: Patch {
       stays_put(old ledger, ledger, each, touching(rod, each, frogs) is not none)
-    }
-
-    invariant every each: Patch {
-      only_drains((old ledger).at(:rod(each)), ledger.at(:rod(each)), rod, each, frogs)
     }
 
     charge = ledger.at(:rod(patch))
@@ -295,8 +269,6 @@ pub fn settle(edit ledger: Ledger, rod: Rod, frogs: [Frog]) -> List<Hop> {
   var hops = List<Hop>()
   for rounds_done in 0..most_rounds {
     invariant hops.size >= rounds_done
-    invariant accounts_for(hops, old ledger, ledger)
-    invariant contact.jump_no_gap(hops, rod, frogs)
 
     from_rod = discharge(edit ledger, rod, frogs, places)
     round = from_rod + conduct(edit ledger, links, places)

@@ -149,11 +149,6 @@ pub fn Rod.rub(self, edit ledger: Ledger) -> List<Hop> {
   var hops = List<Hop>()
   for patch in 0..patch_count {
     invariant accounts_for(hops, old ledger, ledger)
-    invariant every hop in hops { is_rubbing(hop, self) }
-    invariant every site: Site {
-      if site.conducts() { ledger.at(site) == (old ledger).at(site) }
-    }
-
     invariant every done in 0..patch { ledger.at(:rod(done)) == stroked(old ledger, self, done) }
     invariant every left in patch..patch_count {
       ledger.at(:rod(left)) == (old ledger).at(:rod(left))

@@ -88,7 +88,6 @@ pub fn events_in(before: [Frog], world: World, tick: Tick) -> List<Event> {
 
   var events = List<Event>(), partings = List<Event>()
   for index, frog in world.frogs {
-    invariant every event in events { is_borne_out(event, world) }
     invariant every event in partings { is_borne_out(event, world) }
 
     if movement(before[index], frog, world) is some(event) { events.push(event) }

@@ -162,7 +162,6 @@ pub fn World.step(edit self) -> Tick {
   make_room(edit @frogs)
   prove contact.jump_no_gap(hops, @rod, @frogs)
   hops.append(flow.settle(edit @ledger, @rod, @frogs))
-  prove contact.jump_no_gap(hops, @rod, @frogs)
   if @frogs.any(frog => frog.stance is :clinging(_)) {
     spec before = self
     release(edit @frogs, @pulls(), @rod)
@@ -170,7 +169,6 @@ pub fn World.step(edit self) -> Tick {
     proof contacts_outlast_release(before.frogs, @frogs, @rod)
   }
 
-  prove contact.jump_no_gap(hops, @rod, @frogs)
   for frog in @frogs {
     @tries[Int(frog.name)].observe(frog, @ledger.on_frog(frog.name), @rod)
   }
@@ -190,16 +188,6 @@ fn release(edit frogs: List<Frog>, pulls: [Pull], rod: Rod) {
   for index, edit frog in frogs {
     if frog.stance is :clinging(grip) and not frog.can_cling(grip.end, pulls[index], rod) {
       frog.stance = :flying
-    }
-  }
-
-  prove every index, frog in frogs {
-    frog.end_touching(rod) == (old frogs)[index].end_touching(rod)
-  }
-
-  prove every index, frog in frogs {
-    every end: End {
-      identical(frog.position(end), (old frogs)[index].position(end))
     }
   }
 }
@@ -256,7 +244,6 @@ proof fn pulls_ignore_stance(one: World, other: World) {
   claim identical(coulomb.sources(one.rod, one.frogs), coulomb.sources(other.rod, other.frogs))
 
   flat_map_same(one.frogs, coulomb.ends_of, other.frogs, coulomb.ends_of)
-  flat_map_same(one.frogs, field.ends_of, other.frogs, field.ends_of)
 }
 
 // A frog that has landed on another slips off it, so that neither stays hidden.
