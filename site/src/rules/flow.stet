@@ -110,19 +110,33 @@ fn all_links(frogs: [Frog]) -> List<Link> {
   claim join_all_spots(result)
 
   var links = across_foil + frogs.flat_map(links_through)
-  var wet_ends = 0
+  var chains = frogs.map(first_chain)
   for index, frog in frogs {
-    for other in frogs[..index] {
+    for earlier in 0..index {
+      link = link_between(frog, frogs[earlier]) else continue
+      (one, other) = (chains[index], chains[earlier])
+
       // Electrons could circle for ever through a chain of frogs with both its ends in the pond.
-      wet = Int(frog.stance is :sitting(:pond)) + Int(other.stance is :sitting(:pond))
-      if wet_ends + wet > 1 { continue }
-      link = link_between(frog, other) else continue
+      if one != other and is_wet(one, chains, frogs) and is_wet(other, chains, frogs) { continue }
       links.push(link)
-      wet_ends += wet
+      chains = chains.map(chain => if chain == other { one } else { chain })
     }
   }
 
   links
+}
+
+// Frogs that are joined make a chain, which is known by one of its sites. A pad joins its frogs.
+fn first_chain(frog: Frog) -> Site {
+  if frog.stance is :sitting(:pad(pad)) { :foil(pad, 0) } else { :frog(frog.name, :head) }
+}
+
+fn is_wet(chain: Site, chains: [Site], frogs: [Frog]) -> Bool {
+  for index, frog in frogs {
+    if chains[index] == chain and frog.stance is :sitting(:pond) { return true }
+  }
+
+  false
 }
 
 // The conductor that a patch is touching, if there is one.

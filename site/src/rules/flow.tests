@@ -141,3 +141,53 @@ test "no current circles through frogs that are heaped in the pond, or that brid
   for _ in 0..2 { _ = settle(edit ledger, rod, frogs) }
   expect settle(edit ledger, rod, frogs).is_empty()
 }
+
+test "a frog drains through one in the pond, even while two others touch across the shore" {
+  wet = Frog(:moss, 740.0, :right)
+  frogs = [
+    Frog(:bruno, each(100.0, 510.0), :right),
+    Frog(:pip, 600.0, :left),
+    wet,
+    Frog { ..wet, name: :lily, stance: :held, feet: vec2(740.0, 570.0) },
+  ]
+  var ledger = Ledger()
+  give(edit ledger, :frog(:lily, :head), 12)
+  _ = settle(edit ledger, Rod {}, frogs)
+
+  // One unit is too few to make a voltage that would move it.
+  expect ledger.on_frog(:lily) == 1
+}
+
+test "no current circles through a pad whose frogs each touch one that rears in the pond" {
+  rearing = Frog { ..Frog(:bruno, 780.0, :right), tilt: 0.95 }
+  frogs = [
+    rearing,
+    Frog(:pip, 800.0, :right),
+    Frog { ..rearing, name: :moss, facing: :left, feet: vec2(980.0, stage.floor) },
+    Frog(:lily, 960.0, :left),
+  ]
+  expect link_between(frogs[0], frogs[1]) is not none
+  expect link_between(frogs[2], frogs[3]) is not none
+  rod = Rod { center: vec2(640.0, 560.0) }
+  var ledger = with_each_patch_at(each(-9, 9))
+
+  for _ in 0..2 { _ = settle(edit ledger, rod, frogs) }
+  expect settle(edit ledger, rod, frogs).is_empty()
+}
+
+test "charge comes to rest in any heap of wet and dry frogs" (spread: [u8; 4], are_wet: [Bool; 4]) {
+  frogs = Name.all.map(name => {
+    frog = Frog(name, 620.0 + F64(spread[Int(name)] *% 53) * 0.7, :right)
+    if are_wet[Int(name)] {
+      frog
+    } else {
+      Frog { ..frog, stance: :flying, feet: frog.feet - vec2(0.0, 9.0) }
+    }
+  })
+
+  rod = Rod { center: vec2(480.0, 500.0) }
+  var ledger = with_each_patch_at(each(-9, 9))
+
+  for _ in 0..2 { _ = settle(edit ledger, rod, frogs) }
+  expect settle(edit ledger, rod, frogs).is_empty()
+}
