@@ -84,6 +84,12 @@ spec fn runs_through(link: Link, frog: Frog) -> Bool {
 }
 
 fn link_between(one: Frog, other: Frog) -> Link? {
+  claim every end: End {
+    every other_end: End {
+      if (one.position(end) - other.position(other_end)).length() <= 40.0 { result is not none }
+    }
+  }
+
   claim if result is some(link) {
     link.a.site is :frog(name, end)
       and link.b.site is :frog(other_name, other_end)

@@ -1,3 +1,4 @@
+import ./frog { Grip, Stance }
 import ./helpers { give, patches, play_freely, spots, with_each_patch_at }
 import ./model
 import ./sites { Name, Spot }
@@ -95,10 +96,28 @@ test "a charged frog is drained by the pond, but not by the bank" (units: Units)
 }
 
 test "a frog shares its charge with the pad that it sits on" {
+  (pad, x) = each((Pad.low, 880.0), (Pad.high, 1090.0))
   var ledger = Ledger()
   give(edit ledger, :frog(:pip, :head), -12)
-  _ = settle(edit ledger, Rod {}, [Frog(:pip, 880.0, :right)])
-  expect -12 < ledger.on_pad(:low) < 0 and ledger.on_pad(:low) + ledger.on_frog(:pip) == -12
+  _ = settle(edit ledger, Rod {}, [Frog(:pip, x, :right)])
+  expect -12 < ledger.on_pad(pad) < 0 and ledger.on_pad(pad) + ledger.on_frog(:pip) == -12
+}
+
+test "charge enters a pad at the spot that the patch lies on" {
+  (pad, spot) = (each(Pad.low, Pad.high), each(0..5))
+  var ledger = Ledger()
+  give(edit ledger, :rod(7), -9)
+  hops = settle(edit ledger, Rod { center: stage.spot_position(pad, spot) - vec2(126.0, 15.0) }, [])
+  expect hops[0] == Hop { from: :rod(7), to: :foil(pad, spot) }
+}
+
+test "charge runs along a frog, whatever it's doing" {
+  grip = Grip { end: :head, offset: vec2(0.0, 0.0) }
+  stance = each(Stance.sitting(:bank), :flying, :held, :clinging(grip))
+  var ledger = Ledger()
+  give(edit ledger, :frog(:pip, each(End.head, End.tail)), 8)
+  _ = settle(edit ledger, Rod {}, [Frog { ..Frog(:pip, 300.0, :right), stance }])
+  expect End.all.map(end => ledger.at(:frog(:pip, end))) == [4, 4]
 }
 
 test "two frogs share charge only if they touch" {

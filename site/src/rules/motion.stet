@@ -46,6 +46,14 @@ pub fn advance(edit frog: Frog, pull: Pull, rod: Rod, may_grip: Bool = true) {
   claim if is_in_place(old frog) { is_in_place(frog) }
   claim if frog.stance is :sitting(perch) { is_over(frog.feet.x, perch) }
 
+  // A grip's clock starts at zero, and keeps the show's time.
+  claim if frog.stance is :clinging(grip) {
+    identical(
+      grip.seconds,
+      if (old frog).stance is :clinging(before) { before.seconds + tick } else { 0.0 },
+    )
+  }
+
   claim frog.name == (old frog).name
 
   match frog.stance {

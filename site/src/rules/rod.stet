@@ -54,6 +54,7 @@ pub fn Rod.hand_for(self, velocity: Vector) -> Vector { @center + velocity / eag
 // Moves toward the hand, and returns whether that finished a stroke.
 pub fn Rod.follow(edit self, hand: Vector, seconds: F64) -> Bool {
   claim result == ends_stroke(old self, self)
+  claim identical(@stroke, if result { slid(old self, self) - 46.0 } else { slid(old self, self) })
 
   toward = within_stage(hand) - @center
   distance = min(toward.length() * eagerness, top_speed) * seconds
@@ -75,8 +76,10 @@ pub fn Rod.follow(edit self, hand: Vector, seconds: F64) -> Bool {
 }
 
 // Whether the rod's move from one place to the next completes 46 units of sliding.
-pub spec fn ends_stroke(before: Rod, after: Rod) -> Bool {
-  not before.stroke + (after.center - before.center).length() < 46.0
+pub spec fn ends_stroke(before: Rod, after: Rod) -> Bool { not slid(before, after) < 46.0 }
+
+spec fn slid(before: Rod, after: Rod) -> F64 {
+  before.stroke + (after.center - before.center).length()
 }
 
 // A patch's charge after a stroke: one lower on wool and one higher on silk, as far as nine.

@@ -15,7 +15,7 @@ fn after_two_tries() -> Film {
 
 test "a frog gets no third try at a rod that only trembles, however long it flutters there" {
   var film = after_two_tries()
-  film.drag_to(302.0, 290.0, 60)
+  film.drag_to(each(302.0, 303.9), 290.0, 60)
   expect not offer_pip(edit film)
   film.wait(12 * 240)
   expect film.said().count(event => event == :clung(:pip)) == 2
@@ -23,7 +23,7 @@ test "a frog gets no third try at a rod that only trembles, however long it flut
 
 test "a frog may cling again once the rod has moved" {
   var film = after_two_tries()
-  film.drag_to(310.0, 290.0, 60)
+  film.drag_to(each(304.5, 310.0), 290.0, 60)
   expect offer_pip(edit film)
 }
 

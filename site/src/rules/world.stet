@@ -273,6 +273,7 @@ pub fn World.frog_at(self, point: Vector) -> Name? {
 
 pub fn World.carry(edit self, name: Name, point: Vector) {
   claim identical(self, World { ..old self, frogs: @frogs })
+  claim every index, frog in old @frogs { frog.name == name or identical(@frogs[index], frog) }
   claim stay_in_place(old @frogs, @frogs)
 
   for edit frog in @frogs {

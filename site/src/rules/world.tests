@@ -1,4 +1,5 @@
 import vectors { vec2 }
+import ./demo
 import ./helpers {
   Film, any_show, each_push_onto_pip, give, patches, play_freely, with_each_patch_at, with_rod_at,
 }
@@ -14,6 +15,23 @@ test "an uncharged rod moves nobody" {
   var world = with_rod_at(300.0, 530.0, 0)
   world.run(2)
   expect world.frogs == World {}.frogs
+}
+
+test "frogs on the bank and empty pads keep their charge, however the rod is waved near them" {
+  var world = demo.set_for(:foil)
+  world.ledger = with_each_patch_at(-2)
+  for (site, units) in [
+    (Site.frog(:bruno, :head), 3), (:foil(:low, 0), 40), (:foil(:high, 4), -25),
+  ] {
+    give(edit world.ledger, site, units)
+  }
+
+  var film = Film(world)
+  for x in [600.0, 1056.0, 144.0] { film.drag_to(x, 380.0, 480) }
+  for frame in film.frames {
+    expect Name.all.map(name => frame.world.ledger.on_frog(name)) == [3, 0, 0, 0]
+    expect Pad.all.map(pad => frame.world.ledger.on_pad(pad)) == [40, -25]
+  }
 }
 
 test "a full rod of either sign lifts a frog, shares its charge and throws it off" {
