@@ -116,13 +116,20 @@ pub fn World.step(edit self) -> Tick {
   }
 
   // The pulls come from the charges by Coulomb's law, once the rod has moved and been rubbed.
+  claim @frogs.size == old @frogs.size and result.pulls.size == @frogs.size
   claim any rubbed: Ledger {
     only_rubs(old @rod, @rod, old @ledger, rubbed)
       and coulomb.gives(result.pulls, @rod, old @frogs, rubbed)
   }
 
+  // A sitting frog takes off when its pull exceeds its weight.
+  claim every index, frog in old @frogs {
+    if frog.stance is :sitting(_) and result.pulls[index].lift() > frog.weight() {
+      @frogs[index].stance is :flying
+    }
+  }
+
   // Nothing else in a tick, such as the rod or a neighbor, can lift a sitting frog.
-  claim @frogs.size == old @frogs.size and result.pulls.size == @frogs.size
   claim every index, frog in old @frogs {
     frog.stance is not :sitting(_)
       or result.pulls[index].lift() > frog.weight()
