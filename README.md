@@ -26,40 +26,77 @@ It's a web page written in Stet, whose pages are experimental. It has been tried
 
 The rules are in site/src/rules, which has no vars or views. The drawing is in site/src/paint.
 
+Most of the claims are on `World.step` in world.stet, which is one tick, of 240 a second. What they
+mean by touching is in contact.stet, and by a pull or a voltage in coulomb.stet. Those have their own
+formulas and numbers, so don't merge them with the code. The proofs stop at these places:
+- They take from the code where each cloth, patch, spot of foil and end of a frog is, what a frog
+  weighs, and how the forces on its two ends add up to one upward pull. Those are only tested.
+  model.tests works out afresh where the charges that pull are.
+- They're about calls that return. That nothing panics, and that no position becomes a NaN, is only
+  tested.
+
+*Free play* is a generated test. It starts from any lesson's stage, with an empty, full or mixed rod
+and perhaps charged pads and frogs. It then drags the rod about, and carries and drops frogs.
+
 **Charge moves in whole units, and the total stays zero** (ledger.stet).
 - Proved: the charge on all objects and the ground adds up to zero, and so do the six totals that
-  the page is given to show. A move takes one unit from one place to another, and changes no other.
-- Only tested: that each total counts the right places, and is shown under the right name.
+  the page is given to show, each of which counts its own places. A move takes one unit from one
+  place to another, and changes no other.
+- Checked by the compiler (app.stet): the page makes such a move only in a tick. Reset and "Show me"
+  start again with no charge.
+- Only tested: that each total is shown under the right name.
+
+**Nothing leaks** (world.stet, contact.stet, leaks.stet).
+- Proved: in a tick, charge moves only within a frog or a pad, or between two things that touch. So a
+  frog or a pad that nothing touches keeps its overall charge, and so does the ground while nothing
+  is in the pond. Picking a frog up or letting it go moves no charge.
+- There, a frog touches the pad or the pond that it's recorded as sitting on. It's proved to be level
+  with that, and to be over it after its own move. That its neighbors then nudge it less than one
+  unit past the edge is only tested, in free play.
+- Only tested: that a touch does share charge.
 
 **A frog lifts only when the electric pull exceeds its weight** (motion.stet, world.stet).
+- Proved: a tick's pulls are those that Coulomb's law gives for the charges on the rod, the pads and
+  the other frogs, once the rod has moved and been rubbed. The pulls that the cards are given follow
+  the same law. A frog whose ends are both uncharged is never lifted.
 - Proved: a sitting frog takes off if the upward pull exceeds its weight, and otherwise its feet
-  stay at the same height. It clings to the rod only while the pull exceeds its weight. A frog that's
-  sitting flat starts to rear only if one end is pulled up by more than half of its weight.
-- Only tested: that the pull is worked out rightly, by Coulomb's law, and that the rod draws opposite
-  charge to the nearest end. That a falling frog never turns upward without such a pull is proved of
-  the step that changes its speed, and tested of whole shows.
+  stay at the same height. Without such a pull, a tick gives no upward speed to a frog that's in the
+  air, on the rod or in a hand, and takes its feet no higher than they would have coasted.
+- Proved: each lesson's frogs start with their feet on the stage, and neither a tick nor a hand takes
+  them off it.
+- Proved of the step that tilts a sitting frog, and not of the whole tick: one that's flat starts to
+  rear only if one end is pulled up by more than half of its weight.
+- Only tested: that the rod draws opposite charge to the nearest end, that a frog which isn't held up
+  does fall, and that the rod stays on the stage. In free play, the pulls are also compared with the
+  slope of the stage's energy.
 
 **Charge stays where it was rubbed on the rod** (rod.stet, flow.stet, world.stet).
-- Proved: a patch that isn't against a cloth keeps its charge unless something touches it, and a
-  touch can only take charge away. A stroke trades one unit between a patch and its cloth, up to nine.
-- Only tested: finding which patches are against a cloth, a frog, a pad or the pond, and that a touch
-  does share charge.
+- Proved: every 46 units that the rod travels make a stroke, which gives one electron to each patch
+  that's against the wool, and takes one from each that's against the silk, up to nine. Any other
+  change to a patch is toward zero, and needs a frog, a pad or the pond to touch that patch. It
+  leaves three units unless the patch is in the pond. No electron goes from one patch to another.
 
-**Charge spreads across foil** (flow.stet). This is only tested, with generated amounts on any spot,
-as is the charge's coming to rest.
+**Charge spreads across foil** (flow.stet, world.stet).
+- Proved: when a tick is over, the voltage between any two spots of either pad is too small to move
+  a whole electron, whatever charges are near. That leaves out a tick with 40 or more moves of an
+  electron, which may stop before it has finished.
+- Only tested: that the next tick finishes the job, and that the rest of the stage's charge comes to
+  rest. Tests also check what level voltages come to on both pads: a lone pad's charge covers it,
+  a rod draws opposite charge to the near edge, and no electron's move would lower the energy.
 
 **A frog that the rod repels never clings to it** (frog.stet, world.stet).
 - Proved: when a tick is over, a frog is clinging only if the whole electric force, and the rod's own
-  part of it, both draw its middle toward the rod, and the pull exceeds its weight.
-- Only tested: that those forces and the rod's nearest point are worked out rightly, and that a frog
-  which is drawn to the rod does cling.
+  part of it, both draw its middle toward the rod, and the pull exceeds its weight. Those forces are
+  the ones that Coulomb's law gives.
+- Only tested: that the frog's middle and the rod's nearest point are worked out rightly, and that a
+  frog which is drawn to the rod does cling.
 
 **A frog that's set down stops catching at the rod** (tries.stet). This is only tested. A frog may
 start to cling twice. It then can't until the rod has moved by more than 4 of the stage's 1200 units,
 its own overall charge has changed, or it has gone five seconds without fluttering against the rod.
 
-**The commentary gives no reason that the marks and the cards contradict** (story.stet). This is only
-tested, on every tick of generated shows. A line is judged when it's said, and then stays in the list.
+**The commentary gives no reason that the marks and the cards contradict** (story.stet). A line is
+judged when it's said, and then stays in the list.
 - "Like charges repel" is said of a frog that comes off while the rod drives it away, if its overall
   charge has the sign of the charged patch that's nearest its middle. That line follows any that tells
   how it got the charge. Any other frog slips off.
@@ -67,8 +104,12 @@ tested, on every tick of generated shows. A line is judged when it's said, and t
   card. "The pull beats its weight" needs the card to agree. Neither is said of a frog that the rod is
   driving away.
 - A cloth is said to turn patches negative or positive only once a patch that it rubs has that sign.
+- Proved, of the events that a tick gives the commentary: the rule on rearing and leaping, and
+  that a frog which "shoots away" is being driven off, and has the sign of some patch.
+- Only tested: that it's the nearest charged patch, the order of the lines, the rule on cloths, the
+  wording, and that a line is said at all.
 
-The demonstrations, the commentary, the controls and the drawing are only tested.
+The demonstrations, the controls and the drawing are only tested.
 
 ## Where the brief was silent
 
@@ -86,6 +127,8 @@ The demonstrations, the commentary, the controls and the drawing are only tested
 - On a card, any upward force is a "pull" and any downward one a "push". So a frog that's repelled by
   a rod below it shows a pull, and may hover where that equals its weight. One that has the rod lying
   through it can also jiggle on the ground, while its card switches to "in the air" and back.
+- The rod can't carry a frog past the top of the stage, which scrapes it off as the other edges do.
+- Two frogs that touch don't trade charge if each already has its own way to the pond.
 - Nothing leaks into the air, and nothing is saved.
 
 ## Stet's parts
