@@ -116,9 +116,28 @@ fn all_links(frogs: [Frog]) -> List<Link> {
   claim join_all_spots(result)
 
   var links = across_foil + frogs.flat_map(links_through)
+
+  // The links within a pad, and those through a frog to its perch, each join things that touch.
+  prove are_real(links, frogs) by {
+    prove are_real(across_foil, frogs)
+    prove every frog in frogs {
+      every link: Link {
+        if runs_through(link, frog) { contact.conductor_meets(link.a.site, link.b.site, frogs) }
+      }
+    }
+
+    prove every link in links[across_foil.size..] {
+      any frog in frogs { runs_through(link, frog) }
+    }
+  }
+
   var chains = frogs.map(first_chain)
   for index, frog in frogs {
+    invariant are_real(links, frogs) and join_all_spots(links)  // This saves a long search.
+
     for earlier in 0..index {
+      invariant are_real(links, frogs) and join_all_spots(links)  // So does this.
+
       link = link_between(frog, frogs[earlier]) else continue
       (one, other) = (chains[index], chains[earlier])
 
