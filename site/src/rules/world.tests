@@ -68,6 +68,24 @@ test "a frog that's dropped on another ends up beside it" {
   expect (world.frogs[3].feet.x - world.frogs[1].feet.x).abs() >= elbow_room
 }
 
+test "a frog that leaps from the pond to a charged pad touches it, and falls back" {
+  var film = Film(Film.of_lesson(:foil).now())
+  charge = film.now().ledger.on_pad(:high)
+  film.drop(:pip, 1040.0, 570.0)
+  film.wait(20 * 240)
+  expect film.said().has(:leapt(:pip))
+  expect film.now().ledger.on_pad(:high) < charge
+  expect film.now().frogs[1].stance is :sitting(_)
+}
+
+test "a charged frog is drained as soon as a hand stands it in the pond" {
+  var world = World {}
+  give(edit world.ledger, :frog(:pip, :head), -12)
+  world.carry(:pip, vec2(680.0, 620.0))
+  world.run(1)
+  expect world.ledger.on_frog(:pip) == 0
+}
+
 test "a rod that's lifted to the top of the stage doesn't carry a frog out of sight" {
   var world = with_rod_at(600.0, 300.0, -3)
   give(edit world.ledger, :frog(:pip, :head), 12)
