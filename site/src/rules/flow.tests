@@ -1,4 +1,5 @@
-import ./frog { Grip, Stance }
+import random
+import ./frog { Facing, Grip, Stance }
 import ./helpers { give, patches, play_freely, spots, with_each_patch_at }
 import ./model
 import ./sites { Name, Spot }
@@ -118,6 +119,36 @@ test "charge runs along a frog, whatever it's doing" {
   give(edit ledger, :frog(:pip, each(End.head, End.tail)), 8)
   _ = settle(edit ledger, Rod {}, [Frog { ..Frog(:pip, 300.0, :right), stance }])
   expect End.all.map(end => ledger.at(:frog(:pip, end))) == [4, 4]
+}
+
+test "a frog that isn't sitting shares its charge with just the foil or water that it touches" (
+  seed: u64,
+) {
+  var dice = random.new(seed)
+  stances = [Stance.flying, :held, :clinging(Grip { end: :head, offset: vec2(0.0, 0.0) })]
+  for _ in 0..20 {
+    // Its feet are level with either pad or the pond, or anywhere near them.
+    heights = [486.0, 516.0, 596.0, 470.0 + dice.float() * 126.0]
+    frog = Frog {
+      name: :pip,
+      facing: Facing.all[dice.below(2)],
+      stance: stances[dice.below(3)],
+      feet: vec2(500.0 + dice.float() * 640.0, heights[dice.below(4)]),
+      tilt: dice.float() * 6.0 - 3.0,
+    }
+
+    var ledger = Ledger()
+    give(edit ledger, :frog(:pip, :head), [-24, 24][dice.below(2)])
+    _ = settle(edit ledger, Rod {}, [frog])
+    if frog.feet.x >= 560.0 and frog.feet.y == 596.0 {
+      expect ledger.on_frog(:pip) == 0
+    } else {
+      expect ledger.at(:ground).abs() == 24
+      for pad in Pad.all {
+        expect (ledger.on_pad(pad) != 0) == model.touches_pad(frog, pad)
+      }
+    }
+  }
 }
 
 test "two frogs share charge only if they touch" {

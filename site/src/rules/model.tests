@@ -19,6 +19,17 @@ fn place_of(frog: Frog, end: End) -> (F64, F64) {
   (frog.feet.x + across, frog.feet.y - (ahead * sin + up * cos - lowest))
 }
 
+// A frog touches a pad with its feet, or with the paper that reaches 20 round either end.
+pub fn touches_pad(frog: Frog, pad: Pad) -> Bool {
+  (middle, top) = if pad == :low { (880.0, 516.0) } else { (1090.0, 486.0) }
+  if frog.feet.y == top and (frog.feet.x - middle).abs() <= 80.0 { return true }
+  End.all.any(end => {
+    (x, y) = place_of(frog, end)
+    beyond = max((x - middle).abs() - 80.0, 0.0)
+    beyond * beyond + (y - top) * (y - top) <= 400.0
+  })
+}
+
 // The spots of the low pad come first, and then those of the high one.
 pub fn charges(world: World) -> List<Charge> {
   var places = List<(Site, (F64, F64))>()
