@@ -50,9 +50,10 @@ and perhaps charged pads and frogs. It then drags the rod about, and carries and
 - Proved: in a tick, charge moves only within a frog or a pad, or between two things that touch. So a
   frog or a pad that nothing touches keeps its overall charge, and so does the ground while nothing
   is in the pond. Picking a frog up or letting it go moves no charge.
-- There, a frog touches the pad or the pond that it's recorded as sitting on. It's proved to be level
-  with that, and to be over it after its own move. That its neighbors then nudge it less than one
-  unit past the edge is only tested, in free play.
+- A frog touches the pad or the pond that its feet are on, and any pad that either of its ends meets,
+  from any side. One that's recorded as sitting is proved to be level with its perch, and to be over
+  it after its own move. That its neighbors then nudge it less than one unit past the edge is only
+  tested, in free play.
 - Only tested: that a touch does share charge.
 
 **A frog lifts only when the electric pull exceeds its weight** (motion.stet, world.stet).
@@ -128,7 +129,6 @@ The demonstrations, the controls and the drawing are only tested.
   a rod below it shows a pull, and may hover where that equals its weight. One that has the rod lying
   through it can also jiggle on the ground, while its card switches to "in the air" and back.
 - The rod can't carry a frog past the top of the stage, which scrapes it off as the other edges do.
-- Two frogs that touch don't trade charge if each already has its own way to the pond.
 - Nothing leaks into the air, and nothing is saved.
 
 ## Stet's parts

@@ -5,7 +5,7 @@ import ./frog { Frog }
 import ./ledger { Hop }
 import ./rod { Rod }
 import ./sites { Cloth, End, Name, Pad, Patch, Site }
-import ./stage { Perch, Vector }
+import ./stage { Vector }
 
 // A cloth is 136 wide, and rubs a patch whose middle is over it.
 pub spec fn is_against(rod: Rod, patch: Patch, cloth: Cloth) -> Bool {
@@ -50,20 +50,35 @@ pub spec fn patch_meets(rod: Rod, patch: Patch, other: Site, frogs: [Frog]) -> B
   }
 }
 
+// A frog stands on what it sits on. In any other stance, its feet have to be right on the surface.
+pub spec fn stands_in_pond(frog: Frog) -> Bool {
+  if frog.stance is :sitting(perch) { return perch is :pond }
+  not frog.feet.x < 560.0 and frog.feet.y == 596.0
+}
+
+spec fn stands_on(frog: Frog, pad: Pad) -> Bool {
+  if frog.stance is :sitting(perch) { return perch == :pad(pad) }
+  top = stage.pad_center(pad)
+  (frog.feet.x - top.x).abs() <= 80.0 and frog.feet.y == top.y
+}
+
+// An end meets a pad through the frog's feet, or by its own paper from any side.
+pub spec fn meets_foil(frog: Frog, end: End, pad: Pad) -> Bool {
+  (point, top) = (frog.position(end), stage.pad_center(pad))
+  on_foil = top + vec2((point.x - top.x).clamp(-80.0, 80.0), 0.0)
+  stands_on(frog, pad) or (point - on_foil).length() <= 20.0
+}
+
 pub spec fn conductor_meets(one: Site, other: Site, frogs: [Frog]) -> Bool {
   match (one, other) {
     (:foil(pad, _), :foil(other_pad, _)) => pad == other_pad
-    (:frog(name, _), :ground) => sits_on(name, :pond, frogs)
-    (:frog(name, _), :foil(pad, _)) => sits_on(name, :pad(pad), frogs)
+    (:frog(name, _), :ground) => any frog in frogs { frog.name == name and stands_in_pond(frog) }
+    (:frog(name, end), :foil(pad, _)) => any frog in frogs {
+      frog.name == name and meets_foil(frog, end, pad)
+    }
     (:frog(name, end), :frog(other_name, other_end)) =>
       name == other_name or ends_meet(name, end, other_name, other_end, frogs)
     else => false
-  }
-}
-
-spec fn sits_on(name: Name, perch: Perch, frogs: [Frog]) -> Bool {
-  any frog in frogs {
-    frog.name == name and frog.stance is :sitting(under) and under == perch
   }
 }
 
@@ -99,11 +114,12 @@ pub spec fn is_frog_alone(name: Name, rod: Rod, frogs: [Frog]) -> Bool {
 }
 
 pub spec fn is_pad_alone(pad: Pad, rod: Rod, frogs: [Frog]) -> Bool {
-  (every name: Name { not sits_on(name, :pad(pad), frogs) })
-    and (every patch: Patch { not lies_on(rod, patch, pad) })
+  (every frog in frogs {
+    not (meets_foil(frog, :head, pad) or meets_foil(frog, :tail, pad))
+  }) and (every patch: Patch { not lies_on(rod, patch, pad) })
 }
 
 pub spec fn is_pond_empty(rod: Rod, frogs: [Frog]) -> Bool {
-  (every name: Name { not sits_on(name, :pond, frogs) })
+  (every frog in frogs { not stands_in_pond(frog) })
     and (every patch: Patch { not is_in_pond(rod, patch) })
 }

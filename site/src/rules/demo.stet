@@ -43,7 +43,7 @@ fn cues_for(experiment: Experiment) -> List<Cue> {
       cue(660.0, 230.0, 2.0), cue(600.0, 130.0, 0.8),
     ]
     :pond => rub_all_over(:wool) + [
-      cue(600.0, 150.0, 0.8), cue(690.0, 330.0, 3.0), cue(690.0, 330.0, 4.0),
+      cue(600.0, 150.0, 0.8), cue(640.0, 330.0, 3.0), cue(640.0, 330.0, 4.0),
       cue(600.0, 130.0, 1.0), cue(600.0, 130.0, 2.0),
     ]
   }
@@ -58,7 +58,8 @@ pub fn set_for(experiment: Experiment) -> World {
   ]
   match experiment {
     :foil => World { frogs: out_of_the_way + [Frog(:lily, 375.0, :right)] }
-    :pond => World { frogs: out_of_the_way + [Frog(:lily, 680.0, :left)] }
+    // From any further out, Lily would be thrown against the low pad, and charge it.
+    :pond => World { frogs: out_of_the_way + [Frog(:lily, 600.0, :left)] }
     else => World {}
   }
 }

@@ -21,12 +21,18 @@ const most_rounds = 40
 // Two places that conduct, and are joined.
 data Link { a: Place, b: Place }
 
+fn water_at(x: F64) -> Place {
+  Place { site: :ground, position: vec2(x, stage.floor + end_radius) }
+}
+
+fn foil_at(pad: Pad, x: F64) -> Place { field.on_foil(pad, stage.nearest_spot(pad, x)) }
+
 // The part of a perch that takes charge from whatever is on it at `x`. The dry bank takes none.
 fn conductor_under(perch: Perch, x: F64) -> Place? {
   match perch {
     :bank => none
-    :pond => Place { site: :ground, position: vec2(x, stage.floor + end_radius) }
-    :pad(pad) => field.on_foil(pad, stage.nearest_spot(pad, x))
+    :pond => water_at(x)
+    :pad(pad) => foil_at(pad, x)
   }
 }
 
@@ -62,23 +68,35 @@ fn foil_links() -> List<Link> {
 
 const across_foil = foil_links()
 
+// The spot of a pad that an end of a frog is joined to, by the frog's feet or by its own paper.
+fn spot_touching(frog: Frog, end: End, pad: Pad) -> Place? {
+  claim (result is not none) == contact.meets_foil(frog, end, pad)
+  claim if result is some(place) { place.site is :foil(same, _) and same == pad }
+
+  if frog.rests_on() is some(:pad(under)) and under == pad { return foil_at(pad, frog.feet.x) }
+  position = frog.position(end)
+  if stage.distance_to_pad(pad, position) <= end_radius { foil_at(pad, position.x) } else { none }
+}
+
+// The links along a frog, and from it to the pads.
 fn links_through(frog: Frog) -> List<Link> {
   claim every link in result { runs_through(link, frog) }
 
-  (head, tail) = (field.on_frog(frog, :head), field.on_frog(frog, :tail))
-  var links: List<Link> = [Link { a: head, b: tail }]
-  if frog.stance is :sitting(perch) and conductor_under(perch, frog.feet.x) is some(under) {
-    links.extend([Link { a: head, b: under }, Link { a: tail, b: under }])
+  var links: List<Link> = [Link { a: field.on_frog(frog, :head), b: field.on_frog(frog, :tail) }]
+  for pad in Pad.all {
+    for end in End.all {
+      spot = spot_touching(frog, end, pad) else continue
+      links.push(Link { a: field.on_frog(frog, end), b: spot })
+    }
   }
 
   links
 }
 
 spec fn runs_through(link: Link, frog: Frog) -> Bool {
-  link.a.site is :frog(name, _) and name == frog.name and match link.b.site {
+  link.a.site is :frog(name, end) and name == frog.name and match link.b.site {
     :frog(other, _) => other == name
-    :ground => frog.stance is :sitting(:pond)
-    :foil(pad, _) => frog.stance is :sitting(:pad(under)) and under == pad
+    :foil(pad, _) => contact.meets_foil(frog, end, pad)
     else => false
   }
 }
@@ -111,13 +129,13 @@ spec fn are_real(links: [Link], frogs: [Frog]) -> Bool {
   every link in links { contact.conductor_meets(link.a.site, link.b.site, frogs) }
 }
 
-fn all_links(frogs: [Frog]) -> List<Link> {
+fn dry_links(frogs: [Frog]) -> List<Link> {
   claim are_real(result, frogs)
   claim join_all_spots(result)
 
   var links = across_foil + frogs.flat_map(links_through)
 
-  // The links within a pad, and those through a frog to its perch, each join things that touch.
+  // The links within a pad, and those through a frog to a pad, each join things that touch.
   prove are_real(links, frogs) by {
     prove are_real(across_foil, frogs)
     prove every frog in frogs {
@@ -131,37 +149,55 @@ fn all_links(frogs: [Frog]) -> List<Link> {
     }
   }
 
-  var chains = frogs.map(first_chain)
   for index, frog in frogs {
     invariant are_real(links, frogs) and join_all_spots(links)  // This saves a long search.
 
     for earlier in 0..index {
       invariant are_real(links, frogs) and join_all_spots(links)  // So does this.
 
-      link = link_between(frog, frogs[earlier]) else continue
-      (one, other) = (chains[index], chains[earlier])
-
-      // Electrons could circle for ever through a chain of frogs with both its ends in the pond.
-      if one != other and is_wet(one, chains, frogs) and is_wet(other, chains, frogs) { continue }
-      links.push(link)
-      chains = chains.map(chain => if chain == other { one } else { chain })
+      if link_between(frog, frogs[earlier]) is some(link) { links.push(link) }
     }
   }
 
   links
 }
 
-// Frogs that are joined make a chain, which is known by one of its sites. A pad joins its frogs.
-fn first_chain(frog: Frog) -> Site {
-  if frog.stance is :sitting(:pad(pad)) { :foil(pad, 0) } else { :frog(frog.name, :head) }
-}
+// The rod's potential varies along the pond, so frogs that are joined all meet the water where the
+// first of them does. Otherwise electrons could circle through them for ever.
+fn pond_links(frogs: [Frog], dry: [Link]) -> List<Link> {
+  claim are_real(result, frogs)
 
-fn is_wet(chain: Site, chains: [Site], frogs: [Frog]) -> Bool {
-  for index, frog in frogs {
-    if chains[index] == chain and frog.stance is :sitting(:pond) { return true }
+  var links = List<Link>()
+  for frog in frogs {
+    invariant are_real(links, frogs) and every link in links { link.b.site is :ground }
+
+    if frog.rests_on() is not some(:pond) { continue }
+    earlier = links.first_where(link => has_path(link.a.site, :frog(frog.name, :head), dry))
+    water = earlier?.b else water_at(frog.feet.x)
+    links.push(Link { a: field.on_frog(frog, :head), b: water })
+    links.push(Link { a: field.on_frog(frog, :tail), b: water })
   }
 
-  false
+  links
+}
+
+fn has_path(from: Site, to: Site, links: [Link]) -> Bool {
+  var reached: List<Site> = [from]
+  loop {
+    next =
+      links.first_where(link => reached.has(link.a.site) != reached.has(link.b.site)) else break
+    reached.extend([next.a.site, next.b.site])
+  }
+
+  reached.has(to)
+}
+
+fn all_links(frogs: [Frog]) -> List<Link> {
+  claim are_real(result, frogs)
+  claim join_all_spots(result)
+
+  dry = dry_links(frogs)
+  dry + pond_links(frogs, dry)
 }
 
 // The conductor that a patch is touching, if there is one.

@@ -241,3 +241,19 @@ test "charge comes to rest in any heap of wet and dry frogs" (spread: [u8; 4], a
   for _ in 0..2 { _ = settle(edit ledger, rod, frogs) }
   expect settle(edit ledger, rod, frogs).is_empty()
 }
+
+test "charge comes to rest when frogs that rear in the pond reach a pad" (spread: [u8; 4]) {
+  frogs = Name.all.map(name => Frog {
+    name,
+    facing: :right,
+    stance: :sitting(:pond),
+    feet: vec2(760.0 + F64(spread[Int(name)] *% 53), stage.floor),
+    tilt: 0.95,
+  })
+
+  rod = Rod { center: vec2(640.0, 560.0) }
+  var ledger = with_each_patch_at(each(-9, 9))
+
+  for _ in 0..2 { _ = settle(edit ledger, rod, frogs) }
+  expect settle(edit ledger, rod, frogs).is_empty()
+}

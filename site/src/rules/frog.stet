@@ -54,6 +54,13 @@ pub fn Frog.weight(self) -> F64 { F64(@name.weight) }
 
 pub fn Frog.altitude(self) -> F64 { stage.perch_under(@feet).top() - @feet.y }
 
+// What its feet are on, whether it's sitting there or something has only brought it that low.
+pub fn Frog.rests_on(self) -> Perch? {
+  if @stance is :sitting(perch) { return perch }
+  below = stage.perch_under(@feet)
+  if @feet.y == below.top() { below } else { none }
+}
+
 // Turns a direction on the body into one on the stage.
 pub fn Frog.turned(self, on_body: Vector) -> Vector {
   tilted = on_body.rotate(vec2(@tilt.cos(), -@tilt.sin()))

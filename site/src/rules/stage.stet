@@ -43,6 +43,12 @@ pub fn nearest_spot(pad: Pad, x: F64) -> Spot {
   (from_left / spot_width).floor().to_int_clamped(0, spot_count - 1)
 }
 
+pub fn distance_to_pad(pad: Pad, point: Vector) -> F64 {
+  center = pad_center(pad)
+  nearest = center + vec2((point.x - center.x).clamp(-pad_width / 2.0, pad_width / 2.0), 0.0)
+  (point - nearest).length()
+}
+
 // Something that a frog or the rod can rest on.
 pub type Perch = bank | pond | pad(Pad)
 
