@@ -54,7 +54,7 @@ and perhaps charged pads and frogs. It then drags the rod about, and carries and
   from any side. One that's recorded as sitting is proved to be level with its perch, and to be over
   it after its own move. That its neighbors then nudge it less than one unit past the edge is only
   tested, in free play.
-- Only tested: that a touch does share charge.
+- Only tested: that a touch of the rod, the pond or another frog does share charge.
 
 **A frog lifts only when the electric pull exceeds its weight** (motion.stet, world.stet).
 - Proved: a tick's pulls are those that Coulomb's law gives for the charges on the rod, the pads and
@@ -79,8 +79,9 @@ and perhaps charged pads and frogs. It then drags the rod about, and carries and
 
 **Charge spreads across foil** (flow.stet, world.stet).
 - Proved: when a tick is over, the voltage between any two spots of either pad is too small to move
-  a whole electron, whatever charges are near. That leaves out a tick with 40 or more moves of an
-  electron, which may stop before it has finished.
+  a whole electron, whatever charges are near. So is the voltage between a frog's two ends, and
+  between each end and some spot of any pad that it touches. That leaves out a tick with 40 or more
+  moves of an electron, which may stop before it has finished.
 - Only tested: that the next tick finishes the job, and that the rest of the stage's charge comes to
   rest. Tests also check what level voltages come to on both pads: a lone pad's charge covers it,
   a rod draws opposite charge to the near edge, and no electron's move would lower the energy.

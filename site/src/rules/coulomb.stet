@@ -1,6 +1,7 @@
 // What the claims mean by a pull and a voltage. It's written apart from field.stet, with its own
 // numbers, so that a slip there can't change it too.
 import vectors { vec2 }
+import ./contact
 import ./field { Place }
 import ./frog { Frog, Pull }
 import ./ledger { Ledger }
@@ -27,12 +28,11 @@ pub spec fn rod_and_pads(rod: Rod) -> [Place] {
     + spots_of(:high)
 }
 
-pub spec fn ends_of(frog: Frog) -> [Place] {
-  [
-    Place { site: :frog(frog.name, :head), position: frog.position(:head) },
-    Place { site: :frog(frog.name, :tail), position: frog.position(:tail) },
-  ]
+pub spec fn end_of(frog: Frog, end: End) -> Place {
+  Place { site: :frog(frog.name, end), position: frog.position(end) }
 }
+
+pub spec fn ends_of(frog: Frog) -> [Place] { [end_of(frog, :head), end_of(frog, :tail)] }
 
 // Everything that pulls: each patch, each spot of both pads, and both ends of each frog.
 pub spec fn sources(rod: Rod, frogs: [Frog]) -> [Place] {
@@ -101,6 +101,19 @@ pub spec fn foil_is_level(places: [Place], ledger: Ledger) -> Bool {
     every right: Spot {
       every left in 0..right {
         are_level(spot_of(pad, left), spot_of(pad, right), places, ledger)
+      }
+    }
+  }
+}
+
+// Charge has run along a frog, and between each end and some spot of any pad that it touches.
+pub spec fn frog_is_level(frog: Frog, places: [Place], ledger: Ledger) -> Bool {
+  are_level(end_of(frog, :head), end_of(frog, :tail), places, ledger) and every pad: Pad {
+    every end: End {
+      if contact.meets_foil(frog, end, pad) {
+        any spot: Spot {
+          are_level(end_of(frog, end), spot_of(pad, spot), places, ledger)
+        }
       }
     }
   }

@@ -71,7 +71,7 @@ const across_foil = foil_links()
 // The spot of a pad that an end of a frog is joined to, by the frog's feet or by its own paper.
 fn spot_touching(frog: Frog, end: End, pad: Pad) -> Place? {
   claim (result is not none) == contact.meets_foil(frog, end, pad)
-  claim if result is some(place) { place.site is :foil(same, _) and same == pad }
+  claim if result is some(place) { is_on(place, pad) }
 
   if frog.rests_on() is some(:pad(under)) and under == pad { return foil_at(pad, frog.feet.x) }
   position = frog.position(end)
@@ -81,6 +81,7 @@ fn spot_touching(frog: Frog, end: End, pad: Pad) -> Place? {
 // The links along a frog, and from it to the pads.
 fn links_through(frog: Frog) -> List<Link> {
   claim every link in result { runs_through(link, frog) }
+  claim join_frog(result, frog)
 
   var links: List<Link> = [Link { a: field.on_frog(frog, :head), b: field.on_frog(frog, :tail) }]
   for pad in Pad.all {
@@ -91,6 +92,23 @@ fn links_through(frog: Frog) -> List<Link> {
   }
 
   links
+}
+
+spec fn join_frog(links: [Link], frog: Frog) -> Bool {
+  along = Link { a: coulomb.end_of(frog, :head), b: coulomb.end_of(frog, :tail) }
+  (any link in links { identical(link, along) }) and every pad: Pad {
+    every end: End {
+      if contact.meets_foil(frog, end, pad) {
+        any link in links {
+          identical(link.a, coulomb.end_of(frog, end)) and is_on(link.b, pad)
+        }
+      }
+    }
+  }
+}
+
+spec fn is_on(place: Place, pad: Pad) -> Bool {
+  place.site is :foil(_, spot) and identical(place, coulomb.spot_of(pad, spot))
 }
 
 spec fn runs_through(link: Link, frog: Frog) -> Bool {
@@ -132,6 +150,7 @@ spec fn are_real(links: [Link], frogs: [Frog]) -> Bool {
 fn dry_links(frogs: [Frog]) -> List<Link> {
   claim are_real(result, frogs)
   claim join_all_spots(result)
+  claim every frog in frogs { join_frog(result, frog) }
 
   var links = across_foil + frogs.flat_map(links_through)
 
@@ -195,6 +214,7 @@ fn has_path(from: Site, to: Site, links: [Link]) -> Bool {
 fn all_links(frogs: [Frog]) -> List<Link> {
   claim are_real(result, frogs)
   claim join_all_spots(result)
+  claim every frog in frogs { join_frog(result, frog) }
 
   dry = dry_links(frogs)
   dry + pond_links(frogs, dry)
@@ -244,6 +264,10 @@ fn downhill(link: Link, places: [Place], ledger: Ledger) -> Hop? {
 // Lets one electron cross each link that it would run down.
 fn conduct(edit ledger: Ledger, links: [Link], places: [Place]) -> List<Hop> {
   claim if result.is_empty() and join_all_spots(links) { coulomb.foil_is_level(places, ledger) }
+  claim every frog: Frog {
+    if result.is_empty() and join_frog(links, frog) { coulomb.frog_is_level(frog, places, ledger) }
+  }
+
   claim accounts_for(result, old ledger, ledger)
   claim every hop in result {
     any link in links {
@@ -258,7 +282,7 @@ fn conduct(edit ledger: Ledger, links: [Link], places: [Place]) -> List<Hop> {
   for at, link in links {
     invariant if hops.is_empty() {
       every done in links[..at] {
-        if done.a.site is :foil(_, _) and done.b.site is :foil(_, _) {
+        if done.a.site is :foil(_, _) | :frog(_, _) and done.b.site is :foil(_, _) | :frog(_, _) {
           coulomb.are_level(done.a, done.b, places, ledger)
         }
       }
@@ -329,6 +353,10 @@ pub spec fn only_drains(was: Int, now: Int, rod: Rod, patch: Patch, frogs: [Frog
 // Moves electrons until none would move, and returns their hops.
 pub fn settle(edit ledger: Ledger, rod: Rod, frogs: [Frog]) -> List<Hop> {
   claim result.size >= 40 or coulomb.foil_is_level(coulomb.sources(rod, frogs), ledger)
+  claim result.size >= 40 or every frog in frogs {
+    coulomb.frog_is_level(frog, coulomb.sources(rod, frogs), ledger)
+  }
+
   claim accounts_for(result, old ledger, ledger)
   claim contact.jump_no_gap(result, rod, frogs)
   claim every patch: Patch {

@@ -98,6 +98,11 @@ pub fn World.step(edit self) -> Tick {
   // have already moved may leave some of that to the next.
   claim result.hops.size >= 40 or coulomb.foil_is_level(coulomb.sources(@rod, @frogs), @ledger)
 
+  // It has also run along each frog, and between that frog and any foil that it touches.
+  claim result.hops.size >= 40 or every frog in @frogs {
+    coulomb.frog_is_level(frog, coulomb.sources(@rod, @frogs), @ledger)
+  }
+
   // Away from the cloths, charge stays where it was rubbed until something touches that patch.
   claim every patch: Patch {
     stage.cloth_at(@rod.patch_position(patch)) is not none
@@ -174,6 +179,7 @@ pub fn World.step(edit self) -> Tick {
     release(edit @frogs, @pulls(), @rod)
     proof pulls_ignore_stance(before, self)
     proof contacts_outlast_release(before.frogs, @frogs, @rod)
+    proof levels_outlast_release(before.frogs, @frogs, coulomb.sources(@rod, @frogs), @ledger)
   }
 
   for frog in @frogs {
@@ -240,6 +246,24 @@ proof fn contacts_outlast_release(before: [Frog], after: [Frog], rod: Rod) {
   prove every index, frog in before {
     after[index].name == frog.name
       and every end: End { identical(after[index].position(end), frog.position(end)) }
+  }
+}
+
+proof fn levels_outlast_release(
+  before: [Frog],
+  after: [Frog],
+  places: [field.Place],
+  ledger: Ledger,
+) {
+  require stand_alike(before, after) and keep_their_seats(before, after)
+  claim if every frog in before { coulomb.frog_is_level(frog, places, ledger) } {
+    every frog in after { coulomb.frog_is_level(frog, places, ledger) }
+  }
+
+  prove every index, frog in after {
+    every end: End {
+      identical(coulomb.end_of(frog, end), coulomb.end_of(before[index], end))
+    }
   }
 }
 
