@@ -46,6 +46,21 @@ test "a frog can be carried to a pad" {
   expect is_covered(tab, 1090.0, 455.0) and not is_covered(tab, 290.0, 565.0)
 }
 
+test "a frog that's dragged right onto a pad, or only pressed there, doesn't fall through it" {
+  tab = open_show()
+  drag_through(tab, [(290.0, 565.0), (1090.0, 490.0)])
+  drag_through(tab, [(900.0, 495.0)])
+  wait(2s)
+  expect tab.texts(css(".doing")) == ["on the bank", "on foil", "on the bank", "on foil"]
+}
+
+test "a press on a frog's nose doesn't call the rod over" {
+  tab = open_show()
+  drag_through(tab, [(338.0, 555.0)])
+  wait(1s)
+  expect is_covered(tab, 600.0, 130.0)
+}
+
 test "a second finger is ignored, and a touch that's interrupted drops the frog" {
   tab = open_show()
   scale = stage_scale(tab)
