@@ -61,6 +61,22 @@ test "a press on a frog's nose doesn't call the rod over" {
   expect is_covered(tab, 600.0, 130.0)
 }
 
+test "a press on any part of a sitting frog takes hold of it, and doesn't move it" {
+  set_time_limit(120s)
+  tab = open_show()
+  grid = List.filled_by(35, at => (852.0 + F64(at % 7) * 14.0, 454.0 + F64(at / 7) * 12.0))
+  parts = grid.filter(((x, y)) => is_covered(tab, x, y))
+  expect parts.size > 15
+  for (x, y) in parts {
+    point(tab, x, y)
+    tab.pointer_down()
+    expect tab.texts(css(".doing"))[3] == "carried"
+    tab.pointer_up()
+    wait(200ms)
+    expect tab.texts(css(".doing"))[3] == "on foil" and is_covered(tab, x, y)
+  }
+}
+
 test "a second finger is ignored, and a touch that's interrupted drops the frog" {
   tab = open_show()
   scale = stage_scale(tab)

@@ -68,6 +68,18 @@ test "a frog that's dropped on another ends up beside it" {
   expect (world.frogs[3].feet.x - world.frogs[1].feet.x).abs() >= elbow_room
 }
 
+test "a frog that's let go with any of its height above a pad ends up on it" (
+  across: u8,
+  down: u8,
+) {
+  pad = each(Pad.low, Pad.high)
+  var world = demo.set_for(:foil)
+  world.carry(:pip, stage.pad_center(pad) + vec2(F64(across % 161) - 80.0, 30.0 - F64(down % 90)))
+  world.let_go()
+  world.run(1)
+  expect world.frogs[1].stance is :sitting(:pad(under)) and under == pad
+}
+
 test "a frog that leaps from the pond to a charged pad touches it, and falls back" {
   var film = Film(Film.of_lesson(:foil).now())
   charge = film.now().ledger.on_pad(:high)
