@@ -125,7 +125,8 @@ The demonstrations, the controls and the drawing are only tested.
   unless it's wetted, which is why a lightly rubbed rod makes a frog go on clinging.
 - The cloths' charge is counted, but pulls on nothing. The pond doesn't pull on anything either. The
   cloths and the pond show at most 72 marks each, and their tags give the full count.
-- Pads are solid only from above, and the rod doesn't block a frog that isn't pulled up to it.
+- Pads are solid only from above, and the rod doesn't block a frog that isn't pulled up to it. A hand
+  that would hold a frog partway through a pad stands it on top.
 - On a card, any upward force is a "pull" and any downward one a "push". So a frog that's repelled by
   a rod below it shows a pull, and may hover where that equals its weight. One that has the rod lying
   through it can also jiggle on the ground, while its card switches to "in the air" and back.

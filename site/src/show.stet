@@ -41,7 +41,7 @@ fn next_step() -> Text {
 var spare_seconds = 0.0
 
 // What one pointer is holding. Any other is ignored until that one lets go.
-type Held = rod(offset: Vector) | frog(Name)
+type Held = rod(offset: Vector) | frog(name: Name, offset: Vector)
 data Grasp { pointer: Int, held: Held }
 var grasp: Grasp? = none
 
@@ -127,7 +127,10 @@ pub fn grab(pointer: Int, point: Vector) {
 
 fn within_reach(point: Vector) -> Held {
   gap = @world.rod.gap_to(point)
-  if gap > 0.0 and @world.frog_at(point) is some(name) { return :frog(name) }
+  if gap > 0.0 and @world.frog_at(point) is some(frog) {
+    return :frog(frog.name, frog.handhold() - point)
+  }
+
   :rod(if gap <= rod_reach { @world.rod.center - point } else { vec2(0.0, 0.0) })
 }
 
@@ -136,7 +139,7 @@ pub fn drag(pointer: Int, point: Vector) {
   if current.pointer != pointer { return }
   match current.held {
     :rod(offset) => @world.hand = point + offset
-    :frog(name) => @world.carry(name, point)
+    :frog(name, offset) => @world.carry(name, point + offset)
   }
 }
 

@@ -11,6 +11,7 @@ pub table end_on_body(end: End) -> Vector {
 }
 
 pub const half_stance = 30.0
+pub const half_height = 30.0
 
 const outline = [
   vec2(-half_stance, 0.0),
@@ -77,6 +78,9 @@ pub fn Frog.origin(self) -> Vector {
 
 pub fn Frog.position(self, end: End) -> Vector { @origin() + @turned(end_on_body(end)) }
 pub fn Frog.center(self) -> Vector { @position(:head).mix(@position(:tail), 0.5) }
+
+// Where a hand would be, to hold the frog where it is.
+pub fn Frog.handhold(self) -> Vector { @feet - vec2(0.0, half_height) }
 
 pub fn Frog.end_touching(self, rod: Rod) -> End? {
   claim if result is some(nearest) { rod.gap_to(@position(nearest)) <= 20.0 }

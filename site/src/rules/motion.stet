@@ -1,7 +1,7 @@
 // How a frog moves under the electric pull and its own weight.
 import math { pi, tau }
 import vectors { vec2 }
-import ./frog { Frog, Grip, Pull, end_on_body, half_stance }
+import ./frog { Frog, Grip, Pull, end_on_body, half_height, half_stance }
 import ./rod { Rod }
 import ./sites { End }
 import ./stage { Perch }
@@ -219,7 +219,10 @@ fn cling(edit frog: Frog, pull: Pull, rod: Rod, grip: Grip) {
 pub fn hold(edit frog: Frog, point: stage.Vector) {
   claim is_in_place(frog)
 
-  feet = vec2(on_stage(point.x), (point.y + half_stance).clamp(ceiling, stage.floor))
+  // A frog that would be partway through a pad is stood on top of it.
+  x = on_stage(point.x)
+  lowest = stage.perch_under(vec2(x, point.y - half_height)).top()
+  feet = vec2(x, (point.y + half_height).clamp(ceiling, lowest))
   frog = Frog { name: frog.name, facing: frog.facing, stance: :held, feet }
 }
 

@@ -14,7 +14,7 @@ import ./tries { Tries }
 
 const elbow_room = 84.0
 const shuffle_speed = 70.0
-const grab_radius = 46.0
+const grab_radius = 56.0
 
 // `hand` is where the rod's center is being taken. `tries` has an entry for each Name.
 pub data World {
@@ -297,9 +297,9 @@ fn make_room(edit frogs: List<Frog>) {
   }
 }
 
-pub fn World.frog_at(self, point: Vector) -> Name? {
+pub fn World.frog_at(self, point: Vector) -> Frog? {
   nearest = try @frogs.min_by(frog => (frog.center() - point).length())
-  if (nearest.center() - point).length() <= grab_radius { nearest.name } else { none }
+  if (nearest.center() - point).length() <= grab_radius { nearest } else { none }
 }
 
 pub fn World.carry(edit self, name: Name, point: Vector) {
