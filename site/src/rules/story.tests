@@ -108,6 +108,15 @@ test "in any show, a rearing or a leap is put down only to a pull that's shown" 
   }
 }
 
+test "a frog that a like-charged pad throws upward isn't said to be pulled" {
+  var world = World {}
+  give(edit world.ledger, :foil(:low, 0), each(-12, 24))
+  var film = Film(world)
+  film.wait(240)
+  expect film.frames.any(frame => frame.world.frogs[3].feet.y < 500.0)
+  expect not film.said().any(event => event is :leapt(_) | :reared(_, _))
+}
+
 // How a Pip with this charge is said to come off, just under or over the fourth patch.
 fn parting_from(charges: [Int], on_pip: Int, rod_above: F64 = 40.0) -> Event {
   pip = Frog { ..Frog(:pip, 300.0, :right), stance: :flying, feet: vec2(300.0, 400.0) }
