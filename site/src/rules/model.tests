@@ -1,7 +1,7 @@
 // A slow, plain account of the stage's energy. It works out for itself where each charge is, and
 // knows nothing of forces or voltages, so it checks the code and its claims from another side.
 import ./frog { Frog }
-import ./sites { End, Pad, Site }
+import ./sites { End, Name, Pad, Site }
 import ./world { World }
 
 pub data Charge { site: Site, x: F64, y: F64, units: Int }
@@ -81,4 +81,15 @@ pub fn is_spread(world: World, pad: Pad) -> Bool {
   }
 
   true
+}
+
+// How hard the charges of the other sign draw one end of a frog upward.
+pub fn drawn_up(world: World, name: Name, end: End) -> F64 {
+  all = charges(world)
+  own = all.first_where(charge => charge.site == :frog(name, end)) else panic("no such frog")
+  unlike = all.filter(
+    other => other.units * own.units < 0 and not (other.site is :frog(owner, _) and owner == name)
+  )
+  (lower, higher) = (Charge { ..own, y: own.y + 0.005 }, Charge { ..own, y: own.y - 0.005 })
+  (energy(unlike + [lower]) - energy(unlike + [higher])) / 0.01
 }

@@ -1,7 +1,8 @@
 import vectors { vec2 }
 import ./helpers {
-  Film, any_show, each_push_onto_pip, give, patches, with_each_patch_at, with_rod_at,
+  Film, any_show, each_push_onto_pip, give, patches, play_freely, with_each_patch_at, with_rod_at,
 }
+import ./model { drawn_up }
 import ./rod { Rod }
 import ./stage
 import ./world { World }
@@ -115,6 +116,21 @@ test "a frog that a like-charged pad throws upward isn't said to be pulled" {
   film.wait(240)
   expect film.frames.any(frame => frame.world.frogs[3].feet.y < 500.0)
   expect not film.said().any(event => event is :leapt(_) | :reared(_, _))
+}
+
+test "in free play, a frog is said to be pulled only if unlike charges draw it up that hard" (
+  seed: u64,
+) {
+  set_time_limit(300s)
+  play_freely(seed, (before, world, happened) => {
+    for event in events_in(before.frogs, world, happened) {
+      if event is :leapt(name) {
+        expect drawn_up(world, name, :head) + drawn_up(world, name, :tail) > F64(name.weight)
+      }
+
+      if event is :reared(name, end) { expect drawn_up(world, name, end) > F64(name.weight) / 2.0 }
+    }
+  })
 }
 
 // How a Pip with this charge is said to come off, just under or over the fourth patch.
