@@ -104,12 +104,13 @@ judged when it's said, and then stays in the list.
   how it got the charge. Any other frog slips off.
 - "Rears up, pulled by…" needs that end to be pulled up by over half the weight, and no push on the
   card. "The pull beats its weight" needs the card to agree. Neither is said of a frog that the rod is
-  driving away.
+  driving away, nor unless unlike charges alone draw it up that hard.
 - A cloth is said to turn patches negative or positive only once a patch that it rubs has that sign.
-- Proved, of the events that a tick gives the commentary: the rule on rearing and leaping, and
-  that a frog which "shoots away" is being driven off, and has the sign of some patch.
-- Only tested: that it's the nearest charged patch, the order of the lines, the rule on cloths, the
-  wording, and that a line is said at all.
+- Proved, of the events that a tick gives the commentary: the rule on rearing and leaping, apart from
+  its unlike charges, and that a frog which "shoots away" is being driven off, and has the sign of
+  some patch.
+- Only tested: the rest of those rules, the order of the lines, the wording, and that a line is said
+  at all.
 
 The demonstrations, the controls and the drawing are only tested.
 

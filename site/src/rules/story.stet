@@ -144,17 +144,21 @@ fn movement(before: Frog, after: Frog, world: World) -> Event? {
   }
 }
 
-// A frog that's only coasting, or that the rod drives upward, isn't said to be pulled.
+// A frog that's only coasting, or that like charges drive upward, isn't said to be pulled.
 fn leaping(frog: Frog, world: World) -> Event? {
-  is_pulled = world.pull_on(frog).lift() > frog.weight() and not world.repels(frog)
+  is_pulled = world.pull_on(frog).lift() > frog.weight()
+    and world.attraction(frog, :head) + world.attraction(frog, :tail) > frog.weight()
+    and not world.repels(frog)
   if is_pulled { :leapt(frog.name) } else { none }
 }
 
 fn rearing(frog: Frog, world: World) -> Event? {
   end: End = if frog.tilt > 0.0 { :head } else { :tail }
   pull = world.pull_on(frog)
-  is_pulled =
-    -pull.on(end).y > frog.weight() / 2.0 and pull.lift() >= 0.0 and not world.repels(frog)
+  is_pulled = -pull.on(end).y > frog.weight() / 2.0
+    and world.attraction(frog, end) > frog.weight() / 2.0
+    and pull.lift() >= 0.0
+    and not world.repels(frog)
   if is_pulled { :reared(frog.name, end) } else { none }
 }
 

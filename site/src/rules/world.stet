@@ -44,6 +44,13 @@ pub fn World.pull_on(self, frog: Frog) -> Pull {
   field.pull_on(frog, field.all_places(@rod, @frogs), @ledger)
 }
 
+// How hard the charges of the other sign draw one end of a frog upward.
+pub fn World.attraction(self, frog: Frog, end: End) -> F64 {
+  sign = @ledger.at(:frog(frog.name, end)).sign()
+  unlike = field.all_places(@rod, @frogs).filter(place => @ledger.at(place.site).sign() == -sign)
+  -field.pull_on(frog, unlike, @ledger).on(end).y
+}
+
 // Whether the rod is driving a frog away.
 pub fn World.repels(self, frog: Frog) -> Bool {
   @pull_on(frog).is_along(-@rod.way_from(frog.center()))
