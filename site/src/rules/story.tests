@@ -46,6 +46,17 @@ test "when the flow to the ground turns round, the commentary gives the way that
   expect story.lines.map(line => line.event) == [:gave_to_ground(:lily), :rubbed(:wool)]
 }
 
+test "a negative frog that lands in the pond and drains isn't said to take electrons from it" {
+  var world = with_rod_at(600.0, 300.0, -9)
+  give(edit world.ledger, :frog(:pip, :head), -6)
+  var film = Film(world)
+  film.drop(:pip, 680.0, 500.0)
+  film.wait(480)
+  drained = film.frames.first_where(frame => frame.world.ledger.on_frog(:pip) >= 0)
+    else panic("Pip never drained")
+  expect drained.said == [:gave_to_ground(:pip)]
+}
+
 test "a frog that picks up charge from its pad is told of" {
   hand = vec2(900.0, 260.0)
   var world = World { ledger: with_each_patch_at(-9), rod: Rod { center: hand }, hand }
