@@ -57,6 +57,25 @@ test "a negative frog that lands in the pond and drains isn't said to take elect
   expect drained.said == [:gave_to_ground(:pip)]
 }
 
+test "in free play, a line about the ground gives the way that most of the electrons went" (
+  seed: u64,
+) {
+  set_time_limit(300s)
+  play_freely(seed, (before, world, happened) => {
+    if happened.hops.is_empty() { return }
+    said = events_in(before.frogs, world, happened)
+    var through_pond = Ledger()
+    for hop in happened.hops {
+      if hop.from is :ground or hop.to is :ground { through_pond.pass(hop) }
+    }
+
+    for name in Name.all {
+      expect said.has(:gave_to_ground(name)) == (through_pond.on_frog(name) > 0)
+      expect said.has(:took_from_ground(name)) == (through_pond.on_frog(name) < 0)
+    }
+  })
+}
+
 test "a frog that picks up charge from its pad is told of" {
   hand = vec2(900.0, 260.0)
   var world = World { ledger: with_each_patch_at(-9), rod: Rod { center: hand }, hand }
