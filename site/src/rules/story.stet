@@ -95,10 +95,11 @@ pub fn events_in(before: [Frog], world: World, tick: Tick) -> List<Event> {
       partings.push(parting(frog, world))
     }
 
-    gained = tick.hops.sum(
-      hop => crosses(hop.from, hop.to, frog.name) - crosses(hop.to, hop.from, frog.name)
-    )
-    if gained != 0 { events.push(:shared(frog.name, gained)) }
+    from_rod = electrons_gained(frog.name, tick.hops, site => site is :rod(_))
+    if from_rod != 0 { events.push(:shared(frog.name, from_rod)) }
+    from_ground = electrons_gained(frog.name, tick.hops, site => site is :ground)
+    if from_ground > 0 { events.push(:took_from_ground(frog.name)) }
+    if from_ground < 0 { events.push(:gave_to_ground(frog.name)) }
   }
 
   events + tick.hops.filter_map(hop => crossing(hop, world.ledger)) + partings
@@ -126,9 +127,10 @@ spec fn is_true_of(event: Event, frog: Frog, world: World) -> Bool {
   }
 }
 
-// Counts a hop from the rod to one frog.
-fn crosses(from: Site, to: Site, name: Name) -> Int {
-  Int(from is :rod(_) and to is :frog(taker, _) and taker == name)
+// Charge can overshoot and come back within a tick, so only the balance is worth telling.
+fn electrons_gained(name: Name, hops: [Hop], is_source: fn(Site) -> Bool) -> Int {
+  hops.count(hop => is_source(hop.from) and hop.to is :frog(taker, _) and taker == name)
+    - hops.count(hop => is_source(hop.to) and hop.from is :frog(giver, _) and giver == name)
 }
 
 fn movement(before: Frog, after: Frog, world: World) -> Event? {
@@ -178,8 +180,6 @@ fn crossing(hop: Hop, ledger: Ledger) -> Event? {
     (:rod(_), :foil(_, _)) | (:foil(_, _), :rod(_)) => :rod_on_foil
     (:rod(_), :ground) | (:ground, :rod(_)) => :rod_in_pond
     (:frog(name, _), :foil(_, _)) | (:foil(_, _), :frog(name, _)) => :traded_with_foil(name)
-    (:frog(name, _), :ground) => :gave_to_ground(name)
-    (:ground, :frog(name, _)) => :took_from_ground(name)
     (:frog(one, _), :frog(other, _)) if Int(one) < Int(other) => :bumped(one, other)
     (:frog(one, _), :frog(other, _)) if Int(one) > Int(other) => :bumped(other, one)
     else => none
