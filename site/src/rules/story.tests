@@ -27,6 +27,19 @@ test "a leap is told in order, with the electrons going the right way for the ro
   ]
 }
 
+test "a frog that takes six electrons and then six more is said to have taken twelve" {
+  var world = with_rod_at(300.0, 130.0, -9), story = Story {}
+  for x in [120.0, 420.0] {
+    world.carry(:pip, vec2(x, 160.0))
+    before = copy world.frogs
+    tick = world.step()
+    story.observe(before, world, tick)
+  }
+
+  expect world.ledger.on_frog(:pip) == -12
+  expect story.lines[0].event.text() == "Pip takes 12 electrons from the rod."
+}
+
 test "rubbing on and on is told once, and only the latest lines are kept" {
   var story = Story {}
   for _ in 0..20 { story.tell(:rubbed(:wool)) }
