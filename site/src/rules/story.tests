@@ -40,6 +40,26 @@ test "a frog that takes six electrons and then six more is said to have taken tw
   expect story.lines[0].event.text() == "Pip takes 12 electrons from the rod."
 }
 
+fn electrons_told(events: [Event], name: Name) -> Int {
+  events.sum(event => if event is :shared(taker, gained) and taker == name { gained } else { 0 })
+}
+
+test "whatever is told, the lines add up to the electrons that crossed" (picks: [u8; 6]) {
+  choices = [
+    Event.shared(:pip, 1), :shared(:pip, 2), :shared(:pip, -1), :shared(:moss, 1), :clung(:pip),
+    :thrown(:pip),
+  ]
+  events = picks.map(pick => choices[Int(pick) % choices.size])
+  var story = Story {}
+  for event in events { story.tell(event) }
+  shown = story.lines.map(line => line.event)
+  for name in Name.all {
+    expect electrons_told(shown, name) == electrons_told(events, name)
+  }
+
+  expect not shown.any(event => event is :shared(_, 0))
+}
+
 test "rubbing on and on is told once, and only the latest lines are kept" {
   var story = Story {}
   for _ in 0..20 { story.tell(:rubbed(:wool)) }
