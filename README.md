@@ -107,6 +107,7 @@ judged when it's said, and then stays in the list.
   driving away, nor unless unlike charges alone draw it up that hard.
 - A cloth is said to turn patches negative or positive only once a patch that it rubs has that sign.
 - A line about the ground gives the way that the electrons went on balance in that tick.
+- The counts of electrons that a frog takes from the rod, or gives it, add up to those that crossed.
 - Proved, of the events that a tick gives the commentary: the rule on rearing and leaping, apart from
   its unlike charges, and that a frog which "shoots away" is being driven off, and has the sign of
   some patch.

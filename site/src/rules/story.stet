@@ -63,17 +63,35 @@ pub fn Story.observe(edit self, before: [Frog], world: World, tick: Tick) {
 }
 
 fn Story.tell(edit self, event: Event) {
+  if event is :shared(name, gained) { return @tell_of_sharing(name, gained) }
   if @lines.first()?.event == event { return }
-  number = (@lines.first()?.number else 0) + 1
+  number = @next_number()
   if @lines.find_where(line => matter(line.event) == matter(event)) is some(index)
       and index < recent_lines
       and not @lines[..index].any(line => line.event is :thrown(_)) {
     _ = @lines.remove(index)
   }
 
-  @lines.insert(0, Line { number, event })
-  @lines.truncate(most_lines)
+  @add(Line { number, event })
   if event is :leapt(_) | :clung(_) { @has_leap = true }
+}
+
+// A count is never a repeat, since those are other electrons. One that follows its like adds to it.
+fn Story.tell_of_sharing(edit self, name: Name, gained: Int) {
+  if @lines.first()?.event is some(:shared(last, earlier))
+      and last == name
+      and earlier.sign() == gained.sign() {
+    @lines[0].event = :shared(name, earlier + gained)
+  } else {
+    @add(Line { number: @next_number(), event: :shared(name, gained) })
+  }
+}
+
+fn Story.next_number(self) -> Int { (@lines.first()?.number else 0) + 1 }
+
+fn Story.add(edit self, line: Line) {
+  @lines.insert(0, line)
+  @lines.truncate(most_lines)
 }
 
 // Electrons slosh in and out of a grounded frog as the rod moves, and only the latest way is news.

@@ -64,7 +64,7 @@ test "rubbing on and on is told once, and only the latest lines are kept" {
   var story = Story {}
   for _ in 0..20 { story.tell(:rubbed(:wool)) }
   expect story.lines.size == 1
-  for gained in 1..=20 { story.tell(:shared(:pip, gained)) }
+  for gained in 1..=20 { story.tell(:shared(Name.all[gained % 4], gained)) }
   expect story.lines.map(line => line.number) == [21, 20, 19, 18, 17, 16]
 }
 
