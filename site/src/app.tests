@@ -1,6 +1,7 @@
 import test_tabs { css, wait }
 import ./helpers {
-  canvas, color, drag_through, is_covered, open_show, point, rub_fully, stage_scale, totals,
+  canvas, color, drag_through, hold_key, is_covered, open_show, point, rub_fully, stage_scale,
+  totals,
 }
 
 with test_tabs
@@ -104,6 +105,16 @@ test "an arrow key moves the rod until it's let go, or the stage loses the focus
   tab.fire_event(canvas, "blur")
   wait(1s)
   expect is_covered(tab, 600.0, 320.0)
+}
+
+test "a frog can be put in the pond with the keyboard alone" {
+  tab = open_show()
+  tab.focus(canvas)
+  tab.press("3")
+  hold_key(tab, "right", 500ms)
+  tab.press("3")
+  wait(500ms)
+  expect tab.texts(css(".doing"))[2] == "in the pond"
 }
 
 test "a pad takes all but three units from the patches on it, and the pond takes the rest" {

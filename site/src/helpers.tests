@@ -36,6 +36,12 @@ pub fn drag_through(tab: BrowserTab, points: [(F64, F64)]) {
   tab.pointer_up()
 }
 
+pub fn hold_key(tab: BrowserTab, key_name: Str, time: Duration) {
+  tab.key_down(key_name)
+  wait(time)
+  tab.key_up(key_name)
+}
+
 // Fills every patch of a rod that's still where it started, on the cloth at `x`.
 pub fn rub_fully(tab: BrowserTab, x: F64) {
   strokes =
