@@ -117,6 +117,41 @@ test "a frog can be put in the pond with the keyboard alone" {
   expect tab.texts(css(".doing"))[2] == "in the pond"
 }
 
+test "the keys take any frog to the high pad and to the bank, even while the show is paused" {
+  set_time_limit(120s)
+  index = each(0..4)
+  tab = open_show()
+  tab.focus(canvas)
+  for (way, place) in [("right", "on foil"), ("left", "on the bank")] {
+    tab.press("p")
+    tab.press("{index + 1}")
+    expect tab.texts(css(".doing"))[index] == "carried"
+    hold_key(tab, "up", 700ms)
+    hold_key(tab, way, 3s)
+    tab.press("enter")
+    tab.press("p")
+    wait(2s)
+    expect tab.texts(css(".doing"))[index] == place and is_covered(tab, 600.0, 130.0)
+  }
+}
+
+test "the keys drop their frog for another, for a press, or when the stage loses the focus" {
+  tab = open_show()
+  tab.focus(canvas)
+  tab.press("1")
+  tab.press("2")
+  wait(200ms)
+  expect tab.texts(css(".doing"))[..2] == ["on the bank", "carried"]
+  if each(true, false) {
+    tab.fire_event(canvas, "blur")
+  } else {
+    drag_through(tab, [(600.0, 130.0)])
+  }
+
+  hold_key(tab, "down", 1s)
+  expect tab.texts(css(".doing"))[1] == "on the bank" and is_covered(tab, 600.0, 320.0)
+}
+
 test "a pad takes all but three units from the patches on it, and the pond takes the rest" {
   set_time_limit(120s)
   tab = open_show()
