@@ -16,7 +16,8 @@ It's a web page written in Stet, whose pages are experimental. It has been tried
 - **Drag the rod** across a cloth. Wool makes the patches that it rubs negative, and silk makes them
   positive. The rod stays where you leave it. The arrow keys move it while the stage has the focus.
 - **Lower it slowly** over a frog, rest it on a pad, or lay it in the pond to drain it.
-- **Drag a frog** to a pad, the pond or the dry bank. That takes a pointer or a finger.
+- **Drag a frog** to a pad, the pond or the dry bank. While the stage has the focus, 1 to 4 pick one
+  up, the arrow keys carry it, and Enter or its number lets it go.
 - **Six lessons** each have a question and a hidden answer. "Show me" clears the stage and moves the
   rod for you, under the same rules.
 - **Marks** (M), **Forces** (F) and **Field** (E) add to the picture. **Slow** (S), **Pause** (P) and

@@ -40,9 +40,10 @@ fn next_step() -> Text {
 // Time that has passed, but is too short for a tick.
 var spare_seconds = 0.0
 
-// What one pointer is holding. Any other is ignored until that one lets go.
 type Held = rod(offset: Vector) | frog(name: Name, offset: Vector)
-data Grasp { pointer: Int, held: Held }
+
+// What one pointer, or the keyboard, is holding. Until a pointer lets go, nothing else takes hold.
+type Grasp = pointer(id: Int, held: Held) | keys(Name)
 var grasp: Grasp? = none
 
 pub table Arrow | key_name: Str | across: F64 | down: F64 {
@@ -55,6 +56,7 @@ pub table Arrow | key_name: Str | across: F64 | down: F64 {
 var arrows = Set<Arrow>()
 
 pub fn advance(seconds: F64) {
+  carry_by_keys(seconds)
   if @is_paused { return }
   @spare_seconds += if @is_slow { seconds / 4.0 } else { seconds }
   while @spare_seconds >= tick {
@@ -102,11 +104,36 @@ fn follow_demo() {
   if hand is some(point) { @world.hand = point } else { stop_demo() }
 }
 
-fn steer() {
-  if @arrows.is_empty() { return }
+fn key_velocity() -> Vector {
   var heading = vec2(0.0, 0.0)
   for arrow in @arrows { heading += vec2(arrow.across, arrow.down) }
-  @world.hand = @world.rod.hand_for(heading * key_speed)
+  heading * key_speed
+}
+
+fn steer() {
+  if @arrows.is_empty() or @grasp is some(:keys(_)) { return }
+  @world.hand = @world.rod.hand_for(key_velocity())
+}
+
+// Like a pointer, the keys carry a frog at full speed while the show is slowed or paused.
+fn carry_by_keys(seconds: F64) {
+  some(:keys(name)) = @grasp else return
+  @world.carry(name, @world.frogs[Int(name)].handhold() + key_velocity() * seconds)
+}
+
+// A frog's key picks it up, and a second press lets it go.
+pub fn press_frog_key(name: Name) {
+  if @grasp is some(:pointer(_, _)) { return }
+  was_held = @grasp is some(:keys(held)) and held == name
+  drop_by_key()
+  if was_held { return }
+  stop_demo()
+  @grasp = :keys(name)
+  carry_by_keys(0.0)
+}
+
+pub fn drop_by_key() {
+  if @grasp is some(:keys(_)) { end_grasp() }
 }
 
 pub fn press_arrow(arrow: Arrow) {
@@ -115,13 +142,17 @@ pub fn press_arrow(arrow: Arrow) {
 }
 
 pub fn release_arrow(arrow: Arrow) { @arrows.swap_remove(arrow) }
-pub fn release_arrows() { @arrows = Set<Arrow>() }
+
+pub fn release_keys() {
+  @arrows = Set<Arrow>()
+  drop_by_key()
+}
 
 pub fn grab(pointer: Int, point: Vector) {
-  if @grasp is some(other) and other.pointer != pointer { return }
+  if @grasp is some(:pointer(other, _)) and other != pointer { return }
   stop_demo()
   @world.let_go()
-  @grasp = Grasp { pointer, held: within_reach(point) }
+  @grasp = :pointer(pointer, within_reach(point))
   drag(pointer, point)
 }
 
@@ -135,16 +166,19 @@ fn within_reach(point: Vector) -> Held {
 }
 
 pub fn drag(pointer: Int, point: Vector) {
-  current = @grasp else return
-  if current.pointer != pointer { return }
-  match current.held {
+  some(:pointer(id, held)) = @grasp else return
+  if id != pointer { return }
+  match held {
     :rod(offset) => @world.hand = point + offset
     :frog(name, offset) => @world.carry(name, point + offset)
   }
 }
 
 pub fn let_go(pointer: Int) {
-  if @grasp?.pointer != pointer { return }
+  if @grasp is some(:pointer(id, _)) and id == pointer { end_grasp() }
+}
+
+fn end_grasp() {
   @grasp = none
   @world.let_go()
 }

@@ -44,3 +44,21 @@ canvas {
   text-shadow: 0 1px 8px var(--night);
   pointer-events: none;
 }
+
+.key-help {
+  display: none;
+  position: absolute;
+  inset: 0 0 auto;
+  width: fit-content;
+  margin: 0 auto;
+  padding: 0 0.7em;
+  border-radius: 0 0 8px 8px;
+  background: var(--night);
+  color: var(--paper);
+  font-size: 0.75rem;
+  line-height: 1.2;
+  pointer-events: none;
+}
+
+#stage:focus-visible ~ .key-help { display: block }
+#stage:focus-visible ~ .notice { top: 1.2rem }

@@ -4,11 +4,14 @@ import vectors { vec2 }
 import ./paint/pen
 import ./paint/picture
 import ./paint/scenery
+import ./rules/sites { Name }
 import ./rules/stage
 import ./show { Arrow }
 
 // A hidden tab gets no frames, so a longer gap than this counts as this.
 const longest_frame_ms = 100.0
+
+const key_help = "Arrows move the rod. 1 to 4 pick up a frog, and Enter lets it go."
 
 // Gives a canvas about as many pixels as the window has across, and returns whether that changed
 // it.
@@ -46,11 +49,21 @@ fn arrow_of(event: KeyEvent) -> Arrow? {
   Arrow.all.first_where(arrow => arrow.key_name == event.key)
 }
 
+// The frogs are numbered from 1, in the order of their cards.
+fn frog_of(event: KeyEvent) -> Name? {
+  Name.all.first_where(name => event.key == "{Int(name) + 1}")
+}
+
 fn press_key(event: KeyEvent) {
   if event.alt or event.ctrl or event.meta { return }
-  arrow = arrow_of(event) else return
-  event.prevent_default()
-  show.press_arrow(arrow)
+  if arrow_of(event) is some(arrow) {
+    event.prevent_default()
+    show.press_arrow(arrow)
+  } else if event.key == "Enter" {
+    show.drop_by_key()
+  } else if not event.repeat and frog_of(event) is some(name) {
+    show.press_frog_key(name)
+  }
 }
 
 pub view Theater() {
@@ -60,7 +73,7 @@ pub view Theater() {
       id="stage"
       role="application"
       tabindex="0"
-      aria-label="The stage. Drag the rod, or move it with the arrow keys."
+      aria-label="The stage. Drag the rod or a frog. {key_help}"
       on.mount={await animate(element)}
       on.pointerdown={if event.button == 0 { show.grab(event.id, point_of(event)) }}
       on.pointermove={show.drag(event.id, point_of(event))}
@@ -68,8 +81,9 @@ pub view Theater() {
       on.pointercancel={show.let_go(event.id)}
       on.keydown={press_key(event)}
       on.keyup={if arrow_of(event) is some(arrow) { show.release_arrow(arrow) }}
-      on.blur={show.release_arrows()}
+      on.blur={show.release_keys()}
     ></canvas>
+    <p class="key-help" aria-hidden="true">{key_help}</p>
     if show.hint is some(hint) { <p class="hint">{hint}</p> }
     if show.is_paused { <p class="notice">"Paused"</p> }
   </div>
