@@ -11,11 +11,28 @@ It's a web page written in Stet, whose pages are experimental. It has been tried
     stet test           # runs the tests, some of which need Chromium
     stet release        # writes the site to site/dist
 
+## Questions for the owner
+
+The brief doesn't settle these, and each could mislead a class.
+
+1. **Should the rod be solid?** A frog that's drawn to it but can't cling, as when its two tries are
+   used up, floats against or inside it while its card says "in the air". About one in nine generated
+   shows that wave the rod low ends that way, and in one in fifty a card keeps flickering. A solid rod
+   would hold such a frog, but would also shove frogs along, and could lift one with no pull.
+2. **Should the pond drain the whole rod?** The low pad stops the rod while the patch by the handle is
+   still over the bank, so only the other cloth or Reset empties that patch. The rod could slide under
+   the pads, or the pond could be wider.
+3. **Should a card say "up" and "down"?** It calls any upward force a "pull" and any downward one a
+   "push". So a frog that a like-charged pad throws upward shows a pull.
+4. **Should such a frog get a line of commentary?** It gets none, since "Like charges repel" is kept
+   for frogs that come off the rod.
+
 ## Using it
 
 - **Drag the rod** across a cloth. Wool makes the patches that it rubs negative, and silk makes them
   positive. The rod stays where you leave it. The arrow keys move it while the stage has the focus.
-- **Lower it slowly** over a frog, rest it on a pad, or lay it in the pond to drain it.
+- **Lower it slowly** over a frog, rest it on a pad, or lay it in the pond to drain the patches that
+  reach the water.
 - **Drag a frog** to a pad, the pond or the dry bank. While the stage has the focus, 1 to 4 pick one
   up, the arrow keys carry it, and Enter or its number lets it go.
 - **Six lessons** each have a question and a hidden answer. "Show me" clears the stage and moves the
@@ -131,9 +148,8 @@ The demonstrations, the controls and the drawing are only tested.
   cloths and the pond show at most 72 marks each, and their tags give the full count.
 - Pads are solid only from above, and the rod doesn't block a frog that isn't pulled up to it. A hand
   that would hold a frog partway through a pad stands it on top.
-- On a card, any upward force is a "pull" and any downward one a "push". So a frog that's repelled by
-  a rod below it shows a pull, and may hover where that equals its weight. One that has the rod lying
-  through it can also jiggle on the ground, while its card switches to "in the air" and back.
+- A patch gives charge to one thing at a time, a pad or the pond before a frog, and a frog takes it
+  only by the end that's nearer the rod.
 - The rod can't carry a frog past the top of the stage, which scrapes it off as the other edges do.
 - Nothing leaks into the air, and nothing is saved.
 
