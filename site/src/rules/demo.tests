@@ -1,5 +1,6 @@
 // Each demonstration has to show what its lesson says that it does.
 import ./helpers { Film, patches, spots }
+import ./model
 import ./sites { Name }
 import ./story { Event }
 
@@ -76,6 +77,39 @@ test "cling: nobody keeps catching hold of a rod that's lowered and left on or n
   film.drag_to(520.0, each(stage.floor, 581.0, 551.0, 515.0), 3 * 240)
   film.wait(60 * 240)
   for name in Name.all { expect film.most_clings(name, within: 60 * 240) <= 2 }
+}
+
+// After the Cling lesson, the rod is lowered in three seconds and left for a minute.
+fn cling_and_leave(x: F64, y: F64) -> Film {
+  var film = Film.of_lesson(:cling)
+  film.drag_to(x, y, 3 * 240)
+  film.wait(60 * 240)
+  film
+}
+
+test "cling: every frog and its card come to rest beside a rod that's lowered and left" {
+  set_time_limit(120s)
+  film = cling_and_leave(520.0, 560.0)
+  half_way = film.frames.size - 30 * 240
+  for name in Name.all {
+    expect film.most_changes(name, half_way) == 0
+    expect film.farthest_stray(name, half_way) <= 2.0
+  }
+}
+
+test "cling: a frog that lies against a rod on the ground isn't said to be in the air" {
+  set_time_limit(120s)
+  film = cling_and_leave(520.0, stage.floor)
+  var touches = 0
+  for frame in film.frames[film.frames.size - 30 * 240..] {
+    for frog in frame.world.frogs {
+      if frog.feet.y == stage.floor or not model.touches_rod(frog, frame.world.rod) { continue }
+      touches += 1
+      expect frame.doing(frog.name) is "at the rod" | "clinging"
+    }
+  }
+
+  expect touches > 0
 }
 
 test "foil: charge from one corner covers the pad, most thickly at its edges" {

@@ -52,6 +52,9 @@ pub fn Frame.card(self, name: Name) -> Text {
   wording.contest(@world.pulls()[Int(name)].lift(), name.weight)
 }
 
+// What a frog's card says that it's doing.
+pub fn Frame.doing(self, name: Name) -> Text { story.doing(@world.frogs[Int(name)]) }
+
 // A show, with a frame for each tick.
 pub data Film { frames: List<Frame> }
 
@@ -121,6 +124,32 @@ pub fn Film.most_clings(self, name: Name, within: Int) -> Int {
   }
 
   most
+}
+
+// The most times that a card changes what its frog is doing in five seconds, from a frame on.
+pub fn Film.most_changes(self, name: Name, from: Int) -> Int {
+  var changes = List<Int>(), most = 0
+  for now in from + 1..@frames.size {
+    if @frames[now].doing(name) == @frames[now - 1].doing(name) { continue }
+    changes.push(now)
+    most = max(most, changes.count(change => now - change <= 5 * 240))
+  }
+
+  most
+}
+
+// How far a frog's head or tail gets from where it is in a frame.
+pub fn Film.farthest_stray(self, name: Name, from: Int) -> F64 {
+  start = @frames[from].world.frogs[Int(name)]
+  var farthest = 0.0
+  for frame in @frames[from..] {
+    for end in End.all {
+      strayed = frame.world.frogs[Int(name)].position(end) - start.position(end)
+      farthest = max(farthest, strayed.length())
+    }
+  }
+
+  farthest
 }
 
 // A full rod rests above Pip, and is pushed down onto him: at once, or in a second with either

@@ -1,6 +1,7 @@
 // A slow, plain account of the stage's energy. It works out for itself where each charge is, and
 // knows nothing of forces or voltages, so it checks the code and its claims from another side.
 import ./frog { Frog }
+import ./rod { Rod }
 import ./sites { End, Name, Pad, Site }
 import ./world { World }
 
@@ -27,6 +28,15 @@ pub fn touches_pad(frog: Frog, pad: Pad) -> Bool {
     (x, y) = place_of(frog, end)
     beyond = max((x - middle).abs() - 80.0, 0.0)
     beyond * beyond + (y - top) * (y - top) <= 400.0
+  })
+}
+
+// The rod is 288 long and 30 thick, with round tips.
+pub fn touches_rod(frog: Frog, rod: Rod) -> Bool {
+  End.all.any(end => {
+    (x, y) = place_of(frog, end)
+    beyond = max((x - rod.center.x).abs() - 129.0, 0.0)
+    beyond * beyond + (y - rod.center.y) * (y - rod.center.y) <= 35.0 * 35.0
   })
 }
 
