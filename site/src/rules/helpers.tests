@@ -126,6 +126,17 @@ pub fn Film.most_clings(self, name: Name, within: Int) -> Int {
   most
 }
 
+// The last frame in which the rod moved, or a frog's overall charge changed.
+pub fn Film.last_stir(self) -> Int {
+  for now in reverse 1..@frames.size {
+    (before, after) = (@frames[now - 1].world, @frames[now].world)
+    if (after.rod.center - before.rod.center).length() > 0.002 { return now }
+    if Name.all.any(name => after.ledger.on_frog(name) != before.ledger.on_frog(name)) { return now }
+  }
+
+  0
+}
+
 // The most times that a card changes what its frog is doing in five seconds, from a frame on.
 pub fn Film.most_changes(self, name: Name, from: Int) -> Int {
   var changes = List<Int>(), most = 0
@@ -150,6 +161,14 @@ pub fn Film.farthest_stray(self, name: Name, from: Int) -> F64 {
   }
 
   farthest
+}
+
+// How many radians a frog turns through, either way, from a frame on.
+pub fn Film.distance_turned(self, name: Name, from: Int) -> F64 {
+  tilts = @frames[from..].map(frame => frame.world.frogs[Int(name)].tilt)
+  var turned = 0.0
+  for now in 1..tilts.size { turned += (tilts[now] - tilts[now - 1]).abs() }
+  turned
 }
 
 // A full rod rests above Pip, and is pushed down onto him: at once, or in a second with either
@@ -189,6 +208,18 @@ pub fn any_show(seed: u64) -> Film {
   }
 
   film.wait(6 * 240)
+  film
+}
+
+// A rod that has little charge to spare is lowered beside a frog, and left for 17 seconds. Frogs
+// that have used up their tries then stay in its field, and have to find a way to rest.
+pub fn any_rod_left_low(seed: u64) -> Film {
+  var dice = random.new(seed)
+  var film = Film(with_rod_at(500.0, 300.0, (2 + dice.below(3)) * [-1, 1][dice.below(2)]))
+  beside = film.now().frogs[dice.below(4)].feet
+  (across, up) = (dice.float() * 320.0 - 160.0, 15.0 + dice.float() * 65.0)
+  film.drag_to(beside.x + across, beside.y - up, 1 + dice.below(240))
+  film.wait(17 * 240)
   film
 }
 

@@ -1,7 +1,8 @@
 import vectors { vec2 }
 import ./demo
 import ./helpers {
-  Film, any_show, each_push_onto_pip, give, patches, play_freely, with_each_patch_at, with_rod_at,
+  Film, any_rod_left_low, any_show, each_push_onto_pip, give, patches, play_freely,
+  with_each_patch_at, with_rod_at,
 }
 
 // The ceiling is at 80, and a frog can pass it by one tick's flight.
@@ -140,6 +141,20 @@ test "in any show, a frog starts to cling to a still rod twice at most in five s
   set_time_limit(300s)
   film = any_show(seed)
   for name in Name.all { expect film.most_clings(name, within: 5 * 240) <= 2 }
+}
+
+// A frog may still sink to the ground once, which turns it by less than one radian.
+test "once a low rod has been left for ten seconds, no card flickers and no frog rocks" (
+  seed: u64,
+) {
+  set_time_limit(300s)
+  film = any_rod_left_low(seed)
+  from = film.last_stir() + 10 * 240
+  if from >= film.frames.size { return }
+  for name in Name.all {
+    expect film.most_changes(name, from) <= 2
+    expect film.distance_turned(name, from) <= 1.0
+  }
 }
 
 type Move = wave(x: u8, y: u8) | drop(name: Name, x: u8, y: u8)
