@@ -115,6 +115,9 @@ and perhaps charged pads and frogs. It then drags the rod about, and carries and
 start to cling twice. It then can't until the rod has moved by more than 4 of the stage's 1200 units,
 its own overall charge has changed, or it has gone five seconds without fluttering against the rod.
 
+**A card says what its frog is doing** (story.stet). This is only tested. A frog that's off the ground
+and touching the rod reads "at the rod", unless it's clinging or carried.
+
 **The commentary gives no reason that the marks and the cards contradict** (story.stet). A line is
 judged when it's said, and then stays in the list.
 - "Like charges repel" is said of a frog that comes off while the rod drives it away, if its overall

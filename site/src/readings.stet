@@ -37,7 +37,7 @@ pub view Frogs() {
     for index, frog in show.world.frogs key index {
       <FrogCard
         name={frog.name}
-        doing={story.doing(frog)}
+        doing={story.doing(frog, show.world.rod)}
         units={show.world.ledger.on_frog(frog.name)}
         lift={@pulls[index].lift()}
       />

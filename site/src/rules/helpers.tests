@@ -53,7 +53,7 @@ pub fn Frame.card(self, name: Name) -> Text {
 }
 
 // What a frog's card says that it's doing.
-pub fn Frame.doing(self, name: Name) -> Text { story.doing(@world.frogs[Int(name)]) }
+pub fn Frame.doing(self, name: Name) -> Text { story.doing(@world.frogs[Int(name)], @world.rod) }
 
 // A show, with a frame for each tick.
 pub data Film { frames: List<Frame> }
@@ -117,8 +117,8 @@ pub fn Film.most_clings(self, name: Name, within: Int) -> Int {
     (before, after) = (@frames[now - 1].world, @frames[now].world)
     has_moved = (after.rod.center - before.rod.center).length() > 0.002
     if has_moved or after.ledger.on_frog(name) != before.ledger.on_frog(name) { starts.clear() }
-    is_on_card = story.doing(after.frogs[Int(name)]) == "clinging"
-      and story.doing(before.frogs[Int(name)]) != "clinging"
+    is_on_card =
+      @frames[now].doing(name) == "clinging" and @frames[now - 1].doing(name) != "clinging"
     if is_on_card or @frames[now].said.has(:clung(name)) { starts.push(now) }
     most = max(most, starts.count(start => now - start <= within))
   }
@@ -131,7 +131,9 @@ pub fn Film.last_stir(self) -> Int {
   for now in reverse 1..@frames.size {
     (before, after) = (@frames[now - 1].world, @frames[now].world)
     if (after.rod.center - before.rod.center).length() > 0.002 { return now }
-    if Name.all.any(name => after.ledger.on_frog(name) != before.ledger.on_frog(name)) { return now }
+    if Name.all.any(name => after.ledger.on_frog(name) != before.ledger.on_frog(name)) {
+      return now
+    }
   }
 
   0

@@ -2,6 +2,7 @@
 import ./coulomb
 import ./frog { Frog }
 import ./ledger { Hop, Ledger }
+import ./rod { Rod }
 import ./sites { Cloth, End, Name, Site }
 import ./world { Tick, World }
 
@@ -207,12 +208,13 @@ fn crossing(hop: Hop, ledger: Ledger) -> Event? {
 fn is_rearing(frog: Frog) -> Bool { frog.tilt.abs() > noticed_tilt }
 
 // What a frog is doing, in a word or three.
-pub fn doing(frog: Frog) -> Str {
+pub fn doing(frog: Frog, rod: Rod) -> Str {
   match frog.stance {
     :sitting(_) if is_rearing(frog) => "rearing"
     :sitting(:bank) => "on the bank"
     :sitting(:pond) => "in the pond"
     :sitting(:pad(_)) => "on foil"
+    :flying if frog.end_touching(rod) is not none => "at the rod"
     :flying => "in the air"
     :clinging(_) => "clinging"
     :held => "carried"

@@ -4,7 +4,6 @@ import ./helpers {
   with_rod_at,
 }
 import ./model { drawn_up, touches_rod }
-import ./rod { Rod }
 import ./stage
 import ./world { World }
 
