@@ -15,16 +15,12 @@ It's a web page written in Stet, whose pages are experimental. It has been tried
 
 The brief doesn't settle these, and each could mislead a class.
 
-1. **Should the rod be solid?** A frog that's drawn to it but can't cling, as when its two tries are
-   used up, floats against or inside it while its card says "in the air". About one in nine generated
-   shows that wave the rod low ends that way, and in one in fifty a card keeps flickering. A solid rod
-   would hold such a frog, but would also shove frogs along, and could lift one with no pull.
-2. **Should the pond drain the whole rod?** The low pad stops the rod while the patch by the handle is
+1. **Should the pond drain the whole rod?** The low pad stops the rod while the patch by the handle is
    still over the bank, so only the other cloth or Reset empties that patch. The rod could slide under
    the pads, or the pond could be wider.
-3. **Should a card say "up" and "down"?** It calls any upward force a "pull" and any downward one a
+2. **Should a card say "up" and "down"?** It calls any upward force a "pull" and any downward one a
    "push". So a frog that a like-charged pad throws upward shows a pull.
-4. **Should such a frog get a line of commentary?** It gets none, since "Like charges repel" is kept
+3. **Should such a frog get a line of commentary?** It gets none, since "Like charges repel" is kept
    for frogs that come off the rod.
 
 ## Using it
@@ -114,6 +110,19 @@ and perhaps charged pads and frogs. It then drags the rod about, and carries and
 **A frog that's set down stops catching at the rod** (tries.stet). This is only tested. A frog may
 start to cling twice. It then can't until the rod has moved by more than 4 of the stage's 1200 units,
 its own overall charge has changed, or it has gone five seconds without fluttering against the rod.
+
+**Frogs come to rest when the stage is left alone** (lull.stet, motion.stet). Once the rod has been
+still for ten seconds, with nothing carried and no frog's overall charge changing, no card changes
+what its frog is doing more than twice in any five seconds.
+- A *lull* begins after five such seconds, and ends when the rod or a frog is moved, or the frogs'
+  charges are ones that they haven't had since then. In a lull a frog stops turning, except that a
+  raised end sinks if it's pulled by less than half the weight, or is too steep. One that's on its
+  perch, or within a unit of it, stops sliding too. Frogs still take off, fall, hover and cling.
+- Proved of a frog's own move, and not of the whole tick: in a lull, it never tilts further.
+- Only tested: when a lull begins and ends, and that the cards and the frogs then settle.
+- Some frogs still aren't at rest by then. One that like charges hold aloft glides on until its
+  forces balance or it lands, which can take a minute or more. And one that hops between a pad and the
+  pond, carrying charge each time, can go on for ever, as it did in 2 of 16,000 generated shows.
 
 **A card says what its frog is doing** (story.stet). This is only tested. A frog that's off the ground
 and touching the rod reads "at the rod", unless it's clinging or carried.

@@ -25,7 +25,16 @@ const steepest_rearing = 0.95
 const margin = 60.0
 const ceiling = 80.0
 
-pub fn advance(edit frog: Frog, pull: Pull, rod: Rod, may_grip: Bool = true) {
+// A frog that's lower than this over its perch still brushes it.
+const brushing_height = 1.0
+
+pub fn advance(
+  edit frog: Frog,
+  pull: Pull,
+  rod: Rod,
+  may_grip: Bool = true,
+  in_lull: Bool = false,
+) {
   spec was_sitting = (old frog).stance is :sitting(_)
   spec is_lifted = pull.lift() > (old frog).weight()
 
@@ -54,13 +63,17 @@ pub fn advance(edit frog: Frog, pull: Pull, rod: Rod, may_grip: Bool = true) {
     )
   }
 
+  // In a lull, a frog can only sink toward flat, so it can't go on rocking.
+  claim if in_lull { not frog.tilt.abs() > (old frog).tilt.abs() }
+
   claim frog.name == (old frog).name
 
   match frog.stance {
     :sitting(_) if pull.lift() > frog.weight() => frog.stance = :flying
-    :sitting(perch) => sit(edit frog, pull, perch)
-    :flying => fly(edit frog, pull, rod, may_grip)
-    :clinging(grip) if frog.can_cling(grip.end, pull, rod) => cling(edit frog, pull, rod, grip)
+    :sitting(perch) => sit(edit frog, pull, perch, in_lull)
+    :flying => fly(edit frog, pull, rod, may_grip, in_lull)
+    :clinging(grip) if frog.can_cling(grip.end, pull, rod) =>
+      cling(edit frog, pull, rod, grip, in_lull)
     :clinging(_) => frog.stance = :flying
     :held => {}
   }
@@ -90,17 +103,17 @@ pub spec fn was_raised(before: Frog, after: Frog) -> Bool {
   }
 }
 
-fn sit(edit frog: Frog, pull: Pull, perch: Perch) {
+fn sit(edit frog: Frog, pull: Pull, perch: Perch, in_lull: Bool) {
   claim if frog.stance is :sitting(under) { is_over(frog.feet.x, under) }
 
-  rear(edit frog, pull)
-  slide(edit frog, pull)
+  rear(edit frog, pull, in_lull)
+  if in_lull { frog.velocity = vec2(0.0, 0.0) } else { slide(edit frog, pull) }
   below = stage.perch_under(frog.feet)
   frog.stance = if below.top() > perch.top() { :flying } else { :sitting(below) }
 }
 
 // The frog pivots on one end, so the other has only its own half of the weight to lift.
-fn rear(edit frog: Frog, pull: Pull) {
+fn rear(edit frog: Frog, pull: Pull, in_lull: Bool) {
   spec half = (old frog).weight() / 2.0
   claim if (old frog).tilt == 0.0 and frog.tilt != 0.0 {
     -pull.head.y > half or -pull.tail.y > half
@@ -114,6 +127,9 @@ fn rear(edit frog: Frog, pull: Pull) {
   // A shove toward the pivot can't prop up an end that the pull is too weak to hold.
   if force.y >= 0.0 and force.x * side * frog.facing.sign < 0.0 { force.x = 0.0 }
   speed_up_spin(edit frog, lever, force)
+
+  // In a lull no end rises, and one sinks only if the pull is too weak to hold it.
+  if in_lull and (frog.spin * side > 0.0 or force.y < 0.0) { frog.spin = 0.0 }
 
   // A frog that has landed steeply topples back, and doesn't snap to the limit.
   steepest = max(steepest_rearing, frog.tilt.abs() - top_spin * tick)
@@ -138,14 +154,17 @@ fn slide(edit frog: Frog, pull: Pull) {
   move_sideways(edit frog)
 }
 
-fn fly(edit frog: Frog, pull: Pull, rod: Rod, may_grip: Bool) {
+fn fly(edit frog: Frog, pull: Pull, rod: Rod, may_grip: Bool, in_lull: Bool) {
   claim if (old frog).stance is :flying and frog.stance is :sitting(under) {
     is_over(frog.feet.x, under)
   }
 
   frog.spin -= frog.tilt * levelling * tick
-  swing(edit frog, body_toward(frog, :head), (pull.head - pull.tail) / 2.0)
-  drift(edit frog, pull)
+  swing(edit frog, body_toward(frog, :head), (pull.head - pull.tail) / 2.0, in_lull)
+
+  // A frog that skimmed its perch in a lull could land, be nudged back and lift again, for ever.
+  is_brushing = in_lull and frog.altitude() < brushing_height
+  if is_brushing { frog.velocity.x = 0.0 } else { drift(edit frog, pull) }
   rise_or_fall(edit frog, pull.lift())
 
   if may_grip and frog.end_touching(rod) is some(end) and frog.can_cling(end, pull, rod) {
@@ -199,9 +218,10 @@ fn rise_or_fall(edit frog: Frog, lift: F64) {
   }
 }
 
-fn cling(edit frog: Frog, pull: Pull, rod: Rod, grip: Grip) {
+fn cling(edit frog: Frog, pull: Pull, rod: Rod, grip: Grip, in_lull: Bool) {
   free: End = if grip.end == :head { :tail } else { :head }
-  swing(edit frog, body_toward(frog, free), pull.on(free) + vec2(0.0, frog.weight() / 2.0))
+  force = pull.on(free) + vec2(0.0, frog.weight() / 2.0)
+  swing(edit frog, body_toward(frog, free), force, in_lull)
 
   // The floor, a pad or any edge of the stage can scrape the frog off.
   wanted = frog.feet + (rod.center + grip.offset - frog.position(grip.end))
@@ -244,7 +264,12 @@ fn speed_up_spin(edit frog: Frog, lever: stage.Vector, force: stage.Vector) {
   frog.spin = spin.clamp(-top_spin, top_spin)
 }
 
-fn swing(edit frog: Frog, lever: stage.Vector, force: stage.Vector) {
+fn swing(edit frog: Frog, lever: stage.Vector, force: stage.Vector, in_lull: Bool) {
+  if in_lull {
+    frog.spin = 0.0
+    return
+  }
+
   speed_up_spin(edit frog, lever, force)
   frog.tilt = (frog.tilt + frog.spin * tick + pi).floor_mod(tau) - pi
 }

@@ -43,6 +43,16 @@ test "whatever pushes it sideways, a frog is flat in two seconds unless its rais
   expect after(frog, Pull { head: force, tail: force }, seconds: 2).tilt == 0.0
 }
 
+test "in a lull, a raised end stays where it is while it's held up, and otherwise sinks" {
+  (on_head, tilt) = each((14.0, 0.5), (9.0, 0.0))
+  var frog = Frog { ..pip, tilt: 0.5, spin: 3.0 }
+  for _ in 0..480 {
+    advance(edit frog, upward(on_head, -5.0), Rod {}, in_lull: true)
+  }
+
+  expect frog.tilt == tilt
+}
+
 test "a frog that's pushed off a pad falls in the pond" {
   pushed = after(Frog(:lily, 820.0, :left), Pull { head: vec2(-24.0, 0.0) })
   expect after(pushed, Pull {}, seconds: 2).stance == :sitting(:pond)

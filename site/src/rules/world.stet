@@ -6,6 +6,7 @@ import ./flow
 import ./frog { Frog, Pull }
 import ./leaks
 import ./ledger { Hop, Ledger, accounts_for }
+import ./lull { Lull }
 import ./motion { is_in_place, tick, was_raised }
 import ./rod { Rod, ends_stroke, only_rubs, stroked }
 import ./sites { End, Name, Pad, Patch, Site, patch_count }
@@ -26,6 +27,7 @@ pub data World {
     Frog(:lily, 900.0, :left),
   ],
   tries: List<Tries> = Name.all.map(_ => Tries()),
+  lull: Lull = Lull(Rod {}),
 }
 
 // What happened in a tick: the electrons that moved, and the pull that each frog felt.
@@ -175,7 +177,7 @@ pub fn World.step(edit self) -> Tick {
     and coulomb.gives(pulls, @rod, old @frogs, @ledger)
   for index, pull in pulls {
     may_grip = @tries[Int(@frogs[index].name)].has_another()
-    motion.advance(edit @frogs[index], pull, @rod, may_grip: may_grip)
+    motion.advance(edit @frogs[index], pull, @rod, may_grip: may_grip, in_lull: @lull.has_begun())
   }
 
   make_room(edit @frogs)
@@ -193,6 +195,7 @@ pub fn World.step(edit self) -> Tick {
     @tries[Int(frog.name)].observe(frog, @ledger.on_frog(frog.name), @rod)
   }
 
+  @lull.observe(@frogs, @ledger, @rod)
   Tick { hops, pulls }
 }
 
@@ -310,10 +313,12 @@ pub fn World.frog_at(self, point: Vector) -> Frog? {
 }
 
 pub fn World.carry(edit self, name: Name, point: Vector) {
-  claim identical(self, World { ..old self, frogs: @frogs })
+  claim identical(self, World { ..old self, frogs: @frogs, lull: @lull })
   claim every index, frog in old @frogs { frog.name == name or identical(@frogs[index], frog) }
   claim stay_in_place(old @frogs, @frogs)
 
+  // While the show is paused, a frog can be moved with no tick to see it in a hand.
+  @lull = Lull(@rod)
   for edit frog in @frogs {
     if frog.name == name { motion.hold(edit frog, point) }
   }
