@@ -119,6 +119,14 @@ test "a rod that's pushed down onto the frogs holds none that it repels" {
   }
 }
 
+test "a rod that's pushed down onto the frogs has no card call its force a pull or a push" {
+  for frame in each_push_onto_pip().frames {
+    for name in Name.all {
+      expect not frame.card(name).contains("pull") and not frame.card(name).contains("push")
+    }
+  }
+}
+
 test "in any show, a frog clings only while it's drawn toward the rod and held up" (seed: u64) {
   set_time_limit(300s)
   for frame in any_show(seed).frames {
