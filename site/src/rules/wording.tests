@@ -1,0 +1,12 @@
+test "a card gives a force's direction and size, and shows it as more than the weight only if it is" (
+  tenths: i16,
+) {
+  (lift, weight) = (F64(tenths) / 10.0, each(20, 30, 40))
+  [way, number, sign, "weight", last] =
+    contest(lift, weight).split(' ').list() else panic("a card has five words")
+  size = F64(number.parse_digits(10) else panic("a size has only digits"))
+  expect way == if lift <= -1.0 { "down" } else { "up" }
+  expect lift <= (if way == "up" { size } else { -size }) < lift + 1.0
+  expect (sign == "+") == (way == "down") and (sign == ">") == (lift > F64(weight))
+  expect last == "{weight}"
+}
