@@ -18,9 +18,7 @@ The brief doesn't settle these, and each could mislead a class.
 1. **Should the pond drain the whole rod?** The low pad stops the rod while the patch by the handle is
    still over the bank, so only the other cloth or Reset empties that patch. The rod could slide under
    the pads, or the pond could be wider.
-2. **Should a card say "up" and "down"?** It calls any upward force a "pull" and any downward one a
-   "push". So a frog that a like-charged pad throws upward shows a pull.
-3. **Should such a frog get a line of commentary?** It gets none, since "Like charges repel" is kept
+2. **Should a frog that a pad throws up get a line of commentary?** It gets none, since "Like charges repel" is kept
    for frogs that come off the rod.
 
 ## Using it
@@ -124,15 +122,18 @@ what its frog is doing more than twice in any five seconds.
   forces balance or it lands, which can take a minute or more. And one that hops between a pad and the
   pond, carrying charge each time, can go on for ever, as it did in 2 of 16,000 generated shows.
 
-**A card says what its frog is doing** (story.stet). This is only tested. A frog that's off the ground
-and touching the rod reads "at the rod", unless it's clinging or carried.
+**A card says what its frog is doing, and which way it's forced** (story.stet, wording.stet). This is
+only tested.
+- A frog that's off the ground and touching the rod reads "at the rod", unless it's clinging or carried.
+- The electric force reads "up" or "down", whether it attracts or repels, as in "up 41 > weight 20" or
+  "down 49 + weight 20". It's rounded upward, and no force reads "up 0".
 
 **The commentary gives no reason that the marks and the cards contradict** (story.stet). A line is
 judged when it's said, and then stays in the list.
 - "Like charges repel" is said of a frog that comes off while the rod drives it away, if its overall
   charge has the sign of the charged patch that's nearest its middle. That line follows any that tells
   how it got the charge. Any other frog slips off.
-- "Rears up, pulled by…" needs that end to be pulled up by over half the weight, and no push on the
+- "Rears up, pulled by…" needs that end to be pulled up by over half the weight, and "up" on the
   card. "The pull beats its weight" needs the card to agree. Neither is said of a frog that the rod is
   driving away, nor unless unlike charges alone draw it up that hard.
 - A cloth is said to turn patches negative or positive only once a patch that it rubs has that sign.

@@ -6,7 +6,7 @@ import ./show
 
 table Control | label: Str | key_name: Str | tip: Str {
   marks       | "Marks"    | "m"           | "A plus or minus mark for each unit of charge"
-  forces      | "Forces"   | "f"           | "Each frog's electric pull in yellow, and its weight in white"
+  forces      | "Forces"   | "f"           | "Each frog's electric force in yellow, and its weight in white"
   field       | "Field"    | "e"           | "The way that a plus charge would be pushed, leaving out the cloths"
   slow        | "Slow"     | "s"           | "A quarter of the speed"
   pause       | "Pause"    | "p"           | "Stop time, even in mid-leap"

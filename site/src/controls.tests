@@ -37,6 +37,11 @@ test "a frog's weight arrow is as long as it is heavy" {
   expect is_covered(tab, 291.0, 608.0)
 }
 
+test "the Forces button's tip calls it the electric force" {
+  expect open_show().attribute("Forces", "data-tip")
+    == "Each frog's electric force in yellow, and its weight in white"
+}
+
 test "the field's arrows point toward a negative rod" {
   set_time_limit(120s)
   tab = open_show()

@@ -64,5 +64,5 @@ test "in Leap, Bruno ends up pushed and flat on the bank, and is never said to r
   }
 
   expect tab.texts(css(".doing"))[0] == "on the bank"
-  expect tab.texts(css(".contest"))[0].starts_with("push")
+  expect tab.texts(css(".contest"))[0].starts_with("down")
 }

@@ -6,7 +6,7 @@ with test_tabs
 test "each frog's card gives its own place and weight" {
   tab = open_show()
   expect tab.texts(css(".frogs strong")) == ["Bruno", "Pip", "Moss", "Lily"]
-  expect tab.texts(css(".contest")) == [40, 20, 30, 30].map(weight => "pull 0 < weight {weight}")
+  expect tab.texts(css(".contest")) == [40, 20, 30, 30].map(weight => "up 0 < weight {weight}")
   drag_through(tab, [(480.0, 565.0), (680.0, 560.0)])
   wait(500ms)
   expect tab.texts(css(".doing")) == ["on the bank", "on the bank", "in the pond", "on foil"]
@@ -22,7 +22,7 @@ test "a rod that's lowered by hand makes Pip rear, with a pull that's short of i
 
   // With one unit at each end, the eight patches pull the head by 21.0 and push the tail by 14.6.
   expect tab.texts(css(".doing"))[1] == "rearing"
-  expect tab.texts(css(".contest"))[1] == "pull 7 < weight 20"
+  expect tab.texts(css(".contest"))[1] == "up 7 < weight 20"
   (pull, weight) = (tab.bounding_boxes(css(".pull"))[1], tab.bounding_boxes(css(".weight"))[1])
   expect (pull.width / (weight.x - pull.x)).is_near(6.4 / 20.0, 0.03)
   expect tab.texts(css(".commentary li")) == [

@@ -33,10 +33,10 @@ test "leap: no frog is left standing on its tail" {
   expect film.now().frogs[0].tilt == 0.0
 }
 
-test "leap: no frog is said to rear up while its card shows a push" {
+test "leap: no frog is said to rear up while its card reads down" {
   for frame in half_a_minute_of(:leap).frames {
     for event in frame.said {
-      if event is :reared(name, _) { expect frame.card(name).starts_with("pull") }
+      if event is :reared(name, _) { expect frame.card(name).starts_with("up") }
     }
   }
 }

@@ -160,7 +160,7 @@ test "in any show, a rearing or a leap is put down only to a pull that's shown" 
     for event in frame.said {
       if event is :leapt(name) { expect frame.card(name).has('>') }
       if event is :reared(name, end) {
-        expect frame.card(name).starts_with("pull")
+        expect frame.card(name).starts_with("up")
         expect -frame.world.pulls()[Int(name)].on(end).y > F64(name.weight) / 2.0
         expect frame.world.ledger.at(:frog(name, end)) != 0
       }

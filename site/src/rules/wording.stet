@@ -7,17 +7,17 @@ pub fn signed(units: Int) -> Text {
 
 expect [3, -12, 0].map(signed) == ["+3", "−12", "0"]
 
-// Compares the upward pull with a weight. The pull is rounded up, so that it reads as more than the
-// weight exactly when it is.
+// Compares the upward force with a weight. The force is rounded up, so that it reads as more than
+// the weight exactly when it is. Either direction can come of attraction or of repulsion.
 pub fn contest(lift: F64, weight: Int) -> Text {
-  pull = lift.ceil().to_int_clamped()
-  if pull < 0 { return "push {-pull} + weight {weight}" }
-  sign = if pull > weight { ">" } else if pull < weight { "<" } else { "≤" }
-  "pull {pull} {sign} weight {weight}"
+  up = lift.ceil().to_int_clamped()
+  if up < 0 { return "down {-up} + weight {weight}" }
+  sign = if up > weight { ">" } else if up < weight { "<" } else { "≤" }
+  "up {up} {sign} weight {weight}"
 }
 
-expect contest(18.5, 20) == "pull 19 < weight 20"
-expect contest(19.5, 20) == "pull 20 ≤ weight 20"
-expect contest(20.1, 20) == "pull 21 > weight 20"
-expect contest(-0.4, 20) == "pull 0 < weight 20"
-expect contest(-35.0, 20) == "push 35 + weight 20"
+expect contest(18.5, 20) == "up 19 < weight 20"
+expect contest(19.5, 20) == "up 20 ≤ weight 20"
+expect contest(20.1, 20) == "up 21 > weight 20"
+expect contest(-0.4, 20) == "up 0 < weight 20"
+expect contest(-35.0, 20) == "down 35 + weight 20"
