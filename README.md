@@ -18,8 +18,6 @@ The brief doesn't settle these, and each could mislead a class.
 1. **Should the pond drain the whole rod?** The low pad stops the rod while the patch by the handle is
    still over the bank, so only the other cloth or Reset empties that patch. The rod could slide under
    the pads, or the pond could be wider.
-2. **Should a frog that a pad throws up get a line of commentary?** It gets none, since "Like charges repel" is kept
-   for frogs that come off the rod.
 
 ## Using it
 
@@ -133,6 +131,10 @@ judged when it's said, and then stays in the list.
 - "Like charges repel" is said of a frog that comes off while the rod drives it away, if its overall
   charge has the sign of the charged patch that's nearest its middle. That line follows any that tells
   how it got the charge. Any other frog slips off.
+- "Pushed off the foil" is said of a frog that takes off from a pad, as it first gets 8 units above it,
+  if it has that pad's sign and that pad alone pushes it up by more than its weight. Each takeoff gets
+  its own line, after any that tells how the frog got its charge. The frog isn't also said to leap,
+  even if the rod pulls it too, until it has landed, been caught or dropped below that pad.
 - "Rears up, pulled by…" needs that end to be pulled up by over half the weight, and "up" on the
   card. "The pull beats its weight" needs the card to agree. Neither is said of a frog that the rod is
   driving away, nor unless unlike charges alone draw it up that hard.
@@ -140,8 +142,8 @@ judged when it's said, and then stays in the list.
 - A line about the ground gives the way that the electrons went on balance in that tick.
 - The counts of electrons that a frog takes from the rod, or gives it, add up to those that crossed.
 - Proved, of the events that a tick gives the commentary: the rule on rearing and leaping, apart from
-  its unlike charges, and that a frog which "shoots away" is being driven off, and has the sign of
-  some patch.
+  its unlike charges; that a frog which "shoots away" is being driven off, and has the sign of some
+  patch; and that one which is "pushed off the foil" has the sign of a pad that pushes it that hard.
 - Only tested: the rest of those rules, the order of the lines, the wording, and that a line is said
   at all.
 

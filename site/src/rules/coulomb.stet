@@ -17,7 +17,7 @@ pub spec fn spot_of(pad: Pad, spot: Spot) -> Place {
   Place { site: :foil(pad, spot), position: stage.spot_position(pad, spot) }
 }
 
-spec fn spots_of(pad: Pad) -> [Place] {
+pub spec fn spots_of(pad: Pad) -> [Place] {
   [spot_of(pad, 0), spot_of(pad, 1), spot_of(pad, 2), spot_of(pad, 3), spot_of(pad, 4)]
 }
 

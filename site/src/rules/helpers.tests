@@ -8,6 +8,7 @@ import ./rod { Rod }
 import ./sites { End, Name, Pad, Site, patch_count, spot_count }
 import ./stage { Vector }
 import ./story { Event }
+import ./takeoffs { Takeoffs }
 import ./wording
 import ./world { Tick, World }
 
@@ -56,7 +57,7 @@ pub fn Frame.card(self, name: Name) -> Text {
 pub fn Frame.doing(self, name: Name) -> Text { story.doing(@world.frogs[Int(name)], @world.rod) }
 
 // A show, with a frame for each tick.
-pub data Film { frames: List<Frame> }
+pub data Film { frames: List<Frame>, takeoffs: Takeoffs = Takeoffs() }
 
 pub fn Film.new(take world: World) -> Film { Film { frames: [Frame { world }] } }
 pub fn Film.now(self) -> World { @frames[@frames.size - 1].world }
@@ -65,7 +66,7 @@ pub fn Film.said(self) -> List<Event> { @frames.flat_map(frame => frame.said) }
 fn Film.shoot(edit self, take world: World) {
   before = copy world.frogs
   happened = world.step()
-  said = story.events_in(before, world, happened)
+  said = story.events_in(before, world, happened, edit @takeoffs)
   @frames.push(Frame { world, said })
 }
 

@@ -103,3 +103,13 @@ pub fn drawn_up(world: World, name: Name, end: End) -> F64 {
   (lower, higher) = (Charge { ..own, y: own.y + 0.005 }, Charge { ..own, y: own.y - 0.005 })
   (energy(unlike + [lower]) - energy(unlike + [higher])) / 0.01
 }
+
+// How hard one pad alone drives a frog upward.
+pub fn pushed_up(world: World, name: Name, pad: Pad) -> F64 {
+  all = charges(world)
+  foil = all.filter(charge => charge.site is :foil(under, _) and under == pad)
+  ends = all.filter(charge => charge.site is :frog(owner, _) and owner == name)
+  lower = ends.map(end => Charge { ..end, y: end.y + 0.005 })
+  higher = ends.map(end => Charge { ..end, y: end.y - 0.005 })
+  (energy(foil + lower) - energy(foil + higher)) / 0.01
+}

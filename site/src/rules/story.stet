@@ -3,18 +3,18 @@ import ./coulomb
 import ./frog { Frog }
 import ./ledger { Hop, Ledger }
 import ./rod { Rod }
-import ./sites { Cloth, End, Name, Site }
+import ./sites { Cloth, End, Name, Pad, Site }
+import ./takeoffs { Takeoffs, noticed_height }
 import ./world { Tick, World }
 
 const most_lines = 6
 
 // An event takes the place of a line on the same matter, if that's among this many of the latest.
-// A line from before a throw stays, since it may tell how the frog got its charge.
+// A line from before a throw or a push stays, since it may tell how the frog got its charge.
 const recent_lines = 3
 
 // Anything less is a twitch, which nobody would notice.
 const noticed_tilt = 0.3
-const noticed_height = 8.0
 
 pub type Event =
   | rubbed(Cloth)
@@ -22,6 +22,7 @@ pub type Event =
   | rod_in_pond
   | reared(Name, End)
   | leapt(Name)
+  | pushed_off(Name, Pad)
   | clung(Name)
   | shared(name: Name, electrons_gained: Int)
   | thrown(Name)
@@ -40,6 +41,7 @@ pub fn Event.text(self) -> Text {
     :rod_in_pond => "The pond drains the patches that touch it."
     :reared(name, end) => "{name.label} rears up, pulled by the charge in its {end.name}."
     :leapt(name) => "{name.label} leaps! The pull beats its weight of {name.weight}."
+    :pushed_off(name, _) => "{name.label} is pushed off the foil! Like charges repel."
     :clung(name) => "{name.label} clings to the rod."
     :shared(name, gained) if gained > 0 =>
       "{name.label} takes {gained.with_noun("electron", "electrons")} from the rod."
@@ -57,19 +59,22 @@ pub fn Event.text(self) -> Text {
 pub data Line { key number: Int, event: Event }
 
 // The newest line is first.
-pub data Story { lines: List<Line> = [], has_leap: Bool = false }
+pub data Story { lines: List<Line> = [], has_leap: Bool = false, takeoffs: Takeoffs = Takeoffs() }
 
 pub fn Story.observe(edit self, before: [Frog], world: World, tick: Tick) {
-  for event in events_in(before, world, tick) { @tell(event) }
+  for event in events_in(before, world, tick, edit @takeoffs) { @tell(event) }
 }
 
 fn Story.tell(edit self, event: Event) {
   if event is :shared(name, gained) { return @tell_of_sharing(name, gained) }
-  if @lines.first()?.event == event { return }
   number = @next_number()
+
+  // Each takeoff is a new one, so its line is never a repeat.
+  if event is :pushed_off(_, _) { return @add(Line { number, event }) }
+  if @lines.first()?.event == event { return }
   if @lines.find_where(line => matter(line.event) == matter(event)) is some(index)
       and index < recent_lines
-      and not @lines[..index].any(line => line.event is :thrown(_)) {
+      and not @lines[..index].any(line => line.event is :thrown(_) | :pushed_off(_, _)) {
     _ = @lines.remove(index)
   }
 
@@ -101,15 +106,27 @@ fn matter(event: Event) -> Event {
 }
 
 // Reasons come from `world`, the stage after the tick, since that's what the marks and cards show.
-// A frog's coming off the rod is told last, after any charge that has just reached it.
-pub fn events_in(before: [Frog], world: World, tick: Tick) -> List<Event> {
+// A frog's coming off the rod or a pad is told last, after any charge that has just reached it.
+pub fn events_in(before: [Frog], world: World, tick: Tick, edit takeoffs: Takeoffs) -> List<Event> {
   claim every event in result { is_borne_out(event, world) }
 
   var events = List<Event>(), partings = List<Event>()
   for index, frog in world.frogs {
     invariant every event in partings { is_borne_out(event, world) }
 
-    if movement(before[index], frog, world) is some(event) { events.push(event) }
+    takeoffs.observe(before[index])
+    match movement(before[index], frog, world, takeoffs) {
+      some(:pushed_off(name, pad)) => {
+        takeoffs.note_push(name, pad)
+        partings.push(:pushed_off(name, pad))
+      }
+      some(event) => {
+        if event is :leapt(name) { takeoffs.note_leap(name) }
+        events.push(event)
+      }
+      none => {}
+    }
+
     if before[index].stance is :clinging(_) and frog.stance is :flying {
       partings.push(parting(frog, world))
     }
@@ -126,7 +143,7 @@ pub fn events_in(before: [Frog], world: World, tick: Tick) -> List<Event> {
 
 // Whether the charges on the stage bear out the reason that an event gives for a frog's movement.
 spec fn is_borne_out(event: Event, world: World) -> Bool {
-  if event is :leapt(_) | :reared(_, _) | :thrown(_) {
+  if event is :leapt(_) | :reared(_, _) | :thrown(_) | :pushed_off(_, _) {
     any frog in world.frogs { is_true_of(event, frog, world) }
   }
 }
@@ -142,6 +159,7 @@ spec fn is_true_of(event: Event, frog: Frog, world: World) -> Bool {
       and pull.lift() >= 0.0
       and not is_repelled
     :thrown(name) => name == frog.name and is_repelled and world.shares_a_sign(name)
+    :pushed_off(name, pad) => name == frog.name and world.is_pushed_off(frog, pad)
     else => true
   }
 }
@@ -152,17 +170,26 @@ fn electrons_gained(name: Name, hops: [Hop], is_source: fn(Site) -> Bool) -> Int
     - hops.count(hop => is_source(hop.to) and hop.from is :frog(giver, _) and giver == name)
 }
 
-fn movement(before: Frog, after: Frog, world: World) -> Event? {
+fn movement(before: Frog, after: Frog, world: World, takeoffs: Takeoffs) -> Event? {
   claim if result is some(event) { is_true_of(event, after, world) }
 
   match (before.stance, after.stance) {
     (:flying, :clinging(_)) => :clung(after.name)
-    (:flying, :flying) if before.altitude() < noticed_height <= after.altitude() =>
-      leaping(after, world)
+    (:flying, :flying) => rising(before, after, world, takeoffs)
     (:sitting(_), :sitting(_)) if is_rearing(after) and not is_rearing(before) =>
       rearing(after, world)
     else => none
   }
+}
+
+// A rise is given one reason at most.
+fn rising(before: Frog, after: Frog, world: World, takeoffs: Takeoffs) -> Event? {
+  if takeoffs.pad_cleared_by(after) is some(pad) and world.pad_throws(after, pad) {
+    return :pushed_off(after.name, pad)
+  }
+
+  is_noticed = before.altitude() < noticed_height <= after.altitude()
+  if is_noticed and not takeoffs.was_pushed(after.name) { leaping(after, world) } else { none }
 }
 
 // A frog that's only coasting, or that like charges drive upward, isn't said to be pulled.
@@ -191,7 +218,7 @@ fn parting(frog: Frog, world: World) -> Event {
 }
 
 fn crossing(hop: Hop, ledger: Ledger) -> Event? {
-  claim result is not some(:leapt(_) | :reared(_, _) | :thrown(_))
+  claim result is not some(:leapt(_) | :reared(_, _) | :thrown(_) | :pushed_off(_, _))
 
   match (hop.from, hop.to) {
     (:cloth(cloth), patch) if ledger.at(patch) < 0 => :rubbed(cloth)

@@ -3,8 +3,8 @@ import ./helpers {
   Film, Frame, any_show, each_push_onto_pip, give, patches, play_freely, with_each_patch_at,
   with_rod_at,
 }
-import ./model { drawn_up, touches_rod }
-import ./stage
+import ./model { drawn_up, pushed_up, touches_rod }
+import ./stage { Vector }
 import ./world { World }
 
 test "a leap is told in order, with the electrons going the right way for the rod's sign" {
@@ -94,9 +94,10 @@ test "in free play, a line about the ground gives the way that most of the elect
   seed: u64,
 ) {
   set_time_limit(300s)
+  var takeoffs = Takeoffs()
   play_freely(seed, (before, world, happened) => {
+    said = events_in(before.frogs, world, happened, edit takeoffs)
     if happened.hops.is_empty() { return }
-    said = events_in(before.frogs, world, happened)
     var through_pond = Ledger()
     for hop in happened.hops {
       if hop.from is :ground or hop.to is :ground { through_pond.pass(hop) }
@@ -113,7 +114,8 @@ test "a frog that picks up charge from its pad is told of" {
   hand = vec2(900.0, 260.0)
   var world = World { ledger: with_each_patch_at(-9), rod: Rod { center: hand }, hand }
   tick = world.step()
-  expect events_in(World {}.frogs, world, tick).has(:traded_with_foil(:lily))
+  var takeoffs = Takeoffs()
+  expect events_in(World {}.frogs, world, tick, edit takeoffs).has(:traded_with_foil(:lily))
   expect world.ledger.on_frog(:lily) > 0
 }
 
@@ -185,13 +187,153 @@ test "in free play, a frog is said to be pulled only if unlike charges draw it u
   seed: u64,
 ) {
   set_time_limit(300s)
+  var takeoffs = Takeoffs()
   play_freely(seed, (before, world, happened) => {
-    for event in events_in(before.frogs, world, happened) {
+    for event in events_in(before.frogs, world, happened, edit takeoffs) {
       if event is :leapt(name) {
         expect drawn_up(world, name, :head) + drawn_up(world, name, :tail) > F64(name.weight)
       }
 
       if event is :reared(name, end) { expect drawn_up(world, name, end) > F64(name.weight) / 2.0 }
+    }
+  })
+}
+
+fn with_low_pad_at(units: Int) -> World {
+  var world = World {}
+  for unit in 0..units.abs() { give(edit world.ledger, :foil(:low, unit % 5), units.sign()) }
+  world
+}
+
+// The commentary's list after a film, oldest first.
+fn lines_after(film: Film) -> List<Text> {
+  var story = Story {}
+  for event in film.said() { story.tell(event) }
+  story.lines.reversed().map(line => line.event.text())
+}
+
+test "a pad of either sign is said to push Lily off, once she has its charge" {
+  var film = Film(with_low_pad_at(each(24, -24)))
+  film.wait(240)
+  expect lines_after(film) == [
+    "Electrons cross between Lily and the foil.",
+    "Lily is pushed off the foil! Like charges repel.",
+  ]
+  film.wait(20 * 240)
+  expect film.said().count(event => event is :pushed_off(_, _)) == 1
+  expect not film.said().has(:leapt(:lily))
+}
+
+test "a pad with three units doesn't throw Lily, and isn't said to" {
+  var film = Film(with_low_pad_at(-3))
+  film.wait(5 * 240)
+  expect film.frames.all(frame => frame.doing(:lily) == "on foil")
+  expect not film.said().any(event => event is :pushed_off(_, _) | :leapt(_))
+}
+
+test "a frog that a hand stands on a charged pad is said to be pushed off each time" {
+  var film = Film(with_low_pad_at(48))
+  for _ in 0..3 {
+    film.drop(:lily, stage.pad_center(:low).x, 500.0)
+    film.wait(60)
+  }
+
+  expect lines_after(film).count(line => line.starts_with("Lily is pushed off")) == 3
+}
+
+test "a frog that flies up through a pad didn't take off from it" {
+  var world = with_low_pad_at(48)
+  world.frogs[3] = Frog {
+    ..world.frogs[3],
+    stance: :flying,
+    feet: vec2(880.0, 530.0),
+    velocity: vec2(0.0, -900.0),
+  }
+
+  var film = Film(world)
+  film.wait(60)
+  expect film.now().frogs[3].feet.y < 500.0 and film.now().pad_throws(film.now().frogs[3], :low)
+  expect not film.said().any(event => event is :pushed_off(_, _))
+}
+
+test "a frog that's both pushed by its pad and pulled by the rod is given one reason" {
+  var world = with_low_pad_at(24)
+  (world.rod.center, world.hand) = (vec2(880.0, 300.0), vec2(880.0, 300.0))
+  for patch in 0..8 { give(edit world.ledger, :rod(patch), -4) }
+  var film = Film(world)
+  film.wait(60)
+  frame = film.frames.first_where(each_frame => each_frame.said.has(:pushed_off(:lily, :low)))
+    else panic("Lily wasn't pushed off")
+  expect leaping(frame.world.frogs[3], frame.world) == :leapt(:lily)
+  expect not film.said().has(:leapt(:lily))
+}
+
+// What's said if a tick moves Lily between two points, measured from the low pad's right corner.
+// The pad repels her, and a rod overhead attracts her, each by more than her weight.
+fn told_of_flight(edit takeoffs: Takeoffs, from: Vector, to: Vector) -> List<Event> {
+  var world = with_low_pad_at(48)
+  give(edit world.ledger, :frog(:lily, :head), 12)
+  for patch in 0..8 { give(edit world.ledger, :rod(patch), -9) }
+  corner = stage.pad_center(:low) + vec2(80.0, 0.0)
+  world.rod.center = corner + to - vec2(0.0, 150.0)
+  world.frogs[3] = Frog { ..world.frogs[3], stance: :flying, feet: corner + from }
+  before = copy world.frogs
+  world.frogs[3].feet = corner + to
+  events_in(before, world, Tick { hops: [], pulls: world.pulls() }, edit takeoffs)
+}
+
+test "a rise past the edge of a pad gets only the first of its reasons" {
+  // She leaves the low pad's corner, and rises past the high pad, or over the pond.
+  (path, told) = each(
+    ([vec2(0.0, -9.0), vec2(60.0, -31.0), vec2(60.0, -39.0)], Event.pushed_off(:lily, :low)),
+    ([vec2(1.0, -2.0), vec2(1.0, -5.0), vec2(1.0, -9.0)], Event.leapt(:lily)),
+  )
+  var takeoffs = Takeoffs(), said = List<Event>(), from = vec2(0.0, 0.0)
+  for to in path {
+    said.append(told_of_flight(edit takeoffs, from, to))
+    from = to
+  }
+
+  expect said == [told]
+}
+
+test "in free play, a frog is said to be pushed off just when it first clears a pad that throws it" (
+  seed: u64,
+) {
+  set_time_limit(300s)
+  var takeoffs = Takeoffs()
+
+  // For each frog, the pad that it has yet to clear, and whether this rise has had its reason.
+  var leaving = List<Pad?>.filled(4, none), has_reason = [false; 4]
+  play_freely(seed, (before, world, happened) => {
+    said = events_in(before.frogs, world, happened, edit takeoffs)
+    for index, frog in world.frogs {
+      was = before.frogs[index]
+      if was.stance is not :flying or was.velocity.y >= 0.0 { has_reason[index] = false }
+      if was.stance is not :flying { leaving[index] = none }
+      if was.rests_on() is some(:pad(pad)) { leaving[index] = pad }
+
+      var expected = List<Event>()
+      if leaving[index] is some(pad) {
+        height = stage.pad_center(pad).y - frog.feet.y
+        is_due = height >= 8.0
+          and was.stance is :flying
+          and frog.stance is :flying
+          and not has_reason[index]
+          and world.ledger.on_frog(frog.name) * world.ledger.on_pad(pad) > 0
+          and pushed_up(world, frog.name, pad) > frog.weight()
+        if is_due { expected.push(:pushed_off(frog.name, pad)) }
+        if not 0.0 <= height < 8.0 { leaving[index] = none }
+      }
+
+      expect said.filter(event => event is :pushed_off(name, _) and name == frog.name) == expected
+      for at, event in said {
+        if not expected.has(event) { continue }
+        expect not said[at..].any(later => tells_of_charge(later, frog.name))
+        expect not said.has(:leapt(frog.name))
+      }
+
+      if said.has(:leapt(frog.name)) { has_reason[index] = true }
     }
   })
 }
@@ -220,11 +362,13 @@ test "no later line takes away the one that tells how a thrown frog got its char
   (cause, later) = each(
     (Event.shared(:pip, 6), Event.shared(:pip, 6)),
     (Event.bumped(:bruno, :pip), Event.bumped(:bruno, :pip)),
+    (Event.traded_with_foil(:pip), Event.traded_with_foil(:pip)),
     (Event.took_from_ground(:pip), Event.gave_to_ground(:pip)),
   )
+  parted = each(Event.thrown(:pip), :pushed_off(:pip, :low))
   var story = Story {}
-  for event in [cause, :thrown(:pip), later] { story.tell(event) }
-  expect story.lines.map(line => line.event) == [later, :thrown(:pip), cause]
+  for event in [cause, parted, later] { story.tell(event) }
+  expect story.lines.map(line => line.event) == [later, parted, cause]
 }
 
 test "whatever the rod starts with, a cloth is said to turn patches only to a sign that they show" {

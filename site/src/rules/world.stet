@@ -9,7 +9,7 @@ import ./ledger { Hop, Ledger, accounts_for }
 import ./lull { Lull }
 import ./motion { is_in_place, tick, was_raised }
 import ./rod { Rod, ends_stroke, only_rubs, stroked }
-import ./sites { End, Name, Pad, Patch, Site, patch_count }
+import ./sites { End, Name, Pad, Patch, Site, patch_count, spot_count }
 import ./stage { Vector }
 import ./tries { Tries }
 
@@ -56,6 +56,22 @@ pub fn World.attraction(self, frog: Frog, end: End) -> F64 {
 // Whether the rod is driving a frog away.
 pub fn World.repels(self, frog: Frog) -> Bool {
   @pull_on(frog).is_along(-@rod.way_from(frog.center()))
+}
+
+// Whether a frog has a pad's sign, and that pad alone pushes it up by more than its weight.
+pub fn World.pad_throws(self, frog: Frog, pad: Pad) -> Bool {
+  claim result == @is_pushed_off(frog, pad)
+
+  spots = List.filled_by(spot_count, spot => field.on_foil(pad, spot))
+  @ledger.on_frog(frog.name).sign() * @ledger.on_pad(pad).sign() > 0
+    and field.pull_on(frog, spots, @ledger).lift() > frog.weight()
+}
+
+pub spec fn World.is_pushed_off(self, frog: Frog, pad: Pad) -> Bool {
+  on_frog = @ledger.at(:frog(frog.name, :head)) + @ledger.at(:frog(frog.name, :tail))
+  on_pad = coulomb.spots_of(pad).sum(spot => @ledger.at(spot.site))
+  ((on_frog > 0 and on_pad > 0) or (on_frog < 0 and on_pad < 0))
+    and coulomb.pull_on(frog, coulomb.spots_of(pad), @ledger).lift() > frog.weight()
 }
 
 // Whether a frog's overall charge has the sign of the nearest patch that has any.
