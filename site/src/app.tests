@@ -1,4 +1,4 @@
-import test_tabs { css, wait }
+import test_tabs { BrowserTab, css, wait }
 import ./helpers {
   canvas, color, drag_through, hold_key, is_covered, open_show, point, rub_fully, stage_scale,
   totals,
@@ -162,6 +162,28 @@ test "a pad takes all but three units from the patches on it, and the pond takes
   expect totals(tab) == "0 −18 +6 0 +12 0 0"
   drag_through(tab, [(760.0, 501.0), (600.0, 501.0), (600.0, 620.0)])
   expect totals(tab) == "0 −18 0 0 +12 +6 0"
+}
+
+// Bruno and Pip go to the far left of the bank, and Moss and Lily to the high pad.
+fn clear_the_pond(tab: BrowserTab) {
+  drag_through(tab, [(100.0, 565.0), (60.0, 565.0)])
+  drag_through(tab, [(290.0, 565.0), (150.0, 565.0)])
+  drag_through(tab, [(480.0, 565.0), (1140.0, 450.0)])
+  drag_through(tab, [(900.0, 485.0), (1050.0, 450.0)])
+}
+
+test "the pond empties a full rod, at two places 30 units apart" {
+  set_time_limit(120s)
+  (cloth, x, left) = each(
+    (300.0, 625.0, "+72 0 0 0 0 −72 0"),
+    (300.0, 655.0, "+72 0 0 0 0 −72 0"),
+    (900.0, 655.0, "0 −72 0 0 0 +72 0"),
+  )
+  tab = open_show()
+  clear_the_pond(tab)
+  rub_fully(tab, cloth)
+  drag_through(tab, [(cloth + 156.0, 130.0), (x, 130.0), (x, 620.0)])
+  expect totals(tab) == left
 }
 
 test "the page fits a phone, a tablet and a small laptop" {
