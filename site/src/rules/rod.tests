@@ -48,3 +48,21 @@ test "the rod can lie across the shore, and climbs a pad that's in its way" {
   _ = rod.go_to(5000.0, 900.0)
   expect rod.center.x.is_near(1056.0, 0.1) and rod.center.y == 471.0
 }
+
+fn lies_wholly_in_pond(rod: Rod) -> Bool {
+  rod.center.x - half_length >= stage.shore
+    and List.filled_by(patch_count, patch => rod.rests_on(patch)).all(on => on is some(:pond))
+}
+
+test "somewhere, the whole rod can be lowered into the pond and slid 30 units along it" {
+  var places = 0
+  for x in 144..=1056 by 2 {
+    var rod = Rod { center: vec2(F64(x), 400.0) }
+    _ = rod.go_to(F64(x), 900.0)
+    if not lies_wholly_in_pond(rod) { continue }
+    _ = rod.go_to(F64(x) + 30.0, 900.0)
+    if lies_wholly_in_pond(rod) and rod.center.x.is_near(F64(x) + 30.0, 0.01) { places += 1 }
+  }
+
+  expect places > 0
+}
