@@ -11,20 +11,12 @@ It's a web page written in Stet, whose pages are experimental. It has been tried
     stet test           # runs the tests, some of which need Chromium
     stet release        # writes the site to site/dist
 
-## Questions for the owner
-
-The brief doesn't settle these, and each could mislead a class.
-
-1. **Should the pond drain the whole rod?** The low pad stops the rod while the patch by the handle is
-   still over the bank, so only the other cloth or Reset empties that patch. The rod could slide under
-   the pads, or the pond could be wider.
-
 ## Using it
 
 - **Drag the rod** across a cloth. Wool makes the patches that it rubs negative, and silk makes them
   positive. The rod stays where you leave it. The arrow keys move it while the stage has the focus.
 - **Lower it slowly** over a frog, rest it on a pad, or lay it in the pond to drain the patches that
-  reach the water.
+  reach the water. The whole rod fits between the shore and the low pad.
 - **Drag a frog** to a pad, the pond or the dry bank. While the stage has the focus, 1 to 4 pick one
   up, the arrow keys carry it, and Enter or its number lets it go.
 - **Six lessons** each have a question and a hidden answer. "Show me" clears the stage and moves the
@@ -86,6 +78,8 @@ and perhaps charged pads and frogs. It then drags the rod about, and carries and
   that's against the wool, and takes one from each that's against the silk, up to nine. Any other
   change to a patch is toward zero, and needs a frog, a pad or the pond to touch that patch. It
   leaves three units unless the patch is in the pond. No electron goes from one patch to another.
+- Only tested: that the pond empties each patch whose middle is over the water, and that all eight can
+  lie in it at once, by pointer or keys. The rod's center then has 50 units of travel, from 626 to 676.
 
 **Charge spreads across foil** (flow.stet, world.stet).
 - Proved: when a tick is over, the voltage between any two spots of either pad is too small to move

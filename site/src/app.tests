@@ -12,7 +12,7 @@ test "the show opens with the rod between the cloths, three frogs on the bank an
   expect [100.0, 290.0, 480.0].all(x => is_covered(tab, x, 565.0))
   expect not is_covered(tab, 195.0, 565.0)
 
-  (pip, lily) = (color(tab, 290.0, 565.0), color(tab, 900.0, 485.0))
+  (pip, lily) = (color(tab, 290.0, 565.0), color(tab, 920.0, 485.0))
   expect pip.g > pip.r and lily.r > lily.g
 }
 
@@ -42,15 +42,15 @@ test "the rod is held where it's grabbed, and stays where it's left" {
 
 test "a frog can be carried to a pad" {
   tab = open_show()
-  drag_through(tab, [(290.0, 565.0), (1090.0, 400.0)])
+  drag_through(tab, [(290.0, 565.0), (1110.0, 400.0)])
   wait(2s)
-  expect is_covered(tab, 1090.0, 455.0) and not is_covered(tab, 290.0, 565.0)
+  expect is_covered(tab, 1110.0, 455.0) and not is_covered(tab, 290.0, 565.0)
 }
 
 test "a frog that's dragged right onto a pad, or only pressed there, doesn't fall through it" {
   tab = open_show()
-  drag_through(tab, [(290.0, 565.0), (1090.0, 490.0)])
-  drag_through(tab, [(900.0, 495.0)])
+  drag_through(tab, [(290.0, 565.0), (1110.0, 490.0)])
+  drag_through(tab, [(920.0, 495.0)])
   wait(2s)
   expect tab.texts(css(".doing")) == ["on the bank", "on foil", "on the bank", "on foil"]
 }
@@ -65,7 +65,7 @@ test "a press on a frog's nose doesn't call the rod over" {
 test "a press on any part of a sitting frog takes hold of it, and doesn't move it" {
   set_time_limit(120s)
   tab = open_show()
-  grid = List.filled_by(35, at => (852.0 + F64(at % 7) * 14.0, 454.0 + F64(at / 7) * 12.0))
+  grid = List.filled_by(35, at => (872.0 + F64(at % 7) * 14.0, 454.0 + F64(at / 7) * 12.0))
   parts = grid.filter(((x, y)) => is_covered(tab, x, y))
   expect parts.size > 15
   for (x, y) in parts {
@@ -155,12 +155,12 @@ test "the keys drop their frog for another, for a press, or when the stage loses
 test "a pad takes all but three units from the patches on it, and the pond takes the rest" {
   set_time_limit(120s)
   tab = open_show()
-  drag_through(tab, [(900.0, 485.0), (195.0, 560.0)])
+  drag_through(tab, [(920.0, 485.0), (195.0, 560.0)])
   drag_through(tab, [(480.0, 565.0), (60.0, 560.0)])
   strokes = List.filled_by(5, stroke => (760.0, if stroke % 2 == 0 { 60.0 } else { 190.0 }))
-  drag_through(tab, [(600.0, 130.0)] + strokes + [(760.0, 510.0)])
+  drag_through(tab, [(600.0, 130.0)] + strokes + [(760.0, 300.0), (780.0, 510.0)])
   expect totals(tab) == "0 −18 +6 0 +12 0 0"
-  drag_through(tab, [(760.0, 501.0), (600.0, 501.0), (600.0, 620.0)])
+  drag_through(tab, [(780.0, 501.0), (600.0, 501.0), (600.0, 620.0)])
   expect totals(tab) == "0 −18 0 0 +12 +6 0"
 }
 
@@ -169,21 +169,43 @@ fn clear_the_pond(tab: BrowserTab) {
   drag_through(tab, [(100.0, 565.0), (60.0, 565.0)])
   drag_through(tab, [(290.0, 565.0), (150.0, 565.0)])
   drag_through(tab, [(480.0, 565.0), (1140.0, 450.0)])
-  drag_through(tab, [(900.0, 485.0), (1050.0, 450.0)])
+  drag_through(tab, [(920.0, 485.0), (1050.0, 450.0)])
 }
 
+// The passing rod shifts one electron between the high pad and its frogs, which leaves the total
+// at 0.
 test "the pond empties a full rod, at two places 30 units apart" {
   set_time_limit(120s)
   (cloth, x, left) = each(
-    (300.0, 625.0, "+72 0 0 0 0 −72 0"),
-    (300.0, 655.0, "+72 0 0 0 0 −72 0"),
-    (900.0, 655.0, "0 −72 0 0 0 +72 0"),
+    (300.0, 640.0, "+72 0 0 −1 +1 −72 0"),
+    (300.0, 670.0, "+72 0 0 −1 +1 −72 0"),
+    (900.0, 670.0, "0 −72 0 +1 −1 +72 0"),
   )
   tab = open_show()
   clear_the_pond(tab)
   rub_fully(tab, cloth)
   drag_through(tab, [(cloth + 156.0, 130.0), (x, 130.0), (x, 620.0)])
   expect totals(tab) == left
+}
+
+test "the keys can lay a full rod in the pond" {
+  set_time_limit(120s)
+  tab = open_show()
+  clear_the_pond(tab)
+  rub_fully(tab, 300.0)
+  tab.focus(canvas)
+  hold_key(tab, "right", 500ms)
+  hold_key(tab, "down", 3s)
+  expect totals(tab) == "+72 0 0 −1 +1 −72 0"
+}
+
+test "the four patches that are over the bank keep their charge" {
+  set_time_limit(120s)
+  tab = open_show()
+  clear_the_pond(tab)
+  rub_fully(tab, 300.0)
+  drag_through(tab, [(456.0, 130.0), (500.0, 130.0), (500.0, 620.0)])
+  expect totals(tab) == "+72 0 −36 0 0 −36 0"
 }
 
 test "the page fits a phone, a tablet and a small laptop" {

@@ -8,7 +8,7 @@ import ./props
 pub fn draw(pen: Pen) {
   draw_sky(pen)
   draw_hills(pen)
-  for index, x in [22.0, 44.0, 574.0, 596.0, 622.0, 1160.0, 1184.0] { draw_reed(pen, x, index) }
+  for index, x in [22.0, 44.0, 514.0, 536.0, 562.0, 1160.0, 1184.0] { draw_reed(pen, x, index) }
   draw_pond(pen)
   draw_bank(pen)
   props.draw_cloths(pen)
@@ -67,6 +67,6 @@ fn draw_pond(pen: Pen) {
 fn draw_bank(pen: Pen) {
   fill_shape(pen, "#40302f", "M0 {floor} H{shore} q4 50 44 84 H0 Z")
   fill_shape(pen, "#57403a", "M0 {floor} H{shore} q1 20 8 36 q-140 16 -280 2 T0 640 Z")
-  fill_shape(pen, "#c9a06a", "M0 {floor} H{shore} v7" + " l-10 6 l-10 -6".repeat(28) + " Z")
+  fill_shape(pen, "#c9a06a", "M0 {floor} H{shore} v7" + " l-10 6 l-10 -6".repeat(25) + " Z")
   write(pen, chalk, 18, vec2(shore / 2.0, 661.0), "dry bank")
 }

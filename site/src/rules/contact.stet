@@ -16,7 +16,7 @@ pub spec fn is_against(rod: Rod, patch: Patch, cloth: Cloth) -> Bool {
 // A patch is 36 wide and 30 thick, and lies on whatever is within one unit of its underside.
 pub spec fn is_in_pond(rod: Rod, patch: Patch) -> Bool {
   middle = rod.patch_position(patch)
-  not middle.x < 560.0 and 596.0 - middle.y <= 16.0
+  not middle.x < 500.0 and 596.0 - middle.y <= 16.0
 }
 
 // A pad is 160 wide, and any of the patch may be over it.
@@ -53,7 +53,7 @@ pub spec fn patch_meets(rod: Rod, patch: Patch, other: Site, frogs: [Frog]) -> B
 // A frog stands on what it sits on. In any other stance, its feet have to be right on the surface.
 pub spec fn stands_in_pond(frog: Frog) -> Bool {
   if frog.stance is :sitting(perch) { return perch is :pond }
-  not frog.feet.x < 560.0 and frog.feet.y == 596.0
+  not frog.feet.x < 500.0 and frog.feet.y == 596.0
 }
 
 spec fn stands_on(frog: Frog, pad: Pad) -> Bool {

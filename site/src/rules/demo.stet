@@ -39,7 +39,7 @@ fn cues_for(experiment: Experiment) -> List<Cue> {
       cue(520.0, 330.0, 1.0),
     ]
     :foil => rub_all_over(:silk) + [
-      cue(916.0, 300.0, 1.0), cue(916.0, 475.0, 2.0), cue(916.0, 475.0, 1.0),
+      cue(936.0, 300.0, 1.0), cue(936.0, 475.0, 2.0), cue(936.0, 475.0, 1.0),
       cue(660.0, 230.0, 2.0), cue(600.0, 130.0, 0.8),
     ]
     :pond => rub_all_over(:wool) + [

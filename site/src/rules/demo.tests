@@ -72,24 +72,27 @@ test "cling: Pip takes no charge, and is carried across the stage" {
   expect world.ledger.on_frog(:pip) == 0
 }
 
-test "cling: nobody keeps catching hold of a rod that's lowered and left on or near the ground" {
-  var film = Film.of_lesson(:cling)
-  film.drag_to(520.0, each(stage.floor, 581.0, 551.0, 515.0), 3 * 240)
-  film.wait(60 * 240)
-  for name in Name.all { expect film.most_clings(name, within: 60 * 240) <= 2 }
-}
-
-// After the Cling lesson, the rod is lowered in three seconds and left for a minute.
-fn cling_and_leave(x: F64, y: F64) -> Film {
-  var film = Film.of_lesson(:cling)
-  film.drag_to(x, y, 3 * 240)
+// After the Cling lesson, the rod is lowered in three seconds and left for a minute. If it's first
+// shifted 60 to the left, with Pip and Moss, they stay on the bank and don't drain into the pond.
+fn cling_and_leave(shift: F64, y: F64) -> Film {
+  var world = Film.of_lesson(:cling).now()
+  world.hand.x += shift
+  world.rod.center.x += shift
+  for edit frog in world.frogs[1..3] { frog.feet.x += shift }
+  var film = Film(world)
+  film.drag_to(520.0 + shift, y, 3 * 240)
   film.wait(60 * 240)
   film
 }
 
+test "cling: nobody keeps catching hold of a rod that's lowered and left on or near the ground" {
+  film = cling_and_leave(each(0.0, -60.0), each(stage.floor, 581.0, 551.0, 515.0))
+  for name in Name.all { expect film.most_clings(name, within: 60 * 240) <= 2 }
+}
+
 test "cling: every frog and its card come to rest beside a rod that's lowered and left" {
   set_time_limit(120s)
-  film = cling_and_leave(520.0, 560.0)
+  film = cling_and_leave(each(0.0, -60.0), each(560.0, stage.floor))
   half_way = film.frames.size - 30 * 240
   for name in Name.all {
     expect film.most_changes(name, half_way) == 0
@@ -99,7 +102,7 @@ test "cling: every frog and its card come to rest beside a rod that's lowered an
 
 test "cling: a frog that lies against a rod on the ground isn't said to be in the air" {
   set_time_limit(120s)
-  film = cling_and_leave(520.0, stage.floor)
+  film = cling_and_leave(-60.0, stage.floor)
   var touches = 0
   for frame in film.frames[film.frames.size - 30 * 240..] {
     for frog in frame.world.frogs {

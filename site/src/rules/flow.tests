@@ -26,7 +26,7 @@ test "charge spreads across both pads, beside a charged rod and each other" (
   on_low: Units,
   on_high: Units,
 ) {
-  rod = Rod { center: vec2(each(700.0, 985.0, 1056.0), 440.0) }
+  rod = Rod { center: vec2(each(720.0, 1005.0, 1056.0), 440.0) }
   var ledger = with_each_patch_at(each(-9, 9))
   give(edit ledger, :foil(:low, spot), on_low)
   give(edit ledger, :foil(:high, spot), on_high)
@@ -76,13 +76,13 @@ test "the rod draws opposite charge to a frog's nearest end" {
 
 test "the pond drains just the patches that are in it" {
   var ledger = with_each_patch_at(-6)
-  _ = settle(edit ledger, Rod { center: vec2(490.0, 581.0) }, [])
+  _ = settle(edit ledger, Rod { center: vec2(430.0, 581.0) }, [])
   expect patches(ledger) == [-6, -6, -6, -6, -6, -6, 0, 0]
 }
 
 test "a pad takes charge from just the patches that lie on it" {
   var ledger = with_each_patch_at(-6)
-  _ = settle(edit ledger, Rod { center: vec2(700.0, 501.0) }, [])
+  _ = settle(edit ledger, Rod { center: vec2(720.0, 501.0) }, [])
   expect patches(ledger)[..6] == [-6; 6]
   expect ledger.on_pad(:low) < -5 and ledger.on_pad(:low) + ledger.on_rod() == -48
 }
@@ -97,7 +97,7 @@ test "a charged frog is drained by the pond, but not by the bank" (units: Units)
 }
 
 test "a frog shares its charge with the pad that it sits on" {
-  (pad, x) = each((Pad.low, 880.0), (Pad.high, 1090.0))
+  (pad, x) = each((Pad.low, 900.0), (Pad.high, 1110.0))
   var ledger = Ledger()
   give(edit ledger, :frog(:pip, :head), -12)
   _ = settle(edit ledger, Rod {}, [Frog(:pip, x, :right)])
@@ -133,14 +133,14 @@ test "a frog that isn't sitting shares its charge with just the foil or water th
       name: :pip,
       facing: Facing.all[dice.below(2)],
       stance: stances[dice.below(3)],
-      feet: vec2(500.0 + dice.float() * 640.0, heights[dice.below(4)]),
+      feet: vec2(440.0 + dice.float() * 700.0, heights[dice.below(4)]),
       tilt: dice.float() * 6.0 - 3.0,
     }
 
     var ledger = Ledger()
     give(edit ledger, :frog(:pip, :head), [-24, 24][dice.below(2)])
     _ = settle(edit ledger, Rod {}, [frog])
-    if frog.feet.x >= 560.0 and frog.feet.y == 596.0 {
+    if frog.feet.x >= 500.0 and frog.feet.y == 596.0 {
       expect ledger.on_frog(:pip) == 0
     } else {
       expect ledger.at(:ground).abs() == 24
@@ -195,8 +195,8 @@ test "no current circles through frogs that are heaped in the pond, or that brid
 test "a frog drains through one in the pond, even while two others touch across the shore" {
   wet = Frog(:moss, 740.0, :right)
   frogs = [
-    Frog(:bruno, each(100.0, 510.0), :right),
-    Frog(:pip, 600.0, :left),
+    Frog(:bruno, each(100.0, 450.0), :right),
+    Frog(:pip, 540.0, :left),
     wet,
     Frog { ..wet, name: :lily, stance: :held, feet: vec2(740.0, 570.0) },
   ]
@@ -209,16 +209,16 @@ test "a frog drains through one in the pond, even while two others touch across 
 }
 
 test "no current circles through a pad whose frogs each touch one that rears in the pond" {
-  rearing = Frog { ..Frog(:bruno, 780.0, :right), tilt: 0.95 }
+  rearing = Frog { ..Frog(:bruno, 800.0, :right), tilt: 0.95 }
   frogs = [
     rearing,
-    Frog(:pip, 800.0, :right),
-    Frog { ..rearing, name: :moss, facing: :left, feet: vec2(980.0, stage.floor) },
-    Frog(:lily, 960.0, :left),
+    Frog(:pip, 820.0, :right),
+    Frog { ..rearing, name: :moss, facing: :left, feet: vec2(1000.0, stage.floor) },
+    Frog(:lily, 980.0, :left),
   ]
   expect link_between(frogs[0], frogs[1]) is not none
   expect link_between(frogs[2], frogs[3]) is not none
-  rod = Rod { center: vec2(640.0, 560.0) }
+  rod = Rod { center: vec2(660.0, 560.0) }
   var ledger = with_each_patch_at(each(-9, 9))
 
   for _ in 0..2 { _ = settle(edit ledger, rod, frogs) }
@@ -247,11 +247,11 @@ test "charge comes to rest when frogs that rear in the pond reach a pad" (spread
     name,
     facing: :right,
     stance: :sitting(:pond),
-    feet: vec2(760.0 + F64(spread[Int(name)] *% 53), stage.floor),
+    feet: vec2(780.0 + F64(spread[Int(name)] *% 53), stage.floor),
     tilt: 0.95,
   })
 
-  rod = Rod { center: vec2(640.0, 560.0) }
+  rod = Rod { center: vec2(660.0, 560.0) }
   var ledger = with_each_patch_at(each(-9, 9))
 
   for _ in 0..2 { _ = settle(edit ledger, rod, frogs) }

@@ -22,7 +22,7 @@ fn place_of(frog: Frog, end: End) -> (F64, F64) {
 
 // A frog touches a pad with its feet, or with the paper that reaches 20 round either end.
 pub fn touches_pad(frog: Frog, pad: Pad) -> Bool {
-  (middle, top) = if pad == :low { (880.0, 516.0) } else { (1090.0, 486.0) }
+  (middle, top) = if pad == :low { (900.0, 516.0) } else { (1110.0, 486.0) }
   if frog.feet.y == top and (frog.feet.x - middle).abs() <= 80.0 { return true }
   End.all.any(end => {
     (x, y) = place_of(frog, end)
@@ -43,7 +43,7 @@ pub fn touches_rod(frog: Frog, rod: Rod) -> Bool {
 // The spots of the low pad come first, and then those of the high one.
 pub fn charges(world: World) -> List<Charge> {
   var places = List<(Site, (F64, F64))>()
-  for (pad, left, top) in [(Pad.low, 816.0, 516.0), (Pad.high, 1026.0, 486.0)] {
+  for (pad, left, top) in [(Pad.low, 836.0, 516.0), (Pad.high, 1046.0, 486.0)] {
     for spot in 0..5 {
       places.push((:foil(pad, spot), (left + 32.0 * F64(spot), top)))
     }

@@ -88,8 +88,8 @@ pub spec fn is_in_place(frog: Frog) -> Bool {
 
 spec fn is_over(x: F64, perch: Perch) -> Bool {
   match perch {
-    :bank => x < 560.0
-    :pond => not x < 560.0
+    :bank => x < 500.0
+    :pond => not x < 500.0
     :pad(pad) => (x - stage.pad_center(pad).x).abs() <= 80.0
   }
 }

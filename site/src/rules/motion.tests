@@ -54,7 +54,7 @@ test "in a lull, a raised end stays where it is while it's held up, and otherwis
 }
 
 test "a frog that's pushed off a pad falls in the pond" {
-  pushed = after(Frog(:lily, 820.0, :left), Pull { head: vec2(-24.0, 0.0) })
+  pushed = after(Frog(:lily, 840.0, :left), Pull { head: vec2(-24.0, 0.0) })
   expect after(pushed, Pull {}, seconds: 2).stance == :sitting(:pond)
 }
 

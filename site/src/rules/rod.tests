@@ -35,7 +35,7 @@ test "strokes go by distance, so a rod that's held still makes none" {
 
 test "the rod stops on a pad, which only the patches above it touch" {
   var rod = Rod {}
-  _ = rod.go_to(700.0, 900.0)
+  _ = rod.go_to(720.0, 900.0)
   expect rod.center.y == 501.0
   expect rod.rests_on(5) is none
   expect rod.rests_on(6) == some(:pad(:low)) and rod.rests_on(7) == some(:pad(:low))
@@ -43,7 +43,7 @@ test "the rod stops on a pad, which only the patches above it touch" {
 
 test "the rod can lie across the shore, and climbs a pad that's in its way" {
   var rod = Rod {}
-  _ = rod.go_to(560.0, 900.0)
+  _ = rod.go_to(500.0, 900.0)
   expect rod.rests_on(3) is some(:bank) and rod.rests_on(4) is some(:pond)
   _ = rod.go_to(5000.0, 900.0)
   expect rod.center.x.is_near(1056.0, 0.1) and rod.center.y == 471.0

@@ -7,9 +7,10 @@ pub type Vector = Vec2<F64>
 pub const width = 1200.0
 pub const height = 680.0
 
-// The dry bank is left of the shore, and the pond is right of it. The two are level.
+// The dry bank is left of the shore, and the pond is right of it. The two are level. The
+// shore is far enough from the low pad for the whole rod to lie in the water between them.
 pub const floor = 596.0
-pub const shore = 560.0
+pub const shore = 500.0
 
 pub const spot_width = 32.0
 pub const pad_width = spot_width * F64(spot_count)
@@ -30,8 +31,8 @@ pub fn cloth_at(point: Vector) -> Cloth? {
 
 // The middle of a pad's top. Each stands on a plastic straw, which keeps it apart from the pond.
 pub table pad_center(pad: Pad) -> Vector {
-  :low  => vec2(880.0, 516.0)
-  :high => vec2(1090.0, 486.0)
+  :low  => vec2(900.0, 516.0)
+  :high => vec2(1110.0, 486.0)
 }
 
 pub fn spot_position(pad: Pad, spot: Spot) -> Vector {

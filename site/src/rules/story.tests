@@ -111,7 +111,7 @@ test "in free play, a line about the ground gives the way that most of the elect
 }
 
 test "a frog that picks up charge from its pad is told of" {
-  hand = vec2(900.0, 260.0)
+  hand = vec2(920.0, 260.0)
   var world = World { ledger: with_each_patch_at(-9), rod: Rod { center: hand }, hand }
   tick = world.step()
   var takeoffs = Takeoffs()
@@ -246,7 +246,7 @@ test "a frog that flies up through a pad didn't take off from it" {
   world.frogs[3] = Frog {
     ..world.frogs[3],
     stance: :flying,
-    feet: vec2(880.0, 530.0),
+    feet: vec2(900.0, 530.0),
     velocity: vec2(0.0, -900.0),
   }
 
@@ -258,7 +258,7 @@ test "a frog that flies up through a pad didn't take off from it" {
 
 test "a frog that's both pushed by its pad and pulled by the rod is given one reason" {
   var world = with_low_pad_at(24)
-  (world.rod.center, world.hand) = (vec2(880.0, 300.0), vec2(880.0, 300.0))
+  (world.rod.center, world.hand) = (vec2(900.0, 300.0), vec2(900.0, 300.0))
   for patch in 0..8 { give(edit world.ledger, :rod(patch), -4) }
   var film = Film(world)
   film.wait(60)

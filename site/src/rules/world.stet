@@ -24,7 +24,7 @@ pub data World {
   hand: Vector = Rod {}.center,
   frogs: List<Frog> = [
     Frog(:bruno, 100.0, :right), Frog(:pip, 290.0, :right), Frog(:moss, 480.0, :left),
-    Frog(:lily, 900.0, :left),
+    Frog(:lily, 920.0, :left),
   ],
   tries: List<Tries> = Name.all.map(_ => Tries()),
   lull: Lull = Lull(Rod {}),

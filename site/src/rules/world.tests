@@ -84,7 +84,7 @@ test "a frog that's let go with any of its height above a pad ends up on it" (
 test "a frog that leaps from the pond to a charged pad touches it, and falls back" {
   var film = Film(Film.of_lesson(:foil).now())
   charge = film.now().ledger.on_pad(:high)
-  film.drop(:pip, 1040.0, 570.0)
+  film.drop(:pip, 1060.0, 570.0)
   film.wait(20 * 240)
   expect film.said().has(:leapt(:pip))
   expect film.now().ledger.on_pad(:high) < charge
@@ -231,10 +231,10 @@ test "in free play, a frog that sits on a pad, the pond or the bank is really th
     for frog in world.frogs {
       :sitting(perch) = frog.stance else continue
       (left, right, top) = match perch {
-        :bank => (0.0, 560.0, 596.0)
-        :pond => (560.0, 1200.0, 596.0)
-        :pad(:low) => (800.0, 960.0, 516.0)
-        :pad(:high) => (1010.0, 1170.0, 486.0)
+        :bank => (0.0, 500.0, 596.0)
+        :pond => (500.0, 1200.0, 596.0)
+        :pad(:low) => (820.0, 980.0, 516.0)
+        :pad(:high) => (1030.0, 1190.0, 486.0)
       }
 
       expect left - 1.0 < frog.feet.x < right + 1.0 and frog.feet.y == top
