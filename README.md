@@ -141,7 +141,15 @@ judged when it's said, and then stays in the list.
 - Only tested: the rest of those rules, the order of the lines, the wording, and that a line is said
   at all.
 
-The demonstrations, the controls and the drawing are only tested.
+**Each name belongs plainly to its own frog** (paint/names.stet). A name goes with its frog, just under
+it or its pad. If a frog, a name, a pad or the rod is in the way, it takes a clear place nearby, and a
+thread ties it to its frog.
+- Checked on every call: no name covers another. The code takes only a place that's free, and it's
+  proved that each frog's is. That there always is one is only tested.
+- Only tested: that a name is on the stage and clear of every frog, and that one without a thread is
+  nearest to its own.
+
+The demonstrations, the controls and the rest of the drawing are only tested.
 
 ## Where the brief was silent
 

@@ -48,5 +48,5 @@ test "a frog on a pad and one right under it both have names that can be read wh
   expect written_width(tab, moss, middle, [627.0]) > 36
 
   // Lily's name may be above her or below her pad.
-  expect written_width(tab, lily, middle, [410.0, 418.0, 426.0, 434.0, 561.0]) > 24
+  expect written_width(tab, lily, middle, [412.0, 561.0]) > 24
 }

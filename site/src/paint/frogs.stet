@@ -33,6 +33,16 @@ const front_leg = Leg {
 // How far off its perch the frog is, from 0 when it's down to 1 when it's well clear.
 fn airiness(frog: Frog) -> F64 { min(frog.altitude() / 64.0, 1.0) }
 
+// The outermost points of the body, the eyes and the folded legs, on the stage.
+pub fn silhouette(frog: Frog) -> List<Vector> {
+  on_body = [
+    vec2(-46.0, -14.0), vec2(-31.0, -38.0), vec2(14.0, -70.0), vec2(42.0, -65.0), vec2(53.0, -41.0),
+    vec2(39.0, 0.0), vec2(-35.0, 0.0),
+  ]
+  origin = frog.origin()
+  on_body.map(point => origin + frog.turned(point))
+}
+
 pub fn draw_shadow(pen: Pen, frog: Frog) {
   under = vec2(frog.feet.x, stage.perch_under(frog.feet).top() + 3.0)
   oval(

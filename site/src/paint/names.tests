@@ -12,7 +12,8 @@ fn distance_to_tag(point: Vector, place: Vector, index: Int) -> F64 {
 }
 
 fn expect_plain_names(world: World, shows_forces: Bool) {
-  all = places(world, shows_forces)
+  areas = places(world, shows_forces)
+  all = areas.map(area => area.center)
   for index, place in all {
     half = widths[index] / 2.0
     expect half <= place.x <= 1200.0 - half and 12.0 <= place.y <= 668.0
@@ -21,17 +22,18 @@ fn expect_plain_names(world: World, shows_forces: Bool) {
       expect apart.x.abs() >= half + widths[earlier] / 2.0 or apart.y.abs() >= 24.0
     }
 
+    // A name may have to go beyond a neighbor or a pad, on its thread.
     own = world.frogs[index].center()
-    expect distance_to_tag(own, place, index) <= 130.0
+    neighbors = world.frogs.count(other => (other.center() - own).length() < 240.0) - 1
+    is_tied = needs_thread(areas[index], world.frogs[index], world, shows_forces)
+    expect distance_to_tag(own, place, index) <= if is_tied { 250.0 } else { 110.0 }
     for frog in world.frogs {
       for end in End.all {
         expect distance_to_tag(frog.position(end), place, index) >= 12.0
       }
 
-      // Of two frogs that aren't in a heap, a name is nearer to its own.
-      is_in_heap = world.frogs.count(other => (other.center() - own).length() < 120.0) > 2
-      if not is_in_heap and (frog.center() - own).length() > 60.0 {
-        expect (place - own).length() < (place - frog.center()).length()
+      if not is_tied or (neighbors <= 1 and (frog.center() - own).length() > 60.0) {
+        expect (place - own).length() <= (place - frog.center()).length()
       }
     }
   }
@@ -67,4 +69,27 @@ test "so it is when the frogs are crowded into a corner, round a pad or anywhere
 
     expect_plain_names(world, dice.below(2) == 0)
   }
+}
+
+test "a frog that three others box into a corner has a clear place for its name" {
+  var world = World {}
+  for index, hand in [vec2(60.0, 156.0), vec2(158.0, 145.0), vec2(60.0, 50.0), vec2(129.0, 50.0)] {
+    world.carry(world.frogs[index].name, hand)
+  }
+
+  world.frogs[2].tilt = -1.35
+  world.frogs[2].facing = each(Facing.left, :right)
+  expect_plain_names(world, each(true, false))
+}
+
+test "a name that has had to move keeps to one side while its frog is carried along" {
+  var world = World {}
+  sides = List.filled_by(200, step => {
+    x = 200.0 + F64(step) * 0.37
+    world.carry(:bruno, vec2(x, 566.0))
+    world.carry(:pip, vec2(x, 500.0))
+    places(world, true)[1].center.x < x
+  })
+
+  expect sides.all(side => side == sides[0])
 }

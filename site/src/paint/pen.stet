@@ -55,10 +55,14 @@ pub fn write(pen: Pen, color: Str, size: Int, center: Vector, text: Str) {
   pen.fill_text(text, center.x, center.y)
 }
 
+// How far a tag goes to each side of its center, and above and below.
+pub fn tag_reach(text: Str) -> Vector { vec2(F64(text.char_count()) * 5.4 + 12.0, 12.0) }
+
 // A few words on a dark label, which can be read over anything.
 pub fn tag(pen: Pen, color: Str, center: Vector, text: Str) {
-  half = vec2(F64(text.char_count()) * 5.4, 0.0)
-  line(pen, "rgb(12 18 38 / 0.72)", 24.0, [center - half, center + half])
+  reach = tag_reach(text)
+  half = vec2(reach.x - reach.y, 0.0)
+  line(pen, "rgb(12 18 38 / 0.72)", 2.0 * reach.y, [center - half, center + half])
   write(pen, color, 17, center + vec2(0.0, 1.0), text)
 }
 
