@@ -64,7 +64,7 @@ pub fn advance(
   }
 
   // In a lull, a frog can only sink toward flat, so it can't go on rocking.
-  claim if in_lull { not frog.tilt.abs() > (old frog).tilt.abs() }
+  claim if in_lull { not tilts_further(old frog, frog) }
 
   claim frog.name == (old frog).name
 
@@ -103,8 +103,11 @@ pub spec fn was_raised(before: Frog, after: Frog) -> Bool {
   }
 }
 
+spec fn tilts_further(before: Frog, after: Frog) -> Bool { after.tilt.abs() > before.tilt.abs() }
+
 fn sit(edit frog: Frog, pull: Pull, perch: Perch, in_lull: Bool) {
   claim if frog.stance is :sitting(under) { is_over(frog.feet.x, under) }
+  claim if in_lull { not tilts_further(old frog, frog) }
 
   rear(edit frog, pull, in_lull)
   if in_lull { frog.velocity = vec2(0.0, 0.0) } else { slide(edit frog, pull) }
@@ -119,6 +122,8 @@ fn rear(edit frog: Frog, pull: Pull, in_lull: Bool) {
     -pull.head.y > half or -pull.tail.y > half
   }
 
+  claim if in_lull { not tilts_further(old frog, frog) }
+
   end = rising_end(frog, pull) else return
   side = if end == :head { 1.0 } else { -1.0 }
   lever = frog.turned(end_on_body(end) + vec2(side * half_stance, 0.0))
@@ -128,11 +133,15 @@ fn rear(edit frog: Frog, pull: Pull, in_lull: Bool) {
   if force.y >= 0.0 and force.x * side * frog.facing.sign < 0.0 { force.x = 0.0 }
   speed_up_spin(edit frog, lever, force)
 
-  // In a lull no end rises, and one sinks only if the pull is too weak to hold it.
-  if in_lull and (frog.spin * side > 0.0 or force.y < 0.0) { frog.spin = 0.0 }
-
   // A frog that has landed steeply topples back, and doesn't snap to the limit.
-  steepest = max(steepest_rearing, frog.tilt.abs() - top_spin * tick)
+  var steepest = max(steepest_rearing, frog.tilt.abs() - top_spin * tick)
+
+  // In a lull no end rises, and one sinks only if the pull is too weak to hold it.
+  if in_lull {
+    steepest = min(steepest, frog.tilt.abs())
+    if force.y < 0.0 { frog.spin = 0.0 }
+  }
+
   wanted = (frog.tilt + frog.spin * tick) * side
   if not (0.0 < wanted < steepest) { frog.spin = 0.0 }
   frog.tilt = min(max(wanted, 0.0), steepest) * side
