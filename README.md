@@ -104,15 +104,17 @@ its own overall charge has changed, or it has gone five seconds without flutteri
 **Frogs come to rest when the stage is left alone** (lull.stet, motion.stet). Once the rod has been
 still for ten seconds, with nothing carried and no frog's overall charge changing, no card changes
 what its frog is doing more than twice in any five seconds.
-- A *lull* begins after five such seconds, and ends when the rod or a frog is moved, or the frogs'
+- A *lull* begins after five such seconds. It ends when the rod or a frog is moved, or when the frogs'
   charges are ones that they haven't had since then. In a lull a frog stops turning, except that a
-  raised end sinks if it's pulled by less than half the weight, or is too steep. One that's on its
-  perch, or within a unit of it, stops sliding too. Frogs still take off, fall, hover and cling.
+  raised end sinks if it's pulled by no more than half the weight, or is too steep. A frog that's on a
+  perch or at the rod stops moving sideways, and stays stopped whatever the sideways force. Frogs still
+  take off, fall and hover, and one that arrives at the rod may cling.
 - Proved of a frog's own move, and not of the whole tick: in a lull, it never tilts further.
 - Only tested: when a lull begins and ends, and that the cards and the frogs then settle.
-- Some frogs still aren't at rest by then. One that like charges hold aloft glides on until its
-  forces balance or it lands, which can take a minute or more. And one that hops between a pad and the
-  pond, carrying charge each time, can go on for ever, as it did in 2 of 16,000 generated shows.
+- Two kinds of frog still aren't at rest by then. One that the force holds aloft, away from the rod,
+  glides on until its forces balance or it lands. That happens in about one generated show in eighty,
+  and can take over a minute. And one that hops between a pad and the pond, carrying charge each time,
+  can go on for ever. That happened in one show of 20,000.
 
 **A card says what its frog is doing, and which way it's forced** (story.stet, wording.stet). This is
 only tested.

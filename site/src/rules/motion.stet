@@ -25,9 +25,6 @@ const steepest_rearing = 0.95
 const margin = 60.0
 const ceiling = 80.0
 
-// A frog that's lower than this over its perch still brushes it.
-const brushing_height = 1.0
-
 pub fn advance(
   edit frog: Frog,
   pull: Pull,
@@ -171,12 +168,17 @@ fn fly(edit frog: Frog, pull: Pull, rod: Rod, may_grip: Bool, in_lull: Bool) {
   frog.spin -= frog.tilt * levelling * tick
   swing(edit frog, body_toward(frog, :head), (pull.head - pull.tail) / 2.0, in_lull)
 
-  // A frog that skimmed its perch in a lull could land, be nudged back and lift again, for ever.
-  is_brushing = in_lull and frog.altitude() < brushing_height
-  if is_brushing { frog.velocity.x = 0.0 } else { drift(edit frog, pull) }
+  // In a lull, a glide ends for good at the rod or a perch. Otherwise a frog could go on landing by
+  // a neighbor and being nudged back, or catching at the rod and slipping off.
+  rests_at_rod = in_lull and frog.end_touching(rod) is not none
+  has_stopped = rests_at_rod or (in_lull and frog.velocity.x == 0.0)
+  if has_stopped { frog.velocity.x = 0.0 } else { drift(edit frog, pull) }
   rise_or_fall(edit frog, pull.lift())
 
-  if may_grip and frog.end_touching(rod) is some(end) and frog.can_cling(end, pull, rod) {
+  if may_grip
+      and not rests_at_rod
+      and frog.end_touching(rod) is some(end)
+      and frog.can_cling(end, pull, rod) {
     // The end presses in a little, so that rounding can't part it from the rod.
     position = frog.position(end).mix(rod.nearest_to(frog.position(end)), 0.03)
     frog.stance = :clinging(Grip { end, offset: position - rod.center })

@@ -53,6 +53,27 @@ test "in a lull, a raised end stays where it is while it's held up, and otherwis
   expect frog.tilt == tilt
 }
 
+test "in a lull, a frog glides on, but not once it has stopped or reached the rod" {
+  (speed, rod_y, glides) = each((20.0, 130.0, true), (0.0, 130.0, false), (20.0, 350.0, false))
+  var frog = Frog { ..pip, stance: :flying, feet: vec2(300.0, 400.0), velocity: vec2(speed, 0.0) }
+  pull = Pull { ..upward(10.0, 10.0), tail: vec2(5.0, -10.0) }
+  for _ in 0..240 {
+    advance(edit frog, pull, Rod { center: vec2(300.0, rod_y) }, in_lull: true)
+  }
+
+  expect (frog.feet.x > 300.0) == glides and frog.feet.y == 400.0
+}
+
+test "in a lull, a frog clings as it reaches the rod, but not if it's already lying against it" {
+  (feet_y, clings) = each((440.0, true), (400.0, false))
+  var frog = Frog { ..pip, stance: :flying, feet: vec2(300.0, feet_y) }
+  for _ in 0..240 {
+    advance(edit frog, upward(15.0, 15.0), Rod { center: vec2(300.0, 335.0) }, in_lull: true)
+  }
+
+  expect (frog.stance is :clinging(_)) == clings
+}
+
 test "a frog that's pushed off a pad falls in the pond" {
   pushed = after(Frog(:lily, 840.0, :left), Pull { head: vec2(-24.0, 0.0) })
   expect after(pushed, Pull {}, seconds: 2).stance == :sitting(:pond)
