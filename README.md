@@ -107,8 +107,8 @@ what its frog is doing more than twice in any five seconds.
 - A *lull* begins after five such seconds. It ends when the rod or a frog is moved, or when the frogs'
   charges are ones that they haven't had since then. In a lull a frog stops turning, except that a
   raised end sinks if it's pulled by no more than half the weight, or is too steep. A frog that's on a
-  perch or at the rod stops moving sideways, and stays stopped whatever the sideways force. Frogs still
-  take off, fall and hover, and one that arrives at the rod may cling.
+  perch or at the rod stops moving sideways, whatever the sideways force, except to make room for a
+  neighbor. Frogs still take off, fall and hover, and one may cling just as it arrives at the rod.
 - Proved of a frog's own move, and not of the whole tick: in a lull, it never tilts further.
 - Only tested: when a lull begins and ends, and that the cards and the frogs then settle.
 - Two kinds of frog still aren't at rest by then. One that the force holds aloft, away from the rod,
@@ -118,13 +118,14 @@ what its frog is doing more than twice in any five seconds.
 
 **A card says what its frog is doing, and which way it's forced** (story.stet, wording.stet). This is
 only tested.
-- A frog that's off the ground and touching the rod reads "at the rod", unless it's clinging or carried.
+- The rod isn't solid, so a frog can hover against it or inside it. A frog that's off the ground and
+  touching the rod reads "at the rod", unless it's clinging or carried.
 - The electric force reads "up" or "down", whether it attracts or repels, as in "up 41 > weight 20" or
   "down 49 + weight 20". It's rounded upward, and no force reads "up 0".
 
 **The commentary gives no reason that the marks and the cards contradict** (story.stet). A line is
 judged when it's said, and then stays in the list.
-- "Like charges repel" is said of a frog that comes off while the rod drives it away, if its overall
+- "Shoots away" is said of a frog that comes off while the rod drives it away, if its overall
   charge has the sign of the charged patch that's nearest its middle. That line follows any that tells
   how it got the charge. Any other frog slips off.
 - "Pushed off the foil" is said of a frog that takes off from a pad, as it first gets 8 units above it,
@@ -146,8 +147,8 @@ judged when it's said, and then stays in the list.
 **Each name belongs plainly to its own frog** (paint/names.stet). A name goes with its frog, just under
 it or its pad. If a frog, a name, a pad or the rod is in the way, it takes a clear place nearby, and a
 thread ties it to its frog.
-- Checked on every call: no name covers another. The code takes only a place that's free, and it's
-  proved that each frog's is. That there always is one is only tested.
+- Checked on every call: no name covers another. The code picks among the free places, and panics if
+  there are none. That there always is one, and the size of a name's tag, are only tested.
 - Only tested: that a name is on the stage and clear of every frog, and that one without a thread is
   nearest to its own.
 

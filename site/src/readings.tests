@@ -67,3 +67,29 @@ test "a rod that's pushed through Pip charges it first, and then drives it up wi
 
   expect has_taken and tab.texts(css(".doing"))[1] == "in the air"
 }
+
+test "a frog that's let go against the rod reads as at the rod, until it has fallen clear" {
+  tab = open_show()
+  tab.click("Pause")
+  drag_through(tab, [(290.0, 565.0), (600.0, 160.0)])
+  expect tab.texts(css(".doing"))[1] == "at the rod"
+  tab.click("Pause")
+  wait(1s)
+  expect tab.texts(css(".doing"))[1] == "in the air"
+}
+
+test "a frog that's stood on the pad that the Foil lesson has charged is said to be pushed off" {
+  set_time_limit(120s)
+  tab = open_show()
+  tab.click("Foil")
+  tab.click("Show me")
+  wait(11s)
+  tab.click("Pause")
+  drag_through(tab, [(165.0, 565.0), (1110.0, 470.0)])
+  tab.click("Pause")
+  wait(500ms)
+  expect tab.texts(css(".commentary li"))[..2] == [
+    "Pip is pushed off the foil! Like charges repel.",
+    "Electrons cross between Pip and the foil.",
+  ]
+}
