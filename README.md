@@ -121,7 +121,8 @@ only tested.
 - The rod isn't solid, so a frog can hover against it or inside it. A frog that's off the ground and
   touching the rod reads "at the rod", unless it's clinging or carried.
 - The electric force reads "up" or "down", whether it attracts or repels, as in "up 41 > weight 20" or
-  "down 49 + weight 20". It's rounded upward, and no force reads "up 0".
+  "down 49 + weight 20". It's rounded upward, and no force reads "up 0". So the number on a hovering
+  frog's card goes to and fro by one until its last bobbing has died away, in half a minute or so.
 
 **The commentary gives no reason that the marks and the cards contradict** (story.stet). A line is
 judged when it's said, and then stays in the list.
