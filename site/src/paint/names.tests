@@ -25,6 +25,7 @@ fn expect_plain_names(world: World, shows_forces: Bool) {
     // A name may have to go beyond a neighbor or a pad, on its thread.
     own = world.frogs[index].center()
     neighbors = world.frogs.count(other => (other.center() - own).length() < 240.0) - 1
+    has_room = neighbors <= 1 and 120.0 < own.x < 1080.0
     is_tied = needs_thread(areas[index], world.frogs[index], world, shows_forces)
     expect distance_to_tag(own, place, index) <= if is_tied { 250.0 } else { 110.0 }
     for frog in world.frogs {
@@ -32,7 +33,7 @@ fn expect_plain_names(world: World, shows_forces: Bool) {
         expect distance_to_tag(frog.position(end), place, index) >= 12.0
       }
 
-      if not is_tied or (neighbors <= 1 and (frog.center() - own).length() > 60.0) {
+      if not is_tied or (has_room and (frog.center() - own).length() > 60.0) {
         expect (place - own).length() <= (place - frog.center()).length()
       }
     }
@@ -80,6 +81,14 @@ test "a frog that three others box into a corner has a clear place for its name"
   world.frogs[2].tilt = -1.35
   world.frogs[2].facing = each(Facing.left, :right)
   expect_plain_names(world, each(true, false))
+}
+
+test "a frog that one neighbor boxes into a corner has its name on a thread" {
+  var world = World {}
+  world.carry(:bruno, vec2(1095.0, 90.0))
+  world.carry(:lily, vec2(1140.0, 50.0))
+  expect_plain_names(world, false)
+  expect needs_thread(places(world, false)[3], world.frogs[3], world, false)
 }
 
 test "a name that has had to move keeps to one side while its frog is carried along" {
