@@ -23,6 +23,10 @@ It's a web page written in Stet, whose pages are experimental. It has been tried
   rod for you, under the same rules.
 - **Marks** (M), **Forces** (F) and **Field** (E) add to the picture. **Slow** (S), **Pause** (P) and
   **Reset** (R) control time, and **Big** (B) gives the window to the stage.
+- **The timeline** under the stage goes back over the last five minutes, and marks each event. Drag it,
+  or give it the focus and use the arrows, Page Up, Page Down, Home and End. **Previous event** ([),
+  **Step back** (,), **Step on** (.) and **Next event** (]) move along it. Unpause to play on from
+  there. **Now** (N) returns to the present, and **Try from here** (T) takes over at the moment shown.
 
 ## The rules, and how they're checked
 
@@ -153,6 +157,22 @@ thread ties it to its frog.
 - Only tested: that a name is on the stage and clear of every frog, and that one without a thread is
   nearest to its own.
 
+**A replayed moment is exactly one that happened.** The page keeps the last five minutes of the show's
+own time, until Reset or "Show me". The picture, cards, totals and commentary are those of the moment
+shown, however it was reached. Marks, Forces, Field, Slow and Big aren't recorded.
+
+**Looking back changes nothing.** The timeline and its four buttons pause the show, and let go of
+whatever is held. Nothing can move the rod or a frog in a replay. One that's played reaches the
+present, and the show goes on live, with any lesson that was under way.
+
+**"Try from here" makes the moment shown the present.** Everything later is dropped, and everything
+earlier is kept. Any lesson stops, the rod stays where it's shown, and a carried frog is let go. Every
+charge and speed carries on, and the rules above hold as they do in any other tick.
+
+**The timeline marks each event.** That's a tick in which the commentary has a frog rear, leap, cling,
+come off the rod or be pushed off the foil, or in which charge crosses between the rod and a frog, a
+pad or the pond.
+
 The demonstrations, the controls and the rest of the drawing are only tested.
 
 ## Where the brief was silent
@@ -172,6 +192,13 @@ The demonstrations, the controls and the rest of the drawing are only tested.
 - A patch gives charge to one thing at a time, a pad or the pond before a frog, and a frog takes it
   only by the end that's nearer the rod.
 - The rod can't carry a frog past the top of the stage, which scrapes it off as the other edges do.
+- A past moment is the stage as its tick left it. A pause takes no time, so a frog that was moved
+  during one is in its new place a tick later.
+- A frog that rears or leaps twice running makes two events, though the commentary doesn't repeat its
+  newest line.
+- The key of a disabled button does nothing, and doesn't pause the show.
+- In a replay, "Let me take over" and turning to another lesson stop the lesson, as they do in a pause.
+  The replay goes on.
 - Nothing leaks into the air, and nothing is saved.
 
 ## Stet's parts
