@@ -1,13 +1,11 @@
 // The state of the show, and everything that a person can do to it.
 import vectors { vec2 }
 import ./paint/picture { Aids }
-import ./paint/traces { Traces }
+import ./replay/scene { Scene }
 import ./rules/demo { Demo, Experiment, set_for }
 import ./rules/motion { tick }
 import ./rules/sites { Name }
 import ./rules/stage { Vector }
-import ./rules/story { Story }
-import ./rules/world { World }
 
 const key_speed = 380.0
 const enough_for_a_leap = 45
@@ -15,9 +13,11 @@ const enough_for_a_leap = 45
 // A press this near the rod takes hold of it there. One further off calls the rod over.
 const rod_reach = 70.0
 
-pub var world = World {}
-pub var story = Story {}
-pub var traces = Traces {}
+var scene = Scene {}
+pub live world = @scene.world
+pub live story = @scene.story
+pub live traces = @scene.traces
+
 pub var aids = Aids {}
 pub var is_slow = false
 pub var is_paused = false
@@ -68,10 +68,7 @@ pub fn advance(seconds: F64) {
 fn step() {
   follow_demo()
   steer()
-  before = copy @world.frogs
-  happened = @world.step()
-  @story.observe(before, @world, happened)
-  @traces.observe(before, @world, happened.hops)
+  _ = @scene.step()
 }
 
 pub fn toggle_marks() { @aids.marks = not @aids.marks }
@@ -82,9 +79,7 @@ pub fn toggle_slow() { @is_slow = not @is_slow }
 pub fn toggle_pause() { @is_paused = not @is_paused }
 
 pub fn reset() {
-  @world = World {}
-  @story = Story {}
-  @traces = Traces {}
+  @scene = Scene {}
   @playing = none
   @grasp = none
   @is_paused = false
@@ -92,7 +87,7 @@ pub fn reset() {
 
 pub fn start_demo(experiment: Experiment) {
   reset()
-  @world = set_for(experiment)
+  @scene.world = set_for(experiment)
   @playing = Demo(experiment)
 }
 
@@ -101,7 +96,7 @@ pub fn stop_demo() { @playing = none }
 fn follow_demo() {
   var hand: Vector? = none
   if edit @playing is some(current) { hand = current.next_hand() }
-  if hand is some(point) { @world.hand = point } else { stop_demo() }
+  if hand is some(point) { @scene.world.hand = point } else { stop_demo() }
 }
 
 fn key_velocity() -> Vector {
@@ -112,13 +107,13 @@ fn key_velocity() -> Vector {
 
 fn steer() {
   if @arrows.is_empty() or @grasp is some(:keys(_)) { return }
-  @world.hand = @world.rod.hand_for(key_velocity())
+  @scene.world.hand = @world.rod.hand_for(key_velocity())
 }
 
 // Like a pointer, the keys carry a frog at full speed while the show is slowed or paused.
 fn carry_by_keys(seconds: F64) {
   some(:keys(name)) = @grasp else return
-  @world.carry(name, @world.frogs[Int(name)].handhold() + key_velocity() * seconds)
+  @scene.world.carry(name, @world.frogs[Int(name)].handhold() + key_velocity() * seconds)
 }
 
 // A frog's key picks it up, and a second press lets it go.
@@ -151,7 +146,7 @@ pub fn release_keys() {
 pub fn grab(pointer: Int, point: Vector) {
   if @grasp is some(:pointer(other, _)) and other != pointer { return }
   stop_demo()
-  @world.let_go()
+  @scene.world.let_go()
   @grasp = :pointer(pointer, within_reach(point))
   drag(pointer, point)
 }
@@ -169,8 +164,8 @@ pub fn drag(pointer: Int, point: Vector) {
   some(:pointer(id, held)) = @grasp else return
   if id != pointer { return }
   match held {
-    :rod(offset) => @world.hand = point + offset
-    :frog(name, offset) => @world.carry(name, point + offset)
+    :rod(offset) => @scene.world.hand = point + offset
+    :frog(name, offset) => @scene.world.carry(name, point + offset)
   }
 }
 
@@ -180,5 +175,5 @@ pub fn let_go(pointer: Int) {
 
 fn end_grasp() {
   @grasp = none
-  @world.let_go()
+  @scene.world.let_go()
 }

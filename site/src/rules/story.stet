@@ -61,8 +61,11 @@ pub data Line { key number: Int, event: Event }
 // The newest line is first.
 pub data Story { lines: List<Line> = [], has_leap: Bool = false, takeoffs: Takeoffs = Takeoffs() }
 
-pub fn Story.observe(edit self, before: [Frog], world: World, tick: Tick) {
-  for event in events_in(before, world, tick, edit @takeoffs) { @tell(event) }
+// Returns what it had to tell, including any repeat of its newest line.
+pub fn Story.observe(edit self, before: [Frog], world: World, tick: Tick) -> ignorable List<Event> {
+  events = events_in(before, world, tick, edit @takeoffs)
+  for event in events { @tell(event) }
+  events
 }
 
 fn Story.tell(edit self, event: Event) {
