@@ -1,11 +1,12 @@
 // The state of the show, and everything that a person can do to it.
 import vectors { vec2 }
 import ./paint/picture { Aids }
-import ./replay/scene { Scene }
+import ./replay/recording { Recording }
 import ./rules/demo { Demo, Experiment, set_for }
 import ./rules/motion { tick }
 import ./rules/sites { Name }
 import ./rules/stage { Vector }
+import ./rules/world { World }
 
 const key_speed = 380.0
 const enough_for_a_leap = 45
@@ -13,10 +14,10 @@ const enough_for_a_leap = 45
 // A press this near the rod takes hold of it there. One further off calls the rod over.
 const rod_reach = 70.0
 
-var scene = Scene {}
-pub live world = @scene.world
-pub live story = @scene.story
-pub live traces = @scene.traces
+var recording = Recording(World {})
+pub live world = @recording.present.world
+pub live story = @recording.present.story
+pub live traces = @recording.present.traces
 
 pub var aids = Aids {}
 pub var is_slow = false
@@ -68,7 +69,7 @@ pub fn advance(seconds: F64) {
 fn step() {
   follow_demo()
   steer()
-  _ = @scene.step()
+  @recording.step()
 }
 
 pub fn toggle_marks() { @aids.marks = not @aids.marks }
@@ -79,7 +80,7 @@ pub fn toggle_slow() { @is_slow = not @is_slow }
 pub fn toggle_pause() { @is_paused = not @is_paused }
 
 pub fn reset() {
-  @scene = Scene {}
+  @recording = Recording(World {})
   @playing = none
   @grasp = none
   @is_paused = false
@@ -87,7 +88,7 @@ pub fn reset() {
 
 pub fn start_demo(experiment: Experiment) {
   reset()
-  @scene.world = set_for(experiment)
+  @recording = Recording(set_for(experiment))
   @playing = Demo(experiment)
 }
 
@@ -96,7 +97,7 @@ pub fn stop_demo() { @playing = none }
 fn follow_demo() {
   var hand: Vector? = none
   if edit @playing is some(current) { hand = current.next_hand() }
-  if hand is some(point) { @scene.world.hand = point } else { stop_demo() }
+  if hand is some(point) { @recording.move_hand(point) } else { stop_demo() }
 }
 
 fn key_velocity() -> Vector {
@@ -107,13 +108,13 @@ fn key_velocity() -> Vector {
 
 fn steer() {
   if @arrows.is_empty() or @grasp is some(:keys(_)) { return }
-  @scene.world.hand = @world.rod.hand_for(key_velocity())
+  @recording.move_hand(@world.rod.hand_for(key_velocity()))
 }
 
 // Like a pointer, the keys carry a frog at full speed while the show is slowed or paused.
 fn carry_by_keys(seconds: F64) {
   some(:keys(name)) = @grasp else return
-  @scene.world.carry(name, @world.frogs[Int(name)].handhold() + key_velocity() * seconds)
+  @recording.carry(name, @world.frogs[Int(name)].handhold() + key_velocity() * seconds)
 }
 
 // A frog's key picks it up, and a second press lets it go.
@@ -146,7 +147,7 @@ pub fn release_keys() {
 pub fn grab(pointer: Int, point: Vector) {
   if @grasp is some(:pointer(other, _)) and other != pointer { return }
   stop_demo()
-  @scene.world.let_go()
+  @recording.let_go()
   @grasp = :pointer(pointer, within_reach(point))
   drag(pointer, point)
 }
@@ -164,8 +165,8 @@ pub fn drag(pointer: Int, point: Vector) {
   some(:pointer(id, held)) = @grasp else return
   if id != pointer { return }
   match held {
-    :rod(offset) => @scene.world.hand = point + offset
-    :frog(name, offset) => @scene.world.carry(name, point + offset)
+    :rod(offset) => @recording.move_hand(point + offset)
+    :frog(name, offset) => @recording.carry(name, point + offset)
   }
 }
 
@@ -175,5 +176,5 @@ pub fn let_go(pointer: Int) {
 
 fn end_grasp() {
   @grasp = none
-  @scene.world.let_go()
+  @recording.let_go()
 }
