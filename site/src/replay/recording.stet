@@ -93,3 +93,10 @@ pub fn Recording.scene_at(self, moment: Int) -> Scene {
   for input in reel.inputs[..moment % reel_ticks] { scene = replayed(scene, input) }
   scene
 }
+
+// The same as `scene_at(moment + 1)`, but quicker for a caller who has the scene at `moment`.
+pub fn Recording.scene_after(self, moment: Int, take scene: Scene) -> Scene {
+  require @earliest <= moment < @latest
+
+  replayed(scene, @reels[@reel_index(moment)].inputs[moment % reel_ticks])
+}

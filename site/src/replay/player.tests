@@ -1,0 +1,99 @@
+import vectors { vec2 }
+import ../rules/demo { Demo }
+import ../rules/helpers { with_rod_at }
+import ../rules/world { World }
+
+// The slow model, which keeps a whole scene for every moment.
+data Model {
+  scenes: List<Scene>,
+  present: Scene,
+  events: List<Int> = [],
+  earliest: Int = 0,
+  shown: Int = 0,
+}
+
+fn Model.is_live(self) -> Bool { @shown == @scenes.size - 1 }
+
+fn Model.step(edit self, kept_ticks: Int) {
+  if @is_live() {
+    if @present.step() { @events.push(@scenes.size) }
+    @scenes.push(@present)
+    @earliest = max(@earliest, @scenes.size - 1 - kept_ticks)
+  }
+
+  @shown += 1
+}
+
+type Action = hand(x: u8, y: u8) | carry(Name, x: u8, y: u8) | let_go | play(u8) | go_back(u8) | now
+
+type Actions = List<Action> where it.size <= 16
+
+fn point(x: u8, y: u8) -> Vector { vec2(F64(x) * 5.0, 640.0 - F64(y) * 2.5) }
+
+test "a player agrees with a list of every scene" (actions: Actions, kept: u8) {
+  start = Scene { world: with_rod_at(300.0, 400.0, -9) }
+  var player = Player(Recording(start.world, kept_ticks: Int(kept)))
+  var model = Model { scenes: [start], present: start }
+  for action in [Action.play(130)] + actions {
+    match action {
+      :hand(x, y) => {
+        player.move_hand(point(x, y))
+        if model.is_live() { model.present.world.hand = point(x, y) }
+      }
+      :carry(name, x, y) => {
+        player.carry(name, point(x, y))
+        if model.is_live() { model.present.world.carry(name, point(x, y)) }
+      }
+      :let_go => {
+        player.let_go()
+        if model.is_live() { model.present.world.let_go() }
+      }
+      :play(ticks) => for _ in 0..ticks {
+        player.step()
+        model.step(Int(kept))
+      }
+      :go_back(ticks) => {
+        model.shown = max(model.shown - ticks, model.earliest)
+        player.go_to(model.shown)
+      }
+      :now => {
+        model.shown = model.scenes.size - 1
+        player.go_to(model.shown)
+      }
+    }
+
+    expect (player.moment(), player.is_replaying()) == (model.shown, not model.is_live())
+    expect player.scene() == if model.is_live() { model.present } else { model.scenes[model.shown] }
+    expect player.recording.present == model.present
+    expect (player.recording.earliest, player.recording.latest)
+      == (model.earliest, model.scenes.size - 1)
+    events = model.events.filter(event => event >= model.earliest)
+    expect player.recording.events == events
+    expect player.previous_event() == events.filter(event => event < model.shown).max()
+    expect player.next_event() == events.filter(event => event > model.shown).min()
+  }
+}
+
+test "Leap is the same at every tick, whether it's live, played again or gone back to" {
+  set_time_limit(120s)
+  var player = Player(Recording(World {})), playing = Demo(:leap)
+  var seen: List<Scene> = [player.scene()]
+  while playing.next_hand() is some(hand) {
+    player.move_hand(hand)
+    player.step()
+    seen.push(player.scene())
+  }
+
+  for moment in reverse 0..seen.size {
+    player.go_to(moment)
+    expect player.scene() == seen[moment]
+  }
+
+  for scene in seen[1..] {
+    expect player.is_replaying()
+    player.step()
+    expect player.scene() == scene
+  }
+
+  expect not player.is_replaying()
+}
