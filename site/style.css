@@ -11,6 +11,7 @@
   --quiet: #aeb9dc;
   --plus: #ff9185;
   --minus: #78c4ff;
+  --replay: #ffb454;
 
   /* The words grow with a projector's picture. */
   font-size: max(100%, min(1.2vw, 2vh));

@@ -18,6 +18,7 @@ view Page() {
     </header>
     <div class="show">
       <Theater/>
+      <controls.ReplayControls/>
       if show.is_big {
         <readings.Caption/>
       } else {

@@ -1,11 +1,14 @@
-.controls { display: flex; flex-wrap: wrap; gap: 6px }
+.controls, .replay-controls { display: flex; flex-wrap: wrap; gap: 6px }
 
 button { border-color: transparent; border-radius: 999px; background: var(--panel) }
-button:hover { background: var(--raised) }
-button[aria-pressed="true"] { background: var(--paper); color: var(--night) }
+button:hover:enabled { background: var(--raised) }
+button[aria-pressed="true"]:enabled { background: var(--paper); color: var(--night) }
+
+.replay-controls { justify-content: center }
+.replay-controls button { gap: 4px; min-height: 2rem; padding: 0 0.65em; font-size: 0.8rem }
 
 @media (max-width: 640px) {
   .controls { display: grid; grid-template-columns: repeat(4, 1fr); width: 100% }
   button { gap: 4px; padding-inline: 4px }
-  button:last-of-type { grid-column: span 2 }
+  .controls button:last-of-type { grid-column: span 2 }
 }

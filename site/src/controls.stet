@@ -1,17 +1,22 @@
-// The buttons above the stage, each of which has a key too.
+// The buttons above the stage and by the timeline, each of which has a key too.
 import icons { Icon }
 import widgets/shortcuts
 import widgets/tooltips
 import ./show
 
-table Control | label: Str | key_name: Str | tip: Str {
-  marks       | "Marks"    | "m"           | "A plus or minus mark for each unit of charge"
-  forces      | "Forces"   | "f"           | "Each frog's electric force in yellow, and its weight in white"
-  field       | "Field"    | "e"           | "The way that a plus charge would be pushed, leaving out the cloths"
-  slow        | "Slow"     | "s"           | "A quarter of the speed"
-  pause       | "Pause"    | "p"           | "Stop time, even in mid-leap"
-  big         | "Big"      | "b"           | "Give the whole window to the stage"
-  reset       | "Reset"    | "r"           | "Put everything back, with no charge"
+table Control    | label: Str       | key_name: Str | tip: Str {
+  marks          | "Marks"          | "m"           | "A plus or minus mark for each unit of charge"
+  forces         | "Forces"         | "f"           | "Each frog's electric force in yellow, and its weight in white"
+  field          | "Field"          | "e"           | "The way that a plus charge would be pushed, leaving out the cloths"
+  slow           | "Slow"           | "s"           | "A quarter of the speed"
+  pause          | "Pause"          | "p"           | "Stop time, even in mid-leap"
+  big            | "Big"            | "b"           | "Give the whole window to the stage"
+  reset          | "Reset"          | "r"           | "Put everything back, with no charge"
+  previous_event | "Previous event" | "["           | "Back to the last mark on the timeline"
+  step_back      | "Step back"      | ","           | "Back by one tick, of 240 a second"
+  step_on        | "Step on"        | "."           | "On by one tick, of 240 a second"
+  next_event     | "Next event"     | "]"           | "On to the next mark on the timeline"
+  now            | "Now"            | "n"           | "Return to the present"
 }
 
 live commands = Control.all.map(control => shortcuts.Command {
@@ -23,7 +28,19 @@ live commands = Control.all.map(control => shortcuts.Command {
 var listener = shortcuts.Listener()
 
 pub fn press_key(event: KeyEvent) {
-  if not event.repeat and @listener.press(event, @commands) is some(control) { run(control) }
+  control = @listener.press(event, @commands) else return
+  may_repeat = control is :step_back | :step_on
+  if is_enabled(control) and (may_repeat or not event.repeat) { run(control) }
+}
+
+fn is_enabled(control: Control) -> Bool {
+  match control {
+    :previous_event => show.player.previous_event() is not none
+    :step_back => show.player.moment() > show.player.recording.earliest
+    :next_event => show.player.next_event() is not none
+    :now => show.is_replaying
+    else => true
+  }
 }
 
 fn run(control: Control) {
@@ -35,6 +52,11 @@ fn run(control: Control) {
     :pause => show.toggle_pause()
     :big => show.toggle_big()
     :reset => show.reset()
+    :previous_event => if show.player.previous_event() is some(moment) { show.go_to(moment) }
+    :step_back => show.go_to(show.player.moment() - 1)
+    :step_on => show.step_on()
+    :next_event => if show.player.next_event() is some(moment) { show.go_to(moment) }
+    :now => show.return_to_present()
   }
 }
 
@@ -51,9 +73,20 @@ pub view Controls() {
   </div>
 }
 
+pub view ReplayControls() {
+  <div class="replay-controls" role="group" aria-label="Replay controls">
+    <Button control={:previous_event}><Icon name={icons.skip_back}/></Button>
+    <Button control={:step_back}><Icon name={icons.chevron_left}/></Button>
+    <Button control={:step_on}><Icon name={icons.chevron_right}/></Button>
+    <Button control={:next_event}><Icon name={icons.skip_forward}/></Button>
+    <Button control={:now}><Icon name={icons.arrow_right_to_line}/></Button>
+  </div>
+}
+
 view Button(control: Control, is_on: Bool? = none, children: view()) {
   <button
     aria-pressed={is_on}
+    disabled={not is_enabled(control)}
     data-tip={control.tip}
     data-tip-keys={control.key_name.upper_ascii()}
     on.click={run(control)}

@@ -1,5 +1,8 @@
 import test_tabs { BrowserTab, css, wait }
-import ./helpers { color, drag_through, is_covered, open_show, rub_fully, totals }
+import ./helpers {
+  color, drag_through, is_covered, leap_paused_after, newest_line, open_show, point, readings,
+  rub_fully, totals,
+}
 
 with test_tabs
 
@@ -104,4 +107,108 @@ test "Big gives the stage more room, and keeps the commentary under it" {
   expect not tab.is_visible("Show me")
   tab.press("b")
   expect tab.is_visible("Show me")
+}
+
+test "the event buttons go through Leap's four events, and no further" {
+  set_time_limit(120s)
+  lines = [
+    "Pip shoots away! Like charges repel.",
+    "Pip clings to the rod.",
+    "Pip leaps! The pull beats its weight of 20.",
+    "Pip rears up, pulled by the charge in its head.",
+  ]
+  tab = leap_paused_after(10s)
+  expect tab.is_disabled("Next event") and tab.is_disabled("Now") and not tab.is_visible("Replay")
+  for line in lines {
+    tab.click("Previous event")
+    expect newest_line(tab) == line and tab.is_visible("Replay")
+  }
+
+  expect tab.is_disabled("Previous event")
+  for line in lines.reversed()[1..] {
+    tab.press("]")
+    expect newest_line(tab) == line
+  }
+
+  expect tab.is_disabled("Next event") and tab.is_visible("Replay")
+}
+
+// Whether the yellow arrow of an electric force is drawn by Pip, as he hangs under the rod in Leap.
+fn has_force_by_pip(tab: BrowserTab) -> Bool {
+  wait(200ms)
+  [320.0, 440.0].any(y => List.filled_by(50, at => 250.0 + F64(at) * 2.0).any(x => {
+    seen = color(tab, x, y)
+    (seen.r, seen.g, seen.b) == (255, 225, 77)
+  }))
+}
+
+test "one step back from the throw, Pip is clinging with no charge, and Forces can be turned on" {
+  set_time_limit(120s)
+  tab = leap_paused_after(10s)
+  tab.click("Previous event")
+  at_throw = readings(tab)
+  expect (tab.texts(css(".doing"))[1], tab.texts(css(".frogs .charge"))[1]) == ("at the rod", "−16")
+  expect totals(tab) == "+72 0 −56 −16 0 0 0" and not has_force_by_pip(tab)
+
+  tab.click("Step back")
+  expect (tab.texts(css(".doing"))[1], tab.texts(css(".frogs .charge"))[1]) == ("clinging", "0")
+  expect tab.texts(css(".contest"))[1] == "up 492 > weight 20"
+  expect totals(tab) == "+72 0 −72 0 0 0 0" and newest_line(tab) == "Pip clings to the rod."
+  expect not has_force_by_pip(tab)
+  tab.click("Forces")
+  expect has_force_by_pip(tab)
+
+  tab.click("Step on")
+  expect readings(tab) == at_throw and has_force_by_pip(tab)
+}
+
+test "a step pauses the show, and lets go of a frog that a pointer or the keys were carrying" {
+  (step, is_by_keys) = (each(",", "."), each(false, true))
+  tab = open_show()
+  if is_by_keys {
+    tab.press_in(helpers.canvas, "2")
+  } else {
+    point(tab, 290.0, 565.0)
+    tab.pointer_down()
+  }
+
+  wait(200ms)
+  expect tab.texts(css(".doing"))[1] == "carried"
+  tab.press(step)
+  expect tab.is_visible("Paused") and tab.is_visible("Replay") == (step == ",")
+  tab.press("n")
+  expect tab.is_visible("Paused") and not tab.is_visible("Replay")
+  tab.press("p")
+  point(tab, 680.0, 300.0)
+  wait(200ms)
+  expect tab.texts(css(".doing"))[1] == "on the bank"
+}
+
+test "a step lets go of a rod that a pointer or an arrow key was moving" {
+  tab = open_show()
+  if each(false, true) {
+    tab.focus(helpers.canvas)
+    tab.key_down("down")
+  } else {
+    point(tab, 600.0, 130.0)
+    tab.pointer_down()
+  }
+
+  tab.press(",")
+  tab.press("p")
+  wait(200ms)
+  point(tab, 600.0, 400.0)
+  wait(1s)
+  expect is_covered(tab, 600.0, 130.0) and not tab.is_visible("Replay")
+}
+
+test "the key of a disabled button does nothing, and keys still work once the focused one is" {
+  tab = open_show()
+  for key_name in ["[", "]", "n"] { tab.press(key_name) }
+  expect not tab.is_visible("Paused")
+  tab.click("Step back")
+  tab.click("Now")
+  expect tab.is_disabled("Now")
+  tab.press(",")
+  expect tab.is_visible("Replay")
 }

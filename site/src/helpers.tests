@@ -52,3 +52,19 @@ pub fn rub_fully(tab: BrowserTab, x: F64) {
 // The charge on the wool, the silk, the rod, the frogs, the pads and the ground, and then its
 // total.
 pub fn totals(tab: BrowserTab) -> Text { tab.texts(css(".totals dd")).join(" ") }
+
+// What the frogs' cards, the totals and the commentary say.
+pub fn readings(tab: BrowserTab) -> List<Text> {
+  tab.texts(css(".frogs li")) + [totals(tab)] + tab.texts(css(".commentary li"))
+}
+
+pub fn newest_line(tab: BrowserTab) -> Text? { tab.texts(css(".commentary li")).first() }
+
+// Plays the Leap lesson for so long, and pauses it.
+pub fn leap_paused_after(time: Duration) -> BrowserTab {
+  tab = open_show()
+  tab.click("Show me")
+  wait(time)
+  tab.click("Pause")
+  tab
+}

@@ -1,6 +1,7 @@
 // The state of the show, and everything that a person can do to it.
 import vectors { vec2 }
 import ./paint/picture { Aids }
+import ./replay/player { Player }
 import ./replay/recording { Recording }
 import ./rules/demo { Demo, Experiment, set_for }
 import ./rules/motion { tick }
@@ -14,10 +15,13 @@ const enough_for_a_leap = 45
 // A press this near the rod takes hold of it there. One further off calls the rod over.
 const rod_reach = 70.0
 
-var recording = Recording(World {})
-pub live world = @recording.present.world
-pub live story = @recording.present.story
-pub live traces = @recording.present.traces
+pub var player = Player(Recording(World {}))
+pub live is_replaying = @player.is_replaying()
+
+// These are of the moment that's shown.
+pub live world = @player.scene().world
+pub live story = @player.scene().story
+pub live traces = @player.scene().traces
 
 pub var aids = Aids {}
 pub var is_slow = false
@@ -28,7 +32,12 @@ var playing: Demo? = none
 pub live is_demonstrating = @playing is not none
 
 // What a newcomer should do next, until the first frog has leapt.
-pub live hint: Text? = if @is_demonstrating or @story.has_leap { none } else { next_step() }
+pub live hint: Text? =
+  if @is_demonstrating or @is_replaying or @story.has_leap { none } else { next_step() }
+
+// Whether someone has tried to move the rod or a frog, since last going to a moment.
+var was_refused = false
+pub live wants_to_take_over = @is_replaying and @was_refused
 
 fn next_step() -> Text {
   if @world.ledger.on_rod().abs() < enough_for_a_leap {
@@ -67,9 +76,38 @@ pub fn advance(seconds: F64) {
 }
 
 fn step() {
-  follow_demo()
-  steer()
-  @recording.step()
+  if not @player.is_replaying() {
+    follow_demo()
+    steer()
+  }
+
+  @player.step()
+}
+
+// The timeline and its four buttons do this first.
+pub fn halt() {
+  @is_paused = true
+  release_keys()
+  end_grasp()
+}
+
+pub fn go_to(moment: Int) {
+  halt()
+  @player.go_to(moment)
+  @was_refused = false
+}
+
+pub fn step_on() {
+  halt()
+  step()
+}
+
+pub fn return_to_present() { @player.go_to(@player.recording.latest) }
+
+// Returns true in a replay, where nothing may be moved, and has the stage say how to take over.
+fn refuses_hand() -> Bool {
+  @was_refused = @is_replaying
+  @was_refused
 }
 
 pub fn toggle_marks() { @aids.marks = not @aids.marks }
@@ -80,7 +118,7 @@ pub fn toggle_slow() { @is_slow = not @is_slow }
 pub fn toggle_pause() { @is_paused = not @is_paused }
 
 pub fn reset() {
-  @recording = Recording(World {})
+  @player = Player(Recording(World {}))
   @playing = none
   @grasp = none
   @is_paused = false
@@ -88,7 +126,7 @@ pub fn reset() {
 
 pub fn start_demo(experiment: Experiment) {
   reset()
-  @recording = Recording(set_for(experiment))
+  @player = Player(Recording(set_for(experiment)))
   @playing = Demo(experiment)
 }
 
@@ -97,7 +135,7 @@ pub fn stop_demo() { @playing = none }
 fn follow_demo() {
   var hand: Vector? = none
   if edit @playing is some(current) { hand = current.next_hand() }
-  if hand is some(point) { @recording.move_hand(point) } else { stop_demo() }
+  if hand is some(point) { @player.move_hand(point) } else { stop_demo() }
 }
 
 fn key_velocity() -> Vector {
@@ -108,18 +146,18 @@ fn key_velocity() -> Vector {
 
 fn steer() {
   if @arrows.is_empty() or @grasp is some(:keys(_)) { return }
-  @recording.move_hand(@world.rod.hand_for(key_velocity()))
+  @player.move_hand(@world.rod.hand_for(key_velocity()))
 }
 
 // Like a pointer, the keys carry a frog at full speed while the show is slowed or paused.
 fn carry_by_keys(seconds: F64) {
   some(:keys(name)) = @grasp else return
-  @recording.carry(name, @world.frogs[Int(name)].handhold() + key_velocity() * seconds)
+  @player.carry(name, @world.frogs[Int(name)].handhold() + key_velocity() * seconds)
 }
 
 // A frog's key picks it up, and a second press lets it go.
 pub fn press_frog_key(name: Name) {
-  if @grasp is some(:pointer(_, _)) { return }
+  if refuses_hand() or @grasp is some(:pointer(_, _)) { return }
   was_held = @grasp is some(:keys(held)) and held == name
   drop_by_key()
   if was_held { return }
@@ -133,6 +171,7 @@ pub fn drop_by_key() {
 }
 
 pub fn press_arrow(arrow: Arrow) {
+  if refuses_hand() { return }
   stop_demo()
   @arrows.add(arrow)
 }
@@ -145,9 +184,10 @@ pub fn release_keys() {
 }
 
 pub fn grab(pointer: Int, point: Vector) {
+  if refuses_hand() { return }
   if @grasp is some(:pointer(other, _)) and other != pointer { return }
   stop_demo()
-  @recording.let_go()
+  @player.let_go()
   @grasp = :pointer(pointer, within_reach(point))
   drag(pointer, point)
 }
@@ -165,8 +205,8 @@ pub fn drag(pointer: Int, point: Vector) {
   some(:pointer(id, held)) = @grasp else return
   if id != pointer { return }
   match held {
-    :rod(offset) => @recording.move_hand(point + offset)
-    :frog(name, offset) => @recording.carry(name, point + offset)
+    :rod(offset) => @player.move_hand(point + offset)
+    :frog(name, offset) => @player.carry(name, point + offset)
   }
 }
 
@@ -176,5 +216,5 @@ pub fn let_go(pointer: Int) {
 
 fn end_grasp() {
   @grasp = none
-  @recording.let_go()
+  @player.let_go()
 }

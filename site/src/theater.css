@@ -20,18 +20,37 @@ canvas {
 #stage { cursor: grab; touch-action: none }
 #stage:active { cursor: grabbing }
 
-.notice {
+.replaying { box-shadow: 0 0 0 3px var(--replay) }
+.replaying #stage { cursor: not-allowed }
+
+.notices {
   position: absolute;
-  top: 1.5%;
-  left: 50%;
-  translate: -50%;
+  inset: 1.5% 0 auto;
+  display: flex;
+  flex-wrap: wrap;
+  justify-content: center;
+  gap: 6px;
+  pointer-events: none;
+}
+
+.notice {
   margin: 0;
   padding: 0.15em 0.9em;
   border-radius: 999px;
   background: var(--paper);
   color: var(--night);
   font-weight: 600;
-  pointer-events: none;
+}
+
+.notice.replay { background: var(--replay) }
+
+.advice {
+  width: 100%;
+  margin: 0;
+  color: var(--paper);
+  font-weight: 600;
+  text-align: center;
+  text-shadow: 0 0 3px var(--night), 0 1px 8px var(--night);
 }
 
 .hint {
@@ -61,4 +80,4 @@ canvas {
 }
 
 #stage:focus-visible ~ .key-help { display: block }
-#stage:focus-visible ~ .notice { top: 1.2rem }
+#stage:focus-visible ~ .notices { top: 1.2rem }

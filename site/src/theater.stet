@@ -67,7 +67,7 @@ fn press_key(event: KeyEvent) {
 }
 
 pub view Theater() {
-  <div class="theater">
+  <div class="theater" class.replaying={show.is_replaying}>
     <canvas aria-hidden="true" on.mount={await keep_scenery_sharp(element)}></canvas>
     <canvas
       id="stage"
@@ -83,8 +83,12 @@ pub view Theater() {
       on.keyup={if arrow_of(event) is some(arrow) { show.release_arrow(arrow) }}
       on.blur={show.release_keys()}
     ></canvas>
-    <p class="key-help" aria-hidden="true">{key_help}</p>
+    if not show.is_replaying { <p class="key-help" aria-hidden="true">{key_help}</p> }
     if show.hint is some(hint) { <p class="hint">{hint}</p> }
-    if show.is_paused { <p class="notice">"Paused"</p> }
+    <div class="notices" role="status">
+      if show.is_replaying { <p class="notice replay">"Replay"</p> }
+      if show.is_paused { <p class="notice">"Paused"</p> }
+      if show.wants_to_take_over { <p class="advice">"To take over, press “Now” (N)."</p> }
+    </div>
   </div>
 }
