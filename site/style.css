@@ -32,7 +32,7 @@ aside { gap: 14px }
 @media (min-width: 1000px) {
   /* The stage is as wide as it can be while its figures still fit under it. */
   main {
-    grid-template-columns: minmax(0, max(42rem, (100dvh - 15.5rem) * 1200 / 680)) 19rem;
+    grid-template-columns: minmax(0, max(42rem, (100dvh - 18.75rem) * 1200 / 680)) 19rem;
     place-content: center;
     min-height: 100dvh;
     padding-inline: 18px;
@@ -49,7 +49,7 @@ aside { gap: 14px }
 }
 
 main.big {
-  grid-template-columns: minmax(0, max(54rem, (100dvh - 8.5rem) * 1200 / 680));
+  grid-template-columns: minmax(0, max(54rem, (100dvh - 11rem) * 1200 / 680));
   justify-content: center;
 }
 

@@ -6,6 +6,7 @@ import ./rules/ledger { Ledger }
 import ./rules/world { World }
 import ./show
 import ./theater { Theater }
+import ./timeline { Timeline }
 
 // No handler moves an electron, except by running a tick, so the tick's claims cover them all.
 claim never uses Ledger.pass except [World.step]
@@ -18,7 +19,7 @@ view Page() {
     </header>
     <div class="show">
       <Theater/>
-      <controls.ReplayControls/>
+      <Timeline/>
       if show.is_big {
         <readings.Caption/>
       } else {

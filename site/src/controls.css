@@ -11,4 +11,9 @@ button[aria-pressed="true"]:enabled { background: var(--paper); color: var(--nig
   .controls { display: grid; grid-template-columns: repeat(4, 1fr); width: 100% }
   button { gap: 4px; padding-inline: 4px }
   .controls button:last-of-type { grid-column: span 2 }
+
+  .replay-controls { display: grid; grid-template-columns: repeat(4, 1fr); width: 100% }
+  .replay-controls button { min-height: 2.5rem; padding: 0 4px; font-size: 0.75rem }
+  .replay-controls button:nth-child(-n + 4) { flex-direction: column; gap: 0; border-radius: 12px }
+  .replay-controls button:nth-child(n + 5) { grid-column: span 2 }
 }

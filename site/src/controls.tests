@@ -1,6 +1,6 @@
 import test_tabs { BrowserTab, css, wait }
 import ./helpers {
-  color, drag_through, is_covered, leap_paused_after, newest_line, open_show, point, readings,
+  color, drag_through, is_covered, leap_paused_at, newest_line, open_show, point, readings,
   rub_fully, totals,
 }
 
@@ -117,7 +117,7 @@ test "the event buttons go through Leap's four events, and no further" {
     "Pip leaps! The pull beats its weight of 20.",
     "Pip rears up, pulled by the charge in its head.",
   ]
-  tab = leap_paused_after(10s)
+  tab = leap_paused_at(10s)
   expect tab.is_disabled("Next event") and tab.is_disabled("Now") and not tab.is_visible("Replay")
   for line in lines {
     tab.click("Previous event")
@@ -144,7 +144,7 @@ fn has_force_by_pip(tab: BrowserTab) -> Bool {
 
 test "one step back from the throw, Pip is clinging with no charge, and Forces can be turned on" {
   set_time_limit(120s)
-  tab = leap_paused_after(10s)
+  tab = leap_paused_at(10s)
   tab.click("Previous event")
   at_throw = readings(tab)
   expect (tab.texts(css(".doing"))[1], tab.texts(css(".frogs .charge"))[1]) == ("at the rod", "−16")

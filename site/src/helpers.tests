@@ -60,11 +60,28 @@ pub fn readings(tab: BrowserTab) -> List<Text> {
 
 pub fn newest_line(tab: BrowserTab) -> Text? { tab.texts(css(".commentary li")).first() }
 
-// Plays the Leap lesson for so long, and pauses it.
-pub fn leap_paused_after(time: Duration) -> BrowserTab {
+// The moment that's shown, and the first and last that are kept, as the timeline writes them.
+pub fn shown_time(tab: BrowserTab) -> Text { tab.texts(css(".shown")).join("") }
+pub fn kept_times(tab: BrowserTab) -> Text { tab.texts(css(".earliest, .latest")).join(" to ") }
+
+pub fn shown_tick(tab: BrowserTab) -> Int {
+  tab.value("Timeline").to_int() else panic("a slider's value is a number")
+}
+
+pub fn go_to_tick(tab: BrowserTab, tick: Int) { tab.type("Timeline", "{tick}") }
+
+// Lets a show that's running at full speed reach a time, and pauses it at just that tick.
+pub fn pause_at(tab: BrowserTab, time: Duration) {
+  tick = time.ms() * 240 / 1000
+  wait(Duration.from_ms((tick - shown_tick(tab)) * 1000 / 240))
+  tab.press("p")
+  for _ in shown_tick(tab)..tick { tab.press(".") }
+  expect shown_tick(tab) == tick
+}
+
+pub fn leap_paused_at(time: Duration) -> BrowserTab {
   tab = open_show()
   tab.click("Show me")
-  wait(time)
-  tab.click("Pause")
+  pause_at(tab, time)
   tab
 }

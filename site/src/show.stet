@@ -32,8 +32,11 @@ var playing: Demo? = none
 pub live is_demonstrating = @playing is not none
 
 // What a newcomer should do next, until the first frog has leapt.
-pub live hint: Text? =
-  if @is_demonstrating or @is_replaying or @story.has_leap { none } else { next_step() }
+pub live hint: Text? = if @is_demonstrating or @is_replaying or @story.has_leap {
+  none
+} else {
+  next_step()
+}
 
 // Whether someone has tried to move the rod or a frog, since last going to a moment.
 var was_refused = false

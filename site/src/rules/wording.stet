@@ -1,4 +1,5 @@
 // How amounts are written for the class.
+import ./motion { tick }
 
 // A charge with its sign, as in "+3", "−3" or "0".
 pub fn signed(units: Int) -> Text {
@@ -21,3 +22,9 @@ expect contest(19.5, 20) == "up 20 ≤ weight 20"
 expect contest(20.1, 20) == "up 21 > weight 20"
 expect contest(-0.4, 20) == "up 0 < weight 20"
 expect contest(-35.0, 20) == "down 35 + weight 20"
+
+// The show's own time after so many ticks. Three places are enough for each tick to change it.
+pub fn show_time(ticks: Int) -> Text { "{(F64(ticks) * tick).to_fixed(3)} s" }
+
+expect [0, 1, 2, 1982, 86400].map(show_time)
+  == ["0.000 s", "0.004 s", "0.008 s", "8.258 s", "360.000 s"]

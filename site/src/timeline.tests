@@ -1,0 +1,221 @@
+import test_tabs { BrowserTab, css, wait }
+import ./helpers {
+  canvas, drag_through, go_to_tick, hold_key, is_covered, kept_times, leap_paused_at, newest_line,
+  open_show, pause_at, point, readings, rub_fully, shown_tick, shown_time, totals,
+}
+
+with test_tabs
+
+const marks = css(".marks")
+
+test "Leap's four events are marked where the thumb is when it's on them" {
+  set_time_limit(120s)
+  tab = leap_paused_at(10s)
+  expect tab.name_of(marks) == "4 events" and kept_times(tab) == "0.000 s to 10.000 s"
+  expect tab.attribute(css(".marks path"), "d") == "M1023 0v1M1595 0v1M1814 0v1M1983 0v1"
+  times = ["8.262 s", "7.558 s", "6.646 s", "4.263 s"]
+  for time in times {
+    tab.click("Previous event")
+    expect shown_time(tab) == time
+  }
+
+  for time in times.reversed()[1..] {
+    tab.click("Next event")
+    expect shown_time(tab) == time
+  }
+
+  // A pixel is about three ticks wide.
+  (track, first_mark) = (tab.bounding_box("Timeline"), tab.bounding_box(css(".marks path")))
+  tab.point_at("Timeline", first_mark.x - track.x, track.height / 2.0)
+  tab.pointer_down()
+  expect (shown_tick(tab) - 1023).abs() <= 3
+}
+
+test "the timeline follows a pointer or its keys, pauses the show, and then follows the replay" {
+  tab = open_show()
+  wait(2s)
+  track = tab.bounding_box("Timeline")
+  tab.point_at("Timeline", track.width - 4.0, track.height / 2.0)
+  tab.pointer_down()
+  expect tab.is_visible("Paused") and not tab.is_visible("Replay")
+  present = shown_tick(tab)
+  tab.point_at("Timeline", track.width / 2.0, track.height / 2.0)
+  tab.pointer_up()
+  expect (shown_tick(tab) - present / 2).abs() <= 1 and tab.is_visible("Replay")
+
+  tab.press("home")
+  expect shown_time(tab) == "0.000 s" and tab.is_disabled("Step back")
+  tab.press("right")
+  expect shown_time(tab) == "0.004 s"
+  tab.press("p")
+  wait(1s)
+  expect tab.is_focused("Timeline") and (shown_tick(tab) - 241).abs() <= 1
+  played = shown_tick(tab)
+  tab.press("left")
+  expect shown_tick(tab) == played - 1 and tab.is_visible("Paused")
+  tab.press("end")
+  expect shown_tick(tab) == present and not tab.is_visible("Replay")
+}
+
+test "a thumb that's dragged away and back to where it was still follows the show" {
+  tab = open_show()
+  pause_at(tab, 1s)
+  track = tab.bounding_box("Timeline")
+  tab.point_at("Timeline", track.width - 4.0, track.height / 2.0)
+  tab.pointer_down()
+  for x in [100.0, track.width - 4.0] { tab.point_at("Timeline", x, track.height / 2.0) }
+  tab.pointer_up()
+  tab.press(",")
+  expect shown_tick(tab) == 239
+}
+
+test "a step's key repeats while it's held, and runs new ticks at the present" {
+  tab = open_show()
+  pause_at(tab, 1s)
+  for (key_name, presses, time) in [(",", 3, "0.987 s"), (".", 6, "1.012 s")] {
+    tab.key_down(key_name)
+    for _ in 1..presses { tab.key_repeat(key_name) }
+    tab.key_up(key_name)
+    expect shown_time(tab) == time
+  }
+
+  expect kept_times(tab) == "0.000 s to 1.012 s" and not tab.is_visible("Replay")
+}
+
+test "Foil has one event, which keys alone can reach in Big, where the caption follows" {
+  set_time_limit(120s)
+  tab = open_show()
+  tab.click("Foil")
+  tab.click("Show me")
+  wait(11s)
+  tab.press("[")
+  expect tab.name_of(marks) == "1 event" and shown_time(tab) == "6.171 s"
+  expect totals(tab) == "0 −72 +60 0 +12 0 0"
+  tab.press(",")
+  expect totals(tab) == "0 −72 +72 0 0 0 0"
+
+  rubbed = "The silk takes electrons from the patches that it rubs, so they turn positive."
+  for key_name in ["n", "b", "["] { tab.press(key_name) }
+  expect shown_time(tab) == "6.171 s"
+  expect tab.texts(css(".caption"))
+    == ["{rubbed} The rod touches a pad, and charge spreads across the foil."]
+  tab.press(",")
+  expect tab.texts(css(".caption")) == [rubbed]
+}
+
+test "nothing moves in a replay, and the lesson then goes on as if nobody had looked back" {
+  set_time_limit(120s)
+  unwatched = leap_paused_at(15s)
+  expected = readings(unwatched)
+  unwatched.close()
+
+  tab = leap_paused_at(7s)
+  go_to_tick(tab, 480)
+  before = readings(tab)
+  expect tab.count(css(".advice")) == 0
+  drag_through(tab, [(290.0, 565.0), (680.0, 400.0)])
+  drag_through(tab, [(600.0, 300.0), (900.0, 400.0)])
+  hold_key(tab, "down", 500ms)
+  tab.press("2")
+  expect readings(tab) == before and shown_time(tab) == "2.000 s"
+  expect is_covered(tab, 290.0, 565.0) and not is_covered(tab, 680.0, 400.0)
+  expect tab.is_visible("Replay") and tab.count(css(".advice")) == 1
+
+  tab.press("p")
+  wait(4900ms)
+  expect tab.is_visible("Replay")
+  wait(200ms)
+  expect not tab.is_visible("Replay") and tab.is_visible("Let me take over")
+  pause_at(tab, 15s)
+  expect readings(tab) == expected
+  go_to_tick(tab, 8 * 240)
+  tab.press("]")
+  expect shown_time(tab) == "8.262 s" and tab.is_visible("Pip takes 16 electrons from the rod.")
+}
+
+test "a show that was made by hand plays again on Slow, with the move made during its pause" {
+  set_time_limit(120s)
+  tab = open_show()
+  rub_fully(tab, 900.0)
+  tab.click("Pause")
+  paused_at = shown_tick(tab)
+  drag_through(tab, [(100.0, 565.0), (400.0, 300.0), (650.0, 565.0)])
+  tab.click("Pause")
+  drag_through(tab, [(1056.0, 130.0), (650.0, 250.0), (650.0, 340.0)])
+  wait(500ms)
+  tab.click("Pause")
+  (present, at_present) = (shown_tick(tab), readings(tab))
+  expect at_present.has("Bruno leaps! The pull beats its weight of 40.")
+
+  for (tick, doing) in [(paused_at, "on the bank"), (paused_at + 9, "in the pond")] {
+    go_to_tick(tab, tick)
+    expect tab.texts(css(".doing"))[0] == doing
+    tab.click("Now")
+    expect readings(tab) == at_present and tab.is_visible("Paused")
+  }
+
+  go_to_tick(tab, 0)
+  expect totals(tab) == "0 0 0 0 0 0 0" and tab.texts(css(".doing"))[0] == "on the bank"
+  expect newest_line(tab) is none and tab.count(css(".hint")) == 0
+  tab.click("Slow")
+  tab.click("Pause")
+  wait(Duration.from_ms(present * 4000 / 240 - 200))
+  tab.click("Pause")
+  expect present - 20 < shown_tick(tab) < present
+  for _ in shown_tick(tab)..present { tab.press(".") }
+  expect readings(tab) == at_present and not tab.is_visible("Replay")
+}
+
+test "Now leaves a replay that's playing, and the show goes on" {
+  tab = open_show()
+  pause_at(tab, 2s)
+  go_to_tick(tab, 0)
+  tab.press("p")
+  tab.press("n")
+  expect shown_time(tab) == "2.000 s" and not tab.is_visible("Paused")
+  wait(500ms)
+  expect shown_tick(tab) > 480
+}
+
+test "Reset and Show me leave nothing to go back to, even during a replay" {
+  tab = leap_paused_at(5s)
+  tab.click("Previous event")
+  if each(true, false) {
+    tab.click("Reset")
+  } else {
+    tab.click("Let me take over")
+    tab.click("Show me")
+  }
+
+  expect kept_times(tab) == "0.000 s to 0.000 s" and tab.name_of(marks) == "0 events"
+  expect tab.is_disabled("Step back") and not tab.is_visible("Replay")
+  expect totals(tab) == "0 0 0 0 0 0 0"
+}
+
+fn fits_within(tab: BrowserTab, target: Str, across: F64, down: F64) -> Bool {
+  tab.bounding_boxes(target)
+    .all(box => box.x >= 0.0 and box.x + box.width <= across and box.y + box.height <= down)
+}
+
+test "everything fits at 1366 by 768, in Big too" {
+  tab = open_show()
+  tab.resize(1366, 768)
+  for key_name in [",", "b"] {
+    tab.press(key_name)
+    expect fits_within(tab, css("html, .timeline *, .totals, .caption"), 1366.0, 768.0)
+  }
+}
+
+test "on a phone, a finger can reach the timeline and each of its buttons" {
+  tab = leap_paused_at(7s)
+  tab.resize(360, 740)
+  if each(false, true) { tab.press("b") }
+  expect not tab.overflows_horizontally(css("html, .replay-controls button"))
+  for (label, time) in [
+    ("Previous event", "6.646 s"), ("Step back", "6.642 s"), ("Next event", "6.646 s"),
+    ("Step on", "6.650 s"), ("Now", "7.000 s"), ("Timeline", "3.500 s"),
+  ] {
+    tab.tap(label)
+    expect shown_time(tab) == time
+  }
+}
