@@ -17,6 +17,7 @@ table Control    | label: Str       | key_name: Str | tip: Str {
   step_on        | "Step on"        | "."           | "On by one tick, of 240 a second"
   next_event     | "Next event"     | "]"           | "On to the next mark on the timeline"
   now            | "Now"            | "n"           | "Return to the present"
+  try_from_here | "Try from here" | "t" | "Take over at this moment, and drop all that came later"
 }
 
 live commands = Control.all.map(control => shortcuts.Command {
@@ -38,7 +39,7 @@ fn is_enabled(control: Control) -> Bool {
     :previous_event => show.player.previous_event() is not none
     :step_back => show.player.moment() > show.player.recording.earliest
     :next_event => show.player.next_event() is not none
-    :now => show.is_replaying
+    :now | :try_from_here => show.is_replaying
     else => true
   }
 }
@@ -57,6 +58,7 @@ fn run(control: Control) {
     :step_on => show.step_on()
     :next_event => if show.player.next_event() is some(moment) { show.go_to(moment) }
     :now => show.return_to_present()
+    :try_from_here => show.try_from_here()
   }
 }
 
@@ -80,6 +82,7 @@ pub view ReplayControls() {
     <Button control={:step_on}><Icon name={icons.chevron_right}/></Button>
     <Button control={:next_event}><Icon name={icons.skip_forward}/></Button>
     <Button control={:now}><Icon name={icons.arrow_right_to_line}/></Button>
+    <Button control={:try_from_here}><Icon name={icons.split}/></Button>
   </div>
 }
 

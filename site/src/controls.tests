@@ -204,7 +204,7 @@ test "a step lets go of a rod that a pointer or an arrow key was moving" {
 
 test "the key of a disabled button does nothing, and keys still work once the focused one is" {
   tab = open_show()
-  for key_name in ["[", "]", "n"] { tab.press(key_name) }
+  for key_name in ["[", "]", "n", "t"] { tab.press(key_name) }
   expect not tab.is_visible("Paused")
   tab.click("Step back")
   tab.click("Now")

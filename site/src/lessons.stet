@@ -75,7 +75,7 @@ pub view Lessons() {
       <p>{@lesson.steps}</p>
       <button
         class="primary"
-        on.click={if show.is_demonstrating { show.stop_demo() } else { play(@chosen) }}
+        on.click={if show.is_demonstrating { show.take_over() } else { play(@chosen) }}
       >
         if show.is_demonstrating {
           <Icon name={icons.hand}/>

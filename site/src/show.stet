@@ -107,6 +107,11 @@ pub fn step_on() {
 
 pub fn return_to_present() { @player.go_to(@player.recording.latest) }
 
+pub fn try_from_here() {
+  stop_demo()
+  @player.try_from_here()
+}
+
 // Returns true in a replay, where nothing may be moved, and has the stage say how to take over.
 fn refuses_hand() -> Bool {
   @was_refused = @is_replaying
@@ -134,6 +139,12 @@ pub fn start_demo(experiment: Experiment) {
 }
 
 pub fn stop_demo() { @playing = none }
+
+// In a replay, stopping the lesson isn't enough to take over, and the stage says so.
+pub fn take_over() {
+  stop_demo()
+  _ = refuses_hand()
+}
 
 fn follow_demo() {
   var hand: Vector? = none

@@ -44,14 +44,8 @@ canvas {
 
 .notice.replay { background: var(--replay) }
 
-.advice {
-  width: 100%;
-  margin: 0;
-  color: var(--paper);
-  font-weight: 600;
-  text-align: center;
-  text-shadow: 0 0 3px var(--night), 0 1px 8px var(--night);
-}
+.advice { width: 100%; margin: 0; color: var(--paper); font-size: clamp(0.75rem, 1.1vw, 1rem); text-align: center }
+.advice span { padding: 0.2em 0.7em; border-radius: 999px; background: var(--night) }
 
 .hint {
   position: absolute;

@@ -88,7 +88,9 @@ pub view Theater() {
     <div class="notices" role="status">
       if show.is_replaying { <p class="notice replay">"Replay"</p> }
       if show.is_paused { <p class="notice">"Paused"</p> }
-      if show.wants_to_take_over { <p class="advice">"To take over, press “Now” (N)."</p> }
+      if show.wants_to_take_over {
+        <p class="advice"><span>"To take over, press “Try from here” (T) or “Now” (N)."</span></p>
+      }
     </div>
   </div>
 }

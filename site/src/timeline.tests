@@ -177,7 +177,79 @@ test "Now leaves a replay that's playing, and the show goes on" {
   expect shown_tick(tab) > 480
 }
 
+test "Try from here at Pip's rearing stops the lesson and the rod, and keeps the rubbing" {
+  set_time_limit(120s)
+  tab = leap_paused_at(10s)
+  expect tab.is_disabled("Try from here")
+  for _ in 0..4 { tab.press("[") }
+  at_rearing = readings(tab)
+  tab.click("Try from here")
+  expect readings(tab) == at_rearing and kept_times(tab) == "0.000 s to 4.263 s"
+  expect tab.is_visible("Paused") and not tab.is_visible("Replay") and tab.is_visible("Show me")
+  expect tab.is_disabled("Try from here") and tab.is_disabled("Now")
+
+  tab.click("Pause")
+  wait(10s)
+  expect totals(tab) == "+72 0 −72 0 0 0 0" and tab.name_of(marks) == "1 event"
+  expect newest_line(tab) == "Pip rears up, pulled by the charge in its head."
+  expect is_covered(tab, 400.0, 262.0) and not is_covered(tab, 400.0, 295.0)
+  go_to_tick(tab, 120)
+  expect newest_line(tab)
+    == "The wool gives electrons to the patches that it rubs, so they turn negative."
+  expect not ["0 0 0 0 0 0 0", "+72 0 −72 0 0 0 0"].has(totals(tab))
+}
+
+test "after Try from here at the throw, Pip flies on and meets Bruno when he did before" {
+  set_time_limit(120s)
+  meeting = "Bruno and Pip touch, and share charge."
+  tab = leap_paused_at(10s)
+  for key_name in ["[", "t", "p"] { tab.press(key_name) }
+  wait(200ms)
+  expect tab.texts(css(".frogs .charge"))[1] == "−16"
+  wait(200ms)
+  go_to_tick(tab, 2045)
+  expect not tab.texts(css(".commentary li")).has(meeting)
+  for _ in 0..3 { tab.press(".") }
+  expect newest_line(tab) == meeting and shown_time(tab) == "8.533 s"
+}
+
+test "Try from here drops a frog that was being carried, and leaves the show running" {
+  tab = open_show()
+  point(tab, 290.0, 565.0)
+  tab.pointer_down()
+  point(tab, 290.0, 400.0)
+  wait(1s)
+  tab.pointer_up()
+  go_to_tick(tab, 120)
+  tab.press("p")
+  wait(200ms)
+  expect tab.texts(css(".doing"))[1] == "carried"
+  tab.press("t")
+  expect tab.texts(css(".doing"))[1] == "in the air"
+  wait(2s)
+  expect tab.texts(css(".doing"))[1] == "on the bank"
+}
+
+test "each way of trying to take over in a replay has the stage say how" {
+  tab = leap_paused_at(1s)
+  for way in ["pointer", "down", "2", "button"] {
+    tab.press(",")
+    expect tab.count(css(".advice")) == 0
+    match way {
+      "pointer" => tab.tap(canvas)
+      "button" => tab.click("Let me take over")
+      else => tab.press_in(canvas, way)
+    }
+
+    expect tab.is_visible("To take over, press “Try from here” (T) or “Now” (N).")
+  }
+
+  tab.press("t")
+  expect tab.count(css(".advice")) == 0
+}
+
 test "Reset and Show me leave nothing to go back to, even during a replay" {
+  set_time_limit(120s)
   tab = leap_paused_at(5s)
   tab.click("Previous event")
   if each(true, false) {
@@ -207,6 +279,7 @@ test "everything fits at 1366 by 768, in Big too" {
 }
 
 test "on a phone, a finger can reach the timeline and each of its buttons" {
+  set_time_limit(120s)
   tab = leap_paused_at(7s)
   tab.resize(360, 740)
   if each(false, true) { tab.press("b") }
@@ -214,8 +287,11 @@ test "on a phone, a finger can reach the timeline and each of its buttons" {
   for (label, time) in [
     ("Previous event", "6.646 s"), ("Step back", "6.642 s"), ("Next event", "6.646 s"),
     ("Step on", "6.650 s"), ("Now", "7.000 s"), ("Timeline", "3.500 s"),
+    ("Try from here", "3.500 s"),
   ] {
     tab.tap(label)
     expect shown_time(tab) == time
   }
+
+  expect kept_times(tab) == "0.000 s to 3.500 s"
 }

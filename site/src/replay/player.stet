@@ -46,6 +46,10 @@ pub fn Player.step(edit self) {
   }
 }
 
+pub fn Player.try_from_here(edit self) {
+  if @past.take() is some(past) { @recording.resume_from(past.moment) }
+}
+
 pub fn Player.move_hand(edit self, point: Vector) {
   if @past is none { @recording.move_hand(point) }
 }

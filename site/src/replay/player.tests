@@ -24,7 +24,24 @@ fn Model.step(edit self, kept_ticks: Int) {
   @shown += 1
 }
 
-type Action = hand(x: u8, y: u8) | carry(Name, x: u8, y: u8) | let_go | play(u8) | go_back(u8) | now
+fn Model.try_from_here(edit self) {
+  @scenes.truncate(@shown + 1)
+  @events.retain(event => event <= @shown)
+  @present = @scenes[@shown]
+  @present.world.hand = @present.world.rod.center
+  for edit frog in @present.world.frogs {
+    if frog.stance is :held { frog.stance = :flying }
+  }
+}
+
+type Action =
+  | hand(x: u8, y: u8)
+  | carry(Name, x: u8, y: u8)
+  | let_go
+  | play(u8)
+  | go_back(u8)
+  | now
+  | try_from_here
 
 type Actions = List<Action> where it.size <= 16
 
@@ -59,6 +76,10 @@ test "a player agrees with a list of every scene" (actions: Actions, kept: u8) {
       :now => {
         model.shown = model.scenes.size - 1
         player.go_to(model.shown)
+      }
+      :try_from_here => {
+        player.try_from_here()
+        if not model.is_live() { model.try_from_here() }
       }
     }
 
@@ -96,4 +117,18 @@ test "Leap is the same at every tick, whether it's live, played again or gone ba
   }
 
   expect not player.is_replaying()
+}
+
+test "the rod stays where it's shown, wherever it was going" (path: [(u8, u8); 3], back: u8) {
+  var player = Player(Recording(World {}))
+  for (x, y) in path {
+    player.move_hand(point(x, y))
+    for _ in 0..90 { player.step() }
+  }
+
+  player.go_to(player.moment() - 1 - back)
+  shown_at = player.scene().world.rod.center
+  player.try_from_here()
+  for _ in 0..60 { player.step() }
+  expect player.scene().world.rod.center == shown_at
 }

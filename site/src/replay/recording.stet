@@ -100,3 +100,17 @@ pub fn Recording.scene_after(self, moment: Int, take scene: Scene) -> Scene {
 
   replayed(scene, @reels[@reel_index(moment)].inputs[moment % reel_ticks])
 }
+
+// Makes a moment the present, with the rod left where it is and no frog in a hand.
+pub fn Recording.resume_from(edit self, moment: Int) {
+  require @earliest <= moment <= @latest
+
+  @present = @scene_at(moment)
+  last = @reel_index(moment)
+  @reels.truncate(last + 1)
+  @reels[last].inputs.truncate(moment % reel_ticks)
+  @events.retain(event => event <= moment)
+  @latest = moment
+  @move_hand(@present.world.rod.center)
+  @let_go()
+}
