@@ -248,6 +248,29 @@ test "each way of trying to take over in a replay has the stage say how" {
   expect tab.count(css(".advice")) == 0
 }
 
+test "six minutes into Leap, the timeline has the last five, and memory has stopped growing" {
+  set_time_limit(10m)
+  tab = open_show()
+
+  // A small, plain picture is quicker to draw.
+  tab.resize(400, 700)
+  tab.click("Marks")
+  tab.click("Show me")
+  pause_at(tab, 320s)
+  when_full = tab.memory()
+  tab.press("p")
+  pause_at(tab, 360s)
+
+  // Forty seconds that were all kept would take over 800 KB.
+  expect tab.memory() - when_full < 100_000
+  expect kept_times(tab) == "60.000 s to 360.000 s" and tab.name_of(marks) == "0 events"
+  tab.press_in("Timeline", "home")
+  expect shown_time(tab) == "60.000 s" and totals(tab) == "+72 0 −44 −10 0 −18 0"
+  expect tab.is_disabled("Step back") and tab.is_disabled("Previous event")
+  tab.click("Reset")
+  expect kept_times(tab) == "0.000 s to 0.000 s" and tab.is_disabled("Step back")
+}
+
 test "Reset and Show me leave nothing to go back to, even during a replay" {
   set_time_limit(120s)
   tab = leap_paused_at(5s)
