@@ -17,7 +17,7 @@ table Control    | label: Str       | key_name: Str | tip: Str {
   step_on        | "Step on"        | "."           | "On by one tick, of 240 a second"
   next_event     | "Next event"     | "]"           | "On to the next mark on the timeline"
   now            | "Now"            | "n"           | "Return to the present"
-  try_from_here | "Try from here" | "t" | "Take over at this moment, and drop all that came later"
+  try_from_here  | "Try from here"  | "t"           | "Take over at this moment, and drop all that came later"
 }
 
 live commands = Control.all.map(control => shortcuts.Command {

@@ -15,6 +15,11 @@ pub fn Scene.step(edit self) -> Bool {
   told.any(is_movement) or happened.hops.any(is_off_rod)
 }
 
+pub fn stepped(take scene: Scene) -> Scene {
+  _ = scene.step()
+  scene
+}
+
 fn is_movement(event: Event) -> Bool {
   event is :reared(_, _) | :leapt(_) | :clung(_) | :thrown(_) | :dropped(_) | :pushed_off(_, _)
 }

@@ -3,7 +3,7 @@ import ./contact
 import ./coulomb
 import ./field
 import ./flow
-import ./frog { Frog, Pull }
+import ./frog { Frog, Pull, Stance }
 import ./leaks
 import ./ledger { Hop, Ledger, accounts_for }
 import ./lull { Lull }
@@ -343,6 +343,9 @@ pub fn World.carry(edit self, name: Name, point: Vector) {
 pub fn World.let_go(edit self) {
   claim identical(self, World { ..old self, frogs: @frogs }) and stand_alike(old @frogs, @frogs)
   claim stay_in_place(old @frogs, @frogs)
+  claim every index, frog in old @frogs {
+    identical(@frogs[index].stance, if frog.stance is :held { Stance.flying } else { frog.stance })
+  }
 
   for edit frog in @frogs {
     if frog.stance is :held { frog.stance = :flying }
