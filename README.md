@@ -30,7 +30,8 @@ It's a web page written in Stet, whose pages are experimental. It has been tried
 
 ## The rules, and how they're checked
 
-The rules are in site/src/rules, which has no vars or views. The drawing is in site/src/paint.
+The rules are in site/src/rules, which has no vars or views. The drawing is in site/src/paint, and
+the replay in site/src/replay.
 
 Most of the claims are on `World.step` in world.stet, which is one tick, of 240 a second. What they
 mean by touching is in contact.stet, and by a pull or a voltage in coulomb.stet. Those have their own
@@ -49,7 +50,7 @@ and perhaps charged pads and frogs. It then drags the rod about, and carries and
   the page is given to show, each of which counts its own places. A move takes one unit from one
   place to another, and changes no other.
 - Checked by the compiler (app.stet): the page makes such a move only in a tick. Reset and "Show me"
-  start again with no charge.
+  start again with no charge, and a replay goes back to charges that a tick left.
 - Only tested: that each total is shown under the right name.
 
 **Nothing leaks** (world.stet, contact.stet, leaks.stet).
@@ -157,21 +158,37 @@ thread ties it to its frog.
 - Only tested: that a name is on the stage and clear of every frog, and that one without a thread is
   nearest to its own.
 
-**A replayed moment is exactly one that happened.** The page keeps the last five minutes of the show's
-own time, until Reset or "Show me". The picture, cards, totals and commentary are those of the moment
-shown, however it was reached. Marks, Forces, Field, Slow and Big aren't recorded.
+**A replayed moment is exactly one that happened** (replay/recording.stet, replay/player.stet). The page
+keeps the last five minutes of the show's own time, until Reset or "Show me". It stores a scene for
+every quarter of a second, and what the hand did before each tick, and runs the ticks between again.
+Marks, Forces, Field, Slow and Big aren't recorded.
+- Proved: at any past moment that's shown, the charges, the rod, the frogs, the commentary and the
+  trails and sparks are just as that tick left them, however it was reached. So the rules above hold
+  in a replay too. Being recorded makes no difference to a tick.
+- Proved: a moment is dropped only when the recording is full, and no more is stored than its length
+  and a quarter of a second.
+- Only tested: that its length is five minutes, that the page's memory then stops growing, and that
+  the picture, cards, totals and commentary are drawn from the moment shown.
+- Measured by hand, with no GPU: going to a moment takes about 30 ms. Five minutes take 7 MB, and more
+  while a frog is carried. Keeping the timeline up to date adds about 2.5 ms to a frame of 12.5.
 
-**Looking back changes nothing.** The timeline and its four buttons pause the show, and let go of
-whatever is held. Nothing can move the rod or a frog in a replay. One that's played reaches the
-present, and the show goes on live, with any lesson that was under way.
+**Looking back changes nothing** (replay/player.stet, show.stet).
+- Proved: going to a moment or playing a replay leaves the live show and its past as they were, and so
+  does any move of the rod or a frog during a replay.
+- Only tested: that the timeline and its four buttons pause the show and let go of whatever is held,
+  that a lesson waits and then goes on, and that the stage says "Replay" and how to take over.
 
-**"Try from here" makes the moment shown the present.** Everything later is dropped, and everything
-earlier is kept. Any lesson stops, the rod stays where it's shown, and a carried frog is let go. Every
-charge and speed carries on, and the rules above hold as they do in any other tick.
+**"Try from here" makes the moment shown the present** (replay/player.stet).
+- Proved: the later moments and events are dropped, and the earlier ones are kept. The present is then
+  the moment that was shown, with every charge, speed and line, except that the hand is at the rod and
+  a carried frog is let go. It goes on by ordinary ticks, so the rules above hold.
+- Only tested: that the lesson stops, that the rod then stays still, and that Pause is left as it is.
 
-**The timeline marks each event.** That's a tick in which the commentary has a frog rear, leap, cling,
-come off the rod or be pushed off the foil, or in which charge crosses between the rod and a frog, a
-pad or the pond.
+**The timeline marks each event** (replay/scene.stet). That's a tick in which the commentary has a frog
+rear, leap, cling, come off the rod or be pushed off the foil, or in which charge crosses between the
+rod and a frog, a pad or the pond.
+- Proved: the previous and next events are the nearest of those that were recorded.
+- Only tested: which ticks are recorded as events, where they're marked, and what each button does.
 
 The demonstrations, the controls and the rest of the drawing are only tested.
 
@@ -204,4 +221,6 @@ The demonstrations, the controls and the rest of the drawing are only tested.
 ## Stet's parts
 
 The page uses Stet's look, icons, tabs, tooltips and shortcuts. It leaves out extra/data_table, since
-the frogs' gauges and the totals are live readings with nothing to sort, filter or select.
+the frogs' gauges and the totals are live readings with nothing to sort, filter or select. The timeline is
+the browser's own slider, since widgets/range_slider has two thumbs. It leaves out extra/undo, which
+would keep a whole copy of the stage for each of 72,000 ticks.
