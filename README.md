@@ -165,7 +165,7 @@ Marks, Forces, Field, Slow and Big aren't recorded.
 - Proved: at any past moment that's shown, the charges, the rod, the frogs, the commentary and the
   trails and sparks are just as that tick left them, however it was reached. So the rules above hold
   in a replay too. Being recorded makes no difference to a tick.
-- Proved: a moment is dropped only when the recording is full, and no more is stored than its length
+- Proved: a tick drops a moment only when the recording is full, and no more is stored than its length
   and a quarter of a second.
 - Only tested: that its length is five minutes, that the page's memory then stops growing, and that
   the picture, cards, totals and commentary are drawn from the moment shown.

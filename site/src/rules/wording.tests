@@ -10,3 +10,7 @@ test "a card gives a force's direction and size, and shows it as more than the w
   expect (sign == "+") == (way == "down") and (sign == ">") == (lift > F64(weight))
   expect last == "{weight}"
 }
+
+test "each tick changes the time that's shown" (ticks: u32) {
+  expect show_time(ticks) != show_time(Int(ticks) + 1)
+}
