@@ -23,6 +23,8 @@ It's a web page written in Stet, whose pages are experimental. It has been tried
   rod for you, under the same rules.
 - **Marks** (M), **Forces** (F) and **Field** (E) add to the picture. **Slow** (S), **Pause** (P) and
   **Reset** (R) control time, and **Big** (B) gives the window to the stage.
+- **Fresh cloths** (C) takes all the charge off the wool and the silk, at once, even in a pause. It's
+  disabled while neither has any, and in a replay.
 - **The timeline** under the stage goes back over the last five minutes, and marks each event. Drag it,
   or give it the focus and use the arrows, Page Up, Page Down, Home and End. **Previous event** ([),
   **Step back** (,), **Step on** (.) and **Next event** (]) move along it. Unpause to play on from
@@ -190,6 +192,10 @@ rod and a frog, a pad or the pond.
 - Proved: the previous and next events are the nearest of those that were recorded.
 - Only tested: which ticks are recorded as events, where they're marked, and what each button does.
 
+**"Fresh cloths" leaves neither cloth with any charge, and moves nothing.** It never changes the charge
+on a patch of the rod, a frog or a pad. The commentary gains one line, and the timeline no mark.
+Whatever is held stays in the hand, a lesson goes on, and Pause is left as it is.
+
 The demonstrations, the controls and the rest of the drawing are only tested.
 
 ## Where the brief was silent
@@ -216,6 +222,11 @@ The demonstrations, the controls and the rest of the drawing are only tested.
 - The key of a disabled button does nothing, and doesn't pause the show.
 - In a replay, "Let me take over" and turning to another lesson stop the lesson, as they do in a pause.
   The replay goes on.
+- "Fresh cloths" sends the cloths' charge to the ground, so that the total stays zero. The pond's marks
+  and the Ground total show it, and the new line says how many electrons went which way on balance, or
+  that the two charges cancel out.
+- Each press of "Fresh cloths" gets its own line, even if the last line was the same. A replay shows the
+  fresh cloths from the tick after the press, as it does a frog that was moved during a pause.
 - Nothing leaks into the air, and nothing is saved.
 
 ## Stet's parts
