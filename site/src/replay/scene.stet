@@ -20,6 +20,14 @@ pub fn stepped(take scene: Scene) -> Scene {
   scene
 }
 
+// The cloths' charge goes to the ground, so that the total stays zero.
+pub fn Scene.freshen_cloths(edit self) {
+  if not @world.ledger.has_charged_cloth() { return }
+  @story.tell_of_fresh_cloths(@world.ledger.at(:cloth(:wool)) + @world.ledger.at(:cloth(:silk)))
+  @world.ledger.ground_cloth(:wool)
+  @world.ledger.ground_cloth(:silk)
+}
+
 fn is_movement(event: Event) -> Bool {
   event is :reared(_, _) | :leapt(_) | :clung(_) | :thrown(_) | :dropped(_) | :pushed_off(_, _)
 }

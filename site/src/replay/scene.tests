@@ -1,6 +1,6 @@
 import vectors { vec2 }
 import ../rules/demo { Demo, Experiment }
-import ../rules/helpers { give, with_rod_at }
+import ../rules/helpers { give, play_freely, with_rod_at }
 import ../rules/ledger { Ledger }
 import ../rules/rod { Rod }
 
@@ -76,4 +76,51 @@ test "a frog that rears twice makes two events, though the commentary has one li
   }
 
   expect scene.story.lines.size == 1
+}
+
+fn Scene.charge_cloths(edit self, wool: Int, silk: Int) {
+  give(edit @world.ledger, :cloth(:wool), wool)
+  give(edit @world.ledger, :cloth(:silk), silk)
+}
+
+test "the cloths' charge goes to the ground, and the line says which way the electrons went" {
+  (wool, silk, ending) = each(
+    (72, 0, "The ground gives them 72 electrons."),
+    (28, -27, "The ground gives them 1 electron."),
+    (27, -27, "Their charges cancel out."),
+    (0, -1, "The ground takes 1 electron from them."),
+    (9, -99, "The ground takes 90 electrons from them."),
+  )
+  var scene = Scene { world: with_rod_at(600.0, 300.0, -2) }
+  world = copy scene.world
+  scene.charge_cloths(wool, silk)
+  scene.freshen_cloths()
+  expect scene.world == world
+  expect scene.story.lines.map(line => line.event.text())
+    == ["Both cloths are fresh again. {ending}"]
+}
+
+test "each pair of fresh cloths gets a line, and cloths that are fresh already get none" {
+  var scene = Scene {}
+  for presses in 1..=3 {
+    scene.charge_cloths(3, 0)
+    scene.freshen_cloths()
+    scene.freshen_cloths()
+    expect scene.story.lines.size == presses
+  }
+}
+
+test "fresh cloths make no difference to the next tick, in free play" (seed: u64) {
+  set_time_limit(120s)
+  var ticks = 0
+  play_freely(seed, (before, after, happened) => {
+    ticks += 1
+    if ticks % 16 == 0 {
+      var scene = Scene { world: before }
+      scene.charge_cloths(40, -7)
+      scene.freshen_cloths()
+      expect scene.world.step() == happened
+      expect World { ..scene.world, ledger: after.ledger } == after
+    }
+  })
 }

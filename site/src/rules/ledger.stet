@@ -1,6 +1,6 @@
 // The record of where all the charge is. Only this file can write to it, and the only change that
 // it offers is to pass one electron from one site to another.
-import ./sites { Name, Pad, Site, patch_count, spot_count }
+import ./sites { Cloth, Name, Pad, Site, patch_count, spot_count }
 
 const first_cloth = 1
 const first_patch = first_cloth + 2
@@ -41,6 +41,14 @@ pub fn Ledger.pass(edit self, hop: Hop) {
 
   @units[slot(hop.from)] += 1
   @units[slot(hop.to)] -= 1
+}
+
+pub fn Ledger.has_charged_cloth(self) -> Bool { @at(:cloth(:wool)) != 0 or @at(:cloth(:silk)) != 0 }
+
+// Trades electrons between a cloth and the ground, until the cloth has no charge.
+pub fn Ledger.ground_cloth(edit self, cloth: Cloth) {
+  while @at(:cloth(cloth)) > 0 { @pass(Hop { from: :ground, to: :cloth(cloth) }) }
+  while @at(:cloth(cloth)) < 0 { @pass(Hop { from: :cloth(cloth), to: :ground }) }
 }
 
 // Whether these hops are all that has happened between two ledgers.

@@ -31,6 +31,7 @@ pub type Event =
   | traded_with_foil(Name)
   | gave_to_ground(Name)
   | took_from_ground(Name)
+  | freshened(electrons_gained: Int)
 
 pub fn Event.text(self) -> Text {
   match self {
@@ -53,6 +54,11 @@ pub fn Event.text(self) -> Text {
     :traded_with_foil(name) => "Electrons cross between {name.label} and the foil."
     :gave_to_ground(name) => "Electrons run from {name.label} into the ground."
     :took_from_ground(name) => "Electrons run from the ground into {name.label}."
+    :freshened(0) => "Both cloths are fresh again. Their charges cancel out."
+    :freshened(gained) if gained > 0 =>
+      "Both cloths are fresh again. The ground gives them {gained.with_noun("electron", "electrons")}."
+    :freshened(gained) =>
+      "Both cloths are fresh again. The ground takes {gained.abs().with_noun("electron", "electrons")} from them."
   }
 }
 
@@ -94,6 +100,11 @@ fn Story.tell_of_sharing(edit self, name: Name, gained: Int) {
   } else {
     @add(Line { number: @next_number(), event: :shared(name, gained) })
   }
+}
+
+// Each pair of fresh cloths is a new one, so its line is never a repeat.
+pub fn Story.tell_of_fresh_cloths(edit self, electrons_gained: Int) {
+  @add(Line { number: @next_number(), event: :freshened(electrons_gained) })
 }
 
 fn Story.next_number(self) -> Int { (@lines.first()?.number else 0) + 1 }
