@@ -51,8 +51,8 @@ and perhaps charged pads and frogs. It then drags the rod about, and carries and
 - Proved: the charge on all objects and the ground adds up to zero, and so do the six totals that
   the page is given to show, each of which counts its own places. A move takes one unit from one
   place to another, and changes no other.
-- Checked by the compiler (app.stet): the page makes such a move only in a tick. Reset and "Show me"
-  start again with no charge, and a replay goes back to charges that a tick left.
+- Checked by the compiler (app.stet): the page makes such a move only in a tick or for "Fresh cloths".
+  Reset and "Show me" start again with no charge, and a replay goes back to charges that a tick left.
 - Only tested: that each total is shown under the right name.
 
 **Nothing leaks** (world.stet, contact.stet, leaks.stet).

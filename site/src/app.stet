@@ -2,14 +2,16 @@
 import ./controls { Controls }
 import ./lessons { Lessons }
 import ./readings
+import ./replay/scene { Scene }
 import ./rules/ledger { Ledger }
 import ./rules/world { World }
 import ./show
 import ./theater { Theater }
 import ./timeline { Timeline }
 
-// No handler moves an electron, except by running a tick, so the tick's claims cover them all.
-claim never uses Ledger.pass except [World.step]
+// No handler moves an electron, except by running a tick or hanging up fresh cloths, so the claims
+// on those two cover them all.
+claim never uses Ledger.pass except [World.step, Scene.freshen_cloths]
 
 view Page() {
   <main class="dark" class.big={show.is_big} on.keydown={controls.press_key(event)}>

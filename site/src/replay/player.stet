@@ -107,3 +107,11 @@ pub fn Player.let_go(edit self) {
 
   if @past is none { @recording.let_go() }
 }
+
+pub fn Player.can_freshen_cloths(self) -> Bool {
+  @past is none and @recording.present.world.ledger.has_charged_cloth()
+}
+
+pub fn Player.freshen_cloths(edit self) {
+  if @can_freshen_cloths() { @recording.freshen_cloths() }
+}

@@ -1,6 +1,8 @@
 import vectors { vec2 }
 import ../rules/demo { Demo }
-import ../rules/helpers { with_rod_at }
+import ../rules/helpers { give, with_rod_at }
+import ../rules/sites { Cloth }
+import ../rules/story { Line }
 import ../rules/world { World }
 
 // The slow model, which keeps a whole scene for every moment.
@@ -34,10 +36,28 @@ fn Model.try_from_here(edit self) {
   }
 }
 
+fn Model.on_cloths(self) -> List<Int> {
+  Cloth.all.map(cloth => @present.world.ledger.at(:cloth(cloth)))
+}
+
+fn Model.can_freshen_cloths(self) -> Bool { @is_live() and @on_cloths() != [0, 0] }
+
+fn Model.freshen_cloths(edit self) {
+  charges = @on_cloths()
+  for index, cloth in Cloth.all {
+    give(edit @present.world.ledger, :cloth(cloth), -charges[index])
+  }
+
+  number = (@present.story.lines.first()?.number else 0) + 1
+  @present.story.lines.insert(0, Line { number, event: :freshened(charges.sum()) })
+  @present.story.lines.truncate(6)
+}
+
 type Action =
   | hand(x: u8, y: u8)
   | carry(Name, x: u8, y: u8)
   | let_go
+  | freshen_cloths
   | play(u8)
   | go_back(u8)
   | now
@@ -48,7 +68,8 @@ type Actions = List<Action> where it.size <= 16
 fn point(x: u8, y: u8) -> Vector { vec2(F64(x) * 5.0, 640.0 - F64(y) * 2.5) }
 
 test "a player agrees with a list of every scene" (actions: Actions, kept: u8) {
-  start = Scene { world: with_rod_at(300.0, 400.0, -9) }
+  var start = Scene { world: with_rod_at(300.0, 400.0, -9) }
+  give(edit start.world.ledger, :cloth(:wool), 72)
   var player = Player(Recording(start.world, kept_ticks: Int(kept)))
   var model = Model { scenes: [start], present: start }
   for action in [Action.play(130)] + actions {
@@ -64,6 +85,10 @@ test "a player agrees with a list of every scene" (actions: Actions, kept: u8) {
       :let_go => {
         player.let_go()
         if model.is_live() { model.present.world.let_go() }
+      }
+      :freshen_cloths => {
+        player.freshen_cloths()
+        if model.can_freshen_cloths() { model.freshen_cloths() }
       }
       :play(ticks) => for _ in 0..ticks {
         player.step()
@@ -86,6 +111,7 @@ test "a player agrees with a list of every scene" (actions: Actions, kept: u8) {
     expect (player.moment(), player.is_replaying()) == (model.shown, not model.is_live())
     expect player.scene() == if model.is_live() { model.present } else { model.scenes[model.shown] }
     expect player.recording.present == model.present
+    expect player.can_freshen_cloths() == model.can_freshen_cloths()
     expect (player.recording.earliest, player.recording.latest)
       == (model.earliest, model.scenes.size - 1)
     events = model.events.filter(event => event >= model.earliest)
@@ -131,4 +157,50 @@ test "the rod stays where it's shown, wherever it was going" (path: [(u8, u8); 3
   player.try_from_here()
   for _ in 0..60 { player.step() }
   expect player.scene().world.rod.center == shown_at
+}
+
+// Plays Rub, and presses Fresh cloths after each of the given ticks. Returns each tick's scene.
+fn play_rub(edit player: Player, presses: [Int]) -> List<Scene> {
+  var seen: List<Scene> = [player.scene()], playing = Demo(:rub)
+  while playing.next_hand() is some(hand) {
+    player.move_hand(hand)
+    player.step()
+    seen.push(player.scene())
+    if presses.has(player.moment()) { player.freshen_cloths() }
+  }
+
+  seen
+}
+
+test "a replay has the cloths fresh from the tick after each press, at a reel's edges too" {
+  set_time_limit(120s)
+  var player = Player(Recording(World {}))
+  presses = [119, 240, 301, 1200]
+  seen = play_rub(edit player, presses)
+  for moment in presses {
+    expect seen[moment].world.ledger.has_charged_cloth()
+    expect not seen[moment + 1].world.ledger.has_charged_cloth()
+  }
+
+  for moment in reverse 0..seen.size {
+    player.go_to(moment)
+    expect player.scene() == seen[moment]
+  }
+
+  for scene in seen[1..] {
+    player.step()
+    expect player.scene() == scene
+  }
+}
+
+test "Try from here drops a later press of Fresh cloths, even one that no tick has followed" {
+  var player = Player(Recording(World {}))
+  seen = play_rub(edit player, [])
+  player.freshen_cloths()
+  player.go_to(1450)
+  player.try_from_here()
+  for _ in 0..2 { player.step() }
+  player.go_to(1451)
+  expect player.scene().world.ledger == seen[1450].world.ledger
+  expect player.scene().story == seen[1450].story
 }

@@ -18,7 +18,7 @@ const reel_ticks = 60
 data Handling { frogs: List<Frog>, lull: Lull }
 
 // All that a person or a lesson did between two ticks.
-data Input { hand: Vector, handling: Handling? }
+data Input { hand: Vector, handling: Handling?, has_fresh_cloths: Bool }
 
 // A scene, and the input to each of the ticks that followed it.
 data Reel { start: Scene, inputs: List<Input> = [] }
@@ -33,6 +33,7 @@ pub type Recording {
   pub readonly events: List<Int> = [],
   reels: List<Reel>,
   was_handled: Bool = false,
+  was_freshened: Bool = false,
   pub readonly kept_ticks: Size,
   pub readonly history: ProofOnly<List<Scene>>,
 }
@@ -49,7 +50,10 @@ pub type Recording {
     retells(reel, @history, (@earliest / reel_ticks + index) * reel_ticks)
   }
   // The next input will have all that has changed since the last tick.
-  claim identical(@present, given(@history[@latest], input_to(@present.world, @was_handled)))
+  claim identical(
+    @present,
+    given(@history[@latest], input_to(@present.world, @was_handled, @was_freshened)),
+  )
 
 spec fn retells(reel: Reel, history: [Scene], first: Int) -> Bool {
   0 <= first < history.size
@@ -96,6 +100,11 @@ spec fn keeps_its_past(before: Recording, after: Recording) -> Bool {
   identical(after, Recording { ..before, present: after.present, was_handled: after.was_handled })
 }
 
+pub fn Recording.freshen_cloths(edit self) {
+  @present.freshen_cloths()
+  @was_freshened = true
+}
+
 // Runs one new tick.
 pub fn Recording.step(edit self) {
   // Being recorded makes no difference to a tick.
@@ -103,8 +112,9 @@ pub fn Recording.step(edit self) {
   claim identical(@history, old @history + [@present])
   claim @earliest == max(old @earliest, @latest - @kept_ticks)
 
-  @reels[@reels.size - 1].inputs.push(input_to(@present.world, @was_handled))
+  @reels[@reels.size - 1].inputs.push(input_to(@present.world, @was_handled, @was_freshened))
   @was_handled = false
+  @was_freshened = false
   @latest += 1
   if @present.step() { @events.push(@latest) }
   @history = proof_only(@history + [@present])
@@ -116,12 +126,13 @@ pub fn Recording.step(edit self) {
   if @earliest % reel_ticks == 0 { _ = @reels.remove(0) }
 }
 
-fn input_to(world: World, was_handled: Bool) -> Input {
+fn input_to(world: World, was_handled: Bool, was_freshened: Bool) -> Input {
   handling = if was_handled { Handling { frogs: world.frogs, lull: world.lull } } else { none }
-  Input { hand: world.hand, handling }
+  Input { hand: world.hand, handling, has_fresh_cloths: was_freshened }
 }
 
 fn given(take scene: Scene, input: Input) -> Scene {
+  if input.has_fresh_cloths { scene.freshen_cloths() }
   scene.world.hand = input.hand
   if input.handling is some(handling) {
     scene.world.frogs = handling.frogs
@@ -173,6 +184,7 @@ pub fn Recording.resume_from(edit self, moment: Int) {
   @reels[last].inputs.truncate(moment % reel_ticks)
   @events.retain(event => event <= moment)
   @latest = moment
+  @was_freshened = false
   @move_hand(@present.world.rod.center)
   @let_go()
 }

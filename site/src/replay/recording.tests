@@ -1,14 +1,15 @@
 import vectors { vec2 }
 import ../rules/demo { Demo }
-import ../rules/helpers { with_rod_at }
+import ../rules/helpers { give, with_rod_at }
 
-type Move = hand(x: u8, y: u8) | carry(Name, x: u8, y: u8) | let_go | wait(u8)
+type Move = hand(x: u8, y: u8) | carry(Name, x: u8, y: u8) | let_go | freshen_cloths | wait(u8)
 type Moves = List<Move> where it.size <= 12
 
 fn point(x: u8, y: u8) -> Vector { vec2(F64(x) * 5.0, 640.0 - F64(y) * 2.5) }
 
 test "each kept moment is the scene that an unrecorded show had then" (moves: Moves, kept: u8) {
-  world = with_rod_at(300.0, 400.0, -9)
+  var world = with_rod_at(300.0, 400.0, -9)
+  give(edit world.ledger, :cloth(:wool), 72)
   var recording = Recording(world, kept_ticks: Int(kept)), plain = Scene { world }
   var scenes: List<Scene> = [plain], events = List<Int>()
   for move in moves {
@@ -24,6 +25,10 @@ test "each kept moment is the scene that an unrecorded show had then" (moves: Mo
       :let_go => {
         recording.let_go()
         plain.world.let_go()
+      }
+      :freshen_cloths => {
+        recording.freshen_cloths()
+        plain.freshen_cloths()
       }
       :wait(ticks) => for _ in 0..ticks {
         recording.step()

@@ -55,10 +55,8 @@ pub fn Event.text(self) -> Text {
     :gave_to_ground(name) => "Electrons run from {name.label} into the ground."
     :took_from_ground(name) => "Electrons run from the ground into {name.label}."
     :freshened(0) => "Both cloths are fresh again. Their charges cancel out."
-    :freshened(gained) if gained > 0 =>
-      "Both cloths are fresh again. The ground gives them {gained.with_noun("electron", "electrons")}."
-    :freshened(gained) =>
-      "Both cloths are fresh again. The ground takes {gained.abs().with_noun("electron", "electrons")} from them."
+    :freshened(gained) if gained > 0 => "Both cloths are fresh again. The ground gives them {gained.with_noun("electron", "electrons")}."
+    :freshened(gained) => "Both cloths are fresh again. The ground takes {gained.abs().with_noun("electron", "electrons")} from them."
   }
 }
 
