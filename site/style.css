@@ -44,7 +44,8 @@ aside { gap: 14px }
   aside { contain: size; overflow-y: auto }
 }
 
-@media (641px <= width <= 1140px) {
+/* A low window narrows the page too, and the buttons need the room. */
+@media (641px <= width <= 1140px), (width > 1140px) and (height < 720px) {
   hgroup p { display: none }
 }
 

@@ -11,6 +11,7 @@ table Control    | label: Str       | key_name: Str | tip: Str {
   slow           | "Slow"           | "s"           | "A quarter of the speed"
   pause          | "Pause"          | "p"           | "Stop time, even in mid-leap"
   big            | "Big"            | "b"           | "Give the whole window to the stage"
+  fresh_cloths   | "Fresh cloths"   | "c"           | "Send the wool's and the silk's charge to the ground"
   reset          | "Reset"          | "r"           | "Put everything back, with no charge"
   previous_event | "Previous event" | "["           | "Back to the last mark on the timeline"
   step_back      | "Step back"      | ","           | "Back by one tick, of 240 a second"
@@ -36,6 +37,7 @@ pub fn press_key(event: KeyEvent) {
 
 fn is_enabled(control: Control) -> Bool {
   match control {
+    :fresh_cloths => show.player.can_freshen_cloths()
     :previous_event => show.player.previous_event() is not none
     :step_back => show.player.moment() > show.player.recording.earliest
     :next_event => show.player.next_event() is not none
@@ -52,6 +54,7 @@ fn run(control: Control) {
     :slow => show.toggle_slow()
     :pause => show.toggle_pause()
     :big => show.toggle_big()
+    :fresh_cloths => show.freshen_cloths()
     :reset => show.reset()
     :previous_event => if show.player.previous_event() is some(moment) { show.go_to(moment) }
     :step_back => show.go_to(show.player.moment() - 1)
@@ -70,6 +73,7 @@ pub view Controls() {
     <Button control={:slow} is_on={show.is_slow}><Icon name={icons.snail}/></Button>
     <Button control={:pause} is_on={show.is_paused}><Icon name={icons.pause}/></Button>
     <Button control={:big} is_on={show.is_big}><Icon name={icons.presentation}/></Button>
+    <Button control={:fresh_cloths}><Icon name={icons.sparkles}/></Button>
     <Button control={:reset}><Icon name={icons.rotate_ccw}/></Button>
     <tooltips.Tooltips/>
   </div>
@@ -92,6 +96,8 @@ view Button(control: Control, is_on: Bool? = none, children: view()) {
     disabled={not is_enabled(control)}
     data-tip={control.tip}
     data-tip-keys={control.key_name.upper_ascii()}
+    // If the stage lost the focus, the keys would let go of what they're holding.
+    on.pointerdown={if control == :fresh_cloths { event.prevent_default() }}
     on.click={run(control)}
   >
     children()

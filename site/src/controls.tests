@@ -1,22 +1,10 @@
 import test_tabs { BrowserTab, css, wait }
 import ./helpers {
-  color, drag_through, is_covered, leap_paused_at, newest_line, open_show, point, readings,
+  color, drag_through, is_covered, leap_paused_at, mark_at, newest_line, open_show, point, readings,
   rub_fully, totals,
 }
 
 with test_tabs
-
-// The sign of the mark that's drawn at a point, by its color.
-fn mark_at(tab: BrowserTab, x: F64, y: F64) -> Str {
-  seen = color(tab, x, y)
-  if seen.r - seen.b > 120 and seen.g < 120 {
-    "+"
-  } else if seen.b - seen.r > 120 {
-    "−"
-  } else {
-    "none"
-  }
-}
 
 test "the marks show the rod and its cloth with opposite signs, until they're switched off" {
   set_time_limit(120s)

@@ -21,6 +21,18 @@ pub fn color(tab: BrowserTab, x: F64, y: F64) -> TestColor {
 // Whether something solid that moves, such as a frog or the rod, is drawn at a point.
 pub fn is_covered(tab: BrowserTab, x: F64, y: F64) -> Bool { color(tab, x, y).a == 255 }
 
+// The sign of the mark that's drawn at a point, by its color.
+pub fn mark_at(tab: BrowserTab, x: F64, y: F64) -> Str {
+  seen = color(tab, x, y)
+  if seen.r - seen.b > 120 and seen.g < 120 {
+    "+"
+  } else if seen.b - seen.r > 120 {
+    "−"
+  } else {
+    "none"
+  }
+}
+
 pub fn point(tab: BrowserTab, x: F64, y: F64) {
   scale = stage_scale(tab)
   tab.point_at(canvas, x * scale, y * scale)

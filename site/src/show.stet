@@ -125,6 +125,8 @@ pub fn toggle_big() { @is_big = not @is_big }
 pub fn toggle_slow() { @is_slow = not @is_slow }
 pub fn toggle_pause() { @is_paused = not @is_paused }
 
+pub fn freshen_cloths() { @player.freshen_cloths() }
+
 pub fn reset() {
   @player = Player(Recording(World {}))
   @playing = none
