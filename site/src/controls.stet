@@ -98,6 +98,8 @@ view Button(control: Control, is_on: Bool? = none, children: view()) {
     data-tip-keys={control.key_name.upper_ascii()}
     // If the stage lost the focus, the keys would let go of what they're holding.
     on.pointerdown={if control == :fresh_cloths { event.prevent_default() }}
+    // While one finger is holding something, another's tap makes no click.
+    on.pointerup={if control == :fresh_cloths and event.touch and show.is_dragging { run(control) }}
     on.click={run(control)}
   >
     children()

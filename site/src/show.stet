@@ -58,6 +58,7 @@ type Held = rod(offset: Vector) | frog(name: Name, offset: Vector)
 // What one pointer, or the keyboard, is holding. Until a pointer lets go, nothing else takes hold.
 type Grasp = pointer(id: Int, held: Held) | keys(Name)
 var grasp: Grasp? = none
+pub live is_dragging = @grasp is some(:pointer(_, _))
 
 pub table Arrow | key_name: Str | across: F64 | down: F64 {
   left          | "ArrowLeft"   | -1.0        | 0.0

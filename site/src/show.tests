@@ -1,7 +1,7 @@
 import test_tabs { BrowserTab, css, wait }
 import ./helpers {
   canvas, color, drag_through, go_to_tick, is_covered, kept_times, mark_at, newest_line, open_show,
-  pause_at, point, readings, totals,
+  pause_at, point, readings, stage_scale, totals,
 }
 
 with test_tabs
@@ -147,6 +147,20 @@ test "a frog that the keys are carrying stays in the hand, however Fresh cloths 
   tab.press("enter")
   wait(500ms)
   expect tab.texts(css(".doing"))[1] == "on the bank"
+}
+
+test "a second finger can press Fresh cloths while the first holds Pip" {
+  set_time_limit(120s)
+  tab = open_show()
+  drag_through(tab, [(600.0, 130.0), (300.0, 130.0)])
+  scale = stage_scale(tab)
+  tab.finger_down(canvas, 290.0 * scale, 565.0 * scale)
+  tab.finger_down(button, 20.0, 10.0, finger: 2)
+  expect not tab.is_disabled(button)
+  tab.finger_up(finger: 2)
+  wait(200ms)
+  expect tab.is_disabled(button) and tab.texts(css(".doing"))[1] == "carried"
+  expect tab.texts(css(".commentary li")).count(line => line.starts_with("Both cloths")) == 1
 }
 
 test "Fresh cloths is disabled in a replay, where C does nothing" {
