@@ -2,7 +2,7 @@
 import ../rules/sites { Name }
 import ../rules/stage { Vector }
 import ./recording { Recording, is_taken_over }
-import ./scene { Scene, stepped }
+import ./scene { Scene, is_freshened, stepped }
 
 data Past { moment: Int, scene: Scene }
 
@@ -113,5 +113,17 @@ pub fn Player.can_freshen_cloths(self) -> Bool {
 }
 
 pub fn Player.freshen_cloths(edit self) {
+  claim if (old self).is_replaying() {
+    identical(self, old self)
+  } else {
+    is_freshened((old self).scene(), @scene())
+  }
+
+  // The timeline keeps its times, its events and its past.
+  spec before = old @recording
+  claim @moment() == (old self).moment()
+  claim @recording.earliest == before.earliest and @recording.latest == before.latest
+  claim @recording.events == before.events and identical(@recording.history, before.history)
+
   if @can_freshen_cloths() { @recording.freshen_cloths() }
 }

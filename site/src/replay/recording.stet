@@ -2,11 +2,13 @@
 // tick follows from the scene before it and from what a hand has done, so only a few scenes are
 // kept, and the rest are worked out again.
 import ../rules/frog { Frog }
+import ../rules/ledger { Ledger }
 import ../rules/lull { Lull }
 import ../rules/sites { Name }
 import ../rules/stage { Vector }
+import ../rules/story { Story }
 import ../rules/world { World }
-import ./scene { Scene, stepped }
+import ./scene { Scene, is_freshened, stepped }
 
 const five_minutes = 5 * 60 * 240
 
@@ -17,8 +19,11 @@ const reel_ticks = 60
 // that the next tick needs.
 data Handling { frogs: List<Frog>, lull: Lull }
 
+// How hanging up fresh cloths has left the charges and the commentary.
+data Freshening { ledger: Ledger, story: Story }
+
 // All that a person or a lesson did between two ticks.
-data Input { hand: Vector, handling: Handling?, has_fresh_cloths: Bool }
+data Input { hand: Vector, handling: Handling?, freshening: Freshening? }
 
 // A scene, and the input to each of the ticks that followed it.
 data Reel { start: Scene, inputs: List<Input> = [] }
@@ -52,7 +57,7 @@ pub type Recording {
   // The next input will have all that has changed since the last tick.
   claim identical(
     @present,
-    given(@history[@latest], input_to(@present.world, @was_handled, @was_freshened)),
+    given(@history[@latest], input_to(@present, @was_handled, @was_freshened)),
   )
 
 spec fn retells(reel: Reel, history: [Scene], first: Int) -> Bool {
@@ -101,6 +106,9 @@ spec fn keeps_its_past(before: Recording, after: Recording) -> Bool {
 }
 
 pub fn Recording.freshen_cloths(edit self) {
+  claim is_freshened(old @present, @present)
+  claim identical(self, Recording { ..old self, present: @present, was_freshened: true })
+
   @present.freshen_cloths()
   @was_freshened = true
 }
@@ -112,7 +120,7 @@ pub fn Recording.step(edit self) {
   claim identical(@history, old @history + [@present])
   claim @earliest == max(old @earliest, @latest - @kept_ticks)
 
-  @reels[@reels.size - 1].inputs.push(input_to(@present.world, @was_handled, @was_freshened))
+  @reels[@reels.size - 1].inputs.push(input_to(@present, @was_handled, @was_freshened))
   @was_handled = false
   @was_freshened = false
   @latest += 1
@@ -126,17 +134,28 @@ pub fn Recording.step(edit self) {
   if @earliest % reel_ticks == 0 { _ = @reels.remove(0) }
 }
 
-fn input_to(world: World, was_handled: Bool, was_freshened: Bool) -> Input {
+fn input_to(scene: Scene, was_handled: Bool, was_freshened: Bool) -> Input {
+  world = scene.world
   handling = if was_handled { Handling { frogs: world.frogs, lull: world.lull } } else { none }
-  Input { hand: world.hand, handling, has_fresh_cloths: was_freshened }
+  freshening = if was_freshened {
+    Freshening { ledger: world.ledger, story: scene.story }
+  } else {
+    none
+  }
+
+  Input { hand: world.hand, handling, freshening }
 }
 
 fn given(take scene: Scene, input: Input) -> Scene {
-  if input.has_fresh_cloths { scene.freshen_cloths() }
   scene.world.hand = input.hand
   if input.handling is some(handling) {
     scene.world.frogs = handling.frogs
     scene.world.lull = handling.lull
+  }
+
+  if input.freshening is some(freshening) {
+    scene.world.ledger = freshening.ledger
+    scene.story = freshening.story
   }
 
   scene

@@ -1,6 +1,7 @@
 // All that the class is shown of one moment, and how one moment leads to the next.
 import ../paint/traces { Traces }
 import ../rules/ledger { Hop }
+import ../rules/sites { Site }
 import ../rules/story { Event, Story }
 import ../rules/world { World }
 
@@ -22,10 +23,40 @@ pub fn stepped(take scene: Scene) -> Scene {
 
 // The cloths' charge goes to the ground, so that the total stays zero.
 pub fn Scene.freshen_cloths(edit self) {
+  claim is_freshened(old self, self)
+
   if not @world.ledger.has_charged_cloth() { return }
   @story.tell_of_fresh_cloths(@world.ledger.at(:cloth(:wool)) + @world.ledger.at(:cloth(:silk)))
   @world.ledger.ground_cloth(:wool)
   @world.ledger.ground_cloth(:silk)
+}
+
+pub spec fn is_freshened(before: Scene, after: Scene) -> Bool {
+  (was, now) = (before.world.ledger, after.world.ledger)
+  (wool, silk) = (was.at(:cloth(:wool)), was.at(:cloth(:silk)))
+
+  // Neither cloth has any charge, the ground has what they had, and no other charge has changed.
+  is_grounded = every site: Site {
+    now.at(site) == match site {
+      :cloth(_) => 0
+      :ground => was.at(site) + wool + silk
+      :rod(_) | :foil(_, _) | :frog(_, _) => was.at(site)
+    }
+  }
+
+  // Nothing has moved, changed its speed or left the hand.
+  is_still = identical(after.world, World { ..before.world, ledger: now })
+    and identical(after.traces, before.traces)
+
+  // There's one new line, above the five that were newest.
+  (earlier, lines) = (before.story.lines, after.story.lines)
+  is_told = lines.first()?.event is some(:freshened(gained))
+    and gained == wool + silk
+    and identical(lines[1..], earlier[..min(earlier.size, 5)])
+
+  is_grounded
+    and is_still
+    and if wool == 0 and silk == 0 { identical(after, before) } else { is_told }
 }
 
 fn is_movement(event: Event) -> Bool {

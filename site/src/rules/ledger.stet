@@ -47,6 +47,12 @@ pub fn Ledger.has_charged_cloth(self) -> Bool { @at(:cloth(:wool)) != 0 or @at(:
 
 // Trades electrons between a cloth and the ground, until the cloth has no charge.
 pub fn Ledger.ground_cloth(edit self, cloth: Cloth) {
+  claim @at(:cloth(cloth)) == 0
+  claim @at(:ground) == (old self).at(:ground) + (old self).at(:cloth(cloth))
+  claim every site: Site {
+    site == :ground or site == :cloth(cloth) or @at(site) == (old self).at(site)
+  }
+
   while @at(:cloth(cloth)) > 0 { @pass(Hop { from: :ground, to: :cloth(cloth) }) }
   while @at(:cloth(cloth)) < 0 { @pass(Hop { from: :cloth(cloth), to: :ground }) }
 }
