@@ -58,7 +58,8 @@ and perhaps charged pads and frogs. It then drags the rod about, and carries and
 **Nothing leaks** (world.stet, contact.stet, leaks.stet).
 - Proved: in a tick, charge moves only within a frog or a pad, or between two things that touch. So a
   frog or a pad that nothing touches keeps its overall charge, and so does the ground while nothing
-  is in the pond. Picking a frog up or letting it go moves no charge.
+  is in the pond. Picking a frog up or letting it go moves no charge. Between ticks, "Fresh cloths"
+  moves the cloths' charge to the ground, though they don't touch it.
 - A frog touches the pad or the pond that its feet are on, and any pad that either of its ends meets,
   from any side. One that's recorded as sitting is proved to be level with its perch, and to be over
   it after its own move. That its neighbors then nudge it less than one unit past the edge is only
@@ -192,9 +193,17 @@ rod and a frog, a pad or the pond.
 - Proved: the previous and next events are the nearest of those that were recorded.
 - Only tested: which ticks are recorded as events, where they're marked, and what each button does.
 
-**"Fresh cloths" leaves neither cloth with any charge, and moves nothing.** It never changes the charge
-on a patch of the rod, a frog or a pad. The commentary gains one line, and the timeline no mark.
-Whatever is held stays in the hand, a lesson goes on, and Pause is left as it is.
+**"Fresh cloths" leaves neither cloth with any charge, and moves nothing** (replay/scene.stet,
+replay/player.stet).
+- Proved: just after it, neither cloth has any charge, and the ground has gained what they had. Every
+  patch of the rod, spot of foil and end of a frog keeps its charge. The rod and the frogs keep their
+  places and speeds, and a carried frog is still carried.
+- Proved: the commentary gains one line, with the count of electrons that crossed on balance, and the
+  timeline keeps its times, its events and its past. In a replay, or if neither cloth has any charge,
+  the charges, the stage and the commentary stay as they are.
+- Only tested: the line's wording, that the marks and tags go, when the button is disabled, that the
+  pointer or the keys keep their hold, that a lesson goes on, that Pause is left as it is, and that the
+  next tick goes as it would have.
 
 The demonstrations, the controls and the rest of the drawing are only tested.
 
@@ -227,6 +236,8 @@ The demonstrations, the controls and the rest of the drawing are only tested.
   that the two charges cancel out.
 - Each press of "Fresh cloths" gets its own line, even if the last line was the same. A replay shows the
   fresh cloths from the tick after the press, as it does a frog that was moved during a pause.
+- A click or a tap on "Fresh cloths" leaves the focus where it is, so the keys keep hold of a frog. A
+  second finger can press it while the first is holding something.
 - Nothing leaks into the air, and nothing is saved.
 
 ## Stet's parts
