@@ -35,22 +35,26 @@ It's a web page written in Stet, whose pages are experimental. It has been tried
 The rules are in site/src/rules, which has no vars or views. The drawing is in site/src/paint, and
 the replay in site/src/replay.
 
-Most of the claims are on `World.step` in world.stet, which is one tick, of 240 a second. What they
-mean by touching is in contact.stet, and by a pull or a voltage in coulomb.stet. Those have their own
-formulas and numbers, so don't merge them with the code. The proofs stop at these places:
-- They take from the code where each cloth, patch, spot of foil and end of a frog is, what a frog
-  weighs, and how the forces on its two ends add up to one upward pull. Those are only tested.
-  model.tests works out afresh where the charges that pull are.
-- They're about calls that return. That nothing panics, and that no position becomes a NaN, is only
-  tested.
+Time passes in *ticks*, 240 to a second. The rod has eight *patches*, each pad has five *spots* of foil,
+and each frog has two *ends*. Each of those holds its own charge.
+
+Most of the claims are on one tick, `World.step` in world.stet. What they mean by touching is in
+contact.stet, and by a pull or a voltage in coulomb.stet. Those have their own formulas and numbers, so
+don't merge them with the code.
+
+Every proof below takes these on trust. They're only tested:
+- Where each cloth, patch, spot and end is, what a frog weighs, and how the forces on its two ends add
+  up to one upward pull. model.tests works out the charges' places afresh.
+- That the buttons, keys, pointer and demonstrations ask for the right thing, and that the page draws
+  and words the result rightly.
+- That nothing panics, and that every position stays a number.
 
 *Free play* is a generated test. It starts from any lesson's stage, with an empty, full or mixed rod
 and perhaps charged pads and frogs. It then drags the rod about, and carries and drops frogs.
 
 **Charge moves in whole units, and the total stays zero** (ledger.stet).
-- Proved: the charge on all objects and the ground adds up to zero, and so do the six totals that
-  the page is given to show, each of which counts its own places. A move takes one unit from one
-  place to another, and changes no other.
+- Proved: the charge on all objects and the ground adds up to zero. Each of the six totals is the right
+  sum, so they add up to zero too. A move takes one unit from one place to another, and changes no other.
 - Checked by the compiler (app.stet): the page makes such a move only in a tick or for "Fresh cloths".
   Reset and "Show me" start again with no charge, and a replay goes back to charges that a tick left.
 - Only tested: that each total is shown under the right name.
@@ -61,47 +65,49 @@ and perhaps charged pads and frogs. It then drags the rod about, and carries and
   is in the pond. Picking a frog up or letting it go moves no charge. Between ticks, "Fresh cloths"
   moves the cloths' charge to the ground, though they don't touch it.
 - A frog touches the pad or the pond that its feet are on, and any pad that either of its ends meets,
-  from any side. One that's recorded as sitting is proved to be level with its perch, and to be over
-  it after its own move. That its neighbors then nudge it less than one unit past the edge is only
-  tested, in free play.
-- Only tested: that a touch of the rod, the pond or another frog does share charge.
+  from any side.
+- Proved: a frog's own movement never leaves it sitting on a pad, the pond or the bank unless it's
+  really there. That a neighbor then nudges it less than one unit past the edge is only tested.
+- Only tested: that a touch of the rod, the pond or another frog does share charge, and how much.
+
+**A frog in the pond takes charge opposite to the rod's** (flow.stet). No proof says which way electrons
+run between a frog and the ground. That's only tested, and it can go wrong when frogs in the pond touch
+each other: see REVIEWS.md.
 
 **A frog lifts only when the electric pull exceeds its weight** (motion.stet, world.stet).
-- Proved: a tick's pulls are those that Coulomb's law gives for the charges on the rod, the pads and
-  the other frogs, once the rod has moved and been rubbed. The pulls that the cards are given follow
-  the same law. A frog whose ends are both uncharged is never lifted.
+- Proved: the pull on a frog, both in a tick and on its card, follows Coulomb's law, softened at close
+  range. It comes from the rod, the pads and the other frogs, and not from the cloths or the pond. A frog
+  whose ends are both uncharged is never lifted.
 - Proved: a sitting frog takes off if the upward pull exceeds its weight, and otherwise its feet
-  stay at the same height. Without such a pull, a tick gives no upward speed to a frog that's in the
-  air, on the rod or in a hand, and takes its feet no higher than they would have coasted.
+  stay at the same height. Without such a pull, any other frog can only coast upward on the speed that
+  it already has, unless your hand lifts it.
 - Proved: each lesson's frogs start with their feet on the stage, and neither a tick nor a hand takes
   them off it.
-- Proved of the step that tilts a sitting frog, and not of the whole tick: one that's flat starts to
-  rear only if one end is pulled up by more than half of its weight.
+- A frog that sits flat starts to rear only if one end is pulled up by more than half of its weight.
+  That's proved of the code for rearing, and not of the whole tick.
 - Only tested: that the rod draws opposite charge to the nearest end, that a frog which isn't held up
-  does fall, and that the rod stays on the stage. In free play, the pulls are also compared with the
-  slope of the stage's energy.
+  does fall, and that the rod stays on the stage. Free play also works out the pulls a second way, from
+  the stage's energy.
 
 **Charge stays where it was rubbed on the rod** (rod.stet, flow.stet, world.stet).
-- Proved: every 46 units that the rod travels make a stroke, which gives one electron to each patch
-  that's against the wool, and takes one from each that's against the silk, up to nine. Any other
-  change to a patch is toward zero, and needs a frog, a pad or the pond to touch that patch. It
-  leaves three units unless the patch is in the pond. No electron goes from one patch to another.
+- Proved: each time that the rod has traveled 46 units, the wool gives one electron to each patch that's
+  against it, and the silk takes one, until the patch has a charge of nine.
+- Proved: otherwise a patch can only lose charge, and only while a frog, a pad or the pond touches it.
+  Only the pond can take its last three units. No electron runs along the rod.
 - Only tested: that the pond empties each patch whose middle is over the water, and that all eight can
   lie in it at once, by pointer or keys. The rod's center then has 50 units of travel, from 626 to 676.
 
 **Charge spreads across foil** (flow.stet, world.stet).
-- Proved: when a tick is over, the voltage between any two spots of either pad is too small to move
-  a whole electron, whatever charges are near. So is the voltage between a frog's two ends, and
-  between each end and some spot of any pad that it touches. That leaves out a tick with 40 or more
-  moves of an electron, which may stop before it has finished.
+- Proved: when a tick is over, charge has finished spreading across each pad, along each frog, and
+  between a frog and any pad that it touches. That is, the voltage left is too small to move a whole
+  electron. The exception is a tick in which electrons make 40 or more moves, which may stop early.
 - Only tested: that the next tick finishes the job, and that the rest of the stage's charge comes to
-  rest. Tests also check what level voltages come to on both pads: a lone pad's charge covers it,
-  a rod draws opposite charge to the near edge, and no electron's move would lower the energy.
+  rest. So is how the result looks: a lone pad's charge covers it, a rod draws opposite charge to the
+  near edge, and no electron's move would lower the energy.
 
 **A frog that the rod repels never clings to it** (frog.stet, world.stet).
-- Proved: when a tick is over, a frog is clinging only if the whole electric force, and the rod's own
-  part of it, both draw its middle toward the rod, and the pull exceeds its weight. Those forces are
-  the ones that Coulomb's law gives.
+- Proved: when a tick is over, a frog is clinging only if the rod attracts it, all the charges together
+  draw its middle toward the rod, and the upward pull exceeds its weight.
 - Only tested: that the frog's middle and the rod's nearest point are worked out rightly, and that a
   frog which is drawn to the rod does cling.
 
@@ -117,7 +123,8 @@ what its frog is doing more than twice in any five seconds.
   raised end sinks if it's pulled by no more than half the weight, or is too steep. A frog that's on a
   perch or at the rod stops moving sideways, whatever the sideways force, except to make room for a
   neighbor. Frogs still take off, fall and hover, and one may cling just as it arrives at the rod.
-- Proved of a frog's own move, and not of the whole tick: in a lull, it never tilts further.
+- In a lull, a frog never tilts further. That's proved of the code that moves one frog, and not of the
+  whole tick.
 - Only tested: when a lull begins and ends, and that the cards and the frogs then settle.
 - Two kinds of frog still aren't at rest by then. One that the force holds aloft, away from the rod,
   glides on until its forces balance or it lands. That happens in about one generated show in eighty,
@@ -147,11 +154,11 @@ judged when it's said, and then stays in the list.
 - A cloth is said to turn patches negative or positive only once a patch that it rubs has that sign.
 - A line about the ground gives the way that the electrons went on balance in that tick.
 - The counts of electrons that a frog takes from the rod, or gives it, add up to those that crossed.
-- Proved, of the events that a tick gives the commentary: the rule on rearing and leaping, apart from
-  its unlike charges; that a frog which "shoots away" is being driven off, and has the sign of some
-  patch; and that one which is "pushed off the foil" has the sign of a pad that pushes it that hard.
+- Proved: a frog that "rears up" or "leaps" is pulled that hard, and the rod isn't driving it away. One
+  that "shoots away" is being driven off, and has the sign of some patch. One that's "pushed off the
+  foil" has the sign of a pad that pushes it up by more than its weight.
 - Only tested: the rest of those rules, the order of the lines, the wording, and that a line is said
-  at all.
+  at all. A frog that the rod throws while it isn't clinging gets no line for the throw.
 
 **Each name belongs plainly to its own frog** (paint/names.stet). A name goes with its frog, just under
 it or its pad. If a frog, a name, a pad or the rod is in the way, it takes a clear place nearby, and a
@@ -166,11 +173,11 @@ keeps the last five minutes of the show's own time, until Reset or "Show me". It
 every quarter of a second, and what the hand did before each tick, and runs the ticks between again.
 Marks, Forces, Field, Slow and Big aren't recorded.
 - Proved: at any past moment that's shown, the charges, the rod, the frogs, the commentary and the
-  trails and sparks are just as that tick left them, however it was reached. So the rules above hold
-  in a replay too. Being recorded makes no difference to a tick.
-- Proved: a tick drops a moment only when the recording is full, and no more is stored than its length
-  and a quarter of a second.
-- Only tested: that its length is five minutes, that the page's memory then stops growing, and that
+  trails and sparks are just as that tick left them, however it was reached. So what's proved above
+  holds in a replay too. Being recorded makes no difference to a tick.
+- Proved: as time passes, the oldest moment is dropped only when the recording is full. It never holds
+  more than a quarter of a second beyond that.
+- Only tested: that it's full at five minutes, that the page's memory then stops growing, and that
   the picture, cards, totals and commentary are drawn from the moment shown.
 - Measured by hand, with no GPU: going to a moment takes about 30 ms. Five minutes take 7 MB, and more
   while a frog is carried. Keeping the timeline up to date adds about 2.5 ms to a frame of 12.5.
@@ -178,20 +185,21 @@ Marks, Forces, Field, Slow and Big aren't recorded.
 **Looking back changes nothing** (replay/player.stet, show.stet).
 - Proved: going to a moment or playing a replay leaves the live show and its past as they were, and so
   does any move of the rod or a frog during a replay.
-- Only tested: that the timeline and its four buttons pause the show and let go of whatever is held,
-  that a lesson waits and then goes on, and that the stage says "Replay" and how to take over.
+- Only tested: that the timeline and its four buttons first pause the show and let go of whatever is
+  held. So a frog that you were carrying falls when the live show goes on.
+- Only tested: that a lesson waits and then goes on, and that the stage says "Replay" and how to take over.
 
 **"Try from here" makes the moment shown the present** (replay/player.stet).
 - Proved: the later moments and events are dropped, and the earlier ones are kept. The present is then
-  the moment that was shown, with every charge, speed and line, except that the hand is at the rod and
-  a carried frog is let go. It goes on by ordinary ticks, so the rules above hold.
+  the moment that was shown, with every charge, speed and line, except that nothing is dragging the rod,
+  and a carried frog is let go. It goes on by ordinary ticks, so what's proved above still holds.
 - Only tested: that the lesson stops, that the rod then stays still, and that Pause is left as it is.
 
 **The timeline marks each event** (replay/scene.stet). That's a tick in which the commentary has a frog
 rear, leap, cling, come off the rod or be pushed off the foil, or in which charge crosses between the
 rod and a frog, a pad or the pond.
-- Proved: the previous and next events are the nearest of those that were recorded.
-- Only tested: which ticks are recorded as events, where they're marked, and what each button does.
+- Proved: "Previous event" and "Next event" skip no event that the recording holds.
+- Only tested: that each event is recorded and kept, and where it's marked.
 
 **"Fresh cloths" leaves neither cloth with any charge, and moves nothing** (replay/scene.stet,
 replay/player.stet).
@@ -199,13 +207,11 @@ replay/player.stet).
   patch of the rod, spot of foil and end of a frog keeps its charge. The rod and the frogs keep their
   places and speeds, and a carried frog is still carried.
 - Proved: the commentary gains one line, with the count of electrons that crossed on balance, and the
-  timeline keeps its times, its events and its past. In a replay, or if neither cloth has any charge,
-  the charges, the stage and the commentary stay as they are.
+  timeline keeps its times, its events and its past.
+- Proved: in a replay, or if neither cloth has any charge, it changes nothing that's shown.
 - Only tested: the line's wording, that the marks and tags go, when the button is disabled, that the
   pointer or the keys keep their hold, that a lesson goes on, that Pause is left as it is, and that the
   next tick goes as it would have.
-
-The demonstrations, the controls and the rest of the drawing are only tested.
 
 ## Where the brief was silent
 
