@@ -174,6 +174,26 @@ pub fn Film.distance_turned(self, name: Name, from: Int) -> F64 {
   turned
 }
 
+// The frogs are dragged from where a new page has them, and let go at these points. A full rod is
+// then brought from the cloths' height to 235, which is just below them.
+pub fn full_rod_over(x: F64, sign: Int, moves: [(Name, F64, F64)]) -> Film {
+  var film = Film(with_rod_at(600.0, 130.0, 0))
+  for (name, to_x, to_y) in moves { film.drop(name, to_x, to_y) }
+  film.wait(240)
+  film = Film(World { ..film.now(), ledger: with_each_patch_at(9 * sign) })
+  film.drag_to(600.0, 235.0, 60)
+  film.drag_to(x, 235.0, 120)
+  film
+}
+
+// Whether a frog has had plus marks at one end and minus at the other, and been said to rear or
+// leap.
+pub fn Film.has_stirred(self, name: Name) -> Bool {
+  ledgers = @frames.map(frame => frame.world.ledger)
+  ledgers.any(ledger => ledger.at(:frog(name, :head)) * ledger.at(:frog(name, :tail)) < 0)
+    and @said().any(event => event is :reared(who, _) | :leapt(who) and who == name)
+}
+
 // A full rod rests above Pip, and is pushed down onto him: at once, or in a second with either
 // sign.
 pub fn each_push_onto_pip() -> Film {

@@ -1,7 +1,7 @@
 import vectors { vec2 }
 import ./demo
 import ./helpers {
-  Film, any_rod_left_low, any_show, each_push_onto_pip, give, patches, play_freely,
+  Film, any_rod_left_low, any_show, each_push_onto_pip, full_rod_over, give, patches, play_freely,
   with_each_patch_at, with_rod_at,
 }
 
@@ -47,6 +47,21 @@ test "a full rod of either sign lifts a frog, shares its charge and throws it of
   expect has_clung and world.frogs[1].stance == :flying
   expect world.ledger.on_frog(:pip) * sign > 5 and world.pulls()[1].lift() < -100.0
   expect patches(world.ledger).count(units => units == 9 * sign) >= 5
+}
+
+test "a full rod that's lowered with its tip over Pip's nose stirs him" {
+  x = each(190.0, 200.0)
+  var film = full_rod_over(x, -1, [(:bruno, 700.0, 566.0), (:moss, 1110.0, 456.0)])
+  film.drag_to(x, 480.0, 7 * 240)
+  expect film.has_stirred(:pip)
+}
+
+test "a full rod that's lowered behind Moss or Bruno stirs him" {
+  (name, other, x) = each((Name.moss, Name.bruno, 390.0), (Name.bruno, Name.moss, 200.0))
+  var film =
+    full_rod_over(x, 1, [(:pip, 1060.0, 456.0), (other, 1140.0, 456.0), (name, 290.0, 566.0)])
+  film.drag_to(x, 480.0, 7 * 240)
+  expect film.has_stirred(name)
 }
 
 test "a weak rod has no charge to spare, so a frog goes on clinging" {
