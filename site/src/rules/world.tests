@@ -1,5 +1,7 @@
+import random
 import vectors { vec2 }
 import ./demo
+import ./frog { Facing }
 import ./helpers {
   Film, any_rod_left_low, any_show, each_push_onto_pip, full_rod_over, give, patches, play_freely,
   with_each_patch_at, with_rod_at,
@@ -61,6 +63,24 @@ test "a full rod that's lowered behind Moss or Bruno stirs him" {
   var film =
     full_rod_over(x, 1, [(:pip, 1060.0, 456.0), (other, 1140.0, 456.0), (name, 290.0, 566.0)])
   film.drag_to(x, 480.0, 7 * 240)
+  expect film.has_stirred(name)
+}
+
+test "a full rod that's lowered slowly over any lone frog on the bank stirs it by 480" (seed: u64) {
+  set_time_limit(300s)
+  var dice = random.new(seed)
+  (name, facing) = (Name.all[dice.below(4)], Facing.all[dice.below(2)])
+  lone = Frog(name, 60.0 + dice.float() * 440.0, facing)
+
+  // The patches reach 144 to each side, and the rod's center can go no further left than that.
+  across = [-144.0, 144.0, dice.float() * 288.0 - 144.0][min(dice.below(8), 2)]
+  x = max(lone.center().x + across, 144.0)
+  var world = with_rod_at(x, 235.0, [-9, 9][dice.below(2)])
+  world.frogs = Name.all.map(other => Frog(other, 860.0 + 92.0 * F64(Int(other)), :left))
+  world.frogs[Int(name)] = lone
+
+  var film = Film(world)
+  film.drag_to(x, 480.0, 2 * 240 + dice.below(8 * 240))
   expect film.has_stirred(name)
 }
 
