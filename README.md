@@ -89,6 +89,13 @@ each other: see REVIEWS.md.
   does fall, and that the rod stays on the stage. Free play also works out the pulls a second way, from
   the stage's energy.
 
+**A full rod that's lowered slowly over a lone frog on the bank always stirs it** (world.stet). This is
+only tested. If the frog has no charge, and its middle is anywhere under the patches, it shows charge at
+both ends and rears or leaps before the rod's center is down to y = 480, whichever way it faced.
+- A frog that sits flat on the bank turns round, at once, if the rod would then shift at least one more
+  electron from end to end. So it comes to face a strong rod that's above and behind it. It doesn't turn
+  round on a pad, in the pond or in a lull.
+
 **Charge stays where it was rubbed on the rod** (rod.stet, flow.stet, world.stet).
 - Proved: each time that the rod has traveled 46 units, the wool gives one electron to each patch that's
   against it, and the silk takes one, until the patch has a charge of nine.

@@ -121,6 +121,15 @@ fn potential(target: Place, places: [Place], ledger: Ledger) -> F64 {
   sum
 }
 
+// How many electrons the rod alone would drive from one end of a frog to the other, counting parts
+// of one.
+pub fn shift_along(frog: Frog, rod: Rod, ledger: Ledger) -> F64 {
+  (head, tail) = (on_frog(frog, :head), on_frog(frog, :tail))
+  patches = List.filled_by(patch_count, patch => on_rod(rod, patch))
+  voltage = potential(head, patches, ledger) - potential(tail, patches, ledger)
+  voltage.abs() / (2.0 * (crowding - closeness(head.position, tail.position)))
+}
+
 pub type Flow = forward | backward | still
 
 // Which way an electron would cross from `a` to `b`. It goes only if that lowers the energy of the

@@ -197,6 +197,7 @@ pub fn World.step(edit self) -> Tick {
   }
 
   make_room(edit @frogs)
+  if not @lull.has_begun() { turn_round(edit @frogs, @rod, @ledger) }
   prove contact.jump_no_gap(hops, @rod, @frogs)
   hops.append(flow.settle(edit @ledger, @rod, @frogs))
   if @frogs.any(frog => frog.stance is :clinging(_)) {
@@ -320,6 +321,23 @@ fn make_room(edit frogs: List<Frog>) {
       motion.nudge(edit frogs[later], shift)
       motion.nudge(edit frogs[earlier], -shift)
     }
+  }
+}
+
+// A frog's ends lie on a slant, so the field of a rod that's behind it can cross them squarely, and
+// shift no charge. The bank has none to give it either, so there it swings round, as a compass
+// needle would. That has to gain a whole electron, so a trembling rod can't swing it to and fro.
+fn turn_round(edit frogs: List<Frog>, rod: Rod, ledger: Ledger) {
+  claim stay_in_place(old frogs, frogs)
+  claim every index, frog in old frogs {
+    identical(frogs[index], Frog { ..frog, facing: frogs[index].facing })
+  }
+
+  for edit frog in frogs {
+    if frog.stance is not :sitting(:bank) or frog.tilt != 0.0 { continue }
+    turned = Frog { ..frog, facing: if frog.facing == :left { :right } else { :left } }
+    gain = field.shift_along(turned, rod, ledger) - field.shift_along(frog, rod, ledger)
+    if gain >= 1.0 { frog = turned }
   }
 }
 

@@ -84,6 +84,27 @@ test "a full rod that's lowered slowly over any lone frog on the bank stirs it b
   expect film.has_stirred(name)
 }
 
+test "a frog turns round only on the bank, and only for a rod that's near and well behind it" {
+  (x, rod_x, rod_y, facing) = each(
+    (290.0, 190.0, 340.0, Facing.left),
+    (290.0, 390.0, 340.0, Facing.right),
+    (290.0, 280.0, 340.0, Facing.right),
+    (290.0, 190.0, 220.0, Facing.right),
+    (600.0, 500.0, 340.0, Facing.right),
+  )
+  var world = World { ..with_rod_at(rod_x, rod_y, each(-9, 9)), frogs: [Frog(:bruno, x, :right)] }
+  _ = world.step()
+  expect world.frogs[0].facing == facing
+}
+
+test "a rod that trembles over a frog turns it round once at most" {
+  (x, y) = (each(230.0, 260.0, 290.0), each(300.0, 340.0, 380.0))
+  var film = Film(World { ..with_rod_at(x, y, -9), frogs: [Frog(:bruno, 290.0, :right)] })
+  for shake in 0..20 { film.drag_to(x + [-4.0, 4.0][shake % 2], y, 24) }
+  facings = film.frames.map(frame => frame.world.frogs[0].facing)
+  expect List.filled_by(facings.size - 1, at => facings[at] != facings[at + 1]).count(it => it) <= 1
+}
+
 test "a weak rod has no charge to spare, so a frog goes on clinging" {
   var world = with_rod_at(300.0, 482.0, -2)
   world.run(5)
