@@ -3,8 +3,8 @@ import vectors { vec2 }
 import ./demo
 import ./frog { Facing }
 import ./helpers {
-  Film, any_rod_left_low, any_show, each_push_onto_pip, full_rod_over, give, patches, play_freely,
-  with_each_patch_at, with_rod_at,
+  Film, Frame, any_rod_left_low, any_show, each_push_onto_pip, full_rod_over, give, patches,
+  play_freely, with_each_patch_at, with_rod_at,
 }
 
 // The ceiling is at 80, and a frog can pass it by one tick's flight.
@@ -153,6 +153,36 @@ test "a charged frog is drained as soon as a hand stands it in the pond" {
   world.carry(:pip, vec2(680.0, 620.0))
   world.run(1)
   expect world.ledger.on_frog(:pip) == 0
+}
+
+test "a frog in the pond doesn't take the rod's sign under a pad" {
+  (name, sign) = (each(Name.bruno, Name.moss), each(-1, 1))
+  var film = full_rod_over(900.0, sign, [(:lily, 380.0, 566.0), (name, 890.0, 566.0)])
+  film.drag_to(900.0, 450.0, each(1, 4, 8) * 240)
+  film.wait(10 * 240)
+  totals = film.now().ledger.tally()
+  expect film.now().frogs[Int(name)].stance == :sitting(:pond)
+  expect film.now().ledger.on_frog(name) * sign <= 0
+  expect totals.pads * sign < 0 and totals.rod == 72 * sign and totals.total() == 0
+}
+
+test "frogs that touch in the pond don't take the rod's sign, and one takes the other" {
+  (pip_x, sign) = (each(60.0, 730.0), each(-1, 1))
+  moves = [(Name.moss, 645.0, 566.0), (:bruno, 560.0, 566.0), (Name.pip, pip_x, 566.0)]
+  var film = full_rod_over(450.0, sign, moves)
+  film.drag_to(450.0, 330.0, each(1, 4) * 240)
+  film.wait(10 * 240)
+  charges = [Name.bruno, :pip, :moss].map(name => film.now().ledger.on_frog(name) * sign)
+  expect charges.all(charge => charge <= 0) and charges.any(charge => charge < 0)
+}
+
+test "a lone frog in the pond takes the other sign, and is pulled up" {
+  moves = [(Name.moss, 645.0, 566.0), (:bruno, 160.0, 566.0), (:pip, 60.0, 566.0)]
+  var film = full_rod_over(450.0, -1, moves)
+  film.drag_to(450.0, 330.0, 4 * 240)
+  film.wait(10 * 240)
+  expect film.now().ledger.on_frog(:moss) == 1
+  expect Frame { world: film.now() }.card(:moss).starts_with("up")
 }
 
 test "a rod that's lifted to the top of the stage doesn't carry a frog out of sight" {
