@@ -118,3 +118,18 @@ pub spec fn frog_is_level(frog: Frog, places: [Place], ledger: Ledger) -> Bool {
     }
   }
 }
+
+// Whether a frog has the rod's overall sign, though the other charges don't outweigh the rod's.
+// That is, they and the rod's together give the frog's middle a potential of that same sign.
+pub spec fn takes_after_rod(frog: Frog, places: [Place], ledger: Ledger) -> Bool {
+  others = places.filter(place => not (place.site is :frog(owner, _) and owner == frog.name))
+  around = potential_at(Place { ..end_of(frog, :head), position: frog.center() }, others, ledger)
+  (on_rod, on_frog) = (ledger.on_rod(), ledger.on_frog(frog.name))
+  (on_rod < 0 and on_frog < 0 and around < 0.0) or (on_rod > 0 and on_frog > 0 and around > 0.0)
+}
+
+pub spec fn pond_opposes_rod(frogs: [Frog], places: [Place], ledger: Ledger) -> Bool {
+  every frog in frogs {
+    not (contact.stands_in_pond(frog) and takes_after_rod(frog, places, ledger))
+  }
+}

@@ -257,3 +257,53 @@ test "charge comes to rest when frogs that rear in the pond reach a pad" (spread
   for _ in 0..2 { _ = settle(edit ledger, rod, frogs) }
   expect settle(edit ledger, rod, frogs).is_empty()
 }
+
+// Most of the frogs are in the pond, flat or rearing, and near enough to touch each other or a pad.
+// The rest are on whatever is highest there, or are held just above the water.
+fn any_crowd(edit dice: random.Rng) -> List<Frog> {
+  middle = 560.0 + dice.float() * 500.0
+  Name.all.map(name => {
+    x = min(middle + dice.float() * 300.0 - 150.0, 1140.0)
+    frog = Frog(name, x, Facing.all[dice.below(2)])
+    (feet, tilt) = (vec2(x, stage.floor), [0.0, 0.95, dice.float() * 1.9 - 0.95][dice.below(3)])
+    match dice.below(6) {
+      0 => frog
+      1 => Frog { ..frog, stance: :held, feet: feet - vec2(0.0, 30.0) }
+      else => Frog { ..frog, stance: :sitting(stage.perch_under(feet)), feet, tilt }
+    }
+  })
+}
+
+test "wherever a rod of one sign is held, charge comes to rest and no wet frog has that sign" (
+  seed: u64,
+) {
+  set_time_limit(300s)
+  var dice = random.new(seed)
+  (frogs, sign, is_full) = (any_crowd(edit dice), [-1, 1][dice.below(2)], dice.below(2) == 0)
+  var ledger = Ledger()
+  for patch in 0..patch_count {
+    give(edit ledger, :rod(patch), sign * (if is_full { 9 } else { dice.below(10) }))
+  }
+
+  for _ in 0..20 {
+    rod = Rod { center: vec2(300.0 + dice.float() * 756.0, 580.0 - dice.float() * 400.0) }
+    if List.filled_by(patch_count, patch => touching(rod, patch, frogs)).any(it => it is not none) {
+      continue
+    }
+
+    for _ in 0..2 { _ = settle(edit ledger, rod, frogs) }
+    expect settle(edit ledger, rod, frogs).is_empty()
+    for frog in frogs {
+      if frog.stance == :sitting(:pond) { expect ledger.on_frog(frog.name) * sign <= 0 }
+    }
+  }
+}
+
+test "a pad with a charge of its own acts on a wet frog under it, while the rod is weak or far" {
+  (sign, on_patch) = (each(-1, 1), each(0, 1, 9))
+  frog = Frog { ..Frog(:moss, 700.0, :right), feet: vec2(890.0, stage.floor) }
+  var ledger = with_each_patch_at(on_patch * sign)
+  give(edit ledger, :foil(:low, 2), -24 * sign)
+  _ = settle(edit ledger, Rod {}, [frog])
+  expect ledger.on_frog(:moss) * sign > 0
+}

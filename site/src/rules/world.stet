@@ -128,6 +128,10 @@ pub fn World.step(edit self) -> Tick {
     coulomb.frog_is_level(frog, coulomb.sources(@rod, @frogs), @ledger)
   }
 
+  // No frog in the pond is then left with the rod's sign, unless other charges outweigh the rod's.
+  claim result.hops.size >= 40
+    or coulomb.pond_opposes_rod(@frogs, coulomb.sources(@rod, @frogs), @ledger)
+
   // Away from the cloths, charge stays where it was rubbed until something touches that patch.
   claim every patch: Patch {
     stage.cloth_at(@rod.patch_position(patch)) is not none
