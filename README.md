@@ -70,9 +70,18 @@ and perhaps charged pads and frogs. It then drags the rod about, and carries and
   really there. That a neighbor then nudges it less than one unit past the edge is only tested.
 - Only tested: that a touch of the rod, the pond or another frog does share charge, and how much.
 
-**A frog in the pond takes charge opposite to the rod's** (flow.stet). No proof says which way electrons
-run between a frog and the ground. That's only tested, and it can go wrong when frogs in the pond touch
-each other: see REVIEWS.md.
+**A rod that's held near never leaves a frog in the pond with its own sign** (flow.stet, world.stet).
+A pad or a frog with a charge of its own still acts on a wet frog. It can give it the rod's sign only
+where it *outweighs* the rod, by giving the frog's middle at least as large a potential of the other sign.
+Nothing that's joined to the pond has a charge of its own.
+- Proved: when a tick is over, no frog in the pond has the sign of the rod's overall charge, unless a pad
+  or a frog that's out of the pond outweighs the rod there, or the rod's own potential there lacks that
+  sign. The exception is a tick in which electrons make 40 or more moves. That's of the frog's overall
+  charge, so one of its ends may still have the rod's sign.
+- Only tested: that a rod of one sign gives a potential of that sign, and that no charge which it has
+  drawn from the pond is left outweighing it while it's held there. So is that a wet frog does take the
+  opposite sign, unless it's shielded, and that the flow comes to rest.
+- Two frogs that touch in the pond trade charge only with the water, so they aren't said to share it.
 
 **A frog lifts only when the electric pull exceeds its weight** (motion.stet, world.stet).
 - Proved: the pull on a frog, both in a tick and on its card, follows Coulomb's law, softened at close

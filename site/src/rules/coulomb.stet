@@ -21,12 +21,12 @@ pub spec fn spots_of(pad: Pad) -> [Place] {
   [spot_of(pad, 0), spot_of(pad, 1), spot_of(pad, 2), spot_of(pad, 3), spot_of(pad, 4)]
 }
 
-pub spec fn rod_and_pads(rod: Rod) -> [Place] {
+spec fn patches_of(rod: Rod) -> [Place] {
   [patch_of(rod, 0), patch_of(rod, 1), patch_of(rod, 2), patch_of(rod, 3)]
     + [patch_of(rod, 4), patch_of(rod, 5), patch_of(rod, 6), patch_of(rod, 7)]
-    + spots_of(:low)
-    + spots_of(:high)
 }
+
+pub spec fn rod_and_pads(rod: Rod) -> [Place] { patches_of(rod) + spots_of(:low) + spots_of(:high) }
 
 pub spec fn end_of(frog: Frog, end: End) -> Place {
   Place { site: :frog(frog.name, end), position: frog.position(end) }
@@ -119,17 +119,28 @@ pub spec fn frog_is_level(frog: Frog, places: [Place], ledger: Ledger) -> Bool {
   }
 }
 
-// Whether a frog has the rod's overall sign, though the other charges don't outweigh the rod's.
-// That is, they and the rod's together give the frog's middle a potential of that same sign.
-pub spec fn takes_after_rod(frog: Frog, places: [Place], ledger: Ledger) -> Bool {
-  others = places.filter(place => not (place.site is :frog(owner, _) and owner == frog.name))
-  around = potential_at(Place { ..end_of(frog, :head), position: frog.center() }, others, ledger)
-  (on_rod, on_frog) = (ledger.on_rod(), ledger.on_frog(frog.name))
-  (on_rod < 0 and on_frog < 0 and around < 0.0) or (on_rod > 0 and on_frog > 0 and around > 0.0)
+// Whether the rod's charge and a rival's, together, give a frog's middle a potential of the rod's
+// overall sign.
+pub spec fn rod_prevails(frog: Frog, rod: Rod, rival: [Place], ledger: Ledger) -> Bool {
+  middle = Place { site: :frog(frog.name, :head), position: frog.center() }
+  total = potential_at(middle, patches_of(rod), ledger) + potential_at(middle, rival, ledger)
+  (ledger.on_rod() < 0 and total < 0.0) or (ledger.on_rod() > 0 and total > 0.0)
 }
 
-pub spec fn pond_opposes_rod(frogs: [Frog], places: [Place], ledger: Ledger) -> Bool {
+// Whether a frog has the rod's overall sign, with no excuse: neither pad outweighs the rod where it
+// is, and nor does any frog that's out of the pond.
+pub spec fn takes_after_rod(frog: Frog, rod: Rod, frogs: [Frog], ledger: Ledger) -> Bool {
+  (on_rod, on_frog) = (ledger.on_rod(), ledger.on_frog(frog.name))
+  ((on_rod < 0 and on_frog < 0) or (on_rod > 0 and on_frog > 0))
+    and rod_prevails(frog, rod, [], ledger)
+    and (every pad: Pad { rod_prevails(frog, rod, spots_of(pad), ledger) })
+    and every other in frogs {
+      contact.stands_in_pond(other) or rod_prevails(frog, rod, ends_of(other), ledger)
+    }
+}
+
+pub spec fn pond_opposes_rod(rod: Rod, frogs: [Frog], ledger: Ledger) -> Bool {
   every frog in frogs {
-    not (contact.stands_in_pond(frog) and takes_after_rod(frog, places, ledger))
+    not (contact.stands_in_pond(frog) and takes_after_rod(frog, rod, frogs, ledger))
   }
 }

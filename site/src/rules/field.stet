@@ -51,7 +51,21 @@ fn on_rod_and_pads(rod: Rod) -> List<Place> {
   places
 }
 
-pub fn ends_of(frog: Frog) -> List<Place> { [on_frog(frog, :head), on_frog(frog, :tail)] }
+pub fn patches_of(rod: Rod) -> List<Place> {
+  List.filled_by(patch_count, patch => on_rod(rod, patch))
+}
+
+pub fn spots_of(pad: Pad) -> List<Place> {
+  claim identical(result, coulomb.spots_of(pad))
+
+  List.filled_by(spot_count, spot => on_foil(pad, spot))
+}
+
+pub fn ends_of(frog: Frog) -> List<Place> {
+  claim identical(result, coulomb.ends_of(frog))
+
+  [on_frog(frog, :head), on_frog(frog, :tail)]
+}
 
 fn closeness(a: Vector, b: Vector) -> F64 {
   1.0 / ((a - b).length_squared() + smear * smear).sqrt()
@@ -121,11 +135,20 @@ fn potential(target: Place, places: [Place], ledger: Ledger) -> F64 {
   sum
 }
 
+// Whether the rod and a rival, between them, give a frog's middle a potential of the rod's sign.
+pub fn rod_prevails(frog: Frog, rod: Rod, rival: [Place], ledger: Ledger) -> Bool {
+  claim result == coulomb.rod_prevails(frog, rod, rival, ledger)
+
+  middle = Place { ..on_frog(frog, :head), position: frog.center() }
+  total = potential(middle, patches_of(rod), ledger) + potential(middle, rival, ledger)
+  (ledger.on_rod() < 0 and total < 0.0) or (ledger.on_rod() > 0 and total > 0.0)
+}
+
 // How many electrons the rod alone would drive from one end of a frog to the other, counting parts
 // of one.
 pub fn shift_along(frog: Frog, rod: Rod, ledger: Ledger) -> F64 {
   (head, tail) = (on_frog(frog, :head), on_frog(frog, :tail))
-  patches = List.filled_by(patch_count, patch => on_rod(rod, patch))
+  patches = patches_of(rod)
   voltage = potential(head, patches, ledger) - potential(tail, patches, ledger)
   voltage.abs() / (2.0 * (crowding - closeness(head.position, tail.position)))
 }

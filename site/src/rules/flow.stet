@@ -25,6 +25,12 @@ fn water_at(x: F64) -> Place {
   Place { site: :ground, position: vec2(x, stage.floor + end_radius) }
 }
 
+fn is_wet(frog: Frog) -> Bool {
+  claim result == contact.stands_in_pond(frog)
+
+  frog.rests_on() is some(:pond)
+}
+
 fn foil_at(pad: Pad, x: F64) -> Place { field.on_foil(pad, stage.nearest_spot(pad, x)) }
 
 // The part of a perch that takes charge from whatever is on it at `x`. The dry bank takes none.
@@ -174,6 +180,8 @@ fn dry_links(frogs: [Frog]) -> List<Link> {
     for earlier in 0..index {
       invariant are_real(links, frogs) and join_all_spots(links)  // So does this.
 
+      // Two frogs in the pond are joined by the water already, each where it stands.
+      if is_wet(frog) and is_wet(frogs[earlier]) { continue }
       if link_between(frog, frogs[earlier]) is some(link) { links.push(link) }
     }
   }
@@ -181,43 +189,37 @@ fn dry_links(frogs: [Frog]) -> List<Link> {
   links
 }
 
-// The rod's potential varies along the pond, so frogs that are joined all meet the water where the
-// first of them does. Otherwise electrons could circle through them for ever.
-fn pond_links(frogs: [Frog], dry: [Link]) -> List<Link> {
-  claim are_real(result, frogs)
+// The rod's potential varies along the pond, so wet frogs that a pad or a dry frog joins all meet
+// the water at one spot. Otherwise electrons could circle through them for ever. It's under the
+// furthest from the rod, which nearer water would give the rod's sign.
+fn water_for(frog: Frog, rod: Rod, frogs: [Frog], dry: [Link]) -> Place {
+  claim result.site is :ground
 
-  var links = List<Link>()
-  for frog in frogs {
-    invariant are_real(links, frogs) and every link in links { link.b.site is :ground }
-
-    if frog.rests_on() is not some(:pond) { continue }
-    earlier = links.first_where(link => has_path(link.a.site, :frog(frog.name, :head), dry))
-    water = earlier?.b else water_at(frog.feet.x)
-    links.push(Link { a: field.on_frog(frog, :head), b: water })
-    links.push(Link { a: field.on_frog(frog, :tail), b: water })
-  }
-
-  links
+  joined = sites_joined_to(frog, dry)
+  company = frogs.filter(other => is_wet(other) and joined.has(:frog(other.name, :head)))
+  furthest = company.max_by(other => rod.gap_to(other.feet)) else panic("it's joined to itself")
+  water_at(furthest.feet.x)
 }
 
-fn has_path(from: Site, to: Site, links: [Link]) -> Bool {
-  var reached: List<Site> = [from]
+fn sites_joined_to(frog: Frog, links: [Link]) -> List<Site> {
+  claim result.has(:frog(frog.name, :head))
+
+  var reached: List<Site> = [:frog(frog.name, :head)]
   loop {
     next =
       links.first_where(link => reached.has(link.a.site) != reached.has(link.b.site)) else break
     reached.extend([next.a.site, next.b.site])
   }
 
-  reached.has(to)
+  reached
 }
 
-fn all_links(frogs: [Frog]) -> List<Link> {
-  claim are_real(result, frogs)
-  claim join_all_spots(result)
-  claim every frog in frogs { join_frog(result, frog) }
+fn grounded_sites(frogs: [Frog], dry: [Link]) -> List<Site> {
+  claim every frog in frogs {
+    if contact.stands_in_pond(frog) { result.has(:frog(frog.name, :head)) }
+  }
 
-  dry = dry_links(frogs)
-  dry + pond_links(frogs, dry)
+  frogs.filter(is_wet).flat_map(wet => sites_joined_to(wet, dry))
 }
 
 // The conductor that a patch is touching, if there is one.
@@ -261,6 +263,13 @@ fn downhill(link: Link, places: [Place], ledger: Ledger) -> Hop? {
   }
 }
 
+spec fn runs_along(hop: Hop, links: [Link]) -> Bool {
+  any link in links {
+    hop == Hop { from: link.a.site, to: link.b.site }
+      or hop == Hop { from: link.b.site, to: link.a.site }
+  }
+}
+
 // Lets one electron cross each link that it would run down.
 fn conduct(edit ledger: Ledger, links: [Link], places: [Place]) -> List<Hop> {
   claim if result.is_empty() and join_all_spots(links) { coulomb.foil_is_level(places, ledger) }
@@ -269,13 +278,7 @@ fn conduct(edit ledger: Ledger, links: [Link], places: [Place]) -> List<Hop> {
   }
 
   claim accounts_for(result, old ledger, ledger)
-  claim every hop in result {
-    any link in links {
-      hop == Hop { from: link.a.site, to: link.b.site }
-        or hop == Hop { from: link.b.site, to: link.a.site }
-    }
-  }
-
+  claim every hop in result { runs_along(hop, links) }
   claim every patch: Patch { ledger.at(:rod(patch)) == (old ledger).at(:rod(patch)) }
 
   var hops = List<Hop>()
@@ -295,6 +298,111 @@ fn conduct(edit ledger: Ledger, links: [Link], places: [Place]) -> List<Hop> {
   }
 
   hops
+}
+
+// Moves one electron, and then lets charge spread above the water.
+fn cross(edit ledger: Ledger, hop: Hop, dry: [Link], places: [Place]) -> List<Hop> {
+  claim accounts_for(result, old ledger, ledger)
+  claim not result.is_empty()
+  claim every made in result { made == hop or runs_along(made, dry) }
+  claim every patch: Patch {
+    hop.from is :rod(_)
+      or hop.to is :rod(_)
+      or ledger.at(:rod(patch)) == (old ledger).at(:rod(patch))
+  }
+
+  ledger.pass(hop)
+  var hops: List<Hop> = [hop]
+  for _ in 0..most_rounds {
+    round = conduct(edit ledger, dry, places)
+    if round.is_empty() { break }
+    hops.append(round)
+  }
+
+  hops
+}
+
+// Whether a frog in the pond has the rod's sign, though no pad or frog outweighs the rod there. One
+// that's joined to the pond doesn't count, since its charge isn't its own.
+fn must_drain(frog: Frog, rod: Rod, frogs: [Frog], dry: [Link], ledger: Ledger) -> Bool {
+  claim if contact.stands_in_pond(frog) and coulomb.takes_after_rod(frog, rod, frogs, ledger) {
+    result
+  }
+
+  if not is_wet(frog) or ledger.on_frog(frog.name).sign() * ledger.on_rod().sign() != 1 {
+    return false
+  }
+
+  grounded = grounded_sites(frogs, dry)
+  rival_pads = Pad.all.filter(pad => not grounded.has(:foil(pad, 0)))
+  rival_frogs = frogs.filter(other => not grounded.has(:frog(other.name, :head)))
+  field.rod_prevails(frog, rod, [], ledger)
+    and rival_pads.all(pad => field.rod_prevails(frog, rod, field.spots_of(pad), ledger))
+    and rival_frogs.all(other => field.rod_prevails(frog, rod, field.ends_of(other), ledger))
+}
+
+// Lets one electron cross between the pond and each end of a frog in it.
+//
+// The pond's potential is only a stand-in, which can be wrong for a frog that's shielded from the
+// rod. So whatever the voltage, the pond drains a frog that has the rod's sign. It also refuses a
+// trade that would leave any frog with that sign, since the two would undo each other for ever.
+fn trade_with_pond(
+  edit ledger: Ledger,
+  rod: Rod,
+  frogs: [Frog],
+  dry: [Link],
+  places: [Place],
+) -> List<Hop> {
+  claim accounts_for(result, old ledger, ledger)
+  claim if are_real(dry, frogs) { contact.jump_no_gap(result, rod, frogs) }
+  claim every patch: Patch { ledger.at(:rod(patch)) == (old ledger).at(:rod(patch)) }
+  claim if result.is_empty() {
+    identical(ledger, old ledger) and coulomb.pond_opposes_rod(rod, frogs, ledger)
+  }
+
+  var hops = List<Hop>()
+  for at, frog in frogs {
+    invariant if hops.is_empty() { identical(ledger, old ledger) }
+    invariant every done in frogs[..at] {
+      if hops.is_empty() and contact.stands_in_pond(done) {
+        not coulomb.takes_after_rod(done, rod, frogs, old ledger)
+      }
+    }
+
+    if not is_wet(frog) { continue }
+    water = water_for(frog, rod, frogs, dry)
+    spec so_far = hops.size
+    for index, end in End.all {
+      invariant hops.size >= so_far
+      invariant if hops.is_empty() { identical(ledger, old ledger) }
+      invariant if hops.is_empty() and index > 0 {
+        not coulomb.takes_after_rod(frog, rod, frogs, old ledger)
+      }
+
+      link = Link { a: field.on_frog(frog, end), b: water }
+      if must_drain(frog, rod, frogs, dry, ledger) {
+        hop = toward_zero(link, ledger.on_frog(frog.name))
+        hops.append(cross(edit ledger, hop, dry, places))
+      } else if downhill(link, places, ledger) is some(hop) {
+        var trial = copy ledger
+        moved = cross(edit trial, hop, dry, places)
+        if frogs.any(other => must_drain(other, rod, frogs, dry, trial)) { continue }
+        ledger = trial
+        hops.append(moved)
+      }
+    }
+  }
+
+  hops
+}
+
+// The hop that takes one unit of a charge off a link's first place.
+fn toward_zero(link: Link, charge: Int) -> Hop {
+  if charge < 0 {
+    Hop { from: link.a.site, to: link.b.site }
+  } else {
+    Hop { from: link.b.site, to: link.a.site }
+  }
 }
 
 // Lets each patch that's touched give up one unit. A patch never picks charge up this way.
@@ -319,13 +427,8 @@ fn discharge(edit ledger: Ledger, rod: Rod, frogs: [Frog], places: [Place]) -> L
     charge = ledger.at(:rod(patch))
     if charge == 0 { continue }
     other = touching(rod, patch, frogs) else continue
-    hop = if charge < 0 {
-      Hop { from: :rod(patch), to: other.site }
-    } else {
-      Hop { from: other.site, to: :rod(patch) }
-    }
-
     link = Link { a: field.on_rod(rod, patch), b: other }
+    hop = toward_zero(link, charge)
     is_loose = charge.abs() > tightly_held
     if other.site is :ground or (is_loose and downhill(link, places, ledger) == hop) {
       ledger.pass(hop)
@@ -357,6 +460,7 @@ pub fn settle(edit ledger: Ledger, rod: Rod, frogs: [Frog]) -> List<Hop> {
     coulomb.frog_is_level(frog, coulomb.sources(rod, frogs), ledger)
   }
 
+  claim result.size >= 40 or coulomb.pond_opposes_rod(rod, frogs, ledger)
   claim accounts_for(result, old ledger, ledger)
   claim contact.jump_no_gap(result, rod, frogs)
   claim every patch: Patch {
@@ -368,13 +472,14 @@ pub fn settle(edit ledger: Ledger, rod: Rod, frogs: [Frog]) -> List<Hop> {
   }
 
   places = field.all_places(rod, frogs)
-  links = all_links(frogs)
+  dry = dry_links(frogs)
   var hops = List<Hop>()
   for rounds_done in 0..most_rounds {
     invariant hops.size >= rounds_done
 
-    from_rod = discharge(edit ledger, rod, frogs, places)
-    round = from_rod + conduct(edit ledger, links, places)
+    var round = discharge(edit ledger, rod, frogs, places)
+    round.append(conduct(edit ledger, dry, places))
+    round.append(trade_with_pond(edit ledger, rod, frogs, dry, places))
     if round.is_empty() { break }
     hops.append(round)
   }

@@ -9,7 +9,7 @@ import ./ledger { Hop, Ledger, accounts_for }
 import ./lull { Lull }
 import ./motion { is_in_place, tick, was_raised }
 import ./rod { Rod, ends_stroke, only_rubs, stroked }
-import ./sites { End, Name, Pad, Patch, Site, patch_count, spot_count }
+import ./sites { End, Name, Pad, Patch, Site }
 import ./stage { Vector }
 import ./tries { Tries }
 
@@ -62,9 +62,8 @@ pub fn World.repels(self, frog: Frog) -> Bool {
 pub fn World.pad_throws(self, frog: Frog, pad: Pad) -> Bool {
   claim result == @is_pushed_off(frog, pad)
 
-  spots = List.filled_by(spot_count, spot => field.on_foil(pad, spot))
   @ledger.on_frog(frog.name).sign() * @ledger.on_pad(pad).sign() > 0
-    and field.pull_on(frog, spots, @ledger).lift() > frog.weight()
+    and field.pull_on(frog, field.spots_of(pad), @ledger).lift() > frog.weight()
 }
 
 pub spec fn World.is_pushed_off(self, frog: Frog, pad: Pad) -> Bool {
@@ -78,9 +77,7 @@ pub spec fn World.is_pushed_off(self, frog: Frog, pad: Pad) -> Bool {
 pub fn World.has_like_charge(self, frog: Frog) -> Bool {
   claim if result { @shares_a_sign(frog.name) }
 
-  charged = List
-    .filled_by(patch_count, patch => field.on_rod(@rod, patch))
-    .filter(place => @ledger.at(place.site) != 0)
+  charged = field.patches_of(@rod).filter(place => @ledger.at(place.site) != 0)
   nearest = charged.min_by(place => (place.position - frog.center()).length()) else return false
   @ledger.on_frog(frog.name).sign() == @ledger.at(nearest.site).sign()
 }
@@ -128,9 +125,8 @@ pub fn World.step(edit self) -> Tick {
     coulomb.frog_is_level(frog, coulomb.sources(@rod, @frogs), @ledger)
   }
 
-  // No frog in the pond is then left with the rod's sign, unless other charges outweigh the rod's.
-  claim result.hops.size >= 40
-    or coulomb.pond_opposes_rod(@frogs, coulomb.sources(@rod, @frogs), @ledger)
+  // No frog in the pond is then left with the rod's sign, unless another charge outweighs it.
+  claim result.hops.size >= 40 or coulomb.pond_opposes_rod(@rod, @frogs, @ledger)
 
   // Away from the cloths, charge stays where it was rubbed until something touches that patch.
   claim every patch: Patch {

@@ -185,6 +185,29 @@ test "a lone frog in the pond takes the other sign, and is pulled up" {
   expect Frame { world: film.now() }.card(:moss).starts_with("up")
 }
 
+// Frogs now move, so one may charge a pad and then sink away from it.
+test "a full rod that's lowered near any frogs in the pond leaves none of them its sign" (
+  seed: u64,
+) {
+  set_time_limit(300s)
+  var dice = random.new(seed)
+  (x, sign) = (600.0 + dice.float() * 450.0, [-1, 1][dice.below(2)])
+  moves = Name.all.map(
+    name => (
+      name,
+      [x + dice.float() * 400.0 - 200.0, 60.0 + 95.0 * F64(Int(name))][dice.below(2)],
+      566.0,
+    )
+  )
+  var film = full_rod_over(x, sign, moves)
+  film.drag_to(x, 280.0 + dice.float() * 190.0, 240 + dice.below(480))
+  film.wait(3 * 240)
+  if film.now().ledger.on_rod() != 72 * sign { return }
+  for frog in film.now().frogs {
+    if frog.stance == :sitting(:pond) { expect film.now().ledger.on_frog(frog.name) * sign <= 0 }
+  }
+}
+
 test "a rod that's lifted to the top of the stage doesn't carry a frog out of sight" {
   var world = with_rod_at(600.0, 300.0, -3)
   give(edit world.ledger, :frog(:pip, :head), 12)
