@@ -94,7 +94,7 @@ class Tab:
             time.sleep(0.05)
 
 
-def check_reset(tab, state):
+def check_reset(tab, state, is_paused=True):
     time.sleep(0.5)
     pictures, words = tab.ask("thumbnails()"), tab.ask("document.body.innerText")
     assert all(any(picture) for picture in pictures), f"{state}: a canvas is blank to begin with"
@@ -102,15 +102,27 @@ def check_reset(tab, state):
     tab.send("Browser.crashGpuProcess")
     tab.wait_for(f"restorings >= {len(pictures)}")
     time.sleep(1)
-    assert tab.ask("thumbnails()") == pictures, f"{state}: the stage isn't as it was"
-    assert tab.ask("document.body.innerText") == words, f"{state}: the show isn't as it was"
+    for index, picture in enumerate(tab.ask("thumbnails()")):
+        assert picture == pictures[index], f"{state}: canvas {index} isn't as it was"
+    if is_paused:
+        assert tab.ask("document.body.innerText") == words, f"{state}: the show has changed"
 
 
 def check(tab):
+    check_reset(tab, "on a new page", is_paused=False)
+
     tab.ask("press('Show me')")
     tab.wait_for("document.querySelector('input[type=range]').value >= 6 * 240")
     tab.ask("press('Pause')")
     check_reset(tab, "in a pause")
+
+    tab.ask("press('Previous event')")
+    check_reset(tab, "in a replay")
+
+    tab.ask("press('Big')")
+    window = dict(width=900, height=700, deviceScaleFactor=1, mobile=False)
+    tab.send("Emulation.setDeviceMetricsOverride", **window)
+    check_reset(tab, "in Big, after a resize")
 
 
 def main():
