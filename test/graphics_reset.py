@@ -14,9 +14,10 @@ import tempfile
 import threading
 import time
 
-# Keeps count of restorings, and gives a small copy of what each canvas on the page holds.
+# Counts frames and restorings, and gives a small copy of what each canvas on the page holds.
 PROBE = """
-  window.restorings = 0;
+  window.frameCount = window.restorings = 0;
+  (function count() { frameCount++; requestAnimationFrame(count) })();
   addEventListener("contextrestored", () => restorings++, true);
   window.thumbnails = () => [...document.querySelectorAll("canvas")].map(canvas => {
     const pen = new OffscreenCanvas(120, 68).getContext("2d", { willReadFrequently: true });
@@ -93,15 +94,19 @@ class Tab:
             assert time.monotonic() < deadline, f"never came true: {condition}"
             time.sleep(0.05)
 
+    # A GPU that's drawn in software can take over a second for a frame, so the clock is no guide.
+    def wait_for_frames(self):
+        self.wait_for(f"frameCount >= {self.ask('frameCount') + 3}")
+
 
 def check_reset(tab, state, is_paused=True):
-    time.sleep(0.5)
+    tab.wait_for_frames()
     pictures, words = tab.ask("thumbnails()"), tab.ask("document.body.innerText")
     assert all(any(picture) for picture in pictures), f"{state}: a canvas is blank to begin with"
     tab.ask("restorings = 0")
     tab.send("Browser.crashGpuProcess")
     tab.wait_for(f"restorings >= {len(pictures)}")
-    time.sleep(1)
+    tab.wait_for_frames()
     for index, picture in enumerate(tab.ask("thumbnails()")):
         assert picture == pictures[index], f"{state}: canvas {index} isn't as it was"
     if is_paused:

@@ -1,4 +1,4 @@
-// The stage's two canvases: the scenery, which is painted once, and the picture in front of it.
+// The stage's two canvases: the scenery, which is seldom painted, and the picture in front of it.
 import browser
 import vectors { vec2 }
 import ./paint/pen
@@ -23,9 +23,15 @@ fn fit(canvas: HTMLCanvasElement) -> Bool {
   true
 }
 
-fn keep_scenery_sharp(canvas: HTMLCanvasElement) {
+fn paint_scenery(canvas: HTMLCanvasElement) {
+  if pen.start(canvas) is some(fresh) { scenery.draw(fresh) }
+}
+
+// A canvas is wiped when its size changes, and when the browser's graphics are reset.
+fn keep_scenery_painted(canvas: HTMLCanvasElement) {
+  canvas.on_contextrestored(_ => paint_scenery(canvas))
   loop {
-    if fit(canvas) and pen.start(canvas) is some(fresh) { scenery.draw(fresh) }
+    if fit(canvas) { paint_scenery(canvas) }
     await Window.wait_for(["resize"])
   }
 }
@@ -68,7 +74,7 @@ fn press_key(event: KeyEvent) {
 
 pub view Theater() {
   <div class="theater" class.replaying={show.is_replaying}>
-    <canvas aria-hidden="true" on.mount={await keep_scenery_sharp(element)}></canvas>
+    <canvas aria-hidden="true" on.mount={await keep_scenery_painted(element)}></canvas>
     <canvas
       id="stage"
       role="application"
