@@ -1,7 +1,7 @@
 import test_tabs { BrowserTab, css, wait }
 import ./helpers {
-  canvas, color, drag_through, go_to_tick, is_covered, kept_times, mark_at, newest_line, open_show,
-  pause_at, point, readings, stage_scale, totals,
+  canvas, color, drag_through, go_to_tick, is_covered, kept_times, leap_paused_at, mark_at,
+  newest_line, open_show, pause_at, point, readings, stage_scale, totals,
 }
 
 with test_tabs
@@ -202,4 +202,33 @@ test "on a phone, a finger can reach Fresh cloths" {
   expect not tab.is_disabled(button)
   tab.tap(button)
   expect tab.is_disabled(button)
+}
+
+test "a click and a drag on the sky leave a paused lesson to go on as it would have" {
+  set_time_limit(120s)
+  tab = leap_paused_at(6s)
+  drag_through(tab, [(800.0, 300.0)])
+  drag_through(tab, [(800.0, 300.0), (700.0, 200.0)])
+  expect tab.is_visible("Let me take over")
+  tab.press("p")
+  pause_at(tab, 10s)
+
+  // These are the ticks at which Pip rears, leaps, clings and shoots away, with no click.
+  expect tab.attribute(css(".marks path"), "d") == "M1023 0v1M1595 0v1M1814 0v1M1983 0v1"
+  expect tab.texts(css(".doing"))[3] == "on foil"
+}
+
+test "the rod itself can be dragged in a pause, and a click calls it over once the show runs" {
+  tab = open_show()
+  tab.press("p")
+
+  // The rod can be held from up to 70 beyond its edge.
+  below = each(0.0, 80.0)
+  drag_through(tab, [(600.0, 130.0 + below), (600.0, 300.0 + below)])
+  tab.press("p")
+  wait(1s)
+  expect is_covered(tab, 600.0, 300.0) and not is_covered(tab, 600.0, 130.0)
+  drag_through(tab, [(950.0, 300.0)])
+  wait(1s)
+  expect is_covered(tab, 950.0, 300.0) and not is_covered(tab, 600.0, 300.0)
 }
