@@ -232,3 +232,49 @@ test "the rod itself can be dragged in a pause, and a click calls it over once t
   wait(1s)
   expect is_covered(tab, 950.0, 300.0) and not is_covered(tab, 600.0, 300.0)
 }
+
+// Points all over the stage that are out of reach of the rod and the frogs, six seconds into Leap.
+fn empty_points() -> List<(F64, F64)> {
+  frogs = [(100.0, 570.0), (290.0, 570.0), (480.0, 570.0), (920.0, 490.0)]
+  List
+    .filled_by(35, at => (30.0 + F64(at % 7) * 190.0, 30.0 + F64(at / 7) * 155.0))
+    .filter(
+      ((x, y)) => ((x - 300.0).abs() > 215.0 or (y - 340.0).abs() > 85.0)
+        and frogs.all(((frog_x, frog_y)) => (x - frog_x).hypot(y - frog_y) > 70.0)
+    )
+}
+
+// What's shown two seconds after a pause in Leap, in which the empty stage may have been pressed.
+fn after_pause(under_way: Str, is_pressed: Bool) -> List<Text> {
+  tab = leap_paused_at(6s)
+  if under_way == "a carried frog" { tab.press_in(canvas, "2") }
+  if under_way == "a move of the rod" { drag_through(tab, [(300.0, 340.0), (600.0, 250.0)]) }
+
+  if is_pressed {
+    for (x, y) in empty_points() {
+      drag_through(tab, [(x, y)])
+      tab.finger_down(canvas, x * stage_scale(tab), y * stage_scale(tab))
+      tab.finger_up()
+    }
+
+    // This press is dragged over the rod, and is still down when the show goes on.
+    point(tab, 800.0, 300.0)
+    tab.pointer_down()
+    point(tab, 300.0, 340.0)
+  }
+
+  tab.press("p")
+  if is_pressed { point(tab, 1000.0, 300.0) }
+  pause_at(tab, 8s)
+  wait(200ms)
+  rod_at = [(300.0, 340.0), (600.0, 250.0)].map(((x, y)) => "{is_covered(tab, x, y)}")
+  shown = readings(tab) + tab.texts(css(".lessons .primary")) + rod_at
+  tab.close()
+  shown
+}
+
+test "no press on the empty stage in a pause changes what's under way, then or later" {
+  set_time_limit(300s)
+  under_way = each("the lesson", "a carried frog", "a move of the rod")
+  expect after_pause(under_way, true) == after_pause(under_way, false)
+}
