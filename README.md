@@ -184,6 +184,11 @@ thread ties it to its frog.
 - Only tested: that a name is on the stage and clear of every frog, and that one without a thread is
   nearest to its own.
 
+**In a pause, a press on the empty stage changes nothing, then or later** (show.stet). This is only
+tested. It goes for any press that's neither on a frog nor within 70 units of the rod, and for a drag
+that begins there, even if the show goes on before it ends. While the show runs, such a press calls
+the rod over.
+
 **A replayed moment is exactly one that happened** (replay/recording.stet, replay/player.stet). The page
 keeps the last five minutes of the show's own time, until Reset or "Show me". It stores a scene for
 every quarter of a second, and what the hand did before each tick, and runs the ticks between again.

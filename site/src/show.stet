@@ -12,7 +12,8 @@ import ./rules/world { World }
 const key_speed = 380.0
 const enough_for_a_leap = 45
 
-// A press this near the rod takes hold of it there. One further off calls the rod over.
+// A press this near the rod takes hold of it there. One further off calls the rod over, except in a
+// pause, when a teacher may only be pointing.
 const rod_reach = 70.0
 
 pub var player = Player(Recording(World {}))
@@ -203,19 +204,21 @@ pub fn release_keys() {
 pub fn grab(pointer: Int, point: Vector) {
   if refuses_hand() { return }
   if @grasp is some(:pointer(other, _)) and other != pointer { return }
+  held = within_reach(point)
+  if held is none and @is_paused { return }
   stop_demo()
   @player.let_go()
-  @grasp = :pointer(pointer, within_reach(point))
+  @grasp = :pointer(pointer, held else :rod(vec2(0.0, 0.0)))
   drag(pointer, point)
 }
 
-fn within_reach(point: Vector) -> Held {
+fn within_reach(point: Vector) -> Held? {
   gap = @world.rod.gap_to(point)
   if gap > 0.0 and @world.frog_at(point) is some(frog) {
     return :frog(frog.name, frog.handhold() - point)
   }
 
-  :rod(if gap <= rod_reach { @world.rod.center - point } else { vec2(0.0, 0.0) })
+  if gap <= rod_reach { :rod(@world.rod.center - point) } else { none }
 }
 
 pub fn drag(pointer: Int, point: Vector) {
