@@ -1,4 +1,4 @@
-import test_tabs { css, wait }
+import test_tabs { BrowserTab, css, wait }
 import ./helpers { drag_through, open_show, point, rub_fully, totals }
 
 with test_tabs
@@ -92,4 +92,37 @@ test "a frog that's stood on the pad that the Foil lesson has charged is said to
     "Pip is pushed off the foil! Like charges repel.",
     "Electrons cross between Pip and the foil.",
   ]
+}
+
+// Takes a rod that has just been filled on the wool round to a point, and lowers it by steps.
+fn lower_rod(tab: BrowserTab, x: F64, to_y: F64) {
+  way_down = List.filled_by(15, step => (x, 235.0 + (to_y - 235.0) * F64(step) / 14.0))
+  drag_through(tab, [(456.0, 130.0), (456.0, 235.0)] + way_down)
+}
+
+test "a rod that's lowered behind Pip pulls him up by the head" {
+  set_time_limit(120s)
+  tab = open_show()
+  drag_through(tab, [(100.0, 565.0), (700.0, 565.0)])
+  drag_through(tab, [(480.0, 565.0), (1110.0, 450.0)])
+  rub_fully(tab, 300.0)
+  lower_rod(tab, 200.0, 360.0)
+  expect tab.texts(css(".commentary li"))[0] == "Pip rears up, pulled by the charge in its head."
+  expect tab.texts(css(".contest"))[1].ends_with("> weight 20")
+}
+
+test "Bruno's card never shows the rod's sign while he charges a pad from the pond" {
+  set_time_limit(120s)
+  tab = open_show()
+  drag_through(tab, [(920.0, 485.0), (380.0, 565.0)])
+  drag_through(tab, [(100.0, 565.0), (890.0, 566.0)])
+  rub_fully(tab, 300.0)
+  lower_rod(tab, 900.0, 450.0)
+  for _ in 0..10 {
+    wait(1s)
+    expect tab.texts(css(".frogs .charge"))[0] == "0"
+  }
+
+  expect tab.texts(css(".doing"))[0] == "in the pond"
+  expect totals(tab) == "+72 0 −72 0 +27 −27 0"
 }
