@@ -9,6 +9,7 @@ It's a web page written in Stet, whose pages are experimental. It has been tried
     stet run --watch    # serves it on port 8080, with Node 22.15 or later
     stet prove          # proves the claims
     stet test           # runs the tests, some of which need Chromium
+    stet test --scripts # also resets Chromium's graphics under the built page, with Python 3
     stet release        # writes the site to site/dist
 
 ## Using it
@@ -29,6 +30,15 @@ It's a web page written in Stet, whose pages are experimental. It has been tried
   or give it the focus and use the arrows, Page Up, Page Down, Home and End. **Previous event** ([),
   **Step back** (,), **Step on** (.) and **Next event** (]) move along it. Unpause to play on from
   there. **Now** (N) returns to the present, and **Try from here** (T) takes over at the moment shown.
+
+### Limits
+
+- Reset and "Show me" lose the timeline for good. Nothing asks first.
+- While one finger is holding something, a second finger presses only "Fresh cloths", and not Pause or
+  any other button.
+- A swipe that starts on the timeline goes back in time, even if it was meant to scroll the page.
+- Some keyboard layouts lack the keys, such as [ on a German one and the letters on a Russian one. The
+  buttons still work.
 
 ## The rules, and how they're checked
 
@@ -188,6 +198,10 @@ thread ties it to its frog.
 tested. It goes for any press that's neither on a frog nor within 70 units of the rod, and for a drag
 that begins there, even if the show goes on before it ends. While the show runs, such a press calls
 the rod over.
+
+**The stage comes back by itself after the browser's graphics are reset** (theater.stet), with the show
+as it was, in a pause or a replay too. This is only tested, by crashing Chromium's GPU process
+(test/graphics_reset.py).
 
 **A replayed moment is exactly one that happened** (replay/recording.stet, replay/player.stet). The page
 keeps the last five minutes of the show's own time, until Reset or "Show me". It stores a scene for
