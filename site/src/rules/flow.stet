@@ -361,20 +361,12 @@ fn trade_with_pond(
   }
 
   var hops = List<Hop>()
-  for at, frog in frogs {
+  for frog in frogs {
     invariant if hops.is_empty() { identical(ledger, old ledger) }
-    invariant every done in frogs[..at] {
-      if hops.is_empty() and contact.stands_in_pond(done) {
-        not coulomb.takes_after_rod(done, rod, frogs, old ledger)
-      }
-    }
 
     if not is_wet(frog) { continue }
     water = water_for(frog, rod, frogs, dry)
-    spec so_far = hops.size
     for index, end in End.all {
-      invariant hops.size >= so_far
-      invariant if hops.is_empty() { identical(ledger, old ledger) }
       invariant if hops.is_empty() and index > 0 {
         not coulomb.takes_after_rod(frog, rod, frogs, old ledger)
       }

@@ -206,6 +206,7 @@ pub fn World.step(edit self) -> Tick {
     proof pulls_ignore_stance(before, self)
     proof contacts_outlast_release(before.frogs, @frogs, @rod)
     proof levels_outlast_release(before.frogs, @frogs, coulomb.sources(@rod, @frogs), @ledger)
+    proof pond_outlasts_release(before.frogs, @frogs, @rod, @ledger)
   }
 
   for frog in @frogs {
@@ -291,6 +292,19 @@ proof fn levels_outlast_release(
     every end: End {
       identical(coulomb.end_of(frog, end), coulomb.end_of(before[index], end))
     }
+  }
+}
+
+proof fn pond_outlasts_release(before: [Frog], after: [Frog], rod: Rod, ledger: Ledger) {
+  require stand_alike(before, after) and keep_their_seats(before, after)
+  claim if coulomb.pond_opposes_rod(rod, before, ledger) {
+    coulomb.pond_opposes_rod(rod, after, ledger)
+  }
+
+  prove every index, frog in after {
+    contact.stands_in_pond(frog) == contact.stands_in_pond(before[index])
+      and identical(frog.center(), before[index].center())
+      and identical(coulomb.ends_of(frog), coulomb.ends_of(before[index]))
   }
 }
 
