@@ -92,6 +92,8 @@ Nothing that's joined to the pond has a charge of its own.
   drawn from the pond is left outweighing it while it's held there. So is that a wet frog does take the
   opposite sign, unless it's shielded, and that the flow comes to rest.
 - Two frogs that touch in the pond trade charge only with the water, so they aren't said to share it.
+- Measured by hand: a tick takes about 0.15 ms, and 0.7 with all four frogs in the pond under a full rod
+  and the pads.
 
 **A frog lifts only when the electric pull exceeds its weight** (motion.stet, world.stet).
 - Proved: the pull on a frog, both in a tick and on its card, follows Coulomb's law, softened at close

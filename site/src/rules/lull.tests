@@ -1,4 +1,5 @@
 import vectors { vec2 }
+import ./frog { Facing }
 import ./helpers { Film, give, with_rod_at }
 
 // The rod is too high to make Pip rear.
@@ -47,4 +48,14 @@ test "an electron that only goes to and fro doesn't put off a lull" {
   }
 
   expect lull.has_begun()
+}
+
+test "in a lull, a frog doesn't turn round for a rod that's behind it" {
+  var world = with_rod_at(190.0, 340.0, 0)
+  for _ in 0..6 * 240 { _ = world.step() }
+  for patch in 0..8 { give(edit world.ledger, :rod(patch), -9) }
+  (nudge, facing) = each((0.0, Facing.right), (1.0, Facing.left))
+  world.hand.x += nudge
+  for _ in 0..2 { _ = world.step() }
+  expect world.frogs[1].facing == facing
 }

@@ -91,6 +91,7 @@ test "a frog turns round only on the bank, and only for a rod that's near and we
     (290.0, 280.0, 340.0, Facing.right),
     (290.0, 190.0, 220.0, Facing.right),
     (600.0, 500.0, 340.0, Facing.right),
+    (900.0, 800.0, 260.0, Facing.right),
   )
   var world = World { ..with_rod_at(rod_x, rod_y, each(-9, 9)), frogs: [Frog(:bruno, x, :right)] }
   _ = world.step()
