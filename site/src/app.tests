@@ -1,8 +1,9 @@
 import test_tabs { BrowserTab, css, wait }
 import ./helpers {
-  canvas, color, drag_through, hold_key, is_covered, open_show, point, rub_fully, stage_scale,
-  totals,
+  all_doing, canvas, color, doing, drag_through, hold_key, is_covered, open_show, point, rub_fully,
+  stage_scale, totals,
 }
+import ./rules/sites { Name }
 
 with test_tabs
 
@@ -52,7 +53,7 @@ test "a frog that's dragged right onto a pad, or only pressed there, doesn't fal
   drag_through(tab, [(290.0, 565.0), (1110.0, 490.0)])
   drag_through(tab, [(920.0, 495.0)])
   wait(2s)
-  expect tab.texts(css(".doing")) == ["on the bank", "on foil", "on the bank", "on foil"]
+  expect all_doing(tab) == ["on the bank", "on foil", "on the bank", "on foil"]
 }
 
 test "a press on a frog's nose doesn't call the rod over" {
@@ -71,10 +72,10 @@ test "a press on any part of a sitting frog takes hold of it, and doesn't move i
   for (x, y) in parts {
     point(tab, x, y)
     tab.pointer_down()
-    expect tab.texts(css(".doing"))[3] == "carried"
+    expect doing(tab, :lily) == "carried"
     tab.pointer_up()
     wait(200ms)
-    expect tab.texts(css(".doing"))[3] == "on foil" and is_covered(tab, x, y)
+    expect doing(tab, :lily) == "on foil" and is_covered(tab, x, y)
   }
 }
 
@@ -114,24 +115,24 @@ test "a frog can be put in the pond with the keyboard alone" {
   hold_key(tab, "right", 500ms)
   tab.press("3")
   wait(500ms)
-  expect tab.texts(css(".doing"))[2] == "in the pond"
+  expect doing(tab, :moss) == "in the pond"
 }
 
 test "the keys take any frog to the high pad and to the bank, even while the show is paused" {
   set_time_limit(120s)
-  index = each(0..4)
+  (name, key_name) = each((Name.bruno, "1"), (Name.pip, "2"), (Name.moss, "3"), (Name.lily, "4"))
   tab = open_show()
   tab.focus(canvas)
   for (way, place) in [("right", "on foil"), ("left", "on the bank")] {
     tab.press("p")
-    tab.press("{index + 1}")
-    expect tab.texts(css(".doing"))[index] == "carried"
+    tab.press(key_name)
+    expect doing(tab, name) == "carried"
     hold_key(tab, "up", 700ms)
     hold_key(tab, way, 3s)
     tab.press("enter")
     tab.press("p")
     wait(2s)
-    expect tab.texts(css(".doing"))[index] == place and is_covered(tab, 600.0, 130.0)
+    expect doing(tab, name) == place and is_covered(tab, 600.0, 130.0)
   }
 }
 
@@ -141,7 +142,7 @@ test "the keys drop their frog for another, for a press, or when the stage loses
   tab.press("1")
   tab.press("2")
   wait(200ms)
-  expect tab.texts(css(".doing"))[..2] == ["on the bank", "carried"]
+  expect (doing(tab, :bruno), doing(tab, :pip)) == ("on the bank", "carried")
   if each(true, false) {
     tab.fire_event(canvas, "blur")
   } else {
@@ -149,7 +150,7 @@ test "the keys drop their frog for another, for a press, or when the stage loses
   }
 
   hold_key(tab, "down", 1s)
-  expect tab.texts(css(".doing"))[1] == "on the bank" and is_covered(tab, 600.0, 320.0)
+  expect doing(tab, :pip) == "on the bank" and is_covered(tab, 600.0, 320.0)
 }
 
 test "a pad takes all but three units from the patches on it, and the pond takes the rest" {

@@ -1,7 +1,7 @@
-import test_tabs { BrowserTab, css, wait }
+import test_tabs { BrowserTab, wait }
 import ./helpers {
-  color, drag_through, is_covered, leap_paused_at, mark_at, newest_line, open_show, point, readings,
-  rub_fully, totals,
+  canvas, caption, charge_on, color, doing, drag_through, forces_on, is_covered, leap_paused_at,
+  mark_at, newest_line, open_show, point, readings, rub_fully, totals,
 }
 
 with test_tabs
@@ -62,7 +62,7 @@ test "Reset clears the charge, and lets go of what was being dragged" {
   expect totals(tab) != "0 0 0 0 0 0 0"
   tab.pointer_down()
   tab.press("r")
-  helpers.point(tab, 200.0, 130.0)
+  point(tab, 200.0, 130.0)
   wait(500ms)
   expect totals(tab) == "0 0 0 0 0 0 0" and is_covered(tab, 700.0, 130.0)
 }
@@ -88,10 +88,10 @@ test "Big gives the stage more room, and keeps the commentary under it" {
   tab = open_show()
   drag_through(tab, [(600.0, 130.0), (900.0, 130.0)])
   tab.click("Big")
-  stage_box = tab.bounding_box(helpers.canvas)
+  stage_box = tab.bounding_box(canvas)
   expect stage_box.width > 1100.0 and stage_box.y + stage_box.height < 800.0
-  expect tab.texts(css(".caption"))
-    == ["The silk takes electrons from the patches that it rubs, so they turn positive."]
+  expect caption(tab)
+    == "The silk takes electrons from the patches that it rubs, so they turn positive."
   expect not tab.is_visible("Show me")
   tab.press("b")
   expect tab.is_visible("Show me")
@@ -135,12 +135,12 @@ test "one step back from the throw, Pip is clinging with no charge, and Forces c
   tab = leap_paused_at(10s)
   tab.click("Previous event")
   at_throw = readings(tab)
-  expect (tab.texts(css(".doing"))[1], tab.texts(css(".frogs .charge"))[1]) == ("at the rod", "−16")
+  expect (doing(tab, :pip), charge_on(tab, :pip)) == ("at the rod", "−16")
   expect totals(tab) == "+72 0 −56 −16 0 0 0" and not has_force_by_pip(tab)
 
   tab.click("Step back")
-  expect (tab.texts(css(".doing"))[1], tab.texts(css(".frogs .charge"))[1]) == ("clinging", "0")
-  expect tab.texts(css(".contest"))[1] == "up 492 > weight 20"
+  expect (doing(tab, :pip), charge_on(tab, :pip)) == ("clinging", "0")
+  expect forces_on(tab, :pip) == "up 492 > weight 20"
   expect totals(tab) == "+72 0 −72 0 0 0 0" and newest_line(tab) == "Pip clings to the rod."
   expect not has_force_by_pip(tab)
   tab.click("Forces")
@@ -154,14 +154,14 @@ test "a step pauses the show, and lets go of a frog that a pointer or the keys w
   (step, is_by_keys) = (each(",", "."), each(false, true))
   tab = open_show()
   if is_by_keys {
-    tab.press_in(helpers.canvas, "2")
+    tab.press_in(canvas, "2")
   } else {
     point(tab, 290.0, 565.0)
     tab.pointer_down()
   }
 
   wait(200ms)
-  expect tab.texts(css(".doing"))[1] == "carried"
+  expect doing(tab, :pip) == "carried"
   tab.press(step)
   expect tab.is_visible("Paused") and tab.is_visible("Replay") == (step == ",")
   tab.press("n")
@@ -169,13 +169,13 @@ test "a step pauses the show, and lets go of a frog that a pointer or the keys w
   tab.press("p")
   point(tab, 680.0, 300.0)
   wait(200ms)
-  expect tab.texts(css(".doing"))[1] == "on the bank"
+  expect doing(tab, :pip) == "on the bank"
 }
 
 test "a step lets go of a rod that a pointer or an arrow key was moving" {
   tab = open_show()
   if each(false, true) {
-    tab.focus(helpers.canvas)
+    tab.focus(canvas)
     tab.key_down("down")
   } else {
     point(tab, 600.0, 130.0)

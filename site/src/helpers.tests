@@ -1,5 +1,6 @@
 // Steps and questions for page tests, which give points in the stage's own units.
 import test_tabs { BrowserTab, TestColor, css, open_tab, wait }
+import ./rules/sites { Name }
 
 pub const canvas = css("#stage")
 
@@ -65,12 +66,54 @@ pub fn rub_fully(tab: BrowserTab, x: F64) {
 // total.
 pub fn totals(tab: BrowserTab) -> Text { tab.texts(css(".totals dd")).join(" ") }
 
-// What the frogs' cards, the totals and the commentary say.
-pub fn readings(tab: BrowserTab) -> List<Text> {
-  tab.texts(css(".frogs li")) + [totals(tab)] + tab.texts(css(".commentary li"))
+// What the cards say, from left to right, of what each frog is doing, its charge and its forces.
+pub fn all_doing(tab: BrowserTab) -> List<Text> { tab.texts(css(".doing")) }
+pub fn all_charges(tab: BrowserTab) -> List<Text> { tab.texts(css(".frogs .charge")) }
+pub fn all_forces(tab: BrowserTab) -> List<Text> { tab.texts(css(".contest")) }
+
+// Which of the cards has a frog's name on it.
+pub fn card_of(tab: BrowserTab, name: Name) -> Int {
+  tab.texts(css(".frogs strong")).find(name.label) else panic("{name.label} has no card")
 }
 
-pub fn newest_line(tab: BrowserTab) -> Text? { tab.texts(css(".commentary li")).first() }
+pub fn doing(tab: BrowserTab, name: Name) -> Text { all_doing(tab)[card_of(tab, name)] }
+pub fn charge_on(tab: BrowserTab, name: Name) -> Text { all_charges(tab)[card_of(tab, name)] }
+pub fn forces_on(tab: BrowserTab, name: Name) -> Text { all_forces(tab)[card_of(tab, name)] }
+
+// The newest line is first.
+pub fn commentary(tab: BrowserTab) -> List<Text> { tab.texts(css(".commentary li")) }
+pub fn newest_line(tab: BrowserTab) -> Text? { commentary(tab).first() }
+
+// What the frogs' cards, the totals and the commentary say.
+pub fn readings(tab: BrowserTab) -> List<Text> {
+  tab.texts(css(".frogs li")) + [totals(tab)] + commentary(tab)
+}
+
+// The text of something that the page has one of at most.
+fn lone_text(tab: BrowserTab, target: Str) -> Text? {
+  texts = tab.texts(target)
+  expect texts.size <= 1
+  texts.first()
+}
+
+// What the stage tells a newcomer to do next, and what it tells someone who reaches into a replay.
+pub fn hint(tab: BrowserTab) -> Text? { lone_text(tab, css(".hint")) }
+pub fn advice(tab: BrowserTab) -> Text? { lone_text(tab, css(".advice")) }
+
+pub fn caption(tab: BrowserTab) -> Text {
+  lone_text(tab, css(".caption")) else panic("only Big has a caption")
+}
+
+// How many events the timeline says that it has, as in "4 events".
+pub fn events_marked(tab: BrowserTab) -> Text { tab.name_of(css(".marks")) }
+
+// The ticks at which the timeline's marks are drawn. Each is a stroke such as "M1023 0v1".
+pub fn marked_ticks(tab: BrowserTab) -> List<Int> {
+  strokes = tab.attribute(css(".marks path"), "d") else panic("the marks are a path")
+  strokes.split('M')
+    .list()[1..]
+    .map(stroke => stroke.strip_suffix(" 0v1")?.to_int() else panic("{stroke} is no mark"))
+}
 
 // The moment that's shown, and the first and last that are kept, as the timeline writes them.
 pub fn shown_time(tab: BrowserTab) -> Text { tab.texts(css(".shown")).join("") }

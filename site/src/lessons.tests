@@ -1,5 +1,7 @@
 import test_tabs { css, wait }
-import ./helpers { drag_through, is_covered, open_show, rub_fully, totals }
+import ./helpers {
+  canvas, commentary, doing, drag_through, forces_on, hint, open_show, rub_fully, totals,
+}
 
 with test_tabs
 
@@ -25,7 +27,7 @@ test "a demonstration stops when someone takes the rod, or turns to another less
       "button" => tab.click("Let me take over")
       "tab" => tab.click("Foil")
       "pointer" => drag_through(tab, [(600.0, 250.0)])
-      else => tab.press_in(helpers.canvas, "down")
+      else => tab.press_in(canvas, "down")
     }
 
     wait(600ms)
@@ -46,12 +48,12 @@ test "an answer is hidden again for the next question" {
 test "the hint leads a newcomer from the cloth to the first leap" {
   set_time_limit(120s)
   tab = open_show()
-  expect tab.texts(css(".hint")) == ["Drag the rod to and fro across a cloth"]
+  expect hint(tab) == "Drag the rod to and fro across a cloth"
   rub_fully(tab, 300.0)
-  expect tab.texts(css(".hint")) == ["Now lower it slowly over a frog"]
+  expect hint(tab) == "Now lower it slowly over a frog"
   drag_through(tab, [(456.0, 130.0), (300.0, 350.0)])
   wait(1s)
-  expect tab.count(css(".hint")) == 0
+  expect hint(tab) is none
 }
 
 test "in Leap, Bruno ends up pushed and flat on the bank, and is never said to rear" {
@@ -60,9 +62,9 @@ test "in Leap, Bruno ends up pushed and flat on the bank, and is never said to r
   tab.click("Show me")
   for _ in 0..30 {
     wait(1s)
-    expect not tab.texts(css(".commentary li")).any(line => line.starts_with("Bruno rears"))
+    expect not commentary(tab).any(line => line.starts_with("Bruno rears"))
   }
 
-  expect tab.texts(css(".doing"))[0] == "on the bank"
-  expect tab.texts(css(".contest"))[0].starts_with("down")
+  expect doing(tab, :bruno) == "on the bank"
+  expect forces_on(tab, :bruno).starts_with("down")
 }

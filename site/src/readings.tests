@@ -1,15 +1,18 @@
 import test_tabs { BrowserTab, css, wait }
-import ./helpers { drag_through, open_show, point, rub_fully, totals }
+import ./helpers {
+  all_charges, all_doing, all_forces, card_of, charge_on, commentary, doing, drag_through,
+  forces_on, newest_line, open_show, point, rub_fully, totals,
+}
 
 with test_tabs
 
 test "each frog's card gives its own place and weight" {
   tab = open_show()
   expect tab.texts(css(".frogs strong")) == ["Bruno", "Pip", "Moss", "Lily"]
-  expect tab.texts(css(".contest")) == [40, 20, 30, 30].map(weight => "up 0 < weight {weight}")
+  expect all_forces(tab) == [40, 20, 30, 30].map(weight => "up 0 < weight {weight}")
   drag_through(tab, [(480.0, 565.0), (680.0, 560.0)])
   wait(500ms)
-  expect tab.texts(css(".doing")) == ["on the bank", "on the bank", "in the pond", "on foil"]
+  expect all_doing(tab) == ["on the bank", "on the bank", "in the pond", "on foil"]
 }
 
 test "a rod that's lowered by hand makes Pip rear, with a pull that's short of its weight" {
@@ -21,11 +24,13 @@ test "a rod that's lowered by hand makes Pip rear, with a pull that's short of i
   wait(2s)
 
   // With one unit at each end, the eight patches pull the head by 21.0 and push the tail by 14.6.
-  expect tab.texts(css(".doing"))[1] == "rearing"
-  expect tab.texts(css(".contest"))[1] == "up 7 < weight 20"
-  (pull, weight) = (tab.bounding_boxes(css(".pull"))[1], tab.bounding_boxes(css(".weight"))[1])
+  expect doing(tab, :pip) == "rearing"
+  expect forces_on(tab, :pip) == "up 7 < weight 20"
+  card = card_of(tab, :pip)
+  (pull, weight) =
+    (tab.bounding_boxes(css(".pull"))[card], tab.bounding_boxes(css(".weight"))[card])
   expect (pull.width / (weight.x - pull.x)).is_near(6.4 / 20.0, 0.03)
-  expect tab.texts(css(".commentary li")) == [
+  expect commentary(tab) == [
     "Pip rears up, pulled by the charge in its head.",
     "The wool gives electrons to the patches that it rubs, so they turn negative.",
   ]
@@ -41,7 +46,7 @@ test "what the rod loses to a frog shows on that frog's card, and in the frogs' 
   wait(500ms)
 
   // Pip's head touches two patches, each of which has six units to spare.
-  expect tab.texts(css(".frogs .charge")) == ["0", "−12", "0", "0"]
+  expect all_charges(tab) == ["0", "−12", "0", "0"]
   expect totals(tab) == "+72 0 −60 −12 0 0 0"
 }
 
@@ -57,25 +62,25 @@ test "a rod that's pushed through Pip charges it first, and then drives it up wi
   var has_taken = false
   for _ in 0..20 {
     wait(100ms)
-    for line in tab.texts(css(".commentary li")).reversed() {
+    for line in commentary(tab).reversed() {
       if line.starts_with("Pip takes") { has_taken = true }
       expect has_taken or line != "Pip shoots away! Like charges repel."
     }
 
-    if has_taken { expect tab.texts(css(".doing"))[1] != "clinging" }
+    if has_taken { expect doing(tab, :pip) != "clinging" }
   }
 
-  expect has_taken and tab.texts(css(".doing"))[1] == "in the air"
+  expect has_taken and doing(tab, :pip) == "in the air"
 }
 
 test "a frog that's let go against the rod reads as at the rod, until it has fallen clear" {
   tab = open_show()
   tab.click("Pause")
   drag_through(tab, [(290.0, 565.0), (600.0, 160.0)])
-  expect tab.texts(css(".doing"))[1] == "at the rod"
+  expect doing(tab, :pip) == "at the rod"
   tab.click("Pause")
   wait(1s)
-  expect tab.texts(css(".doing"))[1] == "in the air"
+  expect doing(tab, :pip) == "in the air"
 }
 
 test "a frog that's stood on the pad that the Foil lesson has charged is said to be pushed off" {
@@ -88,7 +93,7 @@ test "a frog that's stood on the pad that the Foil lesson has charged is said to
   drag_through(tab, [(165.0, 565.0), (1110.0, 470.0)])
   tab.click("Pause")
   wait(500ms)
-  expect tab.texts(css(".commentary li"))[..2] == [
+  expect commentary(tab)[..2] == [
     "Pip is pushed off the foil! Like charges repel.",
     "Electrons cross between Pip and the foil.",
   ]
@@ -107,8 +112,8 @@ test "a rod that's lowered behind Pip pulls him up by the head" {
   drag_through(tab, [(480.0, 565.0), (1110.0, 450.0)])
   rub_fully(tab, 300.0)
   lower_rod(tab, 200.0, 360.0)
-  expect tab.texts(css(".commentary li"))[0] == "Pip rears up, pulled by the charge in its head."
-  expect tab.texts(css(".contest"))[1].ends_with("> weight 20")
+  expect newest_line(tab) == "Pip rears up, pulled by the charge in its head."
+  expect forces_on(tab, :pip).ends_with("> weight 20")
 }
 
 test "Bruno's card never shows the rod's sign while he charges a pad from the pond" {
@@ -120,9 +125,9 @@ test "Bruno's card never shows the rod's sign while he charges a pad from the po
   lower_rod(tab, 900.0, 450.0)
   for _ in 0..10 {
     wait(1s)
-    expect tab.texts(css(".frogs .charge"))[0] == "0"
+    expect charge_on(tab, :bruno) == "0"
   }
 
-  expect tab.texts(css(".doing"))[0] == "in the pond"
+  expect doing(tab, :bruno) == "in the pond"
   expect totals(tab) == "+72 0 −72 0 +27 −27 0"
 }

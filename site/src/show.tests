@@ -1,7 +1,8 @@
 import test_tabs { BrowserTab, css, wait }
 import ./helpers {
-  canvas, color, drag_through, go_to_tick, is_covered, kept_times, leap_paused_at, mark_at,
-  newest_line, open_show, pause_at, point, readings, stage_scale, totals,
+  canvas, caption, color, commentary, doing, drag_through, events_marked, go_to_tick, is_covered,
+  kept_times, leap_paused_at, mark_at, marked_ticks, newest_line, open_show, pause_at, point,
+  readings, stage_scale, totals,
 }
 
 with test_tabs
@@ -69,7 +70,7 @@ test "after Rub, Fresh cloths clears just the cloths, and the wool then gains wh
   tab.click(button)
   expect totals(tab) == "0 0 0 0 0 0 0" and tab.is_disabled(button)
   expect drawn_on_cloths(tab) == [false, false, false, false] and marks_on_rod(tab) == rubbed_rod
-  expect tab.texts(css(".commentary li")) == [
+  expect commentary(tab) == [
     canceled_out,
     "The silk takes electrons from the patches that it rubs, so they turn positive.",
     "The wool gives electrons to the patches that it rubs, so they turn negative.",
@@ -94,12 +95,12 @@ test "C works at once in a pause, leaves the timeline alone, and the lesson goes
   expect totals(tab) == "+27 −27 0 0 0 0 0"
   tab.press("c")
   expect totals(tab) == "0 0 0 0 0 0 0" and tab.is_visible("Paused")
-  expect kept_times(tab) == "0.000 s to 6.000 s" and tab.name_of(css(".marks")) == "0 events"
+  expect kept_times(tab) == "0.000 s to 6.000 s" and events_marked(tab) == "0 events"
 
   tab.press("p")
   expect tab.is_visible("Let me take over")
   wait(3s)
-  expect marks_on_rod(tab) == rubbed_rod and tab.name_of(css(".marks")) == "0 events"
+  expect marks_on_rod(tab) == rubbed_rod and events_marked(tab) == "0 events"
   expect totals(tab) == "0 0 0 0 0 0 0"
 
   go_to_tick(tab, 1440)
@@ -118,7 +119,7 @@ test "in Big, C clears the cloths while Pip stays in the hand" {
   expect drawn_on_cloths(tab) == [true, true, true, true] and not tab.is_disabled(button)
   tab.press("c")
   expect drawn_on_cloths(tab) == [false, false, false, false]
-  expect tab.texts(css(".caption"))[0].ends_with(canceled_out)
+  expect caption(tab).ends_with(canceled_out)
   wait(1s)
   expect is_covered(tab, 290.0, 400.0)
   point(tab, 200.0, 400.0)
@@ -143,10 +144,10 @@ test "a frog that the keys are carrying stays in the hand, however Fresh cloths 
   }
 
   wait(200ms)
-  expect tab.is_disabled(button) and tab.texts(css(".doing"))[1] == "carried"
+  expect tab.is_disabled(button) and doing(tab, :pip) == "carried"
   tab.press("enter")
   wait(500ms)
-  expect tab.texts(css(".doing"))[1] == "on the bank"
+  expect doing(tab, :pip) == "on the bank"
 }
 
 test "a second finger can press Fresh cloths while the first holds Pip" {
@@ -159,8 +160,8 @@ test "a second finger can press Fresh cloths while the first holds Pip" {
   expect not tab.is_disabled(button)
   tab.finger_up(finger: 2)
   wait(200ms)
-  expect tab.is_disabled(button) and tab.texts(css(".doing"))[1] == "carried"
-  expect tab.texts(css(".commentary li")).count(line => line.starts_with("Both cloths")) == 1
+  expect tab.is_disabled(button) and doing(tab, :pip) == "carried"
+  expect commentary(tab).count(line => line.starts_with("Both cloths")) == 1
 }
 
 test "Fresh cloths is disabled in a replay, where C does nothing" {
@@ -214,8 +215,8 @@ test "a click and a drag on the sky leave a paused lesson to go on as it would h
   pause_at(tab, 10s)
 
   // These are the ticks at which Pip rears, leaps, clings and shoots away, with no click.
-  expect tab.attribute(css(".marks path"), "d") == "M1023 0v1M1595 0v1M1814 0v1M1983 0v1"
-  expect tab.texts(css(".doing"))[3] == "on foil"
+  expect marked_ticks(tab) == [1023, 1595, 1814, 1983]
+  expect doing(tab, :lily) == "on foil"
 }
 
 test "the rod itself can be dragged in a pause, and a click calls it over once the show runs" {

@@ -1,5 +1,5 @@
-import test_tabs { BrowserTab, css, wait }
-import ./helpers { color, drag_through, open_show, rub_fully }
+import test_tabs { BrowserTab, wait }
+import ./helpers { color, doing, drag_through, open_show, rub_fully }
 
 with test_tabs
 
@@ -30,7 +30,7 @@ test "a frog in the top corner has its name with it, and off the name of the fro
   wait(1s)
   drag_through(tab, [(290.0, 220.0), (290.0, 575.0)])
   wait(6s)
-  expect tab.texts(css(".doing"))[..2] == ["on the bank", "in the air"]
+  expect (doing(tab, :bruno), doing(tab, :pip)) == ("on the bank", "in the air")
   expect written_width(tab, pip, 60, [627.0]) == 0
   expect written_width(tab, bruno, 60, [627.0]) > 42
   expect written_width(tab, pip, 60, [111.0]) > 20
@@ -44,7 +44,7 @@ test "a frog on a pad and one right under it both have names that can be read wh
   middle = each(900, 848)
   if middle != 900 { tab.click("Forces") }
   wait(500ms)
-  expect tab.texts(css(".doing"))[2..] == ["in the pond", "on foil"]
+  expect (doing(tab, :moss), doing(tab, :lily)) == ("in the pond", "on foil")
   expect written_width(tab, moss, middle, [627.0]) > 36
 
   // Lily's name may be above her or below her pad.

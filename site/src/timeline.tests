@@ -1,18 +1,17 @@
 import test_tabs { BrowserTab, css, wait }
 import ./helpers {
-  canvas, drag_through, go_to_tick, hold_key, is_covered, kept_times, leap_paused_at, newest_line,
-  open_show, pause_at, point, readings, rub_fully, shown_tick, shown_time, totals,
+  advice, canvas, caption, charge_on, commentary, doing, drag_through, events_marked, go_to_tick,
+  hint, hold_key, is_covered, kept_times, leap_paused_at, marked_ticks, newest_line, open_show,
+  pause_at, point, readings, rub_fully, shown_tick, shown_time, totals,
 }
 
 with test_tabs
 
-const marks = css(".marks")
-
 test "Leap's four events are marked where the thumb is when it's on them" {
   set_time_limit(120s)
   tab = leap_paused_at(10s)
-  expect tab.name_of(marks) == "4 events" and kept_times(tab) == "0.000 s to 10.000 s"
-  expect tab.attribute(css(".marks path"), "d") == "M1023 0v1M1595 0v1M1814 0v1M1983 0v1"
+  expect events_marked(tab) == "4 events" and kept_times(tab) == "0.000 s to 10.000 s"
+  expect marked_ticks(tab) == [1023, 1595, 1814, 1983]
   times = ["8.262 s", "7.558 s", "6.646 s", "4.263 s"]
   for time in times {
     tab.click("Previous event")
@@ -89,7 +88,7 @@ test "Foil has one event, which keys alone can reach in Big, where the caption f
   tab.click("Show me")
   wait(11s)
   tab.press("[")
-  expect tab.name_of(marks) == "1 event" and shown_time(tab) == "6.171 s"
+  expect events_marked(tab) == "1 event" and shown_time(tab) == "6.171 s"
   expect totals(tab) == "0 −72 +60 0 +12 0 0"
   tab.press(",")
   expect totals(tab) == "0 −72 +72 0 0 0 0"
@@ -97,10 +96,9 @@ test "Foil has one event, which keys alone can reach in Big, where the caption f
   rubbed = "The silk takes electrons from the patches that it rubs, so they turn positive."
   for key_name in ["n", "b", "["] { tab.press(key_name) }
   expect shown_time(tab) == "6.171 s"
-  expect tab.texts(css(".caption"))
-    == ["{rubbed} The rod touches a pad, and charge spreads across the foil."]
+  expect caption(tab) == "{rubbed} The rod touches a pad, and charge spreads across the foil."
   tab.press(",")
-  expect tab.texts(css(".caption")) == [rubbed]
+  expect caption(tab) == rubbed
 }
 
 test "nothing moves in a replay, and the lesson then goes on as if nobody had looked back" {
@@ -112,14 +110,14 @@ test "nothing moves in a replay, and the lesson then goes on as if nobody had lo
   tab = leap_paused_at(7s)
   go_to_tick(tab, 480)
   before = readings(tab)
-  expect tab.count(css(".advice")) == 0
+  expect advice(tab) is none
   drag_through(tab, [(290.0, 565.0), (680.0, 400.0)])
   drag_through(tab, [(600.0, 300.0), (900.0, 400.0)])
   hold_key(tab, "down", 500ms)
   tab.press("2")
   expect readings(tab) == before and shown_time(tab) == "2.000 s"
   expect is_covered(tab, 290.0, 565.0) and not is_covered(tab, 680.0, 400.0)
-  expect tab.is_visible("Replay") and tab.count(css(".advice")) == 1
+  expect tab.is_visible("Replay") and advice(tab) is not none
 
   tab.press("p")
   wait(4900ms)
@@ -147,16 +145,16 @@ test "a show that was made by hand plays again on Slow, with the move made durin
   (present, at_present) = (shown_tick(tab), readings(tab))
   expect at_present.has("Bruno leaps! The pull beats its weight of 40.")
 
-  for (tick, doing) in [(paused_at, "on the bank"), (paused_at + 9, "in the pond")] {
+  for (tick, place) in [(paused_at, "on the bank"), (paused_at + 9, "in the pond")] {
     go_to_tick(tab, tick)
-    expect tab.texts(css(".doing"))[0] == doing
+    expect doing(tab, :bruno) == place
     tab.click("Now")
     expect readings(tab) == at_present and tab.is_visible("Paused")
   }
 
   go_to_tick(tab, 0)
-  expect totals(tab) == "0 0 0 0 0 0 0" and tab.texts(css(".doing"))[0] == "on the bank"
-  expect newest_line(tab) is none and tab.count(css(".hint")) == 0
+  expect totals(tab) == "0 0 0 0 0 0 0" and doing(tab, :bruno) == "on the bank"
+  expect newest_line(tab) is none and hint(tab) is none
   tab.click("Slow")
   tab.click("Pause")
   wait(Duration.from_ms(present * 4000 / 240 - 200))
@@ -190,7 +188,7 @@ test "Try from here at Pip's rearing stops the lesson and the rod, and keeps the
 
   tab.click("Pause")
   wait(10s)
-  expect totals(tab) == "+72 0 −72 0 0 0 0" and tab.name_of(marks) == "1 event"
+  expect totals(tab) == "+72 0 −72 0 0 0 0" and events_marked(tab) == "1 event"
   expect newest_line(tab) == "Pip rears up, pulled by the charge in its head."
   expect is_covered(tab, 400.0, 262.0) and not is_covered(tab, 400.0, 295.0)
   go_to_tick(tab, 120)
@@ -205,10 +203,10 @@ test "after Try from here at the throw, Pip flies on and meets Bruno when he did
   tab = leap_paused_at(10s)
   for key_name in ["[", "t", "p"] { tab.press(key_name) }
   wait(200ms)
-  expect tab.texts(css(".frogs .charge"))[1] == "−16"
+  expect charge_on(tab, :pip) == "−16"
   wait(200ms)
   go_to_tick(tab, 2045)
-  expect not tab.texts(css(".commentary li")).has(meeting)
+  expect not commentary(tab).has(meeting)
   for _ in 0..3 { tab.press(".") }
   expect newest_line(tab) == meeting and shown_time(tab) == "8.533 s"
 }
@@ -223,18 +221,18 @@ test "Try from here drops a frog that was being carried, and leaves the show run
   go_to_tick(tab, 120)
   tab.press("p")
   wait(200ms)
-  expect tab.texts(css(".doing"))[1] == "carried"
+  expect doing(tab, :pip) == "carried"
   tab.press("t")
-  expect tab.texts(css(".doing"))[1] == "in the air"
+  expect doing(tab, :pip) == "in the air"
   wait(2s)
-  expect tab.texts(css(".doing"))[1] == "on the bank"
+  expect doing(tab, :pip) == "on the bank"
 }
 
 test "each way of trying to take over in a replay has the stage say how" {
   tab = leap_paused_at(1s)
   for way in ["pointer", "down", "2", "button"] {
     tab.press(",")
-    expect tab.count(css(".advice")) == 0
+    expect advice(tab) is none
     match way {
       "pointer" => tab.tap(canvas)
       "button" => tab.click("Let me take over")
@@ -245,7 +243,7 @@ test "each way of trying to take over in a replay has the stage say how" {
   }
 
   tab.press("t")
-  expect tab.count(css(".advice")) == 0
+  expect advice(tab) is none
 }
 
 test "six minutes into Leap, the timeline has the last five, and memory has stopped growing" {
@@ -263,7 +261,7 @@ test "six minutes into Leap, the timeline has the last five, and memory has stop
 
   // Forty seconds that were all kept would take over 800 KB.
   expect tab.memory() - when_full < 100_000
-  expect kept_times(tab) == "60.000 s to 360.000 s" and tab.name_of(marks) == "0 events"
+  expect kept_times(tab) == "60.000 s to 360.000 s" and events_marked(tab) == "0 events"
   tab.press_in("Timeline", "home")
   expect shown_time(tab) == "60.000 s" and totals(tab) == "+72 0 −44 −10 0 −18 0"
   expect tab.is_disabled("Step back") and tab.is_disabled("Previous event")
@@ -282,7 +280,7 @@ test "Reset and Show me leave nothing to go back to, even during a replay" {
     tab.click("Show me")
   }
 
-  expect kept_times(tab) == "0.000 s to 0.000 s" and tab.name_of(marks) == "0 events"
+  expect kept_times(tab) == "0.000 s to 0.000 s" and events_marked(tab) == "0 events"
   expect tab.is_disabled("Step back") and not tab.is_visible("Replay")
   expect totals(tab) == "0 0 0 0 0 0 0"
 }
