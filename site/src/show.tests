@@ -1,208 +1,131 @@
-import test_tabs { BrowserTab, css, wait }
+// What the pointer and the keys do to the rod and the frogs.
+import test_tabs { css, wait }
 import ./helpers {
-  canvas, caption, color, commentary, doing, drag_through, events_marked, go_to_tick, is_covered,
-  kept_times, leap_paused_at, mark_at, marked_ticks, newest_line, open_show, pause_at, point,
-  readings, stage_scale, totals,
+  all_doing, canvas, doing, drag_through, hold_key, is_covered, leap_paused_at, marked_ticks,
+  open_show, pause_at, point, readings, stage_scale,
 }
+import ./rules/sites { Name }
 
 with test_tabs
 
-const button = "Fresh cloths"
-const canceled_out = "Both cloths are fresh again. Their charges cancel out."
-
-fn start_rub() -> BrowserTab {
+test "the rod is held where it's grabbed, and stays where it's left" {
   tab = open_show()
-  tab.click("Rub")
-  tab.click("Show me")
-  tab
-}
-
-fn finish_rub() -> BrowserTab {
-  tab = start_rub()
-  wait(9s)
-  expect totals(tab) == "+27 −27 0 0 0 0 0"
-  tab
-}
-
-// Whether anything is drawn where the wool's first mark and its tag go, and then the silk's.
-fn drawn_on_cloths(tab: BrowserTab) -> List<Bool> {
-  wait(200ms)
-  [(308.0, 127.0), (300.0, 236.0), (908.0, 127.0), (900.0, 236.0)].map(
-    ((x, y)) => color(tab, x, y).a > 0
-  )
-}
-
-// The marks on each patch of a rod that's where Rub leaves it. A full patch has three rows of
-// three.
-fn marks_on_rod(tab: BrowserTab) -> List<Text> {
-  List.filled_by(
-    8,
-    patch => List
-      .filled_by(9, cell => {
-        (x, y) = (474.0 + F64(patch) * 36.0, 230.0)
-        mark_at(tab, x + F64(cell % 3 - 1) * 10.25 + 2.6, y + F64(cell / 3 - 1) * 10.25 + 2.6)
-      })
-      .filter(mark => mark != "none")
-      .join(""),
-  )
-}
-
-const rubbed_rod: List<Text> = [
-  "−−−−−−−−−", "−−−−−−−−−", "−−−−−−−−−", "", "", "+++++++++", "+++++++++", "+++++++++",
-]
-
-test "Fresh cloths is disabled on a new page and after Reset, where C does nothing" {
-  tab = open_show()
-  if each(false, true) {
-    drag_through(tab, [(600.0, 130.0), (300.0, 130.0)])
-    expect not tab.is_disabled(button)
-    tab.click("Reset")
-  }
-
-  tab.press("c")
-  expect tab.is_disabled(button) and newest_line(tab) is none and totals(tab) == "0 0 0 0 0 0 0"
-}
-
-test "after Rub, Fresh cloths clears just the cloths, and the wool then gains what the rod loses" {
-  set_time_limit(120s)
-  tab = finish_rub()
-  expect drawn_on_cloths(tab) == [true, true, true, true] and marks_on_rod(tab) == rubbed_rod
-  tab.click(button)
-  expect totals(tab) == "0 0 0 0 0 0 0" and tab.is_disabled(button)
-  expect drawn_on_cloths(tab) == [false, false, false, false] and marks_on_rod(tab) == rubbed_rod
-  expect commentary(tab) == [
-    canceled_out,
-    "The silk takes electrons from the patches that it rubs, so they turn positive.",
-    "The wool gives electrons to the patches that it rubs, so they turn negative.",
-  ]
-
-  strokes = List.filled_by(16, stroke => (if stroke % 2 == 0 { 456.0 } else { 144.0 }, 130.0))
-  drag_through(tab, [(600.0, 230.0)] + strokes)
-  expect totals(tab) == "+72 0 −72 0 0 0 0" and not tab.is_disabled(button)
-
-  // This time nothing cancels the wool's charge, so the ground shows it.
-  expect mark_at(tab, 1133.0, 627.0) == "none"
-  tab.press("c")
-  wait(200ms)
-  expect totals(tab) == "0 0 −72 0 0 +72 0" and mark_at(tab, 1133.0, 627.0) == "+"
-  expect newest_line(tab) == "Both cloths are fresh again. The ground gives them 72 electrons."
-}
-
-test "C works at once in a pause, leaves the timeline alone, and the lesson goes on" {
-  set_time_limit(120s)
-  tab = start_rub()
-  pause_at(tab, 6s)
-  expect totals(tab) == "+27 −27 0 0 0 0 0"
-  tab.press("c")
-  expect totals(tab) == "0 0 0 0 0 0 0" and tab.is_visible("Paused")
-  expect kept_times(tab) == "0.000 s to 6.000 s" and events_marked(tab) == "0 events"
-
-  tab.press("p")
-  expect tab.is_visible("Let me take over")
-  wait(3s)
-  expect marks_on_rod(tab) == rubbed_rod and events_marked(tab) == "0 events"
-  expect totals(tab) == "0 0 0 0 0 0 0"
-
-  go_to_tick(tab, 1440)
-  expect totals(tab) == "+27 −27 0 0 0 0 0"
-  tab.press(".")
-  expect totals(tab) == "0 0 0 0 0 0 0" and newest_line(tab) == canceled_out
-}
-
-test "in Big, C clears the cloths while Pip stays in the hand" {
-  set_time_limit(120s)
-  tab = finish_rub()
-  tab.click("Big")
-  point(tab, 290.0, 565.0)
-  tab.pointer_down()
-  point(tab, 290.0, 400.0)
-  expect drawn_on_cloths(tab) == [true, true, true, true] and not tab.is_disabled(button)
-  tab.press("c")
-  expect drawn_on_cloths(tab) == [false, false, false, false]
-  expect caption(tab).ends_with(canceled_out)
-  wait(1s)
-  expect is_covered(tab, 290.0, 400.0)
+  drag_through(tab, [(480.0, 130.0), (480.0, 300.0)])
   point(tab, 200.0, 400.0)
-  wait(200ms)
-  expect is_covered(tab, 200.0, 400.0)
-  tab.pointer_up()
-  wait(2s)
-  expect not is_covered(tab, 200.0, 400.0)
-}
-
-test "a frog that the keys are carrying stays in the hand, however Fresh cloths is pressed" {
-  set_time_limit(120s)
-  way = each("key", "click", "double click", "tap")
-  tab = open_show()
-  drag_through(tab, [(600.0, 130.0), (300.0, 130.0)])
-  tab.press_in(canvas, "2")
-  match way {
-    "key" => tab.press("c")
-    "click" => tab.click(button)
-    "double click" => tab.double_click(button)
-    else => tab.tap(button)
-  }
-
-  wait(200ms)
-  expect tab.is_disabled(button) and doing(tab, :pip) == "carried"
-  tab.press("enter")
   wait(500ms)
-  expect doing(tab, :pip) == "on the bank"
+  expect is_covered(tab, 730.0, 300.0) and not is_covered(tab, 760.0, 300.0)
 }
 
-test "a second finger can press Fresh cloths while the first holds Pip" {
+test "a frog can be carried to a pad" {
+  tab = open_show()
+  drag_through(tab, [(290.0, 565.0), (1110.0, 400.0)])
+  wait(2s)
+  expect is_covered(tab, 1110.0, 455.0) and not is_covered(tab, 290.0, 565.0)
+}
+
+test "a frog that's dragged right onto a pad, or only pressed there, doesn't fall through it" {
+  tab = open_show()
+  drag_through(tab, [(290.0, 565.0), (1110.0, 490.0)])
+  drag_through(tab, [(920.0, 495.0)])
+  wait(2s)
+  expect all_doing(tab) == ["on the bank", "on foil", "on the bank", "on foil"]
+}
+
+test "a press on a frog's nose doesn't call the rod over" {
+  tab = open_show()
+  drag_through(tab, [(338.0, 555.0)])
+  wait(1s)
+  expect is_covered(tab, 600.0, 130.0)
+}
+
+test "a press on any part of a sitting frog takes hold of it, and doesn't move it" {
   set_time_limit(120s)
   tab = open_show()
-  drag_through(tab, [(600.0, 130.0), (300.0, 130.0)])
+  grid = List.filled_by(35, at => (872.0 + F64(at % 7) * 14.0, 454.0 + F64(at / 7) * 12.0))
+  parts = grid.filter(((x, y)) => is_covered(tab, x, y))
+  expect parts.size > 15
+  for (x, y) in parts {
+    point(tab, x, y)
+    tab.pointer_down()
+    expect doing(tab, :lily) == "carried"
+    tab.pointer_up()
+    wait(200ms)
+    expect doing(tab, :lily) == "on foil" and is_covered(tab, x, y)
+  }
+}
+
+test "a second finger is ignored, and a touch that's interrupted drops the frog" {
+  tab = open_show()
   scale = stage_scale(tab)
   tab.finger_down(canvas, 290.0 * scale, 565.0 * scale)
-  tab.finger_down(button, 20.0, 10.0, finger: 2)
-  expect not tab.is_disabled(button)
+  tab.finger_move(canvas, 680.0 * scale, 400.0 * scale)
+  tab.finger_down(canvas, 200.0 * scale, 300.0 * scale, finger: 2)
   tab.finger_up(finger: 2)
-  wait(200ms)
-  expect tab.is_disabled(button) and doing(tab, :pip) == "carried"
-  expect commentary(tab).count(line => line.starts_with("Both cloths")) == 1
+  wait(1s)
+  expect is_covered(tab, 680.0, 400.0) and not is_covered(tab, 200.0, 300.0)
+  tab.cancel_touch()
+  wait(2s)
+  expect is_covered(tab, 680.0, 565.0) and not is_covered(tab, 680.0, 400.0)
 }
 
-test "Fresh cloths is disabled in a replay, where C does nothing" {
-  set_time_limit(120s)
-  tab = finish_rub()
-  go_to_tick(tab, 1440)
-  before = readings(tab)
-  tab.press("c")
-  expect tab.is_disabled(button) and readings(tab) == before
-  tab.click("Now")
-  expect totals(tab) == "+27 −27 0 0 0 0 0" and not tab.is_disabled(button)
-}
-
-test "copying with Ctrl+C leaves the cloths alone" {
+test "an arrow key moves the rod until it's let go, or the stage loses the focus" {
   tab = open_show()
-  drag_through(tab, [(600.0, 130.0), (300.0, 130.0)])
-  tab.press("ctrl+c")
-  expect not tab.is_disabled(button)
+  tab.focus(canvas)
+  tab.key_down("down")
+  wait(1s)
+  tab.key_up("down")
+  wait(1s)
+  expect is_covered(tab, 600.0, 320.0)
+
+  tab.key_down("down")
+  tab.fire_event(canvas, "blur")
+  wait(1s)
+  expect is_covered(tab, 600.0, 320.0)
 }
 
-test "Fresh cloths is in one row with the title on a laptop, in Big too" {
-  set_time_limit(120s)
+test "a frog can be put in the pond with the keyboard alone" {
   tab = open_show()
-  if each(false, true) { tab.press("b") }
-  for (across, down) in [(1366, 768), (1366, 657), (1280, 720), (1024, 640)] {
-    tab.resize(across, down)
-    title = tab.bounding_box(css("h1"))
-    expect tab.bounding_box(button).y < title.y + title.height
+  tab.focus(canvas)
+  tab.press("3")
+  hold_key(tab, "right", 500ms)
+  tab.press("3")
+  wait(500ms)
+  expect doing(tab, :moss) == "in the pond"
+}
+
+test "the keys take any frog to the high pad and to the bank, even while the show is paused" {
+  set_time_limit(120s)
+  (name, key_name) = each((Name.bruno, "1"), (Name.pip, "2"), (Name.moss, "3"), (Name.lily, "4"))
+  tab = open_show()
+  tab.focus(canvas)
+  for (way, place) in [("right", "on foil"), ("left", "on the bank")] {
+    tab.press("p")
+    tab.press(key_name)
+    expect doing(tab, name) == "carried"
+    hold_key(tab, "up", 700ms)
+    hold_key(tab, way, 3s)
+    tab.press("enter")
+    tab.press("p")
+    wait(2s)
+    expect doing(tab, name) == place and is_covered(tab, 600.0, 130.0)
   }
 }
 
-test "on a phone, a finger can reach Fresh cloths" {
-  set_time_limit(120s)
+test "the keys drop their frog for another, for a press, or when the stage loses the focus" {
   tab = open_show()
-  drag_through(tab, [(600.0, 130.0), (300.0, 130.0)])
-  tab.resize(each(320, 360), 740)
-  if each(false, true) { tab.press("b") }
-  expect not tab.overflows_horizontally(css("html, .controls button"))
-  expect not tab.is_disabled(button)
-  tab.tap(button)
-  expect tab.is_disabled(button)
+  tab.focus(canvas)
+  tab.press("1")
+  tab.press("2")
+  wait(200ms)
+  expect (doing(tab, :bruno), doing(tab, :pip)) == ("on the bank", "carried")
+  if each(true, false) {
+    tab.fire_event(canvas, "blur")
+  } else {
+    drag_through(tab, [(600.0, 130.0)])
+  }
+
+  hold_key(tab, "down", 1s)
+  expect doing(tab, :pip) == "on the bank" and is_covered(tab, 600.0, 320.0)
 }
 
 test "a click and a drag on the sky leave a paused lesson to go on as it would have" {
