@@ -1,7 +1,7 @@
-import test_tabs { BrowserTab, wait }
+import test_tabs { BrowserTab, css, wait }
 import ./helpers {
   canvas, caption, charge_on, color, doing, drag_through, forces_on, is_covered, leap_paused_at,
-  mark_at, newest_line, open_show, point, readings, rub_fully, totals,
+  mark_at, newest_line, open_show, point, readings, rub_fully, shown_time, totals,
 }
 
 with test_tabs
@@ -199,4 +199,19 @@ test "the key of a disabled button does nothing, and keys still work once the fo
   expect tab.is_disabled("Now")
   tab.press(",")
   expect tab.is_visible("Replay")
+}
+
+fn switched_on(tab: BrowserTab) -> List<Text> { tab.texts(css(".controls [aria-pressed=true]")) }
+
+test "Reset and Show me turn Pause off, and leave the other switches as they are" {
+  set_time_limit(120s)
+  tab = open_show()
+  for key_name in ["m", "f", "e", "s", "p", "b", "r"] { tab.press(key_name) }
+  expect switched_on(tab) == ["Forces", "Field", "Slow", "Big"]
+  for key_name in ["b", "p"] { tab.press(key_name) }
+  expect switched_on(tab) == ["Forces", "Field", "Slow", "Pause"]
+  tab.click("Show me")
+  expect switched_on(tab) == ["Forces", "Field", "Slow"]
+  wait(4s)
+  expect shown_time(tab) == "1.000 s"
 }

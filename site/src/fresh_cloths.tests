@@ -2,7 +2,8 @@
 import test_tabs { BrowserTab, css, wait }
 import ./helpers {
   canvas, caption, color, commentary, doing, drag_through, events_marked, go_to_tick, is_covered,
-  kept_times, mark_at, newest_line, open_show, pause_at, point, readings, stage_scale, totals,
+  kept_times, leap_paused_at, mark_at, newest_line, open_show, pause_at, point, readings,
+  stage_scale, start_lesson, totals,
 }
 
 with test_tabs
@@ -10,15 +11,8 @@ with test_tabs
 const fresh_cloths = "Fresh cloths"
 const canceled_out = "Both cloths are fresh again. Their charges cancel out."
 
-fn start_rub() -> BrowserTab {
-  tab = open_show()
-  tab.click("Rub")
-  tab.click("Show me")
-  tab
-}
-
 fn finish_rub() -> BrowserTab {
-  tab = start_rub()
+  tab = start_lesson("Rub")
   wait(9s)
   expect totals(tab) == "+27 −27 0 0 0 0 0"
   tab
@@ -92,7 +86,7 @@ test "after Rub, Fresh cloths clears just the cloths, and the wool then gains wh
 
 test "C works at once in a pause, leaves the timeline alone, and the lesson goes on" {
   set_time_limit(120s)
-  tab = start_rub()
+  tab = start_lesson("Rub")
   pause_at(tab, 6s)
   expect totals(tab) == "+27 −27 0 0 0 0 0"
   tab.press("c")
@@ -205,4 +199,18 @@ test "on a phone, a finger can reach Fresh cloths" {
   expect not tab.is_disabled(fresh_cloths)
   tab.tap(fresh_cloths)
   expect tab.is_disabled(fresh_cloths)
+}
+
+test "a replay has fresh cloths and a moved frog from the tick after the pause that had both" {
+  set_time_limit(120s)
+  tab = leap_paused_at(5s)
+  tab.press("c")
+  drag_through(tab, [(480.0, 565.0), (700.0, 400.0)])
+  for _ in 0..2 { tab.click("Step on") }
+  go_to_tick(tab, 5 * 240)
+  expect doing(tab, :moss) == "on the bank" and totals(tab) == "+72 0 −72 0 0 0 0"
+  tab.click("Step on")
+  expect tab.is_visible("Replay")
+  expect doing(tab, :moss) == "in the air" and totals(tab) == "0 0 −72 0 0 +72 0"
+  expect newest_line(tab) == "Both cloths are fresh again. The ground gives them 72 electrons."
 }

@@ -134,9 +134,15 @@ pub fn pause_at(tab: BrowserTab, time: Duration) {
   expect shown_tick(tab) == tick
 }
 
-pub fn leap_paused_at(time: Duration) -> BrowserTab {
+pub fn start_lesson(label: Str) -> BrowserTab {
   tab = open_show()
+  tab.click(label)
   tab.click("Show me")
+  tab
+}
+
+pub fn leap_paused_at(time: Duration) -> BrowserTab {
+  tab = start_lesson("Leap")
   pause_at(tab, time)
   tab
 }

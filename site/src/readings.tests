@@ -1,7 +1,8 @@
 import test_tabs { BrowserTab, css, wait }
 import ./helpers {
   all_charges, all_doing, all_forces, card_of, charge_on, commentary, doing, drag_through,
-  forces_on, newest_line, open_show, point, rub_fully, totals,
+  events_marked, forces_on, go_to_tick, is_covered, newest_line, open_show, point, rub_fully,
+  shown_tick, start_lesson, totals,
 }
 
 with test_tabs
@@ -85,9 +86,7 @@ test "a frog that's let go against the rod reads as at the rod, until it has fal
 
 test "a frog that's stood on the pad that the Foil lesson has charged is said to be pushed off" {
   set_time_limit(120s)
-  tab = open_show()
-  tab.click("Foil")
-  tab.click("Show me")
+  tab = start_lesson("Foil")
   wait(11s)
   tab.click("Pause")
   drag_through(tab, [(165.0, 565.0), (1110.0, 470.0)])
@@ -105,13 +104,43 @@ fn lower_rod(tab: BrowserTab, x: F64, to_y: F64) {
   drag_through(tab, [(456.0, 130.0), (456.0, 235.0)] + way_down)
 }
 
-test "a rod that's lowered behind Pip pulls him up by the head" {
-  set_time_limit(120s)
+// Leaves Pip alone on the bank, facing right, and lowers a full rod behind him.
+fn lower_behind_pip(to_y: F64) -> BrowserTab {
   tab = open_show()
   drag_through(tab, [(100.0, 565.0), (700.0, 565.0)])
   drag_through(tab, [(480.0, 565.0), (1110.0, 450.0)])
   rub_fully(tab, 300.0)
-  lower_rod(tab, 200.0, 360.0)
+  lower_rod(tab, 200.0, to_y)
+  tab
+}
+
+// Whether Pip is drawn to the left and to the right, at a height that only his head reaches.
+fn sides_of_pips_head(tab: BrowserTab) -> List<Bool> {
+  wait(200ms)
+  [270.0, 325.0].map(x => is_covered(tab, x, 537.0))
+}
+
+test "Pip's turning round has no line and is no event, and a replay has him facing as he was" {
+  set_time_limit(120s)
+  tab = lower_behind_pip(340.0)
+  (before_turn, said) = (shown_tick(tab), commentary(tab))
+  expect sides_of_pips_head(tab) == [false, true] and events_marked(tab) == "0 events"
+  drag_through(tab, [(200.0, 340.0), (200.0, 348.0)])
+  wait(1s)
+  expect doing(tab, :pip) == "rearing" and events_marked(tab) == "1 event"
+  expect newest_line(tab) == "Pip rears up, pulled by the charge in its head."
+  expect commentary(tab)[1..] == said
+
+  // By now his head is right over his feet, so its side is plainer as he starts to rear.
+  tab.click("Previous event")
+  expect sides_of_pips_head(tab) == [true, false]
+  go_to_tick(tab, before_turn)
+  expect sides_of_pips_head(tab) == [false, true]
+}
+
+test "a rod that's lowered behind Pip pulls him up by the head" {
+  set_time_limit(120s)
+  tab = lower_behind_pip(360.0)
   expect newest_line(tab) == "Pip rears up, pulled by the charge in its head."
   expect forces_on(tab, :pip).ends_with("> weight 20")
 }

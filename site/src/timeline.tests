@@ -2,7 +2,7 @@ import test_tabs { BrowserTab, css, wait }
 import ./helpers {
   advice, canvas, caption, charge_on, commentary, doing, drag_through, events_marked, go_to_tick,
   hint, hold_key, is_covered, kept_times, leap_paused_at, marked_ticks, newest_line, open_show,
-  pause_at, point, readings, rub_fully, shown_tick, shown_time, totals,
+  pause_at, point, readings, rub_fully, shown_tick, shown_time, start_lesson, totals,
 }
 
 with test_tabs
@@ -83,9 +83,7 @@ test "a step's key repeats while it's held, and runs new ticks at the present" {
 
 test "Foil has one event, which keys alone can reach in Big, where the caption follows" {
   set_time_limit(120s)
-  tab = open_show()
-  tab.click("Foil")
-  tab.click("Show me")
+  tab = start_lesson("Foil")
   wait(11s)
   tab.press("[")
   expect events_marked(tab) == "1 event" and shown_time(tab) == "6.171 s"
