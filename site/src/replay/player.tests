@@ -1,9 +1,8 @@
-import vectors { vec2 }
-import ../rules/demo { Demo }
-import ../rules/helpers { give, with_rod_at }
+import ../rules/helpers { give }
 import ../rules/sites { Cloth }
 import ../rules/story { Line }
 import ../rules/world { World }
+import ./actions { Action, about_to_leap, point, record_lesson }
 
 // The slow model, which keeps a whole scene for every moment.
 data Model {
@@ -53,23 +52,10 @@ fn Model.freshen_cloths(edit self) {
   @present.story.lines.truncate(6)
 }
 
-type Action =
-  | hand(x: u8, y: u8)
-  | carry(Name, x: u8, y: u8)
-  | let_go
-  | freshen_cloths
-  | play(u8)
-  | go_back(u8)
-  | now
-  | try_from_here
-
 type Actions = List<Action> where it.size <= 16
 
-fn point(x: u8, y: u8) -> Vector { vec2(F64(x) * 5.0, 640.0 - F64(y) * 2.5) }
-
 test "a player agrees with a list of every scene" (actions: Actions, kept: u8) {
-  var start = Scene { world: with_rod_at(300.0, 400.0, -9) }
-  give(edit start.world.ledger, :cloth(:wool), 72)
+  start = Scene { world: about_to_leap() }
   var player = Player(Recording(start.world, kept_ticks: Int(kept)))
   var model = Model { scenes: [start], present: start }
   for action in [Action.play(130)] + actions {
@@ -121,16 +107,8 @@ test "a player agrees with a list of every scene" (actions: Actions, kept: u8) {
   }
 }
 
-test "Leap is the same at every tick, whether it's live, played again or gone back to" {
-  set_time_limit(120s)
-  var player = Player(Recording(World {})), playing = Demo(:leap)
-  var seen: List<Scene> = [player.scene()]
-  while playing.next_hand() is some(hand) {
-    player.move_hand(hand)
-    player.step()
-    seen.push(player.scene())
-  }
-
+// Goes back to each moment in turn, and then plays them all again.
+fn expect_same_again(take player: Player, seen: [Scene]) {
   for moment in reverse 0..seen.size {
     player.go_to(moment)
     expect player.scene() == seen[moment]
@@ -143,6 +121,12 @@ test "Leap is the same at every tick, whether it's live, played again or gone ba
   }
 
   expect not player.is_replaying()
+}
+
+test "Leap is the same at every tick, whether it's live, played again or gone back to" {
+  set_time_limit(120s)
+  (player, seen) = record_lesson(:leap)
+  expect_same_again(player, seen)
 }
 
 test "the rod stays where it's shown, wherever it was going" (path: [(u8, u8); 3], back: u8) {
@@ -159,43 +143,20 @@ test "the rod stays where it's shown, wherever it was going" (path: [(u8, u8); 3
   expect player.scene().world.rod.center == shown_at
 }
 
-// Plays Rub, and presses Fresh cloths after each of the given ticks. Returns each tick's scene.
-fn play_rub(edit player: Player, presses: [Int]) -> List<Scene> {
-  var seen: List<Scene> = [player.scene()], playing = Demo(:rub)
-  while playing.next_hand() is some(hand) {
-    player.move_hand(hand)
-    player.step()
-    seen.push(player.scene())
-    if presses.has(player.moment()) { player.freshen_cloths() }
-  }
-
-  seen
-}
-
 test "a replay has the cloths fresh from the tick after each press, at a reel's edges too" {
   set_time_limit(120s)
-  var player = Player(Recording(World {}))
   presses = [119, 240, 301, 1200]
-  seen = play_rub(edit player, presses)
+  (player, seen) = record_lesson(:rub, presses)
   for moment in presses {
     expect seen[moment].world.ledger.has_charged_cloth()
     expect not seen[moment + 1].world.ledger.has_charged_cloth()
   }
 
-  for moment in reverse 0..seen.size {
-    player.go_to(moment)
-    expect player.scene() == seen[moment]
-  }
-
-  for scene in seen[1..] {
-    player.step()
-    expect player.scene() == scene
-  }
+  expect_same_again(player, seen)
 }
 
 test "Try from here drops a later press of Fresh cloths, even one that no tick has followed" {
-  var player = Player(Recording(World {}))
-  seen = play_rub(edit player, [])
+  var (player, seen) = record_lesson(:rub)
   player.freshen_cloths()
   player.go_to(1450)
   player.try_from_here()

@@ -1,15 +1,13 @@
 import vectors { vec2 }
-import ../rules/demo { Demo }
-import ../rules/helpers { give, with_rod_at }
+import ../rules/helpers { play_lesson }
+import ./actions { Action, about_to_leap, point }
 
-type Move = hand(x: u8, y: u8) | carry(Name, x: u8, y: u8) | let_go | freshen_cloths | wait(u8)
+// Looking back is the player's job.
+type Move = Action where it is not :go_back(_) | :now | :try_from_here
 type Moves = List<Move> where it.size <= 12
 
-fn point(x: u8, y: u8) -> Vector { vec2(F64(x) * 5.0, 640.0 - F64(y) * 2.5) }
-
 test "each kept moment is the scene that an unrecorded show had then" (moves: Moves, kept: u8) {
-  var world = with_rod_at(300.0, 400.0, -9)
-  give(edit world.ledger, :cloth(:wool), 72)
+  world = about_to_leap()
   var recording = Recording(world, kept_ticks: Int(kept)), plain = Scene { world }
   var scenes: List<Scene> = [plain], events = List<Int>()
   for move in moves {
@@ -30,11 +28,12 @@ test "each kept moment is the scene that an unrecorded show had then" (moves: Mo
         recording.freshen_cloths()
         plain.freshen_cloths()
       }
-      :wait(ticks) => for _ in 0..ticks {
+      :play(ticks) => for _ in 0..ticks {
         recording.step()
         if plain.step() { events.push(scenes.size) }
         scenes.push(plain)
       }
+      :go_back(_) | :now | :try_from_here => panic("that's no Move")
     }
 
     expect recording.present == plain
@@ -61,12 +60,13 @@ test "a frog that's moved during a pause ends the lull in the replay too" {
 
 test "six minutes after Leap began, the last five are kept, and no more" {
   set_time_limit(120s)
-  var recording = Recording(World {}), playing = Demo(:leap)
-  for _ in 0..6 * 60 * 240 {
-    if playing.next_hand() is some(hand) { recording.move_hand(hand) }
+  var recording = Recording(World {})
+  play_lesson(:leap, hand => {
+    recording.move_hand(hand)
     recording.step()
-  }
+  })
 
+  for _ in recording.latest..6 * 60 * 240 { recording.step() }
   expect (recording.earliest, recording.latest) == (60 * 240, 360 * 240)
   expect recording.events.is_empty()
   expect recording.reels.sum(reel => reel.inputs.size) == 300 * 240

@@ -1,6 +1,6 @@
 import vectors { vec2 }
-import ../rules/demo { Demo, Experiment }
-import ../rules/helpers { give, play_freely, with_rod_at }
+import ../rules/demo { Experiment }
+import ../rules/helpers { give, play_freely, play_lesson, with_rod_at }
 import ../rules/ledger { Ledger }
 import ../rules/rod { Rod }
 
@@ -15,13 +15,13 @@ fn Scene.events_within(edit self, ticks: Int) -> List<Text> {
 }
 
 fn events_of_lesson(experiment: Experiment) -> List<(Text, Text)> {
-  var scene = Scene { world: demo.set_for(experiment) }, playing = Demo(experiment)
+  var scene = Scene { world: demo.set_for(experiment) }
   var ticks = 0, events = List<(Text, Text)>()
-  while playing.next_hand() is some(hand) {
+  play_lesson(experiment, hand => {
     scene.world.hand = hand
     ticks += 1
     for line in scene.events_within(1) { events.push(((F64(ticks) / 240.0).to_fixed(2), line)) }
-  }
+  })
 
   events
 }

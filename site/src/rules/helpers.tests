@@ -89,9 +89,15 @@ pub fn Film.wait(edit self, ticks: Int) {
   for _ in 0..ticks { @shoot(@now()) }
 }
 
+// Plays a lesson to its end. `run_tick` is given where the lesson has the hand for each tick.
+pub fn play_lesson(experiment: Experiment, run_tick: fn(Vector)) {
+  var playing = Demo(experiment)
+  while playing.next_hand() is some(hand) { run_tick(hand) }
+}
+
 pub fn Film.of_lesson(experiment: Experiment) -> Film {
-  var film = Film(demo.set_for(experiment)), playing = Demo(experiment)
-  while playing.next_hand() is some(hand) { film.shoot(World { ..film.now(), hand }) }
+  var film = Film(demo.set_for(experiment))
+  play_lesson(experiment, hand => film.shoot(World { ..film.now(), hand }))
   film
 }
 
