@@ -7,7 +7,7 @@ import ./frog { Frog, end_radius }
 import ./ledger { Hop, Ledger, accounts_for }
 import ./rod { Rod, patch_width }
 import ./sites { End, Pad, Patch, Site, Spot, patch_count, spot_count }
-import ./stage { Perch }
+import ./stage
 
 // The rod is slow to give up charge, so a frog hangs from it this long before any crosses.
 const cling_seconds = 0.7
@@ -19,7 +19,8 @@ const tightly_held = 3
 const most_rounds = 40
 
 // Two places that conduct, and are joined.
-data Link { a: Place, b: Place }
+type Link { a: Place, b: Place }
+  claim @a.site.conducts() and @b.site.conducts()
 
 fn water_at(x: F64) -> Place {
   Place { site: :ground, position: vec2(x, stage.floor + end_radius) }
@@ -32,15 +33,6 @@ fn is_wet(frog: Frog) -> Bool {
 }
 
 fn foil_at(pad: Pad, x: F64) -> Place { field.on_foil(pad, stage.nearest_spot(pad, x)) }
-
-// The part of a perch that takes charge from whatever is on it at `x`. The dry bank takes none.
-fn conductor_under(perch: Perch, x: F64) -> Place? {
-  match perch {
-    :bank => none
-    :pond => water_at(x)
-    :pad(pad) => foil_at(pad, x)
-  }
-}
 
 spec fn join_all_spots(links: [Link]) -> Bool {
   every pad: Pad {
@@ -153,7 +145,9 @@ spec fn are_real(links: [Link], frogs: [Frog]) -> Bool {
   every link in links { contact.conductor_meets(link.a.site, link.b.site, frogs) }
 }
 
-fn dry_links(frogs: [Frog]) -> List<Link> {
+// Every link within and between the pads and the frogs, wet or not. Only the links to the water
+// itself are left out, since the pond has rules of its own.
+fn links_above_water(frogs: [Frog]) -> List<Link> {
   claim are_real(result, frogs)
   claim join_all_spots(result)
   claim every frog in frogs { join_frog(result, frog) }
@@ -192,10 +186,10 @@ fn dry_links(frogs: [Frog]) -> List<Link> {
 // The rod's potential varies along the pond, so wet frogs that a pad or a dry frog joins all meet
 // the water at one spot. Otherwise electrons could circle through them for ever. It's under the
 // furthest from the rod, which nearer water would give the rod's sign.
-fn water_for(frog: Frog, rod: Rod, frogs: [Frog], dry: [Link]) -> Place {
+fn water_for(frog: Frog, rod: Rod, frogs: [Frog], links: [Link]) -> Place {
   claim result.site is :ground
 
-  joined = sites_joined_to(frog, dry)
+  joined = sites_joined_to(frog, links)
   company = frogs.filter(other => is_wet(other) and joined.has(:frog(other.name, :head)))
   furthest = company.max_by(other => rod.gap_to(other.feet)) else panic("it's joined to itself")
   water_at(furthest.feet.x)
@@ -214,12 +208,12 @@ fn sites_joined_to(frog: Frog, links: [Link]) -> List<Site> {
   reached
 }
 
-fn grounded_sites(frogs: [Frog], dry: [Link]) -> List<Site> {
+fn grounded_sites(frogs: [Frog], links: [Link]) -> List<Site> {
   claim every frog in frogs {
     if contact.stands_in_pond(frog) { result.has(:frog(frog.name, :head)) }
   }
 
-  frogs.filter(is_wet).flat_map(wet => sites_joined_to(wet, dry))
+  frogs.filter(is_wet).flat_map(wet => sites_joined_to(wet, links))
 }
 
 // The conductor that a patch is touching, if there is one.
@@ -228,14 +222,16 @@ pub fn touching(rod: Rod, patch: Patch, frogs: [Frog]) -> Place? {
     other.site.conducts() and contact.is_touched(rod, patch, frogs)
   }
 
-  claim (result is not none)
-    == (contact.is_in_pond(rod, patch)
-      or (any pad: Pad { contact.lies_on(rod, patch, pad) })
-      or (any frog in frogs { draws_from(frog, rod, patch) }))
+  claim (result is not none) == is_drawn_on(rod, patch, frogs)
   claim if result is some(other) { contact.patch_meets(rod, patch, other.site, frogs) }
 
   x = rod.patch_position(patch).x
-  if rod.rests_on(patch) is some(perch) and perch != :bank { return conductor_under(perch, x) }
+  match rod.rests_on(patch) {
+    some(:pond) => return water_at(x)
+    some(:pad(pad)) => return foil_at(pad, x)
+    some(:bank) | none => {}
+  }
+
   for frog in frogs {
     if frog.stance is :clinging(grip) and grip.seconds < cling_seconds { continue }
     end = frog.end_touching(rod) else continue
@@ -249,16 +245,11 @@ pub fn touching(rod: Rod, patch: Patch, frogs: [Frog]) -> Place? {
   none
 }
 
-// A frog takes charge by its nearer end, and not in its first 0.7 seconds of clinging.
-pub spec fn draws_from(frog: Frog, rod: Rod, patch: Patch) -> Bool {
-  if frog.stance is :clinging(grip) and grip.seconds < 0.7 { return false }
-  frog.end_touching(rod) is some(end) and contact.meets_paper(rod, patch, frog.position(end))
-}
-
-fn downhill(link: Link, places: [Place], ledger: Ledger) -> Hop? {
-  match field.flow_between(link.a, link.b, places, ledger) {
-    :forward => Hop { from: link.a.site, to: link.b.site }
-    :backward => Hop { from: link.b.site, to: link.a.site }
+// The hop that an electron would make between two places, if it would make one.
+fn downhill(a: Place, b: Place, places: [Place], ledger: Ledger) -> Hop? {
+  match field.flow_between(a, b, places, ledger) {
+    :forward => Hop { from: a.site, to: b.site }
+    :backward => Hop { from: b.site, to: a.site }
     :still => none
   }
 }
@@ -291,8 +282,7 @@ fn conduct(edit ledger: Ledger, links: [Link], places: [Place]) -> List<Hop> {
       }
     }
 
-    if not (link.a.site.conducts() and link.b.site.conducts()) { continue }
-    hop = downhill(link, places, ledger) else continue
+    hop = downhill(link.a, link.b, places, ledger) else continue
     ledger.pass(hop)
     hops.push(hop)
   }
@@ -301,10 +291,10 @@ fn conduct(edit ledger: Ledger, links: [Link], places: [Place]) -> List<Hop> {
 }
 
 // Moves one electron, and then lets charge spread above the water.
-fn cross(edit ledger: Ledger, hop: Hop, dry: [Link], places: [Place]) -> List<Hop> {
+fn cross(edit ledger: Ledger, hop: Hop, links: [Link], places: [Place]) -> List<Hop> {
   claim accounts_for(result, old ledger, ledger)
   claim not result.is_empty()
-  claim every made in result { made == hop or runs_along(made, dry) }
+  claim every made in result { made == hop or runs_along(made, links) }
   claim every patch: Patch {
     hop.from is :rod(_)
       or hop.to is :rod(_)
@@ -314,7 +304,7 @@ fn cross(edit ledger: Ledger, hop: Hop, dry: [Link], places: [Place]) -> List<Ho
   ledger.pass(hop)
   var hops: List<Hop> = [hop]
   for _ in 0..most_rounds {
-    round = conduct(edit ledger, dry, places)
+    round = conduct(edit ledger, links, places)
     if round.is_empty() { break }
     hops.append(round)
   }
@@ -324,7 +314,7 @@ fn cross(edit ledger: Ledger, hop: Hop, dry: [Link], places: [Place]) -> List<Ho
 
 // Whether a frog in the pond has the rod's sign, though no pad or frog outweighs the rod there. One
 // that's joined to the pond doesn't count, since its charge isn't its own.
-fn must_drain(frog: Frog, rod: Rod, frogs: [Frog], dry: [Link], ledger: Ledger) -> Bool {
+fn must_drain(frog: Frog, rod: Rod, frogs: [Frog], links: [Link], ledger: Ledger) -> Bool {
   claim if contact.stands_in_pond(frog) and coulomb.takes_after_rod(frog, rod, frogs, ledger) {
     result
   }
@@ -333,7 +323,7 @@ fn must_drain(frog: Frog, rod: Rod, frogs: [Frog], dry: [Link], ledger: Ledger) 
     return false
   }
 
-  grounded = grounded_sites(frogs, dry)
+  grounded = grounded_sites(frogs, links)
   rival_pads = Pad.all.filter(pad => not grounded.has(:foil(pad, 0)))
   rival_frogs = frogs.filter(other => not grounded.has(:frog(other.name, :head)))
   field.rod_prevails(frog, rod, [], ledger)
@@ -350,11 +340,11 @@ fn trade_with_pond(
   edit ledger: Ledger,
   rod: Rod,
   frogs: [Frog],
-  dry: [Link],
+  links: [Link],
   places: [Place],
 ) -> List<Hop> {
   claim accounts_for(result, old ledger, ledger)
-  claim if are_real(dry, frogs) { contact.jump_no_gap(result, rod, frogs) }
+  claim if are_real(links, frogs) { contact.jump_no_gap(result, rod, frogs) }
   claim every patch: Patch { ledger.at(:rod(patch)) == (old ledger).at(:rod(patch)) }
   claim if result.is_empty() {
     identical(ledger, old ledger) and coulomb.pond_opposes_rod(rod, frogs, ledger)
@@ -365,20 +355,20 @@ fn trade_with_pond(
     invariant if hops.is_empty() { identical(ledger, old ledger) }
 
     if not is_wet(frog) { continue }
-    water = water_for(frog, rod, frogs, dry)
+    water = water_for(frog, rod, frogs, links)
     for index, end in End.all {
       invariant if hops.is_empty() and index > 0 {
         not coulomb.takes_after_rod(frog, rod, frogs, old ledger)
       }
 
-      link = Link { a: field.on_frog(frog, end), b: water }
-      if must_drain(frog, rod, frogs, dry, ledger) {
-        hop = toward_zero(link, ledger.on_frog(frog.name))
-        hops.append(cross(edit ledger, hop, dry, places))
-      } else if downhill(link, places, ledger) is some(hop) {
+      paper = field.on_frog(frog, end)
+      if must_drain(frog, rod, frogs, links, ledger) {
+        hop = toward_zero(paper.site, water.site, ledger.on_frog(frog.name))
+        hops.append(cross(edit ledger, hop, links, places))
+      } else if downhill(paper, water, places, ledger) is some(hop) {
         var trial = copy ledger
-        moved = cross(edit trial, hop, dry, places)
-        if frogs.any(other => must_drain(other, rod, frogs, dry, trial)) { continue }
+        moved = cross(edit trial, hop, links, places)
+        if frogs.any(other => must_drain(other, rod, frogs, links, trial)) { continue }
         ledger = trial
         hops.append(moved)
       }
@@ -388,23 +378,15 @@ fn trade_with_pond(
   hops
 }
 
-// The hop that takes one unit of a charge off a link's first place.
-fn toward_zero(link: Link, charge: Int) -> Hop {
-  if charge < 0 {
-    Hop { from: link.a.site, to: link.b.site }
-  } else {
-    Hop { from: link.b.site, to: link.a.site }
-  }
+// The hop that passes one unit of a charge from the site that holds it to another.
+fn toward_zero(holder: Site, taker: Site, charge: Int) -> Hop {
+  if charge < 0 { Hop { from: holder, to: taker } } else { Hop { from: taker, to: holder } }
 }
 
 // Lets each patch that's touched give up one unit. A patch never picks charge up this way.
 fn discharge(edit ledger: Ledger, rod: Rod, frogs: [Frog], places: [Place]) -> List<Hop> {
   claim accounts_for(result, old ledger, ledger)
   claim contact.jump_no_gap(result, rod, frogs)
-  claim every patch: Patch {
-    stays_put(old ledger, ledger, patch, touching(rod, patch, frogs) is not none)
-  }
-
   claim every patch: Patch {
     only_drains((old ledger).at(:rod(patch)), ledger.at(:rod(patch)), rod, patch, frogs)
   }
@@ -413,16 +395,16 @@ fn discharge(edit ledger: Ledger, rod: Rod, frogs: [Frog], places: [Place]) -> L
   for patch in 0..patch_count {
     invariant accounts_for(hops, old ledger, ledger)
     invariant every each: Patch {
-      stays_put(old ledger, ledger, each, touching(rod, each, frogs) is not none)
+      only_drains((old ledger).at(:rod(each)), ledger.at(:rod(each)), rod, each, frogs)
     }
 
     charge = ledger.at(:rod(patch))
     if charge == 0 { continue }
     other = touching(rod, patch, frogs) else continue
-    link = Link { a: field.on_rod(rod, patch), b: other }
-    hop = toward_zero(link, charge)
+    place = field.on_rod(rod, patch)
+    hop = toward_zero(place.site, other.site, charge)
     is_loose = charge.abs() > tightly_held
-    if other.site is :ground or (is_loose and downhill(link, places, ledger) == hop) {
+    if other.site is :ground or (is_loose and downhill(place, other, places, ledger) == hop) {
       ledger.pass(hop)
       hops.push(hop)
     }
@@ -431,18 +413,26 @@ fn discharge(edit ledger: Ledger, rod: Rod, frogs: [Frog], places: [Place]) -> L
   hops
 }
 
-// A patch that isn't touched keeps its charge, and one that is can only lose some.
-pub spec fn stays_put(before: Ledger, after: Ledger, patch: Patch, is_touched: Bool) -> Bool {
-  (was, now) = (before.at(:rod(patch)), after.at(:rod(patch)))
-  now == was or (is_touched and (0 <= now < was or was < now <= 0))
-}
-
-// A patch's charge changes only at a touch, and only toward zero. It keeps its last three units
-// unless it's in the pond.
+// A patch's charge changes only while something is drawing on it, and only toward zero. It keeps
+// its last three units unless it's in the pond.
 pub spec fn only_drains(was: Int, now: Int, rod: Rod, patch: Patch, frogs: [Frog]) -> Bool {
   kept = if contact.is_in_pond(rod, patch) { 0 } else { 3 }
-  now == was
-    or (contact.is_touched(rod, patch, frogs) and (kept <= now < was or was < now <= -kept))
+  now == was or (is_drawn_on(rod, patch, frogs) and (kept <= now < was or was < now <= -kept))
+}
+
+// The pond and the pads draw on any patch that they touch, but a frog doesn't always.
+pub spec fn is_drawn_on(rod: Rod, patch: Patch, frogs: [Frog]) -> Bool {
+  claim if result { contact.is_touched(rod, patch, frogs) }
+
+  contact.is_in_pond(rod, patch)
+    or (any pad: Pad { contact.lies_on(rod, patch, pad) })
+    or (any frog in frogs { draws_from(frog, rod, patch) })
+}
+
+// A frog takes charge by its nearer end, and not in its first 0.7 seconds of clinging.
+spec fn draws_from(frog: Frog, rod: Rod, patch: Patch) -> Bool {
+  if frog.stance is :clinging(grip) and grip.seconds < 0.7 { return false }
+  frog.end_touching(rod) is some(end) and contact.meets_paper(rod, patch, frog.position(end))
 }
 
 // Moves electrons until none would move, and returns their hops.
@@ -456,22 +446,18 @@ pub fn settle(edit ledger: Ledger, rod: Rod, frogs: [Frog]) -> List<Hop> {
   claim accounts_for(result, old ledger, ledger)
   claim contact.jump_no_gap(result, rod, frogs)
   claim every patch: Patch {
-    stays_put(old ledger, ledger, patch, touching(rod, patch, frogs) is not none)
-  }
-
-  claim every patch: Patch {
     only_drains((old ledger).at(:rod(patch)), ledger.at(:rod(patch)), rod, patch, frogs)
   }
 
   places = field.all_places(rod, frogs)
-  dry = dry_links(frogs)
+  links = links_above_water(frogs)
   var hops = List<Hop>()
   for rounds_done in 0..most_rounds {
     invariant hops.size >= rounds_done
 
     var round = discharge(edit ledger, rod, frogs, places)
-    round.append(conduct(edit ledger, dry, places))
-    round.append(trade_with_pond(edit ledger, rod, frogs, dry, places))
+    round.append(conduct(edit ledger, links, places))
+    round.append(trade_with_pond(edit ledger, rod, frogs, links, places))
     if round.is_empty() { break }
     hops.append(round)
   }

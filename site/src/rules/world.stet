@@ -128,13 +128,8 @@ pub fn World.step(edit self) -> Tick {
   // No frog in the pond is then left with the rod's sign, unless another charge outweighs it.
   claim result.hops.size >= 40 or coulomb.pond_opposes_rod(@rod, @frogs, @ledger)
 
-  // Away from the cloths, charge stays where it was rubbed until something touches that patch.
-  claim every patch: Patch {
-    stage.cloth_at(@rod.patch_position(patch)) is not none
-      or flow.stays_put(old @ledger, @ledger, patch, flow.touching(@rod, patch, @frogs) is not none)
-  }
-
-  // A cloth changes a patch by just one stroke's unit, and any other change takes a real touch.
+  // Charge stays where it was rubbed. A cloth changes a patch by just one stroke's unit, and
+  // otherwise the patch can only drain into something that touches it.
   claim every patch: Patch {
     rubbed = if ends_stroke(old @rod, @rod) {
       stroked(old @ledger, @rod, patch)
@@ -223,7 +218,7 @@ fn release(edit frogs: List<Frog>, pulls: [Pull], rod: Rod) {
   claim stand_alike(old frogs, frogs) and keep_their_seats(old frogs, frogs)
   claim cling_only_if_drawn(frogs, pulls, rod)
   claim every patch: Patch {
-    flow.touching(rod, patch, old frogs) is none or flow.touching(rod, patch, frogs) is not none
+    if flow.is_drawn_on(rod, patch, old frogs) { flow.is_drawn_on(rod, patch, frogs) }
   }
 
   for index, edit frog in frogs {
