@@ -1,8 +1,12 @@
 import random
+import vectors { vec2 }
+import ./drain { touching }
 import ./frog { Facing, Grip, Stance }
 import ./helpers { give, patches, play_freely, spots, with_each_patch_at }
+import ./links { link_between }
 import ./model
-import ./sites { Name, Spot }
+import ./sites { End, Name, Pad, Spot, patch_count }
+import ./stage
 import ./world { World }
 
 type Units = Int where -48 <= it <= 48

@@ -34,6 +34,11 @@ pub fn Ledger.at(self, site: Site) -> Int { @units[slot(site)] }
 // One electron's move. The site that it leaves gets one unit more positive.
 pub data Hop { from: Site, to: Site }
 
+// The hop that passes one unit of a charge from the site that holds it to another.
+pub fn toward_zero(holder: Site, taker: Site, charge: Int) -> Hop {
+  if charge < 0 { Hop { from: holder, to: taker } } else { Hop { from: taker, to: holder } }
+}
+
 pub fn Ledger.pass(edit self, hop: Hop) {
   claim every site: Site {
     @at(site) == (old self).at(site) + Int(site == hop.from) - Int(site == hop.to)

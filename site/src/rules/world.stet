@@ -1,6 +1,7 @@
 // Everything on the stage, and one tick of its time.
 import ./contact
 import ./coulomb
+import ./drain
 import ./field
 import ./flow
 import ./frog { Frog, Pull, Stance }
@@ -137,7 +138,7 @@ pub fn World.step(edit self) -> Tick {
       (old @ledger).at(:rod(patch))
     }
 
-    flow.only_drains(rubbed, @ledger.at(:rod(patch)), @rod, patch, @frogs)
+    drain.only_drains(rubbed, @ledger.at(:rod(patch)), @rod, patch, @frogs)
   }
 
   // The pulls come from the charges by Coulomb's law, once the rod has moved and been rubbed.
@@ -218,7 +219,7 @@ fn release(edit frogs: List<Frog>, pulls: [Pull], rod: Rod) {
   claim stand_alike(old frogs, frogs) and keep_their_seats(old frogs, frogs)
   claim cling_only_if_drawn(frogs, pulls, rod)
   claim every patch: Patch {
-    if flow.is_drawn_on(rod, patch, old frogs) { flow.is_drawn_on(rod, patch, frogs) }
+    if drain.is_drawn_on(rod, patch, old frogs) { drain.is_drawn_on(rod, patch, frogs) }
   }
 
   for index, edit frog in frogs {
