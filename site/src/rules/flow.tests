@@ -163,6 +163,12 @@ test "two frogs share charge only if they touch" {
   expect ledger.on_frog(:moss) == shared
 }
 
+// One tick may run out of rounds, so charge has two to settle in. A third must then move nothing.
+fn comes_to_rest(edit ledger: Ledger, rod: Rod, frogs: [Frog]) -> Bool {
+  for _ in 0..2 { _ = settle(edit ledger, rod, frogs) }
+  settle(edit ledger, rod, frogs).is_empty()
+}
+
 test "charge comes to rest, however the frogs are crowded round the pond" (
   spread: [u8; 5],
   units: Units,
@@ -175,8 +181,7 @@ test "charge comes to rest, however the frogs are crowded round the pond" (
   var ledger = with_each_patch_at(-9)
   give(edit ledger, :foil(:low, 0), units)
 
-  for _ in 0..2 { _ = settle(edit ledger, rod, frogs) }
-  expect settle(edit ledger, rod, frogs).is_empty()
+  expect comes_to_rest(edit ledger, rod, frogs)
 }
 
 test "no current circles through frogs that are heaped in the pond, or that bridge two in it" {
@@ -192,8 +197,7 @@ test "no current circles through frogs that are heaped in the pond, or that brid
   var ledger = with_each_patch_at(-9)
   give(edit ledger, :foil(:low, 0), 28)
 
-  for _ in 0..2 { _ = settle(edit ledger, rod, frogs) }
-  expect settle(edit ledger, rod, frogs).is_empty()
+  expect comes_to_rest(edit ledger, rod, frogs)
 }
 
 test "a frog drains through one in the pond, even while two others touch across the shore" {
@@ -225,8 +229,7 @@ test "no current circles through a pad whose frogs each touch one that rears in 
   rod = Rod { center: vec2(660.0, 560.0) }
   var ledger = with_each_patch_at(each(-9, 9))
 
-  for _ in 0..2 { _ = settle(edit ledger, rod, frogs) }
-  expect settle(edit ledger, rod, frogs).is_empty()
+  expect comes_to_rest(edit ledger, rod, frogs)
 }
 
 test "charge comes to rest in any heap of wet and dry frogs" (spread: [u8; 4], are_wet: [Bool; 4]) {
@@ -242,8 +245,7 @@ test "charge comes to rest in any heap of wet and dry frogs" (spread: [u8; 4], a
   rod = Rod { center: vec2(480.0, 500.0) }
   var ledger = with_each_patch_at(each(-9, 9))
 
-  for _ in 0..2 { _ = settle(edit ledger, rod, frogs) }
-  expect settle(edit ledger, rod, frogs).is_empty()
+  expect comes_to_rest(edit ledger, rod, frogs)
 }
 
 test "charge comes to rest when frogs that rear in the pond reach a pad" (spread: [u8; 4]) {
@@ -258,8 +260,7 @@ test "charge comes to rest when frogs that rear in the pond reach a pad" (spread
   rod = Rod { center: vec2(660.0, 560.0) }
   var ledger = with_each_patch_at(each(-9, 9))
 
-  for _ in 0..2 { _ = settle(edit ledger, rod, frogs) }
-  expect settle(edit ledger, rod, frogs).is_empty()
+  expect comes_to_rest(edit ledger, rod, frogs)
 }
 
 // Most of the frogs are in the pond, flat or rearing, and near enough to touch each other or a pad.
@@ -295,8 +296,7 @@ test "wherever a rod of one sign is held, charge comes to rest and no wet frog h
       continue
     }
 
-    for _ in 0..2 { _ = settle(edit ledger, rod, frogs) }
-    expect settle(edit ledger, rod, frogs).is_empty()
+    expect comes_to_rest(edit ledger, rod, frogs)
     for frog in frogs {
       if frog.stance == :sitting(:pond) { expect ledger.on_frog(frog.name) * sign <= 0 }
     }
