@@ -2,6 +2,7 @@
 import ./coulomb
 import ./frog { Frog }
 import ./ledger { Hop, Ledger }
+import ./reasons
 import ./rod { Rod }
 import ./sites { Cloth, End, Name, Pad, Site }
 import ./takeoffs { Takeoffs, noticed_height }
@@ -170,8 +171,8 @@ spec fn is_true_of(event: Event, frog: Frog, world: World) -> Bool {
       and -pull.on(end).y > frog.weight() / 2.0
       and pull.lift() >= 0.0
       and not is_repelled
-    :thrown(name) => name == frog.name and is_repelled and world.shares_a_sign(name)
-    :pushed_off(name, pad) => name == frog.name and world.is_pushed_off(frog, pad)
+    :thrown(name) => name == frog.name and is_repelled and reasons.shares_a_sign(world, name)
+    :pushed_off(name, pad) => name == frog.name and reasons.is_pushed_off(world, frog, pad)
     else => true
   }
 }
@@ -196,7 +197,7 @@ fn movement(before: Frog, after: Frog, world: World, takeoffs: Takeoffs) -> Even
 
 // A rise is given one reason at most.
 fn rising(before: Frog, after: Frog, world: World, takeoffs: Takeoffs) -> Event? {
-  if takeoffs.pad_cleared_by(after) is some(pad) and world.pad_throws(after, pad) {
+  if takeoffs.pad_cleared_by(after) is some(pad) and reasons.pad_throws(world, after, pad) {
     return :pushed_off(after.name, pad)
   }
 
@@ -207,8 +208,9 @@ fn rising(before: Frog, after: Frog, world: World, takeoffs: Takeoffs) -> Event?
 // A frog that's only coasting, or that like charges drive upward, isn't said to be pulled.
 fn leaping(frog: Frog, world: World) -> Event? {
   is_pulled = world.pull_on(frog).lift() > frog.weight()
-    and world.attraction(frog, :head) + world.attraction(frog, :tail) > frog.weight()
-    and not world.repels(frog)
+    and reasons.attraction(world, frog, :head) + reasons.attraction(world, frog, :tail)
+      > frog.weight()
+    and not reasons.repels(world, frog)
   if is_pulled { :leapt(frog.name) } else { none }
 }
 
@@ -216,16 +218,16 @@ fn rearing(frog: Frog, world: World) -> Event? {
   end: End = if frog.tilt > 0.0 { :head } else { :tail }
   pull = world.pull_on(frog)
   is_pulled = -pull.on(end).y > frog.weight() / 2.0
-    and world.attraction(frog, end) > frog.weight() / 2.0
+    and reasons.attraction(world, frog, end) > frog.weight() / 2.0
     and pull.lift() >= 0.0
-    and not world.repels(frog)
+    and not reasons.repels(world, frog)
   if is_pulled { :reared(frog.name, end) } else { none }
 }
 
 fn parting(frog: Frog, world: World) -> Event {
   claim is_true_of(result, frog, world)
 
-  is_thrown = world.has_like_charge(frog) and world.repels(frog)
+  is_thrown = reasons.has_like_charge(world, frog) and reasons.repels(world, frog)
   if is_thrown { :thrown(frog.name) } else { :dropped(frog.name) }
 }
 

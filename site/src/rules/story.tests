@@ -168,7 +168,7 @@ test "in any show, a rearing or a leap is put down only to a pull that's shown" 
       }
 
       if event is :leapt(name) | :reared(name, _) {
-        expect not frame.world.repels(frame.world.frogs[Int(name)])
+        expect not reasons.repels(frame.world, frame.world.frogs[Int(name)])
       }
     }
   }
@@ -252,7 +252,8 @@ test "a frog that flies up through a pad didn't take off from it" {
 
   var film = Film(world)
   film.wait(60)
-  expect film.now().frogs[3].feet.y < 500.0 and film.now().pad_throws(film.now().frogs[3], :low)
+  expect film.now().frogs[3].feet.y < 500.0
+    and reasons.pad_throws(film.now(), film.now().frogs[3], :low)
   expect not film.said().any(event => event is :pushed_off(_, _))
 }
 

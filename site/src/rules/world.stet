@@ -47,49 +47,6 @@ pub fn World.pull_on(self, frog: Frog) -> Pull {
   field.pull_on(frog, field.all_places(@rod, @frogs), @ledger)
 }
 
-// How hard the charges of the other sign draw one end of a frog upward.
-pub fn World.attraction(self, frog: Frog, end: End) -> F64 {
-  sign = @ledger.at(:frog(frog.name, end)).sign()
-  unlike = field.all_places(@rod, @frogs).filter(place => @ledger.at(place.site).sign() == -sign)
-  -field.pull_on(frog, unlike, @ledger).on(end).y
-}
-
-// Whether the rod is driving a frog away.
-pub fn World.repels(self, frog: Frog) -> Bool {
-  @pull_on(frog).is_along(-@rod.way_from(frog.center()))
-}
-
-// Whether a frog has a pad's sign, and that pad alone pushes it up by more than its weight.
-pub fn World.pad_throws(self, frog: Frog, pad: Pad) -> Bool {
-  claim result == @is_pushed_off(frog, pad)
-
-  @ledger.on_frog(frog.name).sign() * @ledger.on_pad(pad).sign() > 0
-    and field.pull_on(frog, field.spots_of(pad), @ledger).lift() > frog.weight()
-}
-
-pub spec fn World.is_pushed_off(self, frog: Frog, pad: Pad) -> Bool {
-  on_frog = @ledger.at(:frog(frog.name, :head)) + @ledger.at(:frog(frog.name, :tail))
-  on_pad = coulomb.spots_of(pad).sum(spot => @ledger.at(spot.site))
-  ((on_frog > 0 and on_pad > 0) or (on_frog < 0 and on_pad < 0))
-    and coulomb.pull_on(frog, coulomb.spots_of(pad), @ledger).lift() > frog.weight()
-}
-
-// Whether a frog's overall charge has the sign of the nearest patch that has any.
-pub fn World.has_like_charge(self, frog: Frog) -> Bool {
-  claim if result { @shares_a_sign(frog.name) }
-
-  charged = field.patches_of(@rod).filter(place => @ledger.at(place.site) != 0)
-  nearest = charged.min_by(place => (place.position - frog.center()).length()) else return false
-  @ledger.on_frog(frog.name).sign() == @ledger.at(nearest.site).sign()
-}
-
-pub spec fn World.shares_a_sign(self, name: Name) -> Bool {
-  charge = @ledger.at(:frog(name, :head)) + @ledger.at(:frog(name, :tail))
-  any patch: Patch {
-    (charge > 0 and @ledger.at(:rod(patch)) > 0) or (charge < 0 and @ledger.at(:rod(patch)) < 0)
-  }
-}
-
 pub fn World.step(edit self) -> Tick {
   // Charge moves only by the hops that the class is shown, and each is between things that touch.
   claim accounts_for(result.hops, old @ledger, @ledger)
