@@ -1,7 +1,9 @@
-// How a frog moves under the electric pull and its own weight.
+// How a frog moves: under the electric pull and its own weight, beside a neighbor, and in a hand.
 import math { pi, tau }
 import vectors { vec2 }
+import ./field
 import ./frog { Frog, Grip, Pull, end_on_body, half_height, half_stance }
+import ./ledger { Ledger }
 import ./rod { Rod }
 import ./sites { End }
 import ./stage { Perch }
@@ -24,6 +26,10 @@ const friction = 0.45
 const steepest_rearing = 0.95
 const margin = 60.0
 const ceiling = 80.0
+
+// Frogs that sit closer together than this shuffle apart.
+pub const elbow_room = 84.0
+const shuffle_speed = 70.0
 
 pub fn advance(
   edit frog: Frog,
@@ -81,6 +87,12 @@ pub fn advance(
 pub spec fn is_in_place(frog: Frog) -> Bool {
   not (frog.feet.x < 60.0 or frog.feet.x > 1140.0 or frog.feet.y < 75.0 or frog.feet.y > 596.0)
     and if frog.stance is :sitting(perch) { frog.feet.y == perch.top() }
+}
+
+pub spec fn stay_in_place(before: [Frog], after: [Frog]) -> Bool {
+  before.size == after.size and every index, frog in before {
+    after[index].name == frog.name and if is_in_place(frog) { is_in_place(after[index]) }
+  }
 }
 
 spec fn is_over(x: F64, perch: Perch) -> Bool {
@@ -257,7 +269,44 @@ pub fn hold(edit frog: Frog, point: stage.Vector) {
   frog = Frog { name: frog.name, facing: frog.facing, stance: :held, feet }
 }
 
-pub fn nudge(edit frog: Frog, distance: F64) { frog.feet.x = on_stage(frog.feet.x + distance) }
+// A frog that has landed on another slips off it, so that neither stays hidden.
+pub fn make_room(edit frogs: List<Frog>) {
+  claim stay_in_place(old frogs, frogs)
+  claim every index, frog in old frogs {
+    identical(frogs[index], Frog { ..frog, feet: frogs[index].feet })
+      and identical(frogs[index].feet.y, frog.feet.y)
+  }
+
+  for later in 0..frogs.size {
+    for earlier in 0..later {
+      apart = frogs[later].feet - frogs[earlier].feet
+      are_sitting = frogs[later].stance is :sitting(_) and frogs[earlier].stance is :sitting(_)
+      if not (are_sitting and apart.y == 0.0 and apart.x.abs() < elbow_room) { continue }
+      shift = (shuffle_speed * tick).copysign(apart.x)
+      nudge(edit frogs[later], shift)
+      nudge(edit frogs[earlier], -shift)
+    }
+  }
+}
+
+// A frog's ends lie on a slant, so the field of a rod that's behind it can cross them squarely, and
+// shift no charge. The bank has none to give it either, so there it swings round, as a compass
+// needle would. That has to gain a whole electron, so a trembling rod can't swing it to and fro.
+pub fn turn_round(edit frogs: List<Frog>, rod: Rod, ledger: Ledger) {
+  claim stay_in_place(old frogs, frogs)
+  claim every index, frog in old frogs {
+    identical(frogs[index], Frog { ..frog, facing: frogs[index].facing })
+  }
+
+  for edit frog in frogs {
+    if frog.stance is not :sitting(:bank) or frog.tilt != 0.0 { continue }
+    turned = Frog { ..frog, facing: if frog.facing == :left { :right } else { :left } }
+    gain = field.shift_along(turned, rod, ledger) - field.shift_along(frog, rod, ledger)
+    if gain >= 1.0 { frog = turned }
+  }
+}
+
+fn nudge(edit frog: Frog, distance: F64) { frog.feet.x = on_stage(frog.feet.x + distance) }
 
 fn on_stage(x: F64) -> F64 { x.clamp(margin, stage.width - margin) }
 

@@ -8,14 +8,12 @@ import ./frog { Frog, Pull, Stance }
 import ./leaks
 import ./ledger { Hop, Ledger, accounts_for }
 import ./lull { Lull }
-import ./motion { is_in_place, tick, was_raised }
+import ./motion { is_in_place, stay_in_place, tick, was_raised }
 import ./rod { Rod, ends_stroke, only_rubs, stroked }
 import ./sites { End, Name, Pad, Patch, Site }
 import ./stage { Vector }
 import ./tries { Tries }
 
-const elbow_room = 84.0
-const shuffle_speed = 70.0
 const grab_radius = 56.0
 
 // `hand` is where the rod's center is being taken. `tries` has an entry for each Name.
@@ -149,8 +147,8 @@ pub fn World.step(edit self) -> Tick {
     motion.advance(edit @frogs[index], pull, @rod, may_grip: may_grip, in_lull: @lull.has_begun())
   }
 
-  make_room(edit @frogs)
-  if not @lull.has_begun() { turn_round(edit @frogs, @rod, @ledger) }
+  motion.make_room(edit @frogs)
+  if not @lull.has_begun() { motion.turn_round(edit @frogs, @rod, @ledger) }
   prove contact.jump_no_gap(hops, @rod, @frogs)
   hops.append(flow.settle(edit @ledger, @rod, @frogs))
   if @frogs.any(frog => frog.stance is :clinging(_)) {
@@ -192,12 +190,6 @@ spec fn cling_only_if_drawn(frogs: [Frog], pulls: [Pull], rod: Rod) -> Bool {
       (pull, way) = (pulls[index], rod.nearest_to(frog.center()) - frog.center())
       pull.from_rod.dot(way) > 0.0 and pull.total().dot(way) > 0.0 and pull.lift() > frog.weight()
     }
-  }
-}
-
-spec fn stay_in_place(before: [Frog], after: [Frog]) -> Bool {
-  before.size == after.size and every index, frog in before {
-    after[index].name == frog.name and if is_in_place(frog) { is_in_place(after[index]) }
   }
 }
 
@@ -269,43 +261,6 @@ proof fn pulls_ignore_stance(one: World, other: World) {
   claim identical(coulomb.sources(one.rod, one.frogs), coulomb.sources(other.rod, other.frogs))
 
   flat_map_same(one.frogs, coulomb.ends_of, other.frogs, coulomb.ends_of)
-}
-
-// A frog that has landed on another slips off it, so that neither stays hidden.
-fn make_room(edit frogs: List<Frog>) {
-  claim stay_in_place(old frogs, frogs)
-  claim every index, frog in old frogs {
-    identical(frogs[index], Frog { ..frog, feet: frogs[index].feet })
-      and identical(frogs[index].feet.y, frog.feet.y)
-  }
-
-  for later in 0..frogs.size {
-    for earlier in 0..later {
-      apart = frogs[later].feet - frogs[earlier].feet
-      are_sitting = frogs[later].stance is :sitting(_) and frogs[earlier].stance is :sitting(_)
-      if not (are_sitting and apart.y == 0.0 and apart.x.abs() < elbow_room) { continue }
-      shift = (shuffle_speed * tick).copysign(apart.x)
-      motion.nudge(edit frogs[later], shift)
-      motion.nudge(edit frogs[earlier], -shift)
-    }
-  }
-}
-
-// A frog's ends lie on a slant, so the field of a rod that's behind it can cross them squarely, and
-// shift no charge. The bank has none to give it either, so there it swings round, as a compass
-// needle would. That has to gain a whole electron, so a trembling rod can't swing it to and fro.
-fn turn_round(edit frogs: List<Frog>, rod: Rod, ledger: Ledger) {
-  claim stay_in_place(old frogs, frogs)
-  claim every index, frog in old frogs {
-    identical(frogs[index], Frog { ..frog, facing: frogs[index].facing })
-  }
-
-  for edit frog in frogs {
-    if frog.stance is not :sitting(:bank) or frog.tilt != 0.0 { continue }
-    turned = Frog { ..frog, facing: if frog.facing == :left { :right } else { :left } }
-    gain = field.shift_along(turned, rod, ledger) - field.shift_along(frog, rod, ledger)
-    if gain >= 1.0 { frog = turned }
-  }
 }
 
 pub fn World.frog_at(self, point: Vector) -> Frog? {

@@ -123,7 +123,7 @@ test "a frog that's dropped on another ends up beside it" {
   world.carry(:lily, vec2(290.0, 500.0))
   world.let_go()
   world.run(3)
-  expect (world.frogs[3].feet.x - world.frogs[1].feet.x).abs() >= elbow_room
+  expect (world.frogs[3].feet.x - world.frogs[1].feet.x).abs() >= motion.elbow_room
 }
 
 test "a frog that's let go with any of its height above a pad ends up on it" (
