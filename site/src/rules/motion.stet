@@ -95,6 +95,12 @@ pub spec fn stay_in_place(before: [Frog], after: [Frog]) -> Bool {
   }
 }
 
+// Whether the frogs differ in nothing but their stances.
+pub spec fn stand_alike(one: [Frog], other: [Frog]) -> Bool {
+  one.size == other.size
+    and every index, frog in other { identical(frog, Frog { ..one[index], stance: frog.stance }) }
+}
+
 spec fn is_over(x: F64, perch: Perch) -> Bool {
   match perch {
     :bank => x < 500.0

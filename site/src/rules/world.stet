@@ -8,9 +8,10 @@ import ./frog { Frog, Pull, Stance }
 import ./leaks
 import ./ledger { Hop, Ledger, accounts_for }
 import ./lull { Lull }
-import ./motion { is_in_place, stay_in_place, tick, was_raised }
+import ./motion { is_in_place, stand_alike, stay_in_place, tick, was_raised }
+import ./release
 import ./rod { Rod, ends_stroke, only_rubs, stroked }
-import ./sites { End, Name, Pad, Patch, Site }
+import ./sites { End, Name, Pad, Patch }
 import ./stage { Vector }
 import ./tries { Tries }
 
@@ -32,19 +33,9 @@ pub data World {
 // What happened in a tick: the electrons that moved, and the pull that each frog felt.
 pub data Tick { hops: List<Hop>, pulls: List<Pull> }
 
-pub fn World.pulls(self) -> List<Pull> {
-  claim coulomb.gives(result, @rod, @frogs, @ledger)
-
-  places = field.all_places(@rod, @frogs)
-  @frogs.map(frog => field.pull_on(frog, places, @ledger))
-}
-
-pub fn World.pull_on(self, frog: Frog) -> Pull {
-  claim identical(result, coulomb.pull_on(frog, coulomb.sources(@rod, @frogs), @ledger))
-
-  field.pull_on(frog, field.all_places(@rod, @frogs), @ledger)
-}
-
+// One tick. The rod moves and is rubbed, each frog moves under the pull on it, charge flows, and
+// the rod lets go of any frog that it no longer draws. The claims come first, and are most of the
+// show's rules. The code is at the end.
 pub fn World.step(edit self) -> Tick {
   // Charge moves only by the hops that the class is shown, and each is between things that touch.
   claim accounts_for(result.hops, old @ledger, @ledger)
@@ -135,10 +126,13 @@ pub fn World.step(edit self) -> Tick {
 
   // When the tick is over, no frog clings unless the rod attracts it, and the whole force draws it
   // toward the rod and bears its weight.
-  claim if @pulls() returns shown { cling_only_if_drawn(@frogs, shown, @rod) }
+  claim if @pulls() returns shown { release.cling_only_if_drawn(@frogs, shown, @rod) }
 
+  // The rod moves, and is rubbed.
   var hops = List<Hop>()
   if @rod.follow(@hand, tick) { hops = @rod.rub(edit @ledger) }
+
+  // The frogs move.
   pulls = @pulls()
   prove only_rubs(old @rod, @rod, old @ledger, @ledger)
     and coulomb.gives(pulls, @rod, old @frogs, @ledger)
@@ -149,17 +143,13 @@ pub fn World.step(edit self) -> Tick {
 
   motion.make_room(edit @frogs)
   if not @lull.has_begun() { motion.turn_round(edit @frogs, @rod, @ledger) }
+
+  // Charge flows, which may loosen a grip.
   prove contact.jump_no_gap(hops, @rod, @frogs)
   hops.append(flow.settle(edit @ledger, @rod, @frogs))
-  if @frogs.any(frog => frog.stance is :clinging(_)) {
-    spec before = self
-    release(edit @frogs, @pulls(), @rod)
-    proof pulls_ignore_stance(before, self)
-    proof contacts_outlast_release(before.frogs, @frogs, @rod)
-    proof levels_outlast_release(before.frogs, @frogs, coulomb.sources(@rod, @frogs), @ledger)
-    proof pond_outlasts_release(before.frogs, @frogs, @rod, @ledger)
-  }
+  release.let_go_unless_drawn(edit self)
 
+  // These two remember the tick, so that the frogs can come to rest in later ones.
   for frog in @frogs {
     @tries[Int(frog.name)].observe(frog, @ledger.on_frog(frog.name), @rod)
   }
@@ -168,99 +158,17 @@ pub fn World.step(edit self) -> Tick {
   Tick { hops, pulls }
 }
 
-// Charge that has just moved can turn a pull into a push, so the rod lets go before that's shown.
-fn release(edit frogs: List<Frog>, pulls: [Pull], rod: Rod) {
-  require pulls.size == frogs.size
-  claim stand_alike(old frogs, frogs) and keep_their_seats(old frogs, frogs)
-  claim cling_only_if_drawn(frogs, pulls, rod)
-  claim every patch: Patch {
-    if drain.is_drawn_on(rod, patch, old frogs) { drain.is_drawn_on(rod, patch, frogs) }
-  }
+pub fn World.pulls(self) -> List<Pull> {
+  claim coulomb.gives(result, @rod, @frogs, @ledger)
 
-  for index, edit frog in frogs {
-    if frog.stance is :clinging(grip) and not frog.can_cling(grip.end, pulls[index], rod) {
-      frog.stance = :flying
-    }
-  }
+  places = field.all_places(@rod, @frogs)
+  @frogs.map(frog => field.pull_on(frog, places, @ledger))
 }
 
-spec fn cling_only_if_drawn(frogs: [Frog], pulls: [Pull], rod: Rod) -> Bool {
-  every index, frog in frogs {
-    if frog.stance is :clinging(_) {
-      (pull, way) = (pulls[index], rod.nearest_to(frog.center()) - frog.center())
-      pull.from_rod.dot(way) > 0.0 and pull.total().dot(way) > 0.0 and pull.lift() > frog.weight()
-    }
-  }
-}
+pub fn World.pull_on(self, frog: Frog) -> Pull {
+  claim identical(result, coulomb.pull_on(frog, coulomb.sources(@rod, @frogs), @ledger))
 
-spec fn stand_alike(one: [Frog], other: [Frog]) -> Bool {
-  one.size == other.size
-    and every index, frog in other { identical(frog, Frog { ..one[index], stance: frog.stance }) }
-}
-
-spec fn keep_their_seats(before: [Frog], after: [Frog]) -> Bool {
-  before.size == after.size and every index, frog in before {
-    if frog.stance is :clinging(_) {
-      after[index].stance is :clinging(_) | :flying
-    } else {
-      identical(after[index].stance, frog.stance)
-    }
-  }
-}
-
-proof fn contacts_outlast_release(before: [Frog], after: [Frog], rod: Rod) {
-  require stand_alike(before, after) and keep_their_seats(before, after)
-  claim every one: Site {
-    every other: Site {
-      if contact.are_joined(one, other, rod, before) { contact.are_joined(one, other, rod, after) }
-    }
-  }
-
-  prove every index, frog in before {
-    after[index].name == frog.name
-      and every end: End { identical(after[index].position(end), frog.position(end)) }
-  }
-}
-
-proof fn levels_outlast_release(
-  before: [Frog],
-  after: [Frog],
-  places: [field.Place],
-  ledger: Ledger,
-) {
-  require stand_alike(before, after) and keep_their_seats(before, after)
-  claim if every frog in before { coulomb.frog_is_level(frog, places, ledger) } {
-    every frog in after { coulomb.frog_is_level(frog, places, ledger) }
-  }
-
-  prove every index, frog in after {
-    every end: End {
-      identical(coulomb.end_of(frog, end), coulomb.end_of(before[index], end))
-    }
-  }
-}
-
-proof fn pond_outlasts_release(before: [Frog], after: [Frog], rod: Rod, ledger: Ledger) {
-  require stand_alike(before, after) and keep_their_seats(before, after)
-  claim if coulomb.pond_opposes_rod(rod, before, ledger) {
-    coulomb.pond_opposes_rod(rod, after, ledger)
-  }
-
-  prove every index, frog in after {
-    contact.stands_in_pond(frog) == contact.stands_in_pond(before[index])
-      and identical(frog.center(), before[index].center())
-      and identical(coulomb.ends_of(frog), coulomb.ends_of(before[index]))
-  }
-}
-
-// Letting a frog go changes no force, so the pulls that decided it are the ones that are shown.
-proof fn pulls_ignore_stance(one: World, other: World) {
-  require identical(one.rod, other.rod) and identical(one.ledger, other.ledger)
-  require stand_alike(one.frogs, other.frogs)
-  claim if one.pulls() returns these and other.pulls() returns those { identical(these, those) }
-  claim identical(coulomb.sources(one.rod, one.frogs), coulomb.sources(other.rod, other.frogs))
-
-  flat_map_same(one.frogs, coulomb.ends_of, other.frogs, coulomb.ends_of)
+  field.pull_on(frog, field.all_places(@rod, @frogs), @ledger)
 }
 
 pub fn World.frog_at(self, point: Vector) -> Frog? {

@@ -6,6 +6,7 @@ import ./helpers {
   Film, Frame, any_rod_left_low, any_show, each_push_onto_pip, full_rod_over, give, patches,
   play_freely, with_each_patch_at, with_rod_at,
 }
+import ./sites { Site }
 
 // The ceiling is at 80, and a frog can pass it by one tick's flight.
 const highest_feet = 75.0
