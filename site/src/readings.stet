@@ -1,7 +1,6 @@
 // The figures and the commentary beside the stage.
 import ./paint/frogs { tissue }
 import ./rules/sites { Name }
-import ./rules/story
 import ./rules/wording { contest, signed }
 import ./show
 
@@ -37,7 +36,7 @@ pub view Frogs() {
     for index, frog in show.world.frogs key index {
       <FrogCard
         name={frog.name}
-        doing={story.doing(frog, show.world.rod)}
+        doing={wording.doing(frog, show.world.rod)}
         units={show.world.ledger.on_frog(frog.name)}
         lift={@pulls[index].lift()}
       />

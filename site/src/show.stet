@@ -32,8 +32,8 @@ pub var is_big = false
 var playing: Demo? = none
 pub live is_demonstrating = @playing is not none
 
-// What a newcomer should do next, until the first frog has leapt.
-pub live hint: Text? = if @is_demonstrating or @is_replaying or @story.has_leap {
+// What a newcomer should do next, until a frog has leapt or clung to the rod.
+pub live hint: Text? = if @is_demonstrating or @is_replaying or @story.has_leap_or_cling {
   none
 } else {
   next_step()

@@ -69,7 +69,7 @@ pub fn draw(pen: Pen, frog: Frog, watching: Vector) {
 
   draw_eye(pen, vec2(35.0, -57.0), paper.dark, gaze_on_body)
   draw_body(pen, paper)
-  draw_mouth(pen, is_startled: frog.stance is not :sitting(_) or frog.tilt.abs() > 0.3)
+  draw_mouth(pen, is_startled: frog.stance is not :sitting(_) or frog.is_rearing())
   draw_eye(pen, vec2(18.0, -60.0), paper.middle, gaze_on_body)
   for leg in [hind_leg, front_leg] { draw_leg(pen, leg, paper.middle, paper.dark, airiness(frog)) }
   pen.restore()

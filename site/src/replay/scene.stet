@@ -26,7 +26,7 @@ pub fn Scene.freshen_cloths(edit self) {
   claim is_freshened(old self, self)
 
   if not @world.ledger.has_charged_cloth() { return }
-  @story.tell_of_fresh_cloths(@world.ledger.at(:cloth(:wool)) + @world.ledger.at(:cloth(:silk)))
+  @story.tell(:freshened(@world.ledger.at(:cloth(:wool)) + @world.ledger.at(:cloth(:silk))))
   @world.ledger.ground_cloth(:wool)
   @world.ledger.ground_cloth(:silk)
 }

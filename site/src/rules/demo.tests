@@ -3,6 +3,7 @@ import ./helpers { Film, patches, spots }
 import ./model
 import ./sites { Name }
 import ./story { Event }
+import ./wording
 
 fn played(experiment: Experiment) -> (World, List<Event>) {
   film = Film.of_lesson(experiment)
@@ -57,13 +58,13 @@ test "rub: the rod's two ends keep opposite charges, with none between them" {
 test "rear: Pip's head turns positive and lifts, though Pip has no charge overall" {
   (world, events) = played(:rear)
   expect events == [:rubbed(:wool), :reared(:pip, :head)]
-  expect story.doing(world.frogs[1], world.rod) == "rearing"
+  expect wording.doing(world.frogs[1], world.rod) == "rearing"
   expect world.ledger.at(:frog(:pip, :head)) > 0 and world.ledger.on_frog(:pip) == 0
 }
 
 test "rear: Pip is still up after half a minute, with no charge overall" {
   world = half_a_minute_of(:rear).now()
-  expect story.doing(world.frogs[1], world.rod) == "rearing" and world.ledger.on_frog(:pip) == 0
+  expect wording.doing(world.frogs[1], world.rod) == "rearing" and world.ledger.on_frog(:pip) == 0
 }
 
 test "cling: Pip takes no charge, and is carried across the stage" {

@@ -24,6 +24,9 @@ const outline = [
 // How far the paper reaches round the middle of each end.
 pub const end_radius = 20.0
 
+// In radians. Anything less is a twitch, which nobody would notice.
+const noticed_tilt = 0.3
+
 // The end that's stuck to the rod, where it is from the rod's center, and for how long.
 pub data Grip { end: End, offset: Vector, seconds: F64 = 0.0 }
 
@@ -54,6 +57,9 @@ pub fn Frog.new(name: Name, x: F64, facing: Facing) -> Frog {
 pub fn Frog.weight(self) -> F64 { F64(@name.weight) }
 
 pub fn Frog.altitude(self) -> F64 { stage.perch_under(@feet).top() - @feet.y }
+
+// The cards, the commentary and the frog's mouth all go by this, so they change in the same tick.
+pub fn Frog.is_rearing(self) -> Bool { @stance is :sitting(_) and @tilt.abs() > noticed_tilt }
 
 // What its feet are on, whether it's sitting there or something has only brought it that low.
 pub fn Frog.rests_on(self) -> Perch? {

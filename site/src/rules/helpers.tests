@@ -54,7 +54,7 @@ pub fn Frame.card(self, name: Name) -> Text {
 }
 
 // What a frog's card says that it's doing.
-pub fn Frame.doing(self, name: Name) -> Text { story.doing(@world.frogs[Int(name)], @world.rod) }
+pub fn Frame.doing(self, name: Name) -> Text { wording.doing(@world.frogs[Int(name)], @world.rod) }
 
 // A show, with a frame for each tick.
 pub data Film { frames: List<Frame>, takeoffs: Takeoffs = Takeoffs() }

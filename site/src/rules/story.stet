@@ -3,7 +3,6 @@ import ./coulomb
 import ./frog { Frog }
 import ./ledger { Hop, Ledger }
 import ./reasons
-import ./rod { Rod }
 import ./sites { Cloth, End, Name, Pad, Site }
 import ./takeoffs { Takeoffs, noticed_height }
 import ./world { Tick, World }
@@ -11,11 +10,7 @@ import ./world { Tick, World }
 const most_lines = 6
 
 // An event takes the place of a line on the same matter, if that's among this many of the latest.
-// A line from before a throw or a push stays, since it may tell how the frog got its charge.
 const recent_lines = 3
-
-// Anything less is a twitch, which nobody would notice.
-const noticed_tilt = 0.3
 
 pub type Event =
   | rubbed(Cloth)
@@ -63,8 +58,12 @@ pub fn Event.text(self) -> Text {
 
 pub data Line { key number: Int, event: Event }
 
-// The newest line is first.
-pub data Story { lines: List<Line> = [], has_leap: Bool = false, takeoffs: Takeoffs = Takeoffs() }
+// The newest line is first. `has_leap_or_cling` stays set once either has been told of.
+pub data Story {
+  lines: List<Line> = [],
+  has_leap_or_cling: Bool = false,
+  takeoffs: Takeoffs = Takeoffs(),
+}
 
 // Returns what it had to tell, including any repeat of its newest line.
 pub fn Story.observe(edit self, before: [Frog], world: World, tick: Tick) -> ignorable List<Event> {
@@ -73,44 +72,39 @@ pub fn Story.observe(edit self, before: [Frog], world: World, tick: Tick) -> ign
   events
 }
 
-fn Story.tell(edit self, event: Event) {
-  if event is :shared(name, gained) { return @tell_of_sharing(name, gained) }
-  number = @next_number()
+pub fn Story.tell(edit self, event: Event) {
+  // A count that follows its like adds to it.
+  if event is :shared(name, gained)
+      and @lines.first()?.event is some(:shared(last, earlier))
+      and last == name
+      and earlier.sign() == gained.sign() {
+    @lines[0].event = :shared(name, earlier + gained)
+    return
+  }
 
-  // Each takeoff is a new one, so its line is never a repeat.
-  if event is :pushed_off(_, _) { return @add(Line { number, event }) }
-  if @lines.first()?.event == event { return }
+  number = (@lines.first()?.number else 0) + 1
+  if can_be_repeat(event) {
+    if @lines.first()?.event == event { return }
+    @drop_recent_line_like(event)
+  }
+
+  @lines.insert(0, Line { number, event })
+  @lines.truncate(most_lines)
+  if event is :leapt(_) | :clung(_) { @has_leap_or_cling = true }
+}
+
+// Each count is of other electrons, and each takeoff and each pair of fresh cloths is a new one.
+fn can_be_repeat(event: Event) -> Bool {
+  event is not :shared(_, _) | :pushed_off(_, _) | :freshened(_)
+}
+
+// A line from before a throw or a push stays, since it may tell how the frog got its charge.
+fn Story.drop_recent_line_like(edit self, event: Event) {
   if @lines.find_where(line => matter(line.event) == matter(event)) is some(index)
       and index < recent_lines
       and not @lines[..index].any(line => line.event is :thrown(_) | :pushed_off(_, _)) {
     _ = @lines.remove(index)
   }
-
-  @add(Line { number, event })
-  if event is :leapt(_) | :clung(_) { @has_leap = true }
-}
-
-// A count is never a repeat, since those are other electrons. One that follows its like adds to it.
-fn Story.tell_of_sharing(edit self, name: Name, gained: Int) {
-  if @lines.first()?.event is some(:shared(last, earlier))
-      and last == name
-      and earlier.sign() == gained.sign() {
-    @lines[0].event = :shared(name, earlier + gained)
-  } else {
-    @add(Line { number: @next_number(), event: :shared(name, gained) })
-  }
-}
-
-// Each pair of fresh cloths is a new one, so its line is never a repeat.
-pub fn Story.tell_of_fresh_cloths(edit self, electrons_gained: Int) {
-  @add(Line { number: @next_number(), event: :freshened(electrons_gained) })
-}
-
-fn Story.next_number(self) -> Int { (@lines.first()?.number else 0) + 1 }
-
-fn Story.add(edit self, line: Line) {
-  @lines.insert(0, line)
-  @lines.truncate(most_lines)
 }
 
 // Electrons slosh in and out of a grounded frog as the rod moves, and only the latest way is news.
@@ -189,7 +183,7 @@ fn movement(before: Frog, after: Frog, world: World, takeoffs: Takeoffs) -> Even
   match (before.stance, after.stance) {
     (:flying, :clinging(_)) => :clung(after.name)
     (:flying, :flying) => rising(before, after, world, takeoffs)
-    (:sitting(_), :sitting(_)) if is_rearing(after) and not is_rearing(before) =>
+    (:sitting(_), :sitting(_)) if after.is_rearing() and not before.is_rearing() =>
       rearing(after, world)
     else => none
   }
@@ -243,21 +237,5 @@ fn crossing(hop: Hop, ledger: Ledger) -> Event? {
     (:frog(one, _), :frog(other, _)) if Int(one) < Int(other) => :bumped(one, other)
     (:frog(one, _), :frog(other, _)) if Int(one) > Int(other) => :bumped(other, one)
     else => none
-  }
-}
-
-fn is_rearing(frog: Frog) -> Bool { frog.tilt.abs() > noticed_tilt }
-
-// What a frog is doing, in a word or three.
-pub fn doing(frog: Frog, rod: Rod) -> Str {
-  match frog.stance {
-    :sitting(_) if is_rearing(frog) => "rearing"
-    :sitting(:bank) => "on the bank"
-    :sitting(:pond) => "in the pond"
-    :sitting(:pad(_)) => "on foil"
-    :flying if frog.end_touching(rod) is not none => "at the rod"
-    :flying => "in the air"
-    :clinging(_) => "clinging"
-    :held => "carried"
   }
 }

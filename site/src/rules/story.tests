@@ -1,9 +1,9 @@
 import vectors { vec2 }
 import ./helpers {
-  Film, Frame, any_show, each_push_onto_pip, give, patches, play_freely, with_each_patch_at,
-  with_rod_at,
+  Film, any_show, each_push_onto_pip, give, patches, play_freely, with_each_patch_at, with_rod_at,
 }
-import ./model { drawn_up, pushed_up, touches_rod }
+import ./model { drawn_up, pushed_up }
+import ./rod { Rod }
 import ./stage { Vector }
 import ./world { World }
 
@@ -385,19 +385,4 @@ test "whatever the rod starts with, a cloth is said to turn patches only to a si
       expect patches(frame.world.ledger).any(units => units * sign > 0)
     }
   }
-}
-
-test "in free play, a frog reads as at the rod just when it's loose, off the ground and touching" (
-  seed: u64,
-) {
-  set_time_limit(300s)
-  play_freely(seed, (_, world, _) => {
-    frame = Frame { world }
-    for frog in world.frogs {
-      is_loose = frog.stance is :flying
-      is_touching = touches_rod(frog, world.rod)
-      expect (frame.doing(frog.name) == "at the rod") == (is_loose and is_touching)
-      expect (frame.doing(frog.name) == "in the air") == (is_loose and not is_touching)
-    }
-  })
 }

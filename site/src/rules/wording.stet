@@ -1,5 +1,21 @@
-// How amounts are written for the class.
+// How the cards, the totals and the timeline word what they show.
+import ./frog { Frog }
 import ./motion { tick }
+import ./rod { Rod }
+
+// What a frog is doing, in a word or three.
+pub fn doing(frog: Frog, rod: Rod) -> Str {
+  match frog.stance {
+    :sitting(_) if frog.is_rearing() => "rearing"
+    :sitting(:bank) => "on the bank"
+    :sitting(:pond) => "in the pond"
+    :sitting(:pad(_)) => "on foil"
+    :flying if frog.end_touching(rod) is not none => "at the rod"
+    :flying => "in the air"
+    :clinging(_) => "clinging"
+    :held => "carried"
+  }
+}
 
 // A charge with its sign, as in "+3", "−3" or "0".
 pub fn signed(units: Int) -> Text {

@@ -1,3 +1,21 @@
+import ./helpers { Frame, play_freely }
+import ./model { touches_rod }
+
+test "in free play, a frog reads as at the rod just when it's loose, off the ground and touching" (
+  seed: u64,
+) {
+  set_time_limit(300s)
+  play_freely(seed, (_, world, _) => {
+    frame = Frame { world }
+    for frog in world.frogs {
+      is_loose = frog.stance is :flying
+      is_touching = touches_rod(frog, world.rod)
+      expect (frame.doing(frog.name) == "at the rod") == (is_loose and is_touching)
+      expect (frame.doing(frog.name) == "in the air") == (is_loose and not is_touching)
+    }
+  })
+}
+
 test "a card gives a force's direction and size, and shows it as more than the weight only if it is" (
   tenths: i16,
 ) {
