@@ -15,15 +15,27 @@ const five_minutes = 5 * 60 * 240
 // Going to a moment runs fewer ticks than this.
 const reel_ticks = 60
 
-// How carrying frogs and letting them go has left them. However many moves a pause had, this is all
-// that the next tick needs.
-data Handling { frogs: List<Frog>, lull: Lull }
+// The parts of the scene that a person has changed between two ticks, as they were left. However
+// many moves a pause had, this is all that the next tick needs.
+data Changes {
+  frogs: List<Frog>? = none,
+  lull: Lull? = none,
+  ledger: Ledger? = none,
+  story: Story? = none,
+}
 
-// How hanging up fresh cloths has left the charges and the commentary.
-data Freshening { ledger: Ledger, story: Story }
+// All that a person or a lesson did between two ticks. Usually that's only to move the hand.
+data Input { hand: Vector, changes: Changes? }
 
-// All that a person or a lesson did between two ticks.
-data Input { hand: Vector, handling: Handling?, freshening: Freshening? }
+fn given(take scene: Scene, input: Input) -> Scene {
+  scene.world.hand = input.hand
+  changes = input.changes else return scene
+  if changes.frogs is some(frogs) { scene.world.frogs = frogs }
+  if changes.lull is some(lull) { scene.world.lull = lull }
+  if changes.ledger is some(ledger) { scene.world.ledger = ledger }
+  if changes.story is some(story) { scene.story = story }
+  scene
+}
 
 // A scene, and the input to each of the ticks that followed it.
 data Reel { start: Scene, inputs: List<Input> = [] }
@@ -37,8 +49,7 @@ pub type Recording {
   pub readonly latest: Int = 0,
   pub readonly events: List<Int> = [],
   reels: List<Reel>,
-  was_handled: Bool = false,
-  was_freshened: Bool = false,
+  changes: Changes? = none,
   pub readonly kept_ticks: Size,
   pub readonly history: ProofOnly<List<Scene>>,
 }
@@ -55,10 +66,10 @@ pub type Recording {
     retells(reel, @history, (@earliest / reel_ticks + index) * reel_ticks)
   }
   // The next input will have all that has changed since the last tick.
-  claim identical(
-    @present,
-    given(@history[@latest], input_to(@present, @was_handled, @was_freshened)),
-  )
+  claim identical(@present, given(@history[@latest], Input {
+    hand: @present.world.hand,
+    changes: @changes,
+  }))
 
 spec fn retells(reel: Reel, history: [Scene], first: Int) -> Bool {
   0 <= first < history.size
@@ -91,26 +102,29 @@ pub fn Recording.carry(edit self, name: Name, point: Vector) {
   claim keeps_its_past(old self, self)
 
   @present.world.carry(name, point)
-  @was_handled = true
+  earlier = @changes.take() else Changes {}
+  @changes = Changes { ..earlier, frogs: @present.world.frogs, lull: @present.world.lull }
 }
 
 pub fn Recording.let_go(edit self) {
   claim keeps_its_past(old self, self)
 
   @present.world.let_go()
-  @was_handled = true
-}
-
-spec fn keeps_its_past(before: Recording, after: Recording) -> Bool {
-  identical(after, Recording { ..before, present: after.present, was_handled: after.was_handled })
+  earlier = @changes.take() else Changes {}
+  @changes = Changes { ..earlier, frogs: @present.world.frogs }
 }
 
 pub fn Recording.freshen_cloths(edit self) {
   claim is_freshened(old @present, @present)
-  claim identical(self, Recording { ..old self, present: @present, was_freshened: true })
+  claim keeps_its_past(old self, self)
 
   @present.freshen_cloths()
-  @was_freshened = true
+  earlier = @changes.take() else Changes {}
+  @changes = Changes { ..earlier, ledger: @present.world.ledger, story: @present.story }
+}
+
+spec fn keeps_its_past(before: Recording, after: Recording) -> Bool {
+  identical(after, Recording { ..before, present: after.present, changes: after.changes })
 }
 
 // Runs one new tick.
@@ -120,9 +134,8 @@ pub fn Recording.step(edit self) {
   claim identical(@history, old @history + [@present])
   claim @earliest == max(old @earliest, @latest - @kept_ticks)
 
-  @reels[@reels.size - 1].inputs.push(input_to(@present, @was_handled, @was_freshened))
-  @was_handled = false
-  @was_freshened = false
+  input = Input { hand: @present.world.hand, changes: @changes.take() }
+  @reels[@reels.size - 1].inputs.push(input)
   @latest += 1
   if @present.step() { @events.push(@latest) }
   @history = proof_only(@history + [@present])
@@ -132,33 +145,6 @@ pub fn Recording.step(edit self) {
   if @events.first() == @earliest { _ = @events.remove(0) }
   @earliest += 1
   if @earliest % reel_ticks == 0 { _ = @reels.remove(0) }
-}
-
-fn input_to(scene: Scene, was_handled: Bool, was_freshened: Bool) -> Input {
-  world = scene.world
-  handling = if was_handled { Handling { frogs: world.frogs, lull: world.lull } } else { none }
-  freshening = if was_freshened {
-    Freshening { ledger: world.ledger, story: scene.story }
-  } else {
-    none
-  }
-
-  Input { hand: world.hand, handling, freshening }
-}
-
-fn given(take scene: Scene, input: Input) -> Scene {
-  scene.world.hand = input.hand
-  if input.handling is some(handling) {
-    scene.world.frogs = handling.frogs
-    scene.world.lull = handling.lull
-  }
-
-  if input.freshening is some(freshening) {
-    scene.world.ledger = freshening.ledger
-    scene.story = freshening.story
-  }
-
-  scene
 }
 
 fn Recording.reel_index(self, moment: Int) -> Int { moment / reel_ticks - @earliest / reel_ticks }
@@ -203,7 +189,7 @@ pub fn Recording.resume_from(edit self, moment: Int) {
   @reels[last].inputs.truncate(moment % reel_ticks)
   @events.retain(event => event <= moment)
   @latest = moment
-  @was_freshened = false
+  @changes = none
   @move_hand(@present.world.rod.center)
   @let_go()
 }
