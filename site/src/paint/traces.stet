@@ -7,7 +7,7 @@ import ../rules/field { Place }
 import ../rules/frog { Frog }
 import ../rules/ledger { Hop }
 import ../rules/motion { tick }
-import ../rules/sites { Name, Site }
+import ../rules/sites { Name }
 import ../rules/stage { Vector }
 import ../rules/world { World }
 import ./frogs { tissue }
@@ -46,9 +46,7 @@ pub fn Traces.observe(edit self, before: [Frog], world: World, hops: [Hop]) {
   for hop in hops {
     (from, to) = path_of(hop, places) else continue
     @add(:electron(from, to))
-    if is_off_rod(hop.from, hop.to) or is_off_rod(hop.to, hop.from) {
-      @add(:spark(from.mix(to, 0.5)))
-    }
+    if hop.drains_rod() { @add(:spark(from.mix(to, 0.5))) }
   }
 }
 
@@ -74,8 +72,6 @@ fn covers(one: Shape, other: Shape) -> Bool {
     else => one == other
   }
 }
-
-fn is_off_rod(one: Site, other: Site) -> Bool { one is :rod(_) and other.conducts() }
 
 // A cloth or the ground has no one place, so a hop to or from it starts or ends nearby.
 fn path_of(hop: Hop, places: [Place]) -> (Vector, Vector)? {

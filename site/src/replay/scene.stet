@@ -1,6 +1,5 @@
 // All that the class is shown of one moment, and how one moment leads to the next.
 import ../paint/traces { Traces }
-import ../rules/ledger { Hop }
 import ../rules/sites { Site }
 import ../rules/story { Event, Story }
 import ../rules/world { World }
@@ -13,7 +12,9 @@ pub fn Scene.step(edit self) -> Bool {
   happened = @world.step()
   told = @story.observe(before, @world, happened)
   @traces.observe(before, @world, happened.hops)
-  told.any(is_movement) or happened.hops.any(is_off_rod)
+
+  // The hops are asked, since the commentary says nothing of electrons that cross both ways alike.
+  told.any(is_movement) or happened.hops.any(hop => hop.drains_rod())
 }
 
 pub fn stepped(take scene: Scene) -> Scene {
@@ -61,9 +62,4 @@ pub spec fn is_freshened(before: Scene, after: Scene) -> Bool {
 
 fn is_movement(event: Event) -> Bool {
   event is :reared(_, _) | :leapt(_) | :clung(_) | :thrown(_) | :dropped(_) | :pushed_off(_, _)
-}
-
-// The hops are asked, since the commentary says nothing of electrons that cross both ways alike.
-fn is_off_rod(hop: Hop) -> Bool {
-  (hop.from is :rod(_) and hop.to.conducts()) or (hop.to is :rod(_) and hop.from.conducts())
 }

@@ -34,6 +34,12 @@ pub fn Ledger.at(self, site: Site) -> Int { @units[slot(site)] }
 // One electron's move. The site that it leaves gets one unit more positive.
 pub data Hop { from: Site, to: Site }
 
+// Whether a hop is between the rod and a frog, a pad or the pond. That drains the rod whichever way
+// the electron goes, since a positive patch loses its charge by taking one.
+pub fn Hop.drains_rod(self) -> Bool {
+  (@from is :rod(_) and @to.conducts()) or (@to is :rod(_) and @from.conducts())
+}
+
 // The hop that passes one unit of a charge from the site that holds it to another.
 pub fn toward_zero(holder: Site, taker: Site, charge: Int) -> Hop {
   if charge < 0 { Hop { from: holder, to: taker } } else { Hop { from: taker, to: holder } }
