@@ -73,7 +73,7 @@ pub view Controls() {
     <Button control={:slow} is_on={show.is_slow}><Icon name={icons.snail}/></Button>
     <Button control={:pause} is_on={show.is_paused}><Icon name={icons.pause}/></Button>
     <Button control={:big} is_on={show.is_big}><Icon name={icons.presentation}/></Button>
-    <Button control={:fresh_cloths}><Icon name={icons.sparkles}/></Button>
+    <FreshClothsButton/>
     <Button control={:reset}><Icon name={icons.rotate_ccw}/></Button>
     <tooltips.Tooltips/>
   </div>
@@ -90,17 +90,27 @@ pub view ReplayControls() {
   </div>
 }
 
-view Button(control: Control, is_on: Bool? = none, children: view()) {
+// This one button can be pressed without letting go of the rod or a frog.
+view FreshClothsButton() {
+  <Button
+    control={:fresh_cloths}
+    // If the stage lost the focus, the keys would let go of what they're holding.
+    on.pointerdown={event.prevent_default()}
+    // While one finger is holding something, another's tap makes no click.
+    on.pointerup={if event.touch and show.is_dragging { run(:fresh_cloths) }}
+  >
+    <Icon name={icons.sparkles}/>
+  </Button>
+}
+
+view Button(control: Control, is_on: Bool? = none, children: view(), ...button) {
   <button
     aria-pressed={is_on}
     disabled={not is_enabled(control)}
     data-tip={control.tip}
     data-tip-keys={control.key_name.upper_ascii()}
-    // If the stage lost the focus, the keys would let go of what they're holding.
-    on.pointerdown={if control == :fresh_cloths { event.prevent_default() }}
-    // While one finger is holding something, another's tap makes no click.
-    on.pointerup={if control == :fresh_cloths and event.touch and show.is_dragging { run(control) }}
     on.click={run(control)}
+    ...
   >
     children()
     {control.label}
