@@ -114,11 +114,8 @@ pub fn try_from_here() {
   @player.try_from_here()
 }
 
-// Returns true in a replay, where nothing may be moved, and has the stage say how to take over.
-fn refuses_hand() -> Bool {
-  @was_refused = @is_replaying
-  @was_refused
-}
+// Nothing may be moved in a replay, so the stage says how to take over.
+fn refuse_hand() { @was_refused = true }
 
 pub fn toggle_marks() { @aids.marks = not @aids.marks }
 pub fn toggle_forces() { @aids.forces = not @aids.forces }
@@ -129,17 +126,14 @@ pub fn toggle_pause() { @is_paused = not @is_paused }
 
 pub fn freshen_cloths() { @player.freshen_cloths() }
 
-pub fn reset() {
-  @player = Player(Recording(World {}))
-  @playing = none
+pub fn reset() { start_over(World {}, none) }
+pub fn start_demo(experiment: Experiment) { start_over(set_for(experiment), Demo(experiment)) }
+
+fn start_over(start: World, lesson: Demo?) {
+  @player = Player(Recording(start))
+  @playing = lesson
   @grasp = none
   @is_paused = false
-}
-
-pub fn start_demo(experiment: Experiment) {
-  reset()
-  @player = Player(Recording(set_for(experiment)))
-  @playing = Demo(experiment)
 }
 
 pub fn stop_demo() { @playing = none }
@@ -147,7 +141,7 @@ pub fn stop_demo() { @playing = none }
 // In a replay, stopping the lesson isn't enough to take over, and the stage says so.
 pub fn take_over() {
   stop_demo()
-  _ = refuses_hand()
+  if @is_replaying { refuse_hand() }
 }
 
 fn follow_demo() {
@@ -175,7 +169,8 @@ fn carry_by_keys(seconds: F64) {
 
 // A frog's key picks it up, and a second press lets it go.
 pub fn press_frog_key(name: Name) {
-  if refuses_hand() or @grasp is some(:pointer(_, _)) { return }
+  if @is_replaying { return refuse_hand() }
+  if @grasp is some(:pointer(_, _)) { return }
   was_held = @grasp is some(:keys(held)) and held == name
   drop_by_key()
   if was_held { return }
@@ -189,7 +184,7 @@ pub fn drop_by_key() {
 }
 
 pub fn press_arrow(arrow: Arrow) {
-  if refuses_hand() { return }
+  if @is_replaying { return refuse_hand() }
   stop_demo()
   @arrows.add(arrow)
 }
@@ -202,7 +197,7 @@ pub fn release_keys() {
 }
 
 pub fn grab(pointer: Int, point: Vector) {
-  if refuses_hand() { return }
+  if @is_replaying { return refuse_hand() }
   if @grasp is some(:pointer(other, _)) and other != pointer { return }
   held = within_reach(point)
   if held is none and @is_paused { return }
