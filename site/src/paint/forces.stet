@@ -1,6 +1,6 @@
 // The arrows for the forces on each frog, and for the field.
 import vectors { vec2 }
-import ../rules/field { Place }
+import ../rules/field
 import ../rules/stage { Vector }
 import ../rules/world { World }
 import ./pen { Pen, arrow, ink }
@@ -33,7 +33,7 @@ pub fn draw_field(pen: Pen, world: World) {
   for x in field_spacing / 2..stage.width.to_int_clamped() by field_spacing {
     for y in field_spacing / 2..stage.floor.to_int_clamped() by field_spacing {
       point = vec2(F64(x), F64(y))
-      strength = field.strength_at(Place { site: :ground, position: point }, charged, world.ledger)
+      strength = field.strength_at(point, charged, world.ledger)
       boldness = min(strength.length().log1p() / 5.5, 1.0)
       if boldness < 0.12 { continue }
       along = strength.normalize_or_zero() * (8.0 + boldness * 20.0)

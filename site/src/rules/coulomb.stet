@@ -122,6 +122,8 @@ pub spec fn frog_is_level(frog: Frog, places: [Place], ledger: Ledger) -> Bool {
 // Whether the rod's charge and a rival's, together, give a frog's middle a potential of the rod's
 // overall sign.
 pub spec fn rod_prevails(frog: Frog, rod: Rod, rival: [Place], ledger: Ledger) -> Bool {
+  // The middle has no site of its own. The head's will do, since it's neither on the rod nor a
+  // rival.
   middle = Place { site: :frog(frog.name, :head), position: frog.center() }
   total = potential_at(middle, patches_of(rod), ledger) + potential_at(middle, rival, ledger)
   (ledger.on_rod() < 0 and total < 0.0) or (ledger.on_rod() > 0 and total > 0.0)

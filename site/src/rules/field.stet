@@ -4,7 +4,7 @@ import ./coulomb
 import ./frog { Frog, Pull }
 import ./ledger { Ledger }
 import ./rod { Rod }
-import ./sites { End, Pad, Patch, Site, Spot, patch_count, spot_count }
+import ./sites { End, Name, Pad, Patch, Site, Spot, patch_count, spot_count }
 import ./stage { Vector }
 
 // This turns charge squared over distance squared into the units of a frog's weight.
@@ -71,33 +71,30 @@ fn closeness(a: Vector, b: Vector) -> F64 {
   1.0 / ((a - b).length_squared() + smear * smear).sqrt()
 }
 
-fn is_same_frog(a: Site, b: Site) -> Bool {
-  a is :frog(one, _) and b is :frog(other, _) and one == other
-}
-
-// The force on one positive unit at a place. A frog can't pull on itself.
-pub fn strength_at(target: Place, places: [Place], ledger: Ledger) -> Vector {
-  claim if target.site is :frog(name, _) {
-    identical(result, coulomb.field_at(target.position, name, places, ledger) * 20000.0)
+// The force on one positive unit at a point. A frog can't pull on itself, so if the unit is on one,
+// that frog's own charges are left out.
+pub fn strength_at(point: Vector, places: [Place], ledger: Ledger, on: Name? = none) -> Vector {
+  claim if on is some(name) {
+    identical(result, coulomb.field_at(point, name, places, ledger) * 20000.0)
   }
 
   var sum = vec2(0.0, 0.0)
   for at, place in places {
-    invariant if target.site is :frog(name, _) {
-      identical(sum, coulomb.field_at(target.position, name, places[..at], ledger))
+    invariant if on is some(name) {
+      identical(sum, coulomb.field_at(point, name, places[..at], ledger))
     }
 
     units = ledger.at(place.site)
-    if units == 0 or is_same_frog(place.site, target.site) { continue }
-    near = closeness(target.position, place.position)
-    sum += (target.position - place.position) * (F64(units) * near * near * near)
+    if units == 0 or (place.site is :frog(owner, _) and on == owner) { continue }
+    near = closeness(point, place.position)
+    sum += (point - place.position) * (F64(units) * near * near * near)
   }
 
   sum * force_scale
 }
 
-fn force_on(target: Place, places: [Place], ledger: Ledger) -> Vector {
-  strength_at(target, places, ledger) * F64(ledger.at(target.site))
+fn force_on(name: Name, end: Place, places: [Place], ledger: Ledger) -> Vector {
+  strength_at(end.position, places, ledger, on: name) * F64(ledger.at(end.site))
 }
 
 pub fn pull_on(frog: Frog, places: [Place], ledger: Ledger) -> Pull {
@@ -106,9 +103,10 @@ pub fn pull_on(frog: Frog, places: [Place], ledger: Ledger) -> Pull {
   (head, tail) = (on_frog(frog, :head), on_frog(frog, :tail))
   patches = places.filter(place => place.site is :rod(_))
   Pull {
-    head: force_on(head, places, ledger),
-    tail: force_on(tail, places, ledger),
-    from_rod: force_on(head, patches, ledger) + force_on(tail, patches, ledger),
+    head: force_on(frog.name, head, places, ledger),
+    tail: force_on(frog.name, tail, places, ledger),
+    from_rod: force_on(frog.name, head, patches, ledger)
+      + force_on(frog.name, tail, patches, ledger),
   }
 }
 
@@ -139,6 +137,8 @@ fn potential(target: Place, places: [Place], ledger: Ledger) -> F64 {
 pub fn rod_prevails(frog: Frog, rod: Rod, rival: [Place], ledger: Ledger) -> Bool {
   claim result == coulomb.rod_prevails(frog, rod, rival, ledger)
 
+  // The middle holds no charge, so it has no site. It borrows the head's, since `potential` uses
+  // that only to tell the water and a place's own charge, and a frog is never its own rival.
   middle = Place { ..on_frog(frog, :head), position: frog.center() }
   total = potential(middle, patches_of(rod), ledger) + potential(middle, rival, ledger)
   (ledger.on_rod() < 0 and total < 0.0) or (ledger.on_rod() > 0 and total > 0.0)

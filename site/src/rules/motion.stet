@@ -223,8 +223,14 @@ fn rise_or_fall(edit frog: Frog, lift: F64) {
 
   below = stage.perch_under(frog.feet)
   fall = frog.velocity.y * speed_kept + (frog.weight() - lift) / frog.weight() * gravity * tick
+
+  // The `prove` steps never run. Floats round, so the prover has to be led through the sums one at
+  // a time, to see that a frog which isn't lifted rises no faster than it was already coasting.
+  // Upward speeds are negative, and the steps say "not less than" so as to be true of a NaN too.
   spec speed = frog.velocity.y
   spec is_lifted = lift > frog.weight()
+
+  // The net force isn't upward, and the air only slows a rise. So `fall` is no faster upward.
   prove if not is_lifted {
     not (frog.weight() - lift) / frog.weight() * gravity * tick < 0.0
   }
@@ -232,14 +238,18 @@ fn rise_or_fall(edit frog: Frog, lift: F64) {
   prove if speed < 0.0 { speed * speed_kept >= speed }
   prove if not is_lifted and speed < 0.0 { not fall < speed }
   prove if not is_lifted and not speed < 0.0 { not fall < 0.0 }
-  prove if is_in_place(frog) { not below.top() < frog.feet.y }
   frog.velocity.y =
     fall.clamp(if frog.feet.y <= ceiling { 0.0 } else { -top_speed }, top_falling_speed)
+
+  // The limits on speed keep that true, so the frog goes no higher than it would have coasted.
   prove if not is_lifted and speed < 0.0 { not frog.velocity.y < speed }
   prove if not is_lifted and speed < 0.0 { not frog.velocity.y * tick < speed * tick }
   prove if speed < 0.0 { not frog.feet.y < frog.feet.y + speed * tick }
   frog.feet.y += frog.velocity.y * tick
   prove if not is_lifted { not was_raised(old frog, frog) }
+
+  // Landing can't raise it either, since the perch wasn't above its feet.
+  prove if is_in_place(old frog) { not below.top() < (old frog).feet.y }
   if frog.feet.y > below.top() {
     frog.feet.y = below.top()
     frog.velocity.y = 0.0
