@@ -1,6 +1,9 @@
 // The page as a whole, and the charge that the rod picks up and gives away on it.
 import test_tabs { BrowserTab, css, wait }
-import ./helpers { canvas, color, drag_through, hold_key, is_covered, open_show, rub_fully, totals }
+import ./helpers {
+  canvas, charge_on, color, doing, drag_through, forces_on, hold_key, is_covered, marked_ticks,
+  newest_line, open_show, rub_fully, shown_time, totals,
+}
 
 with test_tabs
 
@@ -12,6 +15,20 @@ test "the show opens with the rod between the cloths, three frogs on the bank an
 
   (pip, lily) = (color(tab, 290.0, 565.0), color(tab, 920.0, 485.0))
   expect pip.g > pip.r and lily.r > lily.g
+}
+
+test "the README's example reads as it says, however long Pip is watched" {
+  set_time_limit(300s)
+  tab = open_show()
+  tab.click("Show me")
+  wait(each(9s, 20s))
+  expect marked_ticks(tab).size >= 4
+  while not tab.is_disabled("Previous event") { tab.click("Previous event") }
+  tab.click("Next event")
+  expect tab.is_visible("Paused") and shown_time(tab) == "6.646 s"
+  expect (doing(tab, :pip), charge_on(tab, :pip)) == ("in the air", "0")
+  expect forces_on(tab, :pip) == "up 24 > weight 20" and totals(tab) == "+72 0 −72 0 0 0 0"
+  expect newest_line(tab) == "Pip leaps! The pull beats its weight of 20."
 }
 
 test "wool makes the rod negative, by nine units for each of its eight patches" {
